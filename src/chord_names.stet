@@ -1,0 +1,57 @@
+// Tells a chord from anything else that people put in brackets, such as [Chorus] or [x2].
+
+// In each list, a spelling comes before any shorter one that it starts with.
+const roots: List<Text> =
+  "Sol Do Re Ré Mi Fa La Si A B C D E F G H a b c d e f g h".words().map(word => Text(word))
+
+const degrees: List<Text> =
+  "VII III VI IV II V I vii iii vi iv ii v i 1 2 3 4 5 6 7".words().map(word => Text(word))
+
+const qualities: List<Text> = "major minor omit maj Maj min dim dom aug sus add alt ma mi no m M o # b ♯ ♭ ° º ø Δ ^ + - * ( ) , /".words()
+  .map(word => Text(word))
+
+const silences: List<Text> = ["N.C.", "N.C", "NC", "N/C", "n.c.", "%"]
+
+fn strip_any(text: Str, prefixes: [Text]) -> Str? {
+  prefix = try prefixes.first_where(prefix => text.starts_with(prefix))
+  text[prefix.size..]
+}
+
+fn is_quality(text: Str) -> Bool {
+  var rest = text
+  while not rest.is_empty() {
+    if rest[0].is_digit() {
+      rest = rest[1..]
+    } else {
+      rest = strip_any(rest, qualities) else return false
+    }
+  }
+
+  true
+}
+
+// Every root is tried, since Fadd9 starts with Fa as well as with F.
+fn is_rooted(name: Str) -> Bool {
+  roots.any(root => name.strip_prefix(root) is some(rest) and is_quality(rest))
+    or strip_any(name.trim_start_chars(ascii_set("#b")), degrees) is some(rest) and is_quality(rest)
+}
+
+// Takes what's between the brackets. That may be a quick run of chords, as in [G C] or [G-C].
+pub fn is_chord(name: Str) -> Bool {
+  if silences.any(silence => silence == name) { return true }
+  parts = name.split_in(ascii_set(" /-|")).filter(part => not part.is_empty())
+  first = parts.first() else return false
+  is_rooted(first.trim_prefix("("))
+    and parts.all(part => is_rooted(part.trim_prefix("(")) or is_quality(part))
+}
+
+test "chords in the usual notations" {
+  expect is_chord(each("G", "F#m7b5", "Bb/D", "Fadd9", "C6/9", "E7(#9)", "B♭maj7", "A-7", "(D7)"))
+  expect is_chord(each("am", "Sol7", "Rem", "bVII", "ii7", "4", "N.C.", "G C", "G-D/F#"))
+}
+
+test "other things in brackets" {
+  expect not is_chord(
+    each("", " ", "Chorus", "Bridge", "Coda", "End", "x2", "2x", "*A", "A bit slower")
+  )
+}

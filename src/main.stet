@@ -1,0 +1,30 @@
+// chords [FILE]
+import cli
+import io
+import ./sheet { Sheet }
+
+// Copies the chords of a song's marked sections onto its bare stanzas.
+data Options {
+  file: cli.FileOrDash?,  // lyrics with [G]bracketed chords, or else standard input
+}
+
+Options is cli.Cli { file as "FILE" }
+
+const exit_bad_input: u8 = 2
+const exit_output_lost: u8 = 3
+
+fn read_input(file: cli.FileOrDash?) -> List<u8> {
+  path = if file is some(named) { named.path() } else { none }
+  io.reader_or_stdin(path).read_all()
+}
+
+fn main() -> u8 {
+  options = cli.read<Options>("chords") catch e { return cli.report(e) }
+  input = read_input(options.file) catch e { return io.report(exit_bad_input, "chords: {e}") }
+  source = input.utf8() else return io.report(exit_bad_input, "chords: the sheet isn't UTF-8 text")
+  io.with_stdout(add => add(Sheet(source).text())) catch e {
+    return io.report(exit_output_lost, "chords: the output is incomplete: {e}")
+  }
+
+  0
+}

@@ -1,0 +1,49 @@
+// A line of a sheet, cut into pieces so that a chord can go between any two characters.
+import ./chord_names
+
+pub type Kind =
+  | character  // one character of the lyrics, or of the line's ending
+  | chord      // a chord that the writer placed
+  | aside      // anything else in brackets
+
+// The text of a chord or an aside includes its brackets.
+pub data Piece { kind: Kind, text: Str }
+
+pub spec fn spelled(pieces: [Piece]) -> [u8] { pieces.flat_map(piece => piece.text.bytes) }
+
+// A bracket that's never closed is an ordinary character.
+fn first_piece(text: Str) -> (Kind, Size) {
+  require not text.is_empty()
+
+  if text[0] == '[' and text[1..].find_in(ascii_set("[]")) is some(size) and text[size + 1] == ']' {
+    return (if chord_names.is_chord(text[1..size + 1]) { :chord } else { :aside }, size + 2)
+  }
+
+  (:character, text.first_chars(1).size)
+}
+
+pub fn cut(line: Str) -> List<Piece> {
+  claim spelled(result) == line.bytes
+
+  var pieces = List<Piece>(), done = 0
+  while done < line.size {
+    invariant 0 <= done <= line.size and spelled(pieces) == line.bytes[..done]
+
+    (kind, size) = first_piece(line[done..])
+    pieces.push(Piece { kind, text: line[done..done + size] })
+    done += size
+  }
+
+  pieces
+}
+
+test "chords, asides and stray brackets" {
+  expect cut("é[G][x2][[C]]").map(piece => (piece.kind.name, piece.text)) == [
+    ("character", "é"),
+    ("chord", "[G]"),
+    ("aside", "[x2]"),
+    ("character", "["),
+    ("chord", "[C]"),
+    ("character", "]"),
+  ]
+}
