@@ -4,12 +4,28 @@ import ./chord_names
 pub type Kind =
   | character  // one character of the lyrics, or of the line's ending
   | chord      // a chord that the writer placed
+  | added      // a chord that was copied from another line
   | aside      // anything else in brackets
 
 // The text of a chord or an aside includes its brackets.
 pub data Piece { kind: Kind, text: Str }
 
 pub spec fn spelled(pieces: [Piece]) -> [u8] { pieces.flat_map(piece => piece.text.bytes) }
+
+// The pieces that came from the writer.
+pub spec fn written(pieces: [Piece]) -> [Piece] { pieces.filter(piece => piece.kind != :added) }
+
+pub spec fn chords_in(pieces: [Piece]) -> [Str] {
+  pieces.filter(piece => piece.kind is :chord | :added).map(piece => piece.text)
+}
+
+pub fn Piece.is_chord(self) -> Bool { @kind is :chord | :added }
+
+pub fn chords(pieces: [Piece]) -> List<Str> {
+  claim result == chords_in(pieces)
+
+  pieces.filter(piece => piece.kind is :chord | :added).map(piece => piece.text)
+}
 
 // A bracket that's never closed is an ordinary character.
 fn first_piece(text: Str) -> (Kind, Size) {
@@ -24,6 +40,7 @@ fn first_piece(text: Str) -> (Kind, Size) {
 
 pub fn cut(line: Str) -> List<Piece> {
   claim spelled(result) == line.bytes
+  claim written(result) == result
 
   var pieces = List<Piece>(), done = 0
   while done < line.size {

@@ -1,8 +1,10 @@
-// A song sheet, which always spells out the text that it was read from.
-import ./pieces { Piece, spelled }
+// A song sheet, to which chords can be added, and which can't be changed in any other way.
+import ./merging { is_part_of }
+import ./pieces { Piece, chords_in, spelled, written }
 
 pub type Sheet { pub readonly source: Str, pub readonly lines: List<List<Piece>> }
-  claim @lines.flat_map(line => spelled(line)) == @source.bytes
+  // Without the added chords, it's the text that was read, byte for byte.
+  claim @lines.flat_map(line => spelled(written(line))) == @source.bytes
 
 // Each line keeps its ending.
 pub fn Sheet.new(source: Str) -> Sheet {
@@ -11,7 +13,7 @@ pub fn Sheet.new(source: Str) -> Sheet {
   var lines = List<List<Piece>>(), done = 0
   while done < source.size {
     invariant 0 <= done <= source.size
-    invariant lines.flat_map(line => spelled(line)) == source.bytes[..done]
+    invariant lines.flat_map(line => spelled(written(line))) == source.bytes[..done]
 
     end = if source[done..].find('\n') is some(size) { done + size + 1 } else { source.size }
     lines.push(pieces.cut(source[done..end]))
@@ -19,6 +21,27 @@ pub fn Sheet.new(source: Str) -> Sheet {
   }
 
   Sheet { source, lines }
+}
+
+// Gives line `target` the chords of line `model`, as near to `columns` as it can. Returns false if
+// the target's own chords don't fit them.
+pub fn Sheet.copy_chords(edit self, model: Size, target: Size, columns: [Size]) -> Bool {
+  from columns
+  require model < @lines.size, target < @lines.size
+
+  claim result == is_part_of(chords_in((old @lines)[target]), chords_in((old @lines)[model]))
+  claim @source == old @source and @lines.size == (old @lines).size
+  claim if result {
+    chords_in(@lines[target]) == chords_in((old @lines)[model])
+  } else {
+    @lines == old @lines
+  }
+
+  claim every other in 0..@lines.size { other == target or @lines[other] == (old @lines)[other] }
+
+  merged = merging.merge(@lines[target], pieces.chords(@lines[model]), columns) else return false
+  @lines[target] = merged
+  true
 }
 
 pub fn Sheet.text(self) -> Text {
@@ -34,4 +57,10 @@ pub fn Sheet.text(self) -> Text {
 
 test "any text is written back as it was read" (source: Text) {
   expect Sheet(source).text() == source
+}
+
+test "chords are copied to one line" {
+  var sheet = Sheet("[G]one [C]two\r\nthree four\r\n[D]five")
+  expect sheet.copy_chords(0, 1, [0, 6]) and not sheet.copy_chords(0, 2, [0, 2])
+  expect sheet.text() == "[G]one [C]two\r\n[G]three [C]four\r\n[D]five"
 }
