@@ -29,6 +29,7 @@ pub fn fits(placed: [Str], wanted: [Str]) -> Bool {
 // Puts each wanted chord at its column, or as near as the order and the line's own chords allow.
 // Returns none if the line has chords that aren't among those wanted, or are in another order.
 pub fn merge(line: [Piece], wanted: [Str], columns: [Size]) -> List<Piece>? {
+  from line, wanted
   require columns.size == wanted.size
 
   claim (result is not none) == is_part_of(chords_in(line), wanted)

@@ -26,7 +26,6 @@ pub fn Sheet.new(source: Str) -> Sheet {
 // Gives line `target` the chords of line `model`, as near to `columns` as it can. Returns false if
 // the target's own chords don't fit them.
 pub fn Sheet.copy_chords(edit self, model: Size, target: Size, columns: [Size]) -> Bool {
-  from columns
   require model < @lines.size, target < @lines.size
 
   claim result == is_part_of(chords_in((old @lines)[target]), chords_in((old @lines)[model]))

@@ -1,0 +1,78 @@
+// A line as it's sung: its syllables, and the one that each chord belongs to.
+import ./pieces { Piece }
+import ./syllables { Syllable }
+
+pub type Timing =
+  | on       // it's played with the syllable
+  | after    // it's played while the syllable is held
+  | closing  // it's played once the line is over
+
+pub data Chord { text: Text, column: Size, syllable: Size, timing: Timing }
+
+pub data Phrase {
+  line: Size,          // its index in the sheet
+  lyrics: List<Char>,  // without chords, asides or trailing space
+  syllables: List<Syllable>,
+  chords: List<Chord>,
+}
+
+// Returns the syllable that a chord at this column belongs to. `previous` is the chord before's.
+fn anchor(lyrics: [Char], sung: [Syllable], column: Size, previous: Size?) -> (Size, Timing) {
+  require not sung.is_empty()
+
+  next = sung.partition_point(syllable => syllable.vowel < column)
+  if next == 0 { return (0, :on) }
+  if next < sung.size and sung[next].index > 0 { return (next, :on) }
+
+  // Past the vowel of a word's last syllable, "gra[C]ce" is only a loose way to write "[C]grace".
+  held = next - 1
+  if column < sung[held].end {
+    return (held, if previous == held { :after } else { :on })
+  }
+
+  if next == sung.size { return (held, :closing) }
+  if column >= sung[next].start or lyrics[sung[held].end..column].any(c => c.is_space()) {
+    return (next, :on)
+  }
+
+  (held, :after)
+}
+
+// Returns none for a line with nothing to sing.
+pub fn read(line: Size, parts: [Piece]) -> Phrase? {
+  var lyrics = List<Char>(), placed = List<(Text, Size)>()
+  for piece in parts {
+    if piece.kind == :character { lyrics.extend(piece.text.char_list()) }
+    if piece.is_chord() { placed.push((piece.text, lyrics.size)) }
+  }
+
+  while lyrics.last() is some(c) and c.is_space() { _ = lyrics.pop() }
+  sung = syllables.of_line(lyrics)
+  if sung.is_empty() { return none }
+
+  var chords = List<Chord>()
+  for (text, column) in placed {
+    (syllable, timing) = anchor(lyrics, sung, column, chords.last()?.syllable)
+    chords.push(Chord { text, column, syllable, timing })
+  }
+
+  Phrase { line, lyrics, syllables: sung, chords }
+}
+
+fn anchors(text: Str) -> List<(Size, Timing)>? {
+  found = try read(0, pieces.cut(text))
+  found.chords.map(chord => (chord.syllable, chord.timing))
+}
+
+test "a chord belongs to the next vowel in its word" {
+  expect anchors(each("A[G]mazing", "Am[G]azing")) == [(1, Timing.on)]
+  expect anchors(each("how [G]sweet", "how [G] sweet", "how sw[G]eet", "how swee[G]t"))
+    == [(1, Timing.on)]
+}
+
+test "chords on a held syllable, and after the line" {
+  expect anchors("[G]gra[C]ce,[D] how [G]\n")
+    == [(0, Timing.on), (0, :after), (0, :after), (1, :closing)]
+}
+
+test "a line of chords alone isn't sung" { expect anchors("[G] | [C] (x2)\n") is none }

@@ -1,0 +1,65 @@
+import ./merging
+import ./phrase
+import ./pieces
+
+fn sung(text: Str) -> Phrase {
+  phrase.read(0, pieces.cut(text)) else panic("nothing to sing")
+}
+
+fn chorded(model: Str, target: Str) -> Text {
+  wished = columns(sung(model), sung(target))
+  merged =
+    merging.merge(pieces.cut(target), pieces.chords(pieces.cut(model)), wished) else panic("no fit")
+  merged.map(piece => piece.text).join("")
+}
+
+const grace = "A[G]mazing grace, how [C]sweet the [G]sound"
+
+test "lines of one length go syllable for syllable" {
+  expect chorded(grace, "Through many dangers, toils and snares")
+    == "Through [G]many dangers, [C]toils and [G]snares"
+}
+
+test "extra opening syllables come before the first chord" {
+  opening = each("", "And ", "And the ", "Oh and the ", "But I ", "In a ")
+  expect chorded("[G]Twinkle, twinkle, [C]little [G]star", "{opening}morning sun is shining bright")
+    == "{opening}[G]morning sun is [C]shining [G]bright"
+}
+
+test "a missing opening syllable" {
+  model = each(grace, "[G]Amazing grace, how [C]sweet the [G]sound")
+  expect chorded(model, "Morning sun is shining bright") == "[G]Morning sun is [C]shining [G]bright"
+}
+
+test "extra syllables inside the line and at its end" {
+  expect chorded(grace, "The river runs to the open water")
+    == "The [G]river runs to the [C]open [G]water"
+}
+
+test "a stress mark draws the chord" {
+  model = "I [C]walk a[G]lone"
+  expect chorded(model, "And you and I go home") != "And [C]you and I go [G]home"
+  expect chorded(model, "And ^you and I go home") == "And [C]^you and I go [G]home"
+}
+
+test "the line is fitted around the writer's chords" {
+  expect chorded(grace, "Through many dangers, toils [C]and snares")
+    == "Through [G]many dangers, toils [C]and [G]snares"
+  expect chorded(grace, "Through man[G]y dangers, toils and snares")
+    == "Through man[G]y dangers, [C]toils and [G]snares"
+  expect chorded(grace, "Through many dangers, toils and sn[G]ares")
+    == "Through [G]many dangers, [C]toils and sn[G]ares"
+}
+
+test "chords on held syllables and after the line" {
+  expect chorded("[G]Home[C] again, [D]\n", "Far away. \r\n") == "[G]Far[C] away.[D] \r\n"
+}
+
+test "repeated words keep their chords exactly where they were" {
+  expect chorded("[G] Am[C]azing gra[D]ce, [G] ", " Amazing grace,  ")
+    == "[G] Am[C]azing gra[D]ce, [G] "
+}
+
+test "a line that's too short still gets every chord" {
+  expect chorded(grace, "Home") == "[G][C]Home[G]"
+}
