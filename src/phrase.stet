@@ -38,8 +38,8 @@ fn anchor(lyrics: [Char], sung: [Syllable], column: Size, previous: Size?) -> (S
   (held, :after)
 }
 
-// Returns none for a line with nothing to sing.
-pub fn read(line: Size, parts: [Piece]) -> Phrase? {
+// Returns none for a line with nothing to sing from column `from` on.
+pub fn read(line: Size, parts: [Piece], from: Size = 0) -> Phrase? {
   var lyrics = List<Char>(), placed = List<(Text, Size)>()
   for piece in parts {
     if piece.kind == :character { lyrics.extend(piece.text.char_list()) }
@@ -47,7 +47,7 @@ pub fn read(line: Size, parts: [Piece]) -> Phrase? {
   }
 
   while lyrics.last() is some(c) and c.is_space() { _ = lyrics.pop() }
-  sung = syllables.of_line(lyrics)
+  sung = syllables.of_line(lyrics, from)
   if sung.is_empty() { return none }
 
   var chords = List<Chord>()

@@ -1,0 +1,117 @@
+// Recognizes the lines of a sheet that aren't lyrics: headings, directives and comments.
+import ./syllables
+
+pub type Role = verse | chorus | pre_chorus | bridge | intro | outro | tag | interlude
+
+pub data Label { role: Role, name: Text }
+
+pub type Markup =
+  | blank
+  | remark          // a comment, a title or the like
+  | heading(Label)  // names the stanza that follows
+  | opens(Label)    // names every stanza until it's closed
+  | opens_tab       // nothing is sung until it's closed
+  | closes
+  | labeled(Label, Size)  // a heading, with any lyrics from this column on
+  | plain                 // lyrics, unless it turns out to have only chords
+
+table role_named(word: Str) -> Role? {
+  "verse" or "stanza"                     => :verse
+  "chorus" or "refrain" or "hook"         => :chorus
+  "prechorus"                             => :pre_chorus
+  "bridge"                                => :bridge
+  "intro"                                 => :intro
+  "outro" or "coda" or "ending"           => :outro
+  "tag"                                   => :tag
+  "interlude" or "instrumental" or "solo" => :interlude
+  else                                    => none
+}
+
+const decoration = ascii_set("[]()*#:._ \t")
+
+const qualifiers: List<Text> =
+  "first second third fourth last final repeat one two three four five six".words()
+    .map(word => Text(word))
+
+const metadata: List<Text> =
+  "title artist author by key capo tempo tuning ccli copyright".words().map(word => Text(word))
+
+const numerals: List<Text> = "i ii iii iv v vi".words().map(word => Text(word))
+
+fn is_qualifier(word: Str) -> Bool {
+  word.is_empty()
+    or word[0].is_digit()
+    or syllables.is_repeat_count(word)
+    or qualifiers.any(each => each == word)
+}
+
+// Reads a name such as "Verse 2", "**Final chorus**" or "[Bridge] (x2)".
+fn read_label(text: Str) -> Label? {
+  lower = text.lower_ascii().replace("pre-", "pre").replace("pre ", "pre")
+  words = lower.split_in(decoration).filter(word => not is_qualifier(word))
+  role = try role_named(try words.first())
+  if not words[1..].all(other => numerals.any(numeral => numeral == other)) { return none }
+  name = text.split_in(decoration).filter(word => not word.is_empty()).join(" ")
+  Label { role, name }
+}
+
+// Reads what's between the braces of a ChordPro directive.
+fn read_directive(directive: Str) -> Markup {
+  (head, value) = directive.trim().cut_in(ascii_set(": "))
+  key = head.lower_ascii()
+  named = read_label(value else "")
+  role: Role = match key {
+    "start_of_verse" | "sov" => :verse
+    "start_of_chorus" | "soc" => :chorus
+    "start_of_bridge" | "sob" => :bridge
+    "start_of_tab" | "sot" | "start_of_grid" | "sog" => return :opens_tab
+    "eov" | "eoc" | "eob" | "eot" | "eog" => return :closes
+    "comment" | "c" | "comment_italic" | "ci" | "comment_box" | "cb" => {
+      return if named is some(label) { :heading(label) } else { :remark }
+    }
+    else => return if key.starts_with("end_of_") { :closes } else { :remark }
+  }
+
+  :opens(named else Label { role, name: role.name })
+}
+
+// Reads the "2." of a numbered verse, or the "Chorus:" before a line's words.
+fn read_prefix(text: Str) -> (Label, Str)? {
+  digits = text.bytes.skip(0, ascii_set("0123456789"))
+  if digits > 0
+      and text.get(digits) is some('.' | ')')
+      and text.get(digits + 1) is none | some(' ' | '\t' | '[') {
+    return (Label { role: :verse, name: "verse {text[..digits]}" }, text[digits + 1..])
+  }
+
+  (head, some(rest)) = text.cut(':') else return none
+
+  // A chord before the colon means that those words are sung.
+  if head.has('[') { return none }
+  (try read_label(head), rest)
+}
+
+// Reads a label at the start of a line, as in "[Verse 2: Ann]" or "[Chorus] Sing along".
+fn read_bracketed(text: Str) -> Label? {
+  (inside, some(_)) = (try text.strip_prefix("[")).cut(']') else return none
+  read_label(inside.cut(':').0)
+}
+
+pub fn classify(line: Str) -> Markup {
+  unended = line.trim_end()
+  text = unended.trim_prefix("\u{feff}").trim_start()
+  if text.chars.all(c => c.is_space()) { return :blank }
+  if text.strip_prefix("\{")?.strip_suffix("}") is some(directive) {
+    return read_directive(directive)
+  }
+
+  if read_label(text) is some(label) { return :heading(label) }
+  if read_bracketed(text) is some(label) { return :labeled(label, 0) }
+  if text.starts_with("#") { return :remark }
+  if text.cut(':') is (head, some(_)) and metadata.any(key => key == head.lower_ascii()) {
+    return :remark
+  }
+
+  (label, rest) = read_prefix(text) else return :plain
+  :labeled(label, unended.char_count() - rest.char_count())
+}

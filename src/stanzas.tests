@@ -1,0 +1,53 @@
+// Gives each stanza's role and the numbers of its lines.
+fn outline(text: Str) -> Text {
+  of_sheet(Sheet(text))
+    .map(stanza => {
+      numbers = stanza.lines.map(line => "{line.line + 1}").join(",")
+      if stanza.label is some(label) { "{label.role.name}:{numbers}" } else { numbers }
+    })
+    .join(" ")
+}
+
+test "blank lines part stanzas, and remarks and chord lines don't" {
+  expect outline("\u{feff}\{title: A}\r\nKey: G\r\nla\r\n# soft\r\n[G] [C]\r\nla\r\n \r\n\r\nla")
+    == "3,6 9"
+  expect outline("") == ""
+}
+
+test "headings" {
+  heading = each(
+    "Chorus",
+    "[Chorus]",
+    "[Chorus: Ann]",
+    "REFRAIN:",
+    "(Final chorus x2)",
+    "## Chorus",
+    "\{c: Chorus}",
+  )
+  expect outline("la\n{heading}\nla\n\nla\n") == "1 chorus:3 5"
+  expect outline("Pre-Chorus 2\nla") == "pre_chorus:2"
+}
+
+test "lyrics that look like headings" {
+  line = each("Bridge over the river", "I bridge", "[I]Bridge", "[G]Chorus: of angels", "1.5 miles")
+  expect outline("la\n{line}\n") == "1,2"
+}
+
+test "a label before the words isn't sung" {
+  text = "1. la\nla\n2. la\nChorus: la\n"
+  expect outline(text) == "verse:1,2 verse:3 chorus:4"
+  expect of_sheet(Sheet(text)).all(stanza => stanza.lines[0].syllables.size == 1)
+}
+
+test "a heading that stands alone" {
+  expect outline("[Chorus]\n\nla\n\n[Chorus]\n\nla\n\n[Solo]\n\nla") == "chorus:3 7 11"
+}
+
+test "a title isn't a stanza, and an intro's chords don't name one" {
+  expect outline("My Song\n\nIntro: [G] [C]\nla\nla") == "4,5"
+}
+
+test "ChordPro blocks" {
+  expect outline("\{soc}\nla\n\nla\n\{eoc}\nla\n\{sot}\ne|-0-|\n\nB|-1-|\n\{eot}\nla")
+    == "chorus:2 chorus:4 6,12"
+}
