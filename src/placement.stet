@@ -3,6 +3,7 @@ import ./alignment { Step }
 import ./meter
 import ./phrase { Chord, Phrase }
 import ./stress { Stress }
+import ./syllables { Syllable }
 
 const same_word_bonus = 3
 const lost_chord_cost = 4
@@ -21,12 +22,31 @@ table chord_cost(model: Stress, target: Stress) -> Int {
 }
 
 // A line, with the chords that belong to each of its syllables.
-data Side { phrase: read Phrase, chords: List<List<Chord>> }
+data Side { phrase: read Phrase, syllables: List<Syllable>, chords: List<List<Chord>> }
 
 fn Side.new(phrase: Phrase) -> Side {
   var chords = List.filled(phrase.syllables.size, List<Chord>())
   for chord in phrase.chords { chords[chord.syllable].push(chord) }
-  Side { phrase, chords }
+  var side = Side { phrase, syllables: phrase.syllables, chords }
+  for at in 0..chords.size { side.syllables[at].stress = side.stress_as_played(at) }
+  side
+}
+
+// Chords show where the beats are, which spelling can't. A chord lifts its syllable, unless that's
+// a pickup, and in "as [G]I walked [D]out" the word between two of them is off the beat.
+fn Side.stress_as_played(self, at: Size) -> Stress {
+  spoken = @phrase.syllables[at].stress
+  if @has_chord_on(at) {
+    return match spoken {
+      :swallowed | :weak => if at == 0 { spoken } else { :light }
+      :light => :strong
+      :strong | :marked => spoken
+    }
+  }
+
+  follows_beat = at > 0 and @has_chord_on(at - 1) and @phrase.syllables[at - 1].stress != :weak
+  precedes_beat = at + 1 < @chords.size and @has_chord_on(at + 1)
+  if spoken == :strong and (follows_beat or precedes_beat) { :light } else { spoken }
 }
 
 fn Side.has_chord_on(self, syllable: Size) -> Bool {
@@ -38,11 +58,11 @@ fn Side.fixed_chord(self, syllable: Size, wanted: Chord) -> read Chord? {
 }
 
 fn step_cost(model: Side, target: Side, step: Step) -> Int {
-  var cost = meter.cost(model.phrase.syllables, target.phrase.syllables, step)
+  var cost = meter.cost(model.syllables, target.syllables, step)
   match step {
     :pair(i, j) => {
-      ours = model.phrase.syllables[i]
-      theirs = target.phrase.syllables[j]
+      ours = model.syllables[i]
+      theirs = target.syllables[j]
       if ours.word == theirs.word and ours.index == theirs.index { cost -= same_word_bonus }
       if model.has_chord_on(i) { cost += chord_cost(ours.stress, theirs.stress) }
       if model.chords[i].any(chord => target.fixed_chord(j, chord) is not none) {
@@ -51,7 +71,7 @@ fn step_cost(model: Side, target: Side, step: Step) -> Int {
     }
     :skip_model(i, j) => {
       // A chord on a pickup that this line lacks simply opens the line.
-      is_pickup = j == 0 and model.phrase.syllables[i].stress is not :strong | :marked
+      is_pickup = j == 0 and model.syllables[i].stress is not :strong | :marked
       if model.has_chord_on(i) and not is_pickup { cost += lost_chord_cost }
     }
     :skip_target(_, _) => {}
@@ -78,7 +98,7 @@ fn column_for(chord: Chord, model: Side, target: Side, partners: [Size?]) -> Siz
   if partner is some(j) and target.fixed_chord(j, chord) is some(fixed) { return fixed.column }
   if chord.timing == :closing { return target.phrase.lyrics.size }
   j = partner else return column_in_gap(model, target.phrase, partners, chord.syllable)
-  syllable = target.phrase.syllables[j]
+  syllable = target.syllables[j]
   if chord.timing == :on { syllable.start } else { syllable.end }
 }
 

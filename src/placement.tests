@@ -36,6 +36,11 @@ test "extra syllables inside the line and at its end" {
     == "The [G]river runs to the [C]open [G]water"
 }
 
+test "a chord on a small word shows that it's on the beat" {
+  expect chorded("There [Am]is a [C]house in [D]New Or[F]leans", "My father was a gambling man")
+    == "My [Am]father [C]was a [D]gambling [F]man"
+}
+
 test "a stress mark draws the chord" {
   model = "I [C]walk a[G]lone"
   expect chorded(model, "And you and I go home") != "And [C]you and I go [G]home"

@@ -26,7 +26,7 @@ be^yond de^ny de^cree de^clare des^pair des^troy di^vide di^vine es^cape e^nough
 e^mo-tion fare^well for^ev-er for^lorn good^bye good^night gui^tar hel^lo ho^tel how^ev-er
 i^de-a im^ag-ine in^deed in^side in^stead mis^take ma^chine o^bey out^side per^haps po^lice
 pro^claim pro^tect pro^vide re^ly re^ply ro^mance se^cure sin^cere sup^pose sur^prise to^day
-to^geth-er to^mor-row to^night to^ward un^til up^on what^ev-er when^ev-er wher^ev-er with^in
+to^geth-er to^mor-row to^night to^ward un^til u^pon what^ev-er when^ev-er wher^ev-er with^in
 with^out ju^ly sep^tem-ber oc^to-ber no^vem-ber for^ev-er+more +ev-er^more +ev-er^last-ing
 +un-der^stand +un-der^stood +un-der^neath +o-ver^come +af-ter^noon +dis-ap^pear cre^ate
 +hal-le^lu-jah +al-le^lu-ia +al-a^bam-a +cal-i^for-nia +lou~i-si^an-a +ten-nes^see

@@ -13,7 +13,8 @@ const onsets: List<Text> =
   list("bl br ch cl cr dr fl fr gl gr ph pl pr qu sh shr str th thr tr tw wh")
 
 // These are unstressed if they're a whole syllable, as in "re-turn" but not "rest-less".
-const weak_prefixes: List<Text> = list("a be com con de dis em en ex for mis ob pre re sub sur un")
+const weak_prefixes: List<Text> =
+  list("a be com con de dis em en ex for mis ob pre re sub sur trans un")
 
 // The stress falls on the syllable before each of these.
 const stress_drawing_endings: List<Text> =

@@ -123,7 +123,7 @@ fn hyphenated_sounds(word: Str, parts: [List<Letter>]) -> List<Sound> {
     done += part.size
   }
 
-  if parts.size > 1 {
+  if parts.size > 1 and sounds.size == parts.size {
     whole = pronunciation.sounds(word)
     if whole.size == sounds.size {
       for at, sound in whole { sounds[at].stress = sound.stress }

@@ -25,6 +25,7 @@ test "an accent sounds a silent vowel" {
 
 test "hyphens part syllables" {
   expect heard("A-maz-ing gra-ace") == "-A ^maz -ing ^gra ^ace"
+  expect heard("forty-niner") == "^for -ty ^ni -ner"
   expect heard("well-\n") == "^well"
   expect heard("well-") == "^well"
 }
