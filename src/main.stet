@@ -1,7 +1,7 @@
 // chords [FILE]
 import cli
 import io
-import ./sheet { Sheet }
+import ./song
 
 // Copies the chords of a song's marked sections onto its bare stanzas.
 data Options {
@@ -10,6 +10,7 @@ data Options {
 
 Options is cli.Cli { file as "FILE" }
 
+const exit_left_bare: u8 = 1
 const exit_bad_input: u8 = 2
 const exit_output_lost: u8 = 3
 
@@ -22,9 +23,11 @@ fn main() -> u8 {
   options = cli.read<Options>("chords") catch e { return cli.report(e) }
   input = read_input(options.file) catch e { return io.report(exit_bad_input, "chords: {e}") }
   source = input.utf8() else return io.report(exit_bad_input, "chords: the sheet isn't UTF-8 text")
-  io.with_stdout(add => add(Sheet(source).text())) catch e {
+  outcome = song.complete(source)
+  io.with_stdout(add => add(outcome.sheet.text())) catch e {
     return io.report(exit_output_lost, "chords: the output is incomplete: {e}")
   }
 
-  0
+  for note in outcome.notes { io.print_error(note.text()) }
+  if outcome.notes.any(note => note.finding.is_unfinished()) { exit_left_bare } else { 0 }
 }

@@ -15,6 +15,30 @@ test "reads a file or standard input" with scenarios {
   })
 }
 
+test "writes the sheet, and says where the chords came from" with scenarios {
+  with_tool(() => {
+    expect run_command(
+      "",
+      input: "{first_verse}\nWhen the blazing sun is gone\nWhen he nothing shines upon\n",
+    )
+      == CommandResult {
+        stdout: "{first_verse}\n[G]When the blazing [C]sun is [G]gone\n[C]When he [G]nothing [D]shines u[G]pon\n",
+        stderr: "line 4: this stanza takes its chords from the stanza at line 1\n",
+      }
+  })
+}
+
+test "a stanza that's left bare is reported, and the exit code is 1" with scenarios {
+  input = "{first_verse}\nHey\nHo\n"
+  with_tool(() => {
+    expect run_command("", input: input) == CommandResult {
+      exit_code: 1,
+      stdout: input,
+      stderr: "line 4: left bare: this stanza resembles no marked section\n",
+    }
+  })
+}
+
 test "input that can't be read" with scenarios {
   with_tool(() => {
     expect run_command("x")

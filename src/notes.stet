@@ -1,0 +1,33 @@
+// What the command tells its user, besides the sheet.
+import ./stanzas { Stanza }
+
+pub data Section { name: Text?, line: Size }
+
+pub fn Section.new(stanza: Stanza) -> Section {
+  Section { name: stanza.label?.name, line: stanza.lines[0].line }
+}
+
+fn Section.as_subject(self) -> Text { @name else "this stanza" }
+
+fn Section.as_model(self) -> Text { "{@name else "the stanza"} at line {@line + 1}" }
+
+pub type Finding = copied(stanza: Section, model: Section) | unmatched(stanza: Section)
+
+// Says whether something was left without the chords that it may need.
+pub fn Finding.is_unfinished(self) -> Bool {
+  match self {
+    :unmatched(_) => true
+    :copied(_, _) => false
+  }
+}
+
+fn Finding.text(self) -> Text {
+  match self {
+    :copied(stanza, model) => "{stanza.as_subject()} takes its chords from {model.as_model()}"
+    :unmatched(stanza) => "left bare: {stanza.as_subject()} resembles no marked section"
+  }
+}
+
+pub data Note { line: Size, finding: Finding }
+
+pub fn Note.text(self) -> Text { "line {@line + 1}: {@finding.text()}" }

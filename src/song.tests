@@ -1,0 +1,88 @@
+// Traditional songs, with every verse chorded by hand as it's sung.
+const songs: [(Str, Str)] = embed "../test/songs/"
+
+fn without_chords(text: Str) -> Text {
+  text.split('[').map(part => part.cut(']').1 else part).join("")
+}
+
+// Returns the lines that come out differently when only the first verse is marked.
+fn differences(sung: Str) -> List<Text> {
+  (first, some(rest)) = sung.cut_text("\n\n") else panic("a song has two verses")
+  text = complete("{first}\n\n{without_chords(rest)}").sheet.text()
+  expected = sung.lines()
+  var found = List<Text>()
+  for at, line in text.lines() {
+    if line != expected[at] { found.push(line) }
+  }
+
+  found
+}
+
+// The words alone don't settle these lines, which are 8 of the 90.
+test "traditional songs come out as they're sung, but for these lines" {
+  expect songs.flat_map(((_, sung)) => differences(sung)) == [
+    "That [D]I would not exchange my [G]home on the range",
+    "My [Am]mother [C]was a [D]tai[F]lor",
+    "Oh [Am]mother, [C]tell your [D]chil[F]dren",
+    "[Am]Not to do [C]what I have [E]done",
+    "[F]Heavenly hosts [C]sing Alleluia",
+    "I [G]see by [D]your outfit [G]that you are a [D]cowboy",
+    "A ship there is, [G]and she [C]sails the [G]sea",
+    "Thinking [Em]it was a trusty [D]tree",
+  ]
+}
+
+const verse = "A[G]mazing grace, how [C]sweet the [G]sound\nThat saved a wretch like [D]me\n"
+const next_verse = "Through [G]many dangers, [C]toils and [G]snares\nI have already [D]come\n"
+
+const chorus =
+  "[F]Roll along, roll along, [Am]roll along the river\n[F]Carry me away to the [E]deep blue sea\n"
+
+// This has the verse's rhythm, and other chords.
+const like_verse = "The [Em]river runs be[Am]neath the hill\nAnd [B7]carries me away\n"
+
+fn expect_completed(marked: Str, sung: Str) {
+  expect complete("{marked}\n{without_chords(sung)}").sheet.text() == "{marked}\n{sung}"
+}
+
+fn expect_unchanged(source: Str, notes: [Text]) {
+  outcome = complete(source)
+  expect outcome.sheet.text() == source
+  expect outcome.notes.map(note => note.text()) == notes
+}
+
+test "each stanza follows the section that it resembles" {
+  expect_completed("{verse}\n{chorus}", "{next_verse}\n{chorus}")
+  expect_completed("{chorus}\n{verse}", "{next_verse}\n{chorus}")
+}
+
+test "a model may come later" {
+  expect complete("{without_chords(next_verse)}\n{verse}").sheet.text() == "{next_verse}\n{verse}"
+}
+
+test "words and labels choose between sections with one rhythm" {
+  expect_completed("{verse}\n{like_verse}", like_verse)
+  expect_completed("Chorus\n{like_verse}\n{verse}", next_verse)
+  expect_completed("Bridge\n{like_verse}\nChorus\n{verse}", "Chorus\n{next_verse}")
+}
+
+test "a stanza with another label only follows a section whose words it repeats" {
+  expect_completed("Chorus\n{chorus}", "Outro\n{chorus}")
+  expect_unchanged("Verse\n{verse}\nBridge\n{without_chords(next_verse)}", [
+    "line 6: left bare: Bridge resembles no marked section",
+  ])
+}
+
+test "a stanza with another rhythm is left bare" {
+  expect_unchanged("{verse}\n{without_chords(chorus)}", [
+    "line 4: left bare: this stanza resembles no marked section",
+  ])
+  expect_unchanged("Verse 1\n{verse}\nVerse 2\nHey\nHo", [
+    "line 6: left bare: Verse 2 resembles no marked section",
+  ])
+}
+
+test "a sheet with no chords, and one with no lyrics" {
+  expect_unchanged("la\nla\n", ["line 1: left bare: this stanza resembles no marked section"])
+  expect_unchanged(each("", "\n", "[G] [C]"), [])
+}
