@@ -11,12 +11,15 @@ fn Section.as_subject(self) -> Text { @name else "this stanza" }
 
 fn Section.as_model(self) -> Text { "{@name else "the stanza"} at line {@line + 1}" }
 
-pub type Finding = copied(stanza: Section, model: Section) | unmatched(stanza: Section)
+pub type Finding =
+  | copied(stanza: Section, model: Section)
+  | unmatched(stanza: Section)
+  | spare_line(model: Section)
 
 // Says whether something was left without the chords that it may need.
 pub fn Finding.is_unfinished(self) -> Bool {
   match self {
-    :unmatched(_) => true
+    :unmatched(_) | :spare_line(_) => true
     :copied(_, _) => false
   }
 }
@@ -25,6 +28,7 @@ fn Finding.text(self) -> Text {
   match self {
     :copied(stanza, model) => "{stanza.as_subject()} takes its chords from {model.as_model()}"
     :unmatched(stanza) => "left bare: {stanza.as_subject()} resembles no marked section"
+    :spare_line(model) => "left bare: {model.as_model()} has no line to match this one"
   }
 }
 

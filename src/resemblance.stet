@@ -1,8 +1,6 @@
 // Decides whether a stanza is sung to the same tune as a marked section.
-import ./alignment
 import ./labels { Role }
-import ./meter
-import ./phrase { Phrase }
+import ./pairing
 import ./stanzas { Stanza }
 
 // A distance is the cost of an alignment for each hundred syllables. The verses of one song in
@@ -10,24 +8,15 @@ import ./stanzas { Stanza }
 const greatest_distance = 70
 const greatest_distance_with_same_label = 110
 
+// This is added if the two have different numbers of lines.
+const other_length_distance = 15
+
 // A stanza that shares this percentage of its words is a repeat, whatever its rhythm or label.
 const repeat_share = 70
 
 pub data Likeness {
   model_lines: List<Size?>,  // the model's line for each of the stanza's
   score: Int,                // the lower, the more alike
-}
-
-fn rhythm_cost(model: Phrase, target: Phrase) -> Int {
-  alignment.best(
-    model.syllables.size,
-    target.syllables.size,
-    step => meter.cost(model.syllables, target.syllables, step),
-  ).cost
-}
-
-fn shared_syllables(model: Phrase, target: Phrase) -> Int {
-  target.syllables.count(theirs => model.syllables.any(ours => ours.word == theirs.word))
 }
 
 type Kinship =
@@ -51,30 +40,39 @@ table penalty(kinship: Kinship) -> Int {
   :unlikely or :different_label => 35
 }
 
-fn resembles(kinship: Kinship, distance: Int, share: Int) -> Bool {
-  share >= repeat_share or match kinship {
-    :same_label => distance <= greatest_distance_with_same_label
-    :possible | :unlikely => distance <= greatest_distance
-    :different_label => false
-  }
+// With neither a label nor repeated words to go by, a few lines of any stanza would match.
+fn is_similar_length(model_size: Size, target_size: Size) -> Bool {
+  pairing.is_multiple(model_size, target_size)
+    or (model_size - target_size).abs() == 1 and min(model_size, target_size) >= 3
 }
 
 // Returns none if the stanza doesn't resemble the model.
 pub fn compare(model: Stanza, target: Stanza) -> Likeness? {
-  if model.lines.size != target.lines.size { return none }
-  model_lines = List<Size?>.filled_by(target.lines.size, at => some(at))
-
-  var cost = 0, compared = 0, shared = 0
+  model_lines = pairing.model_lines(model.lines, target.lines)
+  var cost = 0, compared = 0, shared = 0, shareable = 0
   for at, line in target.lines {
-    paired = model.lines[model_lines[at] else continue]
-    cost += rhythm_cost(paired, line)
-    compared += paired.syllables.size + line.syllables.size
-    shared += shared_syllables(paired, line)
+    if model_lines[at] is some(index) {
+      paired = model.lines[index]
+      cost += pairing.rhythm_cost(paired, line)
+      compared += paired.syllables.size + line.syllables.size
+      shared += pairing.shared_syllables(paired, line)
+      shareable += max(paired.syllables.size, line.syllables.size)
+    } else {
+      shareable += line.syllables.size
+    }
   }
 
   distance = 100 * cost / compared
-  share = 100 * shared / target.lines.sum(line => line.syllables.size)
+    + if model.lines.size == target.lines.size { 0 } else { other_length_distance }
+  share = 100 * shared / shareable
   kin = kinship(model.label?.role, target.label?.role)
-  if not resembles(kin, distance, share) { return none }
+  resembles = share >= repeat_share or match kin {
+    :same_label => distance <= greatest_distance_with_same_label
+    :possible | :unlikely =>
+      distance <= greatest_distance and is_similar_length(model.lines.size, target.lines.size)
+    :different_label => false
+  }
+
+  if not resembles { return none }
   Likeness { model_lines, score: distance + penalty(kin) - share }
 }

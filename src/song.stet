@@ -31,7 +31,12 @@ fn Outcome.note(edit self, line: Size, take finding: Finding) {
 fn Outcome.fill(edit self, stanza: Stanza, chosen: Candidate) {
   @note(stanza.lines[0].line, :copied(Section(stanza), Section(chosen.model)))
   for at, target in stanza.lines {
-    model = chosen.model.lines[chosen.likeness.model_lines[at] else continue]
+    index = chosen.likeness.model_lines[at] else {
+      @note(target.line, :spare_line(Section(chosen.model)))
+      continue
+    }
+
+    model = chosen.model.lines[index]
     _ = @sheet.copy_chords(model.line, target.line, placement.columns(model, target))
   }
 }

@@ -86,3 +86,35 @@ test "a sheet with no chords, and one with no lyrics" {
   expect_unchanged("la\nla\n", ["line 1: left bare: this stanza resembles no marked section"])
   expect_unchanged(each("", "\n", "[G] [C]"), [])
 }
+
+const long_verse =
+  "{verse}I [G]once was lost, but [Em]now am [G]found\nWas blind, but [D]now I [G]see\n"
+
+const third_line = "'Tis [G]grace hath brought me [Em]safe thus [G]far\n"
+const fourth_line = "And grace will [D]lead me [G]home\n"
+
+test "a stanza of twice the length goes through the tune twice" {
+  expect_completed(verse, "{next_verse}{next_verse}")
+}
+
+test "a stanza that lacks a line, or repeats its last" {
+  expect_completed(long_verse, "{next_verse}{third_line}")
+  expect_completed(long_verse, "{next_verse}{third_line}{fourth_line}{fourth_line}")
+}
+
+test "half a stanza needs a label or repeated words" {
+  expect_completed("Verse 1\n{long_verse}", "Verse 2\n{next_verse}")
+  expect_completed(long_verse, long_verse.trim_prefix(verse))
+  expect_unchanged("{long_verse}\n{without_chords(next_verse)}\nGrace\n", [
+    "line 6: left bare: this stanza resembles no marked section",
+    "line 9: left bare: this stanza resembles no marked section",
+  ])
+}
+
+test "a line that the model has no place for is left bare" {
+  sung = "{next_verse}Hey\n{third_line}{fourth_line}"
+  expect_completed(long_verse, sung)
+  expect complete("{long_verse}\n{without_chords(sung)}").notes
+    .map(note => note.text())
+    .has("line 8: left bare: the stanza at line 1 has no line to match this one")
+}
