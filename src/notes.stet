@@ -15,12 +15,14 @@ pub type Finding =
   | copied(stanza: Section, model: Section)
   | unmatched(stanza: Section)
   | spare_line(model: Section)
+  | conflict(model_line: Size, chords: List<Text>)
+  | kept(stanza: Section, model: Section)
 
 // Says whether something was left without the chords that it may need.
 pub fn Finding.is_unfinished(self) -> Bool {
   match self {
-    :unmatched(_) | :spare_line(_) => true
-    :copied(_, _) => false
+    :unmatched(_) | :spare_line(_) | :conflict(_, _) => true
+    :copied(_, _) | :kept(_, _) => false
   }
 }
 
@@ -29,6 +31,13 @@ fn Finding.text(self) -> Text {
     :copied(stanza, model) => "{stanza.as_subject()} takes its chords from {model.as_model()}"
     :unmatched(stanza) => "left bare: {stanza.as_subject()} resembles no marked section"
     :spare_line(model) => "left bare: {model.as_model()} has no line to match this one"
+    :conflict(line, chords) => {
+      wanted = if chords.is_empty() { "none" } else { chords.join(" ") }
+      "left as written: its chords don't fit line {line + 1}, which has {wanted}"
+    }
+    :kept(stanza, model) =>
+      "listen: {stanza.as_subject()} lacks some chords of {model.as_model()}, "
+        + "but has enough of its own to be left as written"
   }
 }
 

@@ -1,4 +1,5 @@
 // Completes a whole sheet: chooses each stanza's model, and copies the chords line by line.
+import ./drafts
 import ./notes { Finding, Note, Section }
 import ./placement
 import ./resemblance { Likeness }
@@ -37,8 +38,28 @@ fn Outcome.fill(edit self, stanza: Stanza, chosen: Candidate) {
     }
 
     model = chosen.model.lines[index]
-    _ = @sheet.copy_chords(model.line, target.line, placement.columns(model, target))
+    if not @sheet.copy_chords(model.line, target.line, placement.columns(model, target)) {
+      @note(target.line, :conflict(model.line, model.chords.map(chord => chord.text)))
+    }
   }
+}
+
+// Completes a stanza that has chords if it's a draft of an earlier section, and says whether it
+// was.
+fn Outcome.fill_if_draft(edit self, stanza: Stanza, models: [Stanza]) -> Bool {
+  found = candidates(models, stanza)
+  verdicts = found.map(each => drafts.judge(each.model, stanza, each.likeness.model_lines))
+  if verdicts.has(:same) { return false }
+  if verdicts.find(:draft) is some(at) {
+    @fill(stanza, found[at])
+    return true
+  }
+
+  if verdicts.find(:unclear) is some(at) {
+    @note(stanza.lines[0].line, :kept(Section(stanza), Section(found[at].model)))
+  }
+
+  false
 }
 
 pub fn complete(source: Str) -> Outcome {
@@ -47,7 +68,15 @@ pub fn complete(source: Str) -> Outcome {
 
   var outcome = Outcome { sheet: Sheet(source), notes: [] }
   all = stanzas.of_sheet(outcome.sheet)
-  models = all.filter(stanza => stanza.chord_count() > 0)
+
+  // Only the writer's own sections are models, so one guess is never built on another.
+  var models = List<Stanza>()
+  for stanza in all {
+    if stanza.chord_count() > 0 and not outcome.fill_if_draft(stanza, models) {
+      models.push(stanza)
+    }
+  }
+
   for stanza in all {
     if stanza.chord_count() > 0 { continue }
     if candidates(models, stanza).first() is some(chosen) {
@@ -57,5 +86,6 @@ pub fn complete(source: Str) -> Outcome {
     }
   }
 
+  outcome.notes.sort_by(note => note.line)
   outcome
 }

@@ -118,3 +118,43 @@ test "a line that the model has no place for is left bare" {
     .map(note => note.text())
     .has("line 8: left bare: the stanza at line 1 has no line to match this one")
 }
+
+test "a stanza with a few chords gets the rest, and isn't a model" {
+  draft = each(
+    "Through many dangers, [C]toils and snares\nI have already come\n",
+    "Through [G]many dangers, toils and snares\nI have already [D]come\n",
+  )
+  outcome = complete("{verse}\n{draft}\n{without_chords(next_verse)}")
+  expect outcome.sheet.text() == "{verse}\n{next_verse}\n{next_verse}"
+  expect outcome.notes
+    .map(note => note.text())
+    .has("line 7: this stanza takes its chords from the stanza at line 1")
+}
+
+test "a line with a chord that its model lacks is left as written" {
+  own = "Through many dangers, [Am]toils and snares\n"
+  rest = "I have already [D]come\n{third_line}{fourth_line}"
+  outcome = complete("{long_verse}\n{own}{without_chords(rest)}")
+  expect outcome.sheet.text() == "{long_verse}\n{own}{rest}"
+  expect outcome.notes
+    .map(note => note.text())
+    .has("line 6: left as written: its chords don't fit line 1, which has [G] [C] [G]")
+}
+
+test "a finished section is left alone, even if it resembles another" {
+  expect_unchanged("{verse}\n{each(next_verse, like_verse)}", [])
+  own = each(
+    next_verse.replace("[C]", ""),
+    "The [Em]river runs beneath the hill\nAnd carries me away\n",
+  )
+  expect_unchanged("{verse}\n{own}", [
+    "line 4: listen: this stanza lacks some chords of the stanza at line 1, "
+      + "but has enough of its own to be left as written",
+  ])
+}
+
+test "a line on which the model holds its chord stays bare" {
+  held = verse.replace("[D]", "")
+  expect_completed(held, next_verse.replace("[D]", ""))
+  expect_unchanged("{held}\n{next_verse.replace("[D]", "")}", [])
+}

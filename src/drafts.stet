@@ -1,0 +1,38 @@
+// Tells a stanza that's waiting for the rest of its chords from a section that has its own.
+import ./merging
+import ./phrase { Phrase }
+import ./stanzas { Stanza }
+
+pub type Verdict =
+  | same      // it has the model's chords already
+  | draft     // it has a few of them, and should get the rest
+  | unclear   // it lacks some, but may well be meant that way
+  | distinct  // it has other chords
+
+fn fits(model: Phrase, target: Phrase) -> Bool {
+  merging.fits(
+    target.chords.map(chord => chord.text[..]),
+    model.chords.map(chord => chord.text[..]),
+  )
+}
+
+pub fn judge(model: Stanza, stanza: Stanza, model_lines: [Size?]) -> Verdict {
+  var bare_lines = 0, conflicts = 0, placed = 0, wanted = 0
+  for at, line in stanza.lines {
+    paired = model.lines[model_lines[at] else continue]
+    if line.chords.is_empty() and not paired.chords.is_empty() { bare_lines += 1 }
+    if not fits(paired, line) { conflicts += 1 }
+    placed += line.chords.size
+    wanted += paired.chords.size
+  }
+
+  if bare_lines > 0 {
+    return if conflicts < bare_lines { :draft } else { :unclear }
+  }
+
+  if conflicts > 0 { return :distinct }
+  if placed == wanted { return :same }
+
+  // In a song of three chords, a finished chorus can easily have just some of the verse's.
+  if 2 * placed <= wanted { :draft } else { :unclear }
+}
