@@ -26,6 +26,8 @@ pub fn fits(placed: [Str], wanted: [Str]) -> Bool {
   found == placed.size
 }
 
+spec fn has_ending(line: [Piece]) -> Bool { line.size > 0 and line[line.size - 1].kind == :ending }
+
 // Puts each wanted chord at its column, or as near as the order and the line's own chords allow.
 // Returns none if the line has chords that aren't among those wanted, or are in another order.
 pub fn merge(line: [Piece], wanted: [Str], columns: [Size]) -> List<Piece>? {
@@ -35,6 +37,9 @@ pub fn merge(line: [Piece], wanted: [Str], columns: [Size]) -> List<Piece>? {
   claim (result is not none) == is_part_of(chords_in(line), wanted)
   claim if result is some(merged) { chords_in(merged) == wanted }
   claim if result is some(merged) { written(merged) == written(line) }
+
+  // No chord spills onto the next line.
+  claim if result is some(merged) and has_ending(line) { merged.last() == line.last() }
 
   placed = pieces.chords(line)
   if not fits(placed, wanted) { return none }
@@ -46,18 +51,20 @@ pub fn merge(line: [Piece], wanted: [Str], columns: [Size]) -> List<Piece>? {
     invariant is_part_of(placed[next_placed..], wanted[next_wanted..])
     invariant chords_in(merged) == wanted[..next_wanted]
     invariant written(merged) == written(line[..done])
+    invariant if done == line.size and has_ending(line) {
+      next_wanted == wanted.size and merged.last() == line.last()
+    }
 
     is_at_chord = done < line.size and line[done].is_chord()
+    is_at_end = done == line.size or done == line.size - 1 and line[done].kind == :ending
+    is_due = next_wanted < wanted.size
+      and (is_at_end or line[done].kind == :character and columns[next_wanted] <= column)
     if is_at_chord and line[done].text == wanted[next_wanted] {
       merged.push(line[done])
       done += 1
       next_wanted += 1
       next_placed += 1
-    } else if is_at_chord
-        or done == line.size
-        or (next_wanted < wanted.size
-          and columns[next_wanted] <= column
-          and fits(placed[next_placed..], wanted[next_wanted + 1..])) {
+    } else if is_at_chord or is_due and fits(placed[next_placed..], wanted[next_wanted + 1..]) {
       merged.push(Piece { kind: :added, text: wanted[next_wanted] })
       next_wanted += 1
     } else {

@@ -21,3 +21,8 @@ test "the writer's chords stay, and the others make way" {
 test "chords that the model lacks are refused" {
   expect merged(each("a[D]b", "[C]a[C]b", "[C]a[G]b[G]c"), [0, 1, 2]) is none
 }
+
+test "a chord goes after an aside, and never past the line's ending" {
+  ending = each("\n", "\r\n")
+  expect merged("[Verse]ab{ending}", [0, 3, 4]) == "[Verse][G]ab[C][G]{ending}"
+}

@@ -2,9 +2,10 @@
 import ./chord_names
 
 pub type Kind =
-  | character  // one character of the lyrics, or of the line's ending
+  | character  // one character of the lyrics
   | chord      // a chord that the writer placed
   | added      // a chord that was copied from another line
+  | ending     // LF or CR LF
   | aside      // anything else in brackets
 
 // The text of a chord or an aside includes its brackets.
@@ -31,6 +32,7 @@ pub fn chords(pieces: [Piece]) -> List<Str> {
 fn first_piece(text: Str) -> (Kind, Size) {
   require not text.is_empty()
 
+  if text == "\n" or text == "\r\n" { return (:ending, text.size) }
   if text[0] == '[' and text[1..].find_in(ascii_set("[]")) is some(size) and text[size + 1] == ']' {
     return (if chord_names.is_chord(text[1..size + 1]) { :chord } else { :aside }, size + 2)
   }

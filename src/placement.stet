@@ -82,7 +82,7 @@ fn step_cost(model: Side, target: Side, step: Step) -> Int {
 
 // A chord whose syllable has no partner goes on the next one, if no other chord is waiting for it.
 fn column_in_gap(model: Side, target: Phrase, partners: [Size?], syllable: Size) -> Size {
-  next = if partners[..syllable].last_where(partner => partner is not none) is some(some(j)) {
+  next: Size = if partners[..syllable].last_where(partner => partner is not none) is some(some(j)) {
     j + 1
   } else {
     0

@@ -158,3 +158,7 @@ test "a line on which the model holds its chord stays bare" {
   expect_completed(held, next_verse.replace("[D]", ""))
   expect_unchanged("{held}\n{next_verse.replace("[D]", "")}", [])
 }
+
+test "a chord after a space at the end of a repeated line stays on its line" {
+  expect complete("[G]la la [D]\n\nla la\n").sheet.text() == "[G]la la [D]\n\n[G]la la[D]\n"
+}
