@@ -4,7 +4,7 @@ import ./stress { Stress }
 import ./syllables { Syllable }
 
 // No tune has room for more extra syllables than this before its first beat.
-const longest_pickup = 3
+pub const longest_pickup = 3
 
 // The cost of singing one syllable in the other's place.
 pub table clash(model: Stress, target: Stress) -> Int {

@@ -1,4 +1,5 @@
 // What the command tells its user, besides the sheet.
+import ./placement { Doubt }
 import ./stanzas { Stanza }
 
 pub data Section { name: Text?, line: Size }
@@ -17,17 +18,31 @@ pub type Finding =
   | spare_line(model: Section)
   | conflict(model_line: Size, chords: List<Text>)
   | kept(stanza: Section, model: Section)
+  | doubt(Doubt)
+  | displaced(chord: Text)
 
 // Says whether something was left without the chords that it may need.
 pub fn Finding.is_unfinished(self) -> Bool {
   match self {
     :unmatched(_) | :spare_line(_) | :conflict(_, _) => true
-    :copied(_, _) | :kept(_, _) => false
+    :copied(_, _) | :kept(_, _) | :doubt(_) | :displaced(_) => false
+  }
+}
+
+fn describe(doubt: Doubt) -> Text {
+  match doubt {
+    :no_syllable(chord) => "{chord} has no syllable of its own in this line"
+    :unstressed(chord, syllable) => "{chord} is on {syllable}, which isn't stressed"
+    :toss_up(chord, syllable, other) => "{chord} is on {syllable}, but could go on {other}"
+    :other_length(ours, theirs) =>
+      "this line has {ours.with_noun("syllable", "syllables")}, and its model has {theirs}"
   }
 }
 
 fn Finding.text(self) -> Text {
   match self {
+    :doubt(doubt) => "listen: {describe(doubt)}"
+    :displaced(chord) => "listen: {chord} was moved to keep the chords in order"
     :copied(stanza, model) => "{stanza.as_subject()} takes its chords from {model.as_model()}"
     :unmatched(stanza) => "left bare: {stanza.as_subject()} resembles no marked section"
     :spare_line(model) => "left bare: {model.as_model()} has no line to match this one"

@@ -16,6 +16,19 @@ pub data Phrase {
   chords: List<Chord>,
 }
 
+fn Phrase.spelling(self, first: Size, last: Size) -> Text {
+  @lyrics[@syllables[first].start..@syllables[last].end].map(c => "{c}").join("")
+}
+
+// Names a syllable for the reader, as in `"grace"` or `"ma" of "Amazing"`.
+pub fn Phrase.quote(self, at: Size) -> Text {
+  first = at - @syllables[at].index
+  var last = at
+  while last + 1 < @syllables.size and @syllables[last + 1].index > 0 { last += 1 }
+  word = "\"{@spelling(first, last)}\""
+  if first == last { word } else { "\"{@spelling(at, at)}\" of {word}" }
+}
+
 // Returns the syllable that a chord at this column belongs to. `previous` is the chord before's.
 fn anchor(lyrics: [Char], sung: [Syllable], column: Size, previous: Size?) -> (Size, Timing) {
   require not sung.is_empty()

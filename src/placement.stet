@@ -1,15 +1,46 @@
 // Chooses where a model line's chords go on another line.
-import ./alignment { Step }
+import ./alignment { Rival, Step }
 import ./meter
 import ./phrase { Chord, Phrase }
 import ./stress { Stress }
 import ./syllables { Syllable }
 
+// Small words such as "I" turn up anywhere, so finding one in both lines means less.
 const same_word_bonus = 3
+const same_small_word_bonus = 1
 const lost_chord_cost = 4
 
 // This outweighs any rhythm, so that the rest of the line is fitted around the writer's chords.
 const fixed_chord_bonus = 1000
+
+// A choice is a toss-up if another costs no more than this much extra.
+const toss_up_margin = 2
+
+// A reason to listen to a line. Syllables are quoted for the reader.
+pub type Doubt =
+  | no_syllable(chord: Text)
+  | unstressed(chord: Text, syllable: Text)
+  | toss_up(chord: Text, syllable: Text, other: Text)
+  | other_length(syllables: Size, model_syllables: Size)
+
+pub data Placement {
+  columns: List<Size>,  // of the target, for each of the model's chords
+  doubts: List<Doubt>,
+}
+
+// Returns the added chords that didn't get their columns, given the line before and after.
+pub fn Placement.displaced(self, before: Phrase, after: Phrase) -> List<Text> {
+  var found = List<Text>()
+  for at, chord in after.chords {
+    if before.chords.any(own => own.text == chord.text and own.column == chord.column) { continue }
+
+    // Every column past the last word means the same.
+    end = after.lyrics.size
+    if min(chord.column, end) != min(@columns[at], end) { found.push(chord.text) }
+  }
+
+  found
+}
 
 // The further cost of moving a chord from one syllable to another. A chord that the model has on a
 // weak syllable is off the beat, so it's content anywhere.
@@ -53,6 +84,10 @@ fn Side.has_chord_on(self, syllable: Size) -> Bool {
   @chords[syllable].any(chord => chord.timing == :on)
 }
 
+fn Side.is_pickup(self, syllable: Size) -> Bool {
+  @syllables[syllable].stress is not :strong | :marked
+}
+
 fn Side.fixed_chord(self, syllable: Size, wanted: Chord) -> read Chord? {
   @chords[syllable].first_where(chord => chord.text == wanted.text)
 }
@@ -63,7 +98,14 @@ fn step_cost(model: Side, target: Side, step: Step) -> Int {
     :pair(i, j) => {
       ours = model.syllables[i]
       theirs = target.syllables[j]
-      if ours.word == theirs.word and ours.index == theirs.index { cost -= same_word_bonus }
+      if ours.word == theirs.word and ours.index == theirs.index {
+        cost -= if theirs.stress is :weak | :light {
+          same_small_word_bonus
+        } else {
+          same_word_bonus
+        }
+      }
+
       if model.has_chord_on(i) { cost += chord_cost(ours.stress, theirs.stress) }
       if model.chords[i].any(chord => target.fixed_chord(j, chord) is not none) {
         cost -= fixed_chord_bonus
@@ -71,7 +113,7 @@ fn step_cost(model: Side, target: Side, step: Step) -> Int {
     }
     :skip_model(i, j) => {
       // A chord on a pickup that this line lacks simply opens the line.
-      is_pickup = j == 0 and model.syllables[i].stress is not :strong | :marked
+      is_pickup = j == 0 and model.is_pickup(i)
       if model.has_chord_on(i) and not is_pickup { cost += lost_chord_cost }
     }
     :skip_target(_, _) => {}
@@ -102,15 +144,53 @@ fn column_for(chord: Chord, model: Side, target: Side, partners: [Size?]) -> Siz
   if chord.timing == :on { syllable.start } else { syllable.end }
 }
 
-// Returns a column of the target for each of the model's chords.
-pub fn columns(model_phrase: Phrase, target_phrase: Phrase) -> List<Size> {
-  if model_phrase.lyrics == target_phrase.lyrics and target_phrase.chords.is_empty() {
-    return model_phrase.chords.map(chord => chord.column)
+fn doubt_about(chord: Chord, model: Side, target: Side, partner: Size?, rival: Rival?) -> Doubt? {
+  if partner is some(j) and target.fixed_chord(j, chord) is not none { return none }
+  if chord.timing == :closing { return none }
+  j = partner else return :no_syllable(chord.text)
+  if chord.timing == :on
+      and model.syllables[chord.syllable].stress is :strong | :marked
+      and target.syllables[j].stress is :swallowed | :weak {
+    return :unstressed(chord.text, target.phrase.quote(j))
+  }
+
+  other = try rival
+  if other.extra_cost > toss_up_margin { return none }
+  :toss_up(chord.text, target.phrase.quote(j), target.phrase.quote(other.target))
+}
+
+// Says whether the chord is on a pickup that the target lacks, and has the first syllable to
+// itself.
+fn simply_opens(chord: Chord, model: Side, partners: [Size?]) -> Bool {
+  first = partners.find(0) else return false
+  chord.syllable < first
+    and model.is_pickup(chord.syllable)
+    and model.chords[..=first].sum(chords => chords.size) == 1
+}
+
+pub fn place(model_phrase: Phrase, target_phrase: Phrase) -> Placement {
+  if model_phrase.chords.is_empty()
+      or model_phrase.lyrics == target_phrase.lyrics and target_phrase.chords.is_empty() {
+    return Placement { columns: model_phrase.chords.map(chord => chord.column), doubts: [] }
   }
 
   model = Side(model_phrase)
   target = Side(target_phrase)
-  chosen =
-    alignment.best(model.chords.size, target.chords.size, step => step_cost(model, target, step))
-  model_phrase.chords.map(chord => column_for(chord, model, target, chosen.partners))
+  (model_size, target_size) = (model.syllables.size, target.syllables.size)
+  chosen = alignment.best(model_size, target_size, step => step_cost(model, target, step))
+  rivals = alignment.rivals(chosen, target_size, step => step_cost(model, target, step))
+
+  var doubts = model_phrase.chords.filter_map(chord => {
+    if simply_opens(chord, model, chosen.partners) { return none }
+    doubt_about(chord, model, target, chosen.partners[chord.syllable], rivals[chord.syllable])
+  })
+
+  if (model_size - target_size).abs() > meter.longest_pickup {
+    doubts.push(:other_length(target_size, model_size))
+  }
+
+  Placement {
+    columns: model_phrase.chords.map(chord => column_for(chord, model, target, chosen.partners)),
+    doubts,
+  }
 }

@@ -7,7 +7,7 @@ fn sung(text: Str) -> Phrase {
 }
 
 fn chorded(model: Str, target: Str) -> Text {
-  wished = columns(sung(model), sung(target))
+  wished = place(sung(model), sung(target)).columns
   merged =
     merging.merge(pieces.cut(target), pieces.chords(pieces.cut(model)), wished) else panic("no fit")
   merged.map(piece => piece.text).join("")

@@ -1,6 +1,7 @@
 // Completes a whole sheet: chooses each stanza's model, and copies the chords line by line.
 import ./drafts
 import ./notes { Finding, Note, Section }
+import ./phrase { Phrase }
 import ./placement
 import ./resemblance { Likeness }
 import ./sheet { Sheet }
@@ -29,6 +30,21 @@ fn Outcome.note(edit self, line: Size, take finding: Finding) {
   @notes.push(Note { line, finding })
 }
 
+fn Outcome.fill_line(edit self, model: Phrase, target: Phrase) {
+  wished = placement.place(model, target)
+  if not @sheet.copy_chords(model.line, target.line, wished.columns) {
+    @note(target.line, :conflict(model.line, model.chords.map(chord => chord.text)))
+    return
+  }
+
+  if target.chords.size == model.chords.size { return }
+  for doubt in wished.doubts { @note(target.line, :doubt(doubt)) }
+
+  filled =
+    phrase.read(target.line, @sheet.lines[target.line]) else panic("the lyrics are still there")
+  for chord in wished.displaced(target, filled) { @note(target.line, :displaced(chord)) }
+}
+
 fn Outcome.fill(edit self, stanza: Stanza, chosen: Candidate) {
   @note(stanza.lines[0].line, :copied(Section(stanza), Section(chosen.model)))
   for at, target in stanza.lines {
@@ -37,10 +53,7 @@ fn Outcome.fill(edit self, stanza: Stanza, chosen: Candidate) {
       continue
     }
 
-    model = chosen.model.lines[index]
-    if not @sheet.copy_chords(model.line, target.line, placement.columns(model, target)) {
-      @note(target.line, :conflict(model.line, model.chords.map(chord => chord.text)))
-    }
+    @fill_line(chosen.model.lines[index], target)
   }
 }
 

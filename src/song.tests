@@ -162,3 +162,45 @@ test "a line on which the model holds its chord stays bare" {
 test "a chord after a space at the end of a repeated line stays on its line" {
   expect complete("[G]la la [D]\n\nla la\n").sheet.text() == "[G]la la [D]\n\n[G]la la[D]\n"
 }
+
+fn doubts(model: Str, target: Str) -> List<Text> {
+  notes = complete("Verse 1\n{model}\n\nVerse 2\n{target}").notes
+  expect notes[0].finding is :copied(_, _)
+  notes[1..].map(note => note.text().trim_prefix("line 5: listen: "))
+}
+
+test "placements that deserve a listen" {
+  model = "A[G]mazing grace, how [C]sweet the [G]sound"
+  expect doubts(model, "Through many dangers, toils and snares") == []
+  expect doubts("[G]Amazing grace, how [C]sweet the [G]sound", "Morning sun is shining bright")
+    == []
+  expect doubts(model, "The river runs into the sea")
+    == ["[C] is on \"to\" of \"into\", which isn't stressed"]
+  expect doubts("I [C]walk a[G]lone", "And you and I go home")
+    == ["[C] is on \"go\", but could go on \"I\""]
+  expect doubts("[G]Morning [C]sun is [D]bright", "Evening sky is [C]clear")
+    == ["[D] has no syllable of its own in this line"]
+  expect doubts(model, "And in the misty morning light we travel far")
+    .has("this line has 12 syllables, and its model has 8")
+  expect doubts("[G][C]Love is [D]here", "Sp[G]ring is near")
+    .has("[C] was moved to keep the chords in order")
+}
+
+test "in the traditional songs, each line with a chord on the wrong word is pointed out" {
+  var pointed_out = 0
+  for (_, sung) in songs {
+    (first, some(rest)) = sung.cut_text("\n\n") else panic("a song has two verses")
+    outcome = complete("{first}\n\n{without_chords(rest)}")
+    text = outcome.sheet.text()
+    for at, line in text.lines() {
+      is_doubted = outcome.notes.any(note => note.line == at and note.finding is :doubt(_))
+      if is_doubted { pointed_out += 1 }
+      expect is_doubted or chords_by_word(line) == chords_by_word(sung.lines()[at])
+    }
+  }
+
+  // Pointing out everything would be no help.
+  expect pointed_out <= 20
+}
+
+fn chords_by_word(line: Str) -> List<Int> { line.words().map(word => word.count("[")) }
