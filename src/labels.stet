@@ -92,7 +92,7 @@ fn read_prefix(text: Str) -> (Label, Str)? {
 }
 
 // Reads a label at the start of a line, as in "[Verse 2: Ann]" or "[Chorus] Sing along".
-fn read_bracketed(text: Str) -> Label? {
+pub fn read_bracketed(text: Str) -> Label? {
   (inside, some(_)) = (try text.strip_prefix("[")).cut(']') else return none
   read_label(inside.cut(':').0)
 }

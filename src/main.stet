@@ -1,11 +1,13 @@
 // chords [FILE]
 import cli
 import io
+import ./scansion
 import ./song
 
 // Copies the chords of a song's marked sections onto its bare stanzas.
 data Options {
   file: cli.FileOrDash?,  // lyrics with [G]bracketed chords, or else standard input
+  syllables: Bool,  // only show how each line is heard: ^ stressed, + can take a beat, ~ swallowed
 }
 
 Options is cli.Cli { file as "FILE" }
@@ -19,15 +21,23 @@ fn read_input(file: cli.FileOrDash?) -> List<u8> {
   io.reader_or_stdin(path).read_all()
 }
 
+fn print_syllables(source: Str) -> u8 {
+  io.with_stdout(add => add(scansion.of_song(source)))
+  0
+}
+
+fn print_sheet(source: Str) -> u8 {
+  outcome = song.complete(source)
+  io.with_stdout(add => add(outcome.sheet.text()))
+  for note in outcome.notes { io.print_error(note.text()) }
+  if outcome.notes.any(note => note.finding.is_unfinished()) { exit_left_bare } else { 0 }
+}
+
 fn main() -> u8 {
   options = cli.read<Options>("chords") catch e { return cli.report(e) }
   input = read_input(options.file) catch e { return io.report(exit_bad_input, "chords: {e}") }
   source = input.utf8() else return io.report(exit_bad_input, "chords: the sheet isn't UTF-8 text")
-  outcome = song.complete(source)
-  io.with_stdout(add => add(outcome.sheet.text())) catch e {
-    return io.report(exit_output_lost, "chords: the output is incomplete: {e}")
+  (if options.syllables { print_syllables(source) } else { print_sheet(source) }) catch e {
+    io.report(exit_output_lost, "chords: the output is incomplete: {e}")
   }
-
-  for note in outcome.notes { io.print_error(note.text()) }
-  if outcome.notes.any(note => note.finding.is_unfinished()) { exit_left_bare } else { 0 }
 }

@@ -39,6 +39,15 @@ test "a stanza that's left bare is reported, and the exit code is 1" with scenar
   })
 }
 
+test "--syllables shows how each line is heard" with scenarios {
+  with_tool(() => {
+    expect run_command("--syllables", input: "A[G]mazing, every day\n\nAnd ^you, my love\n")
+      == CommandResult {
+        stdout: "line 1: A^ma-zing ^ev~er-y ^day (7)\n\nline 3: And ^you +my ^love (4)\n",
+      }
+  })
+}
+
 test "input that can't be read" with scenarios {
   with_tool(() => {
     expect run_command("x")

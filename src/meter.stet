@@ -1,7 +1,6 @@
 // What it costs to sing one line to another's rhythm.
 import ./alignment { Step }
 import ./stress { Stress }
-import ./syllables { Syllable }
 
 // No tune has room for more extra syllables than this before its first beat.
 pub const longest_pickup = 3
@@ -42,10 +41,10 @@ fn position(index: Size, other_done: Size, other_size: Size) -> Position {
   if other_done == other_size { :closing } else { :inside }
 }
 
-pub fn cost(model: [Syllable], target: [Syllable], step: Step) -> Int {
+pub fn cost(model: [Stress], target: [Stress], step: Step) -> Int {
   match step {
-    :pair(i, j) => clash(model[i].stress, target[j].stress)
-    :skip_model(i, j) => spare(model[i].stress, position(i, j, target.size))
-    :skip_target(i, j) => spare(target[j].stress, position(j, i, model.size))
+    :pair(i, j) => clash(model[i], target[j])
+    :skip_model(i, j) => spare(model[i], position(i, j, target.size))
+    :skip_target(i, j) => spare(target[j], position(j, i, model.size))
   }
 }

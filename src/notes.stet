@@ -18,6 +18,12 @@ pub type Finding =
   | spare_line(model: Section)
   | conflict(model_line: Size, chords: List<Text>)
   | kept(stanza: Section, model: Section)
+  | loose_match
+  | close_call(other: Section)
+  | line_counts(lines: Size, model_lines: Size)
+  | run_on
+  | not_a_chord(Text)
+  | stray_bracket
   | doubt(Doubt)
   | displaced(chord: Text)
 
@@ -26,6 +32,8 @@ pub fn Finding.is_unfinished(self) -> Bool {
   match self {
     :unmatched(_) | :spare_line(_) | :conflict(_, _) => true
     :copied(_, _) | :kept(_, _) | :doubt(_) | :displaced(_) => false
+    :loose_match | :close_call(_) | :line_counts(_, _) => false
+    :run_on | :not_a_chord(_) | :stray_bracket => false
   }
 }
 
@@ -41,6 +49,13 @@ fn describe(doubt: Doubt) -> Text {
 
 fn Finding.text(self) -> Text {
   match self {
+    :loose_match => "listen: the rhythm is only roughly alike, so this may be another tune"
+    :close_call(other) => "listen: it's about as like {other.as_model()}, which has other chords"
+    :line_counts(ours, theirs) =>
+      "listen: it has {ours.with_noun("line", "lines")}, and its model has {theirs}"
+    :run_on => "check: the chords stop here, so if this is a new stanza, put a blank line before it"
+    :not_a_chord(text) => "check: {text} doesn't look like a chord, so it isn't copied"
+    :stray_bracket => "check: a bracket here has no partner, so a chord may have been missed"
     :doubt(doubt) => "listen: {describe(doubt)}"
     :displaced(chord) => "listen: {chord} was moved to keep the chords in order"
     :copied(stanza, model) => "{stanza.as_subject()} takes its chords from {model.as_model()}"

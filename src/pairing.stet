@@ -11,11 +11,8 @@ const gap_inside_cost = 8
 const gap_cost = 1 << 32
 
 pub fn rhythm_cost(model: Phrase, target: Phrase) -> Int {
-  alignment.best(
-    model.syllables.size,
-    target.syllables.size,
-    step => meter.cost(model.syllables, target.syllables, step),
-  ).cost
+  (ours, theirs) = (model.rhythm[..], target.rhythm[..])
+  alignment.best(ours.size, theirs.size, step => meter.cost(ours, theirs, step)).cost
 }
 
 pub fn shared_syllables(model: Phrase, target: Phrase) -> Int {

@@ -1,5 +1,6 @@
 // A line as it's sung: its syllables, and the one that each chord belongs to.
 import ./pieces { Piece }
+import ./stress { Stress }
 import ./syllables { Syllable }
 
 pub type Timing =
@@ -13,6 +14,10 @@ pub data Phrase {
   line: Size,          // its index in the sheet
   lyrics: List<Char>,  // without chords, asides or trailing space
   syllables: List<Syllable>,
+
+  // The stresses that it's compared by. A mark counts as an ordinary stress here, or adding one to
+  // move a chord could stop the stanza from resembling its model.
+  rhythm: List<Stress>,
   chords: List<Chord>,
 }
 
@@ -69,7 +74,9 @@ pub fn read(line: Size, parts: [Piece], from: Size = 0) -> Phrase? {
     chords.push(Chord { text, column, syllable, timing })
   }
 
-  Phrase { line, lyrics, syllables: sung, chords }
+  rhythm =
+    sung.map(syllable => if syllable.stress == :marked { Stress.strong } else { syllable.stress })
+  Phrase { line, lyrics, syllables: sung, rhythm, chords }
 }
 
 fn anchors(text: Str) -> List<(Size, Timing)>? {

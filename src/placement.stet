@@ -3,7 +3,6 @@ import ./alignment { Rival, Step }
 import ./meter
 import ./phrase { Chord, Phrase }
 import ./stress { Stress }
-import ./syllables { Syllable }
 
 // Small words such as "I" turn up anywhere, so finding one in both lines means less.
 const same_word_bonus = 3
@@ -53,13 +52,13 @@ table chord_cost(model: Stress, target: Stress) -> Int {
 }
 
 // A line, with the chords that belong to each of its syllables.
-data Side { phrase: read Phrase, syllables: List<Syllable>, chords: List<List<Chord>> }
+data Side { phrase: read Phrase, stresses: List<Stress>, chords: List<List<Chord>> }
 
 fn Side.new(phrase: Phrase) -> Side {
   var chords = List.filled(phrase.syllables.size, List<Chord>())
   for chord in phrase.chords { chords[chord.syllable].push(chord) }
-  var side = Side { phrase, syllables: phrase.syllables, chords }
-  for at in 0..chords.size { side.syllables[at].stress = side.stress_as_played(at) }
+  var side = Side { phrase, stresses: [], chords }
+  for at in 0..chords.size { side.stresses.push(side.stress_as_played(at)) }
   side
 }
 
@@ -84,20 +83,18 @@ fn Side.has_chord_on(self, syllable: Size) -> Bool {
   @chords[syllable].any(chord => chord.timing == :on)
 }
 
-fn Side.is_pickup(self, syllable: Size) -> Bool {
-  @syllables[syllable].stress is not :strong | :marked
-}
+fn Side.is_pickup(self, syllable: Size) -> Bool { @stresses[syllable] is not :strong | :marked }
 
 fn Side.fixed_chord(self, syllable: Size, wanted: Chord) -> read Chord? {
   @chords[syllable].first_where(chord => chord.text == wanted.text)
 }
 
 fn step_cost(model: Side, target: Side, step: Step) -> Int {
-  var cost = meter.cost(model.syllables, target.syllables, step)
+  var cost = meter.cost(model.stresses, target.stresses, step)
   match step {
     :pair(i, j) => {
-      ours = model.syllables[i]
-      theirs = target.syllables[j]
+      ours = model.phrase.syllables[i]
+      theirs = target.phrase.syllables[j]
       if ours.word == theirs.word and ours.index == theirs.index {
         cost -= if theirs.stress is :weak | :light {
           same_small_word_bonus
@@ -106,7 +103,7 @@ fn step_cost(model: Side, target: Side, step: Step) -> Int {
         }
       }
 
-      if model.has_chord_on(i) { cost += chord_cost(ours.stress, theirs.stress) }
+      if model.has_chord_on(i) { cost += chord_cost(model.stresses[i], target.stresses[j]) }
       if model.chords[i].any(chord => target.fixed_chord(j, chord) is not none) {
         cost -= fixed_chord_bonus
       }
@@ -140,7 +137,7 @@ fn column_for(chord: Chord, model: Side, target: Side, partners: [Size?]) -> Siz
   if partner is some(j) and target.fixed_chord(j, chord) is some(fixed) { return fixed.column }
   if chord.timing == :closing { return target.phrase.lyrics.size }
   j = partner else return column_in_gap(model, target.phrase, partners, chord.syllable)
-  syllable = target.syllables[j]
+  syllable = target.phrase.syllables[j]
   if chord.timing == :on { syllable.start } else { syllable.end }
 }
 
@@ -149,8 +146,8 @@ fn doubt_about(chord: Chord, model: Side, target: Side, partner: Size?, rival: R
   if chord.timing == :closing { return none }
   j = partner else return :no_syllable(chord.text)
   if chord.timing == :on
-      and model.syllables[chord.syllable].stress is :strong | :marked
-      and target.syllables[j].stress is :swallowed | :weak {
+      and model.stresses[chord.syllable] is :strong | :marked
+      and target.stresses[j] is :swallowed | :weak {
     return :unstressed(chord.text, target.phrase.quote(j))
   }
 
@@ -176,7 +173,7 @@ pub fn place(model_phrase: Phrase, target_phrase: Phrase) -> Placement {
 
   model = Side(model_phrase)
   target = Side(target_phrase)
-  (model_size, target_size) = (model.syllables.size, target.syllables.size)
+  (model_size, target_size) = (model.stresses.size, target.stresses.size)
   chosen = alignment.best(model_size, target_size, step => step_cost(model, target, step))
   rivals = alignment.rivals(chosen, target_size, step => step_cost(model, target, step))
 

@@ -6,7 +6,13 @@ import ./stanzas { Stanza }
 // A distance is the cost of an alignment for each hundred syllables. The verses of one song in
 // test/songs are typically 35 apart, and at most 69.
 const greatest_distance = 70
-const greatest_distance_with_same_label = 110
+const greatest_distance_with_same_label = 160
+
+// Beyond this, the verses of different songs are as alike as those of one.
+const doubtful_distance = 50
+
+// Scores that differ by no more than this are too close to call.
+pub const close_scores = 10
 
 // This is added if the two have different numbers of lines.
 const other_length_distance = 15
@@ -17,6 +23,7 @@ const repeat_share = 70
 pub data Likeness {
   model_lines: List<Size?>,  // the model's line for each of the stanza's
   score: Int,                // the lower, the more alike
+  is_loose: Bool,
 }
 
 type Kinship =
@@ -74,5 +81,7 @@ pub fn compare(model: Stanza, target: Stanza) -> Likeness? {
   }
 
   if not resembles { return none }
-  Likeness { model_lines, score: distance + penalty(kin) - share }
+  is_loose = share < repeat_share
+    and distance > if kin == :same_label { greatest_distance } else { doubtful_distance }
+  Likeness { model_lines, score: distance + penalty(kin) - share, is_loose }
 }

@@ -1,5 +1,6 @@
 // Completes a whole sheet: chooses each stanza's model, and copies the chords line by line.
 import ./drafts
+import ./mistakes
 import ./notes { Finding, Note, Section }
 import ./phrase { Phrase }
 import ./placement
@@ -26,6 +27,34 @@ fn candidates(models: [Stanza], stanza: Stanza) -> List<Candidate> {
   found
 }
 
+fn Candidate.verdict(self, stanza: Stanza) -> drafts.Verdict {
+  drafts.judge(@model, stanza, @likeness.model_lines)
+}
+
+fn Candidate.chords(self) -> List<Text> {
+  @likeness.model_lines
+    .filter_map(index => index)
+    .flat_map(index => @model.lines[index].chords.map(chord => chord.text))
+}
+
+// Returns the reasons to doubt that the stanza is sung to the chosen model.
+fn match_doubts(stanza: Stanza, chosen: Candidate, others: [Candidate]) -> List<Finding> {
+  var found = List<Finding>()
+  if chosen.likeness.is_loose { found.push(:loose_match) }
+  if stanza.lines.size != chosen.model.lines.size {
+    found.push(:line_counts(stanza.lines.size, chosen.model.lines.size))
+  }
+
+  reach = chosen.likeness.score + resemblance.close_scores
+  if others.first_where(
+    other => other.likeness.score <= reach and other.chords() != chosen.chords()
+  ) is some(rival) {
+    found.push(:close_call(Section(rival.model)))
+  }
+
+  found
+}
+
 fn Outcome.note(edit self, line: Size, take finding: Finding) {
   @notes.push(Note { line, finding })
 }
@@ -45,8 +74,13 @@ fn Outcome.fill_line(edit self, model: Phrase, target: Phrase) {
   for chord in wished.displaced(target, filled) { @note(target.line, :displaced(chord)) }
 }
 
-fn Outcome.fill(edit self, stanza: Stanza, chosen: Candidate) {
+// Follows the first of the candidates.
+fn Outcome.fill(edit self, stanza: Stanza, ranked: [Candidate]) {
+  require not ranked.is_empty()
+
+  chosen = ranked[0]
   @note(stanza.lines[0].line, :copied(Section(stanza), Section(chosen.model)))
+  for doubt in match_doubts(stanza, chosen, ranked[1..]) { @note(stanza.lines[0].line, doubt) }
   for at, target in stanza.lines {
     index = chosen.likeness.model_lines[at] else {
       @note(target.line, :spare_line(Section(chosen.model)))
@@ -57,19 +91,18 @@ fn Outcome.fill(edit self, stanza: Stanza, chosen: Candidate) {
   }
 }
 
-// Completes a stanza that has chords if it's a draft of an earlier section, and says whether it
-// was.
+// Completes a stanza with some chords if it's a draft of an earlier section. Returns whether it is.
 fn Outcome.fill_if_draft(edit self, stanza: Stanza, models: [Stanza]) -> Bool {
   found = candidates(models, stanza)
-  verdicts = found.map(each => drafts.judge(each.model, stanza, each.likeness.model_lines))
-  if verdicts.has(:same) { return false }
-  if verdicts.find(:draft) is some(at) {
-    @fill(stanza, found[at])
+  if found.any(each => each.verdict(stanza) == :same) { return false }
+  drafted = found.filter(each => each.verdict(stanza) == :draft)
+  if not drafted.is_empty() {
+    @fill(stanza, drafted)
     return true
   }
 
-  if verdicts.find(:unclear) is some(at) {
-    @note(stanza.lines[0].line, :kept(Section(stanza), Section(found[at].model)))
+  if found.first_where(each => each.verdict(stanza) == :unclear) is some(near) {
+    @note(stanza.lines[0].line, :kept(Section(stanza), Section(near.model)))
   }
 
   false
@@ -92,13 +125,15 @@ pub fn complete(source: Str) -> Outcome {
 
   for stanza in all {
     if stanza.chord_count() > 0 { continue }
-    if candidates(models, stanza).first() is some(chosen) {
-      outcome.fill(stanza, chosen)
-    } else {
+    ranked = candidates(models, stanza)
+    if ranked.is_empty() {
       outcome.note(stanza.lines[0].line, :unmatched(Section(stanza)))
+    } else {
+      outcome.fill(stanza, ranked)
     }
   }
 
+  outcome.notes.append(mistakes.find(outcome.sheet, all, models))
   outcome.notes.sort_by(note => note.line)
   outcome
 }

@@ -166,7 +166,9 @@ test "a chord after a space at the end of a repeated line stays on its line" {
 fn doubts(model: Str, target: Str) -> List<Text> {
   notes = complete("Verse 1\n{model}\n\nVerse 2\n{target}").notes
   expect notes[0].finding is :copied(_, _)
-  notes[1..].map(note => note.text().trim_prefix("line 5: listen: "))
+  notes
+    .filter(note => note.finding is :doubt(_) | :displaced(_))
+    .map(note => note.text().trim_prefix("line 5: listen: "))
 }
 
 test "placements that deserve a listen" {
@@ -204,3 +206,32 @@ test "in the traditional songs, each line with a chord on the wrong word is poin
 }
 
 fn chords_by_word(line: Str) -> List<Int> { line.words().map(word => word.count("[")) }
+
+test "a stress mark settles its own chord's toss-up, and the verse still matches" {
+  expect doubts("I [C]walk a[G]lone", "And ^you and I go home")
+    == ["[G] is on \"home\", but could go on \"go\""]
+}
+
+fn notes_on(source: Str) -> List<Text> { complete(source).notes.map(note => note.text()) }
+
+test "matches that deserve a listen" {
+  bare = without_chords(next_verse)
+  expect notes_on("{verse}\n{verse}\n{bare}").size == 1
+  expect notes_on("{verse}\n{verse.replace("[D]", "[B7]")}\n{bare}")[1]
+    == "line 7: listen: it's about as like the stanza at line 4, which has other chords"
+  expect notes_on("{verse}\n{bare}{bare}")[1]
+    == "line 4: listen: it has 4 lines, and its model has 2"
+  expect notes_on(
+    "{verse}\nNow the only thing a gambler needs\nIs a suitcase and a big old trunk"
+  )[1] == "line 4: listen: the rhythm is only roughly alike, so this may be another tune"
+}
+
+test "slips in the sheet" {
+  expect_unchanged("{verse}{without_chords(next_verse)}", [
+    "line 3: check: the chords stop here, so if this is a new stanza, put a blank line before it",
+  ])
+  expect_unchanged("[Verse] [G]la [Gq]la [x2] [*softly]\n[C la", [
+    "line 1: check: [Gq] doesn't look like a chord, so it isn't copied",
+    "line 2: check: a bracket here has no partner, so a chord may have been missed",
+  ])
+}

@@ -18,7 +18,7 @@ type Accent = plain | acute | grave | diaeresis
 // A letter or an apostrophe, with any accents that follow it.
 data Letter { ascii: u8, start: Size, end: Size, accent: Accent = :plain, has_mark: Bool = false }
 
-fn is_stress_mark(c: Char) -> Bool { c is '^' | 'ˈ' }
+pub fn is_stress_mark(c: Char) -> Bool { c is '^' | 'ˈ' }
 fn is_apostrophe(c: Char) -> Bool { c is '\'' | '’' | 'ʼ' }
 fn is_combining(c: Char) -> Bool { unicode.category(c).label.starts_with("M") }
 
