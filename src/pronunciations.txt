@@ -42,3 +42,5 @@ with^out ju^ly sep^tem-ber oc^to-ber no^vem-ber for^ev-er+more +ev-er^more +ev-e
 ^an-gel ^a-re+a ^bus-iness ^fi-ery ^na-ked ^wick-ed ^sa-cred ^rag-ged ^rug-ged ^crook-ed
 ^wretch-ed ^bless~ed ^o-cean ^po-em ^po-et ^ru~in ^sci-ence ^rhy-thm ^ra-di+o ^lis-ten ^noth-ing
 ^ache ^isle ^aisle ^eye ^bye
+^an-y+bod-y ^a+men be^hav-ior ^can-yon ^de-cent ^di~a-mond pi^an-o ^re-gion ^rose+mar-y ^sav-ior
+^sav-iour ^sol-dier un^less ^vid-e+o

@@ -8,6 +8,10 @@ fn list(words: Str) -> List<Text> { words.words().map(word => Text(word)) }
 // A silent e stays silent before these, as in "lonely", and they never take the stress.
 const neutral_suffixes: List<Text> = list("ly less ness ful fully ment ments some")
 
+// It stays silent before these too, as in "lifeline".
+const compound_endings: List<Text> =
+  list("ty teen fire house land light line side time town way work")
+
 // Consonants that begin a syllable together, as in "be-tween".
 const onsets: List<Text> =
   list("bl br ch cl cr dr fl fr gl gr ph pl pr qu sh shr str th thr tr tw wh")
@@ -62,7 +66,9 @@ fn is_silent(word: Str, at: Size) -> Bool {
     "" => not is_syllabic
     "d" => not is_syllabic and not ends_with_any(before, "t d")
     "s" => not is_syllabic and not ends_with_any(before, "s x z c g ch sh")
-    else => not is_syllabic and neutral_suffixes.any(suffix => suffix == rest)
+    else => not is_syllabic
+      and (neutral_suffixes.any(suffix => suffix == rest)
+        or compound_endings.any(ending => ending == rest.trim_suffix("s")))
   }
 }
 
@@ -88,12 +94,8 @@ fn boundary(word: Str, first: Nucleus, second: Nucleus) -> Size {
   between = word[first.end..second.start]
   if between.is_empty() or ends_with_any(between, "x ck") { return second.start }
   if between.ends_with("ng") and word[second.start..].starts_with("ing") { return second.start }
-  if between.ends_with("tl")
-      and word[second.start] == 'e'
-      and not between.ends_with("htl")
-      and not word[second.start..].starts_with("ess") {
-    return second.start - 2
-  }
+  is_final_le = ["le", "les", "led"].any(ending => word[second.start - 1..] == ending)
+  if is_final_le and between.size >= 2 { return second.start - 2 }
 
   onset = onsets.filter(onset => between.ends_with(onset)).max_by(onset => onset.size)
   second.start - (onset?.size else 1)

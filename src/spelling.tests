@@ -14,6 +14,10 @@ test "silent and sounded endings" {
   expect misheard("^wan-ted ^ro-ses ^lit-tle ^trou-bled ^lone-ly ^hope-less ^hun-dred") == []
 }
 
+test "compounds with a silent e" {
+  expect misheard("^life-line ^fire-light ^nine-ty ^safe-ty ^can-dles ^cas-tle") == []
+}
+
 test "vowels side by side, and the letter y" {
   expect misheard("^go-ing ^cry-ing ^li-on ^qui-et ^cru-el ^rain ^young ^pla-ying ^na-tion") == []
 }
