@@ -1,6 +1,7 @@
 // chords [FILE]
 import cli
 import io
+import ./pieces
 import ./scansion
 import ./song
 
@@ -27,6 +28,14 @@ fn print_syllables(source: Str) -> u8 {
 }
 
 fn print_sheet(source: Str) -> u8 {
+  // What's printed is the source's own sheet, with every piece of it in order.
+  claim if succeeds {
+    any song.complete(_) returned outcome {
+      outcome.sheet.source == source
+        and io.printed() == outcome.sheet.lines.flat_map(line => pieces.spelled(line))
+    }
+  }
+
   outcome = song.complete(source)
   io.with_stdout(add => add(outcome.sheet.text()))
   for note in outcome.notes { io.print_error(note.text()) }

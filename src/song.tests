@@ -235,3 +235,98 @@ test "slips in the sheet" {
     "line 2: check: a bracket here has no partner, so a chord may have been missed",
   ])
 }
+
+// The tests below judge the printed text by the rules in NOTES.md, on generated sheets.
+table Fragment    | text: Str {
+  strong          | "love "
+  weak            | "the "
+  rising          | "away "
+  falling         | "river"
+  marked          | "^you "
+  accented        | "blessèd, "
+  g               | "[G]"
+  c               | "[C]"
+  space           | " "
+  aside           | "[x2]"
+  open            | "["
+  close           | "]"
+  label           | "Verse: "
+  carriage_return | "\r"
+}
+
+type Line = List<Fragment> where it.size <= 8
+
+// Says whether `after` is `before` with chords put in, and nothing else done to it.
+fn only_adds_chords(before: [u8], after: [u8]) -> Bool {
+  if before.is_empty() and after.is_empty() { return true }
+  if not before.is_empty()
+      and after.first() == before[0]
+      and only_adds_chords(before[1..], after[1..]) {
+    return true
+  }
+
+  (after.strip_prefix("[G]") else after.strip_prefix("[C]")) is some(rest)
+    and only_adds_chords(before, rest)
+}
+
+fn chord_letters(line: Str) -> Text {
+  line.split('[')
+    .filter(part => part.starts_with("G]") or part.starts_with("C]"))
+    .map(part => part[..1])
+    .join("")
+}
+
+fn spell(line: [Fragment]) -> Text { line.map(fragment => fragment.text).join("") }
+
+test "any sheet only gains chords, and a changed line has those of one that didn't change" (
+  lines: List<Line>,
+  ending: Bool,
+) {
+  source = lines.map(line => spell(line)).join("\n") + if ending { "\n" } else { "" }
+  text = complete(source).sheet.text()
+  (before, after) = (source.split('\n').list(), text.split('\n').list())
+  expect before.size == after.size
+  for at, line in after {
+    expect only_adds_chords(before[at], line)
+    if line == before[at] { continue }
+    expect before.any(other => after.has(other) and chord_letters(other) == chord_letters(line))
+  }
+}
+
+type Sung = List<Fragment> where it.size <= 6 and not it.has(:label)
+
+test "a second verse gets the first's chords line for line, or is unchanged and reported" (
+  pairs: [(Sung, Sung); 3],
+) {
+  first = pairs.map(pair => "[G]love the river {spell(pair.0)}")
+  second = pairs.map(pair => "love the river {spell(pair.1)}")
+  outcome = complete("Verse 1\n{first.join("\n")}\n\nVerse 2\n{second.join("\n")}")
+  text = outcome.sheet.text()
+  after = text.split('\n').list()
+  is_matched = outcome.notes.any(note => note.line == 6 and note.finding is :copied(_, _))
+  for at in 0..3 {
+    expect after[1 + at] == first[at] and only_adds_chords(second[at], after[6 + at])
+    is_conflict = outcome.notes.any(note => note.line == 6 + at and note.finding is :conflict(_, _))
+    if is_matched and not is_conflict {
+      expect chord_letters(after[6 + at]) == chord_letters(first[at])
+    } else {
+      expect after[6 + at] == second[at]
+    }
+  }
+
+  if not is_matched and second.all(line => chord_letters(line).is_empty()) {
+    expect outcome.notes.any(note => note.line == 6 and note.finding is :unmatched(_))
+  }
+}
+
+test "any text can be a verse" (first: Text, second: Text) {
+  source = "[G]la {first}\n\nla {second}"
+  expect complete(source).sheet.text().size >= source.size
+}
+
+test "a completed song is left as it is" {
+  for (_, sung) in songs {
+    (first, some(rest)) = sung.cut_text("\n\n") else panic("a song has two verses")
+    expect_unchanged(complete("{first}\n\n{without_chords(rest)}").sheet.text(), [])
+  }
+}
