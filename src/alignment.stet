@@ -11,18 +11,40 @@ pub data Alignment {
   partners: List<Size?>,  // the target's item for each of the model's
 }
 
-// Holds a cost for each count of the model's items and each count of the target's.
-type Grid { width: Size, cells: List<Int> }
+// No alignment strays further than this from keeping both sides in step. That's more than any real
+// line or stanza has, and it keeps a page with no line breaks from taking all the memory.
+const reach = 64
 
-fn Grid.at(self, model: Size, target: Size) -> Int { @cells[model * @width + target] }
+// This is above any real cost, and leaves room to add a few of itself.
+const out_of_reach = 1 << 60
+
+// Returns the counts of the target's items that are within reach, after `done` of the model's.
+fn window(models: Size, targets: Size, done: Size) -> (Size, Size) {
+  if min(models, targets) <= reach { return (0, targets + 1) }
+  slack = reach * max(models, targets)
+  first = (done * targets - slack).ceil_div(models)
+  last = (done * targets + slack).floor_div(models)
+  (max(first, 0), min(last, targets) + 1)
+}
+
+data Row { first: Size, end: Size, offset: Size }
+
+// Holds a cost for each count of the model's items and each count of the target's.
+type Grid { rows: List<Row> = [], cells: List<Int> = [] }
+
+fn Grid.at(self, model: Size, target: Size) -> Int {
+  row = @rows[model]
+  if row.first <= target < row.end { @cells[row.offset + target - row.first] } else { out_of_reach }
+}
 
 // Returns the least cost of aligning each start of the model with each start of the target.
 fn least_costs(models: Size, targets: Size, cost: fn(Step) -> Int) -> Grid {
-  var grid = Grid { width: targets + 1, cells: [] }
-  grid.cells.reserve((models + 1) * (targets + 1))
+  var grid = Grid {}
   for i in 0..=models {
-    for j in 0..=targets {
-      var least = if i == 0 and j == 0 { 0 } else { Int.max_value() }
+    (first, end) = window(models, targets, i)
+    grid.rows.push(Row { first, end, offset: grid.cells.size })
+    for j in first..end {
+      var least = if i == 0 and j == 0 { 0 } else { out_of_reach }
       if i > 0 {
         least = min(least, grid.at(i - 1, j) + cost(:skip_model(i - 1, j)))
       }
@@ -76,7 +98,8 @@ pub fn rivals(chosen: Alignment, targets: Size, cost: fn(Step) -> Int) -> List<R
 
   var found = List<Rival?>.filled(models, none)
   for i in 0..models {
-    for j in 0..targets {
+    row = before.rows[i]
+    for j in row.first..min(row.end, targets) {
       if chosen.partners[i] == j { continue }
       total = before.at(i, j) + cost(:pair(i, j)) + after.at(models - i - 1, targets - j - 1)
       extra_cost = total - chosen.cost

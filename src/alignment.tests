@@ -66,3 +66,21 @@ test "agrees with trying every alignment" (models: Count, targets: Count, seed: 
 test "a tie lines up the ends" {
   expect best(2, 3, step => if step is :pair(_, _) { 0 } else { 1 }).partners == [some(1), some(2)]
 }
+
+test "long sequences are aligned too" {
+  (models, targets) = each((300, 340), (340, 300), (100, 900), (900, 100))
+
+  // The cheap pairs are spread evenly along the longer side.
+  chosen = best(models, targets, step => spread_cost(models, targets, step))
+  expect chosen.cost == (models - targets).abs()
+  expect chosen.partners.count(partner => partner is not none) == min(models, targets)
+  for rival in rivals(chosen, targets, step => spread_cost(models, targets, step)) {
+    expect rival is some(found) and 0 < found.extra_cost <= 5
+  }
+}
+
+fn spread_cost(models: Size, targets: Size, step: Step) -> Int {
+  :pair(i, j) = step else return 1
+  is_cheap = if models < targets { j == i * targets / models } else { i == j * models / targets }
+  if is_cheap { 0 } else { 3 }
+}

@@ -9,7 +9,7 @@ pub data Syllable {
   vowel: Size,  // the column of its first vowel, or of its first letter if it has none
   end: Size,    // the column after its last character
   stress: Stress,
-  word: Text,   // the word that it's in, in lower case and without accents
+  word: u64,    // a hash of the word that it's in, without its case or accents
   index: Size,  // how many of the word's syllables come before it
 }
 
@@ -133,12 +133,20 @@ fn hyphenated_sounds(word: Str, parts: [List<Letter>]) -> List<Sound> {
   sounds
 }
 
+// This is FNV-1a. A copy of the word in each of its syllables could take gigabytes.
+fn fingerprint(word: Str) -> u64 {
+  var hash: u64 = 0xcbf29ce484222325
+  for byte in word.bytes { hash = (hash ^ u64(byte)) *% 0x100000001b3 }
+  hash
+}
+
 fn word_syllables(parts: [List<Letter>]) -> List<Syllable> {
   letters = parts.flat_map(part => part)
   word = spell(letters)
   var sounds = hyphenated_sounds(word, parts)
   sound_accents(edit sounds, word, letters)
   apply_marks(edit sounds, word, letters)
+  hash = fingerprint(word)
   List.filled_by(sounds.size, index => {
     start = sounds[index].start
     end = sounds.get(index + 1)?.start else word.size
@@ -147,7 +155,7 @@ fn word_syllables(parts: [List<Letter>]) -> List<Syllable> {
       vowel: letters[first_vowel(word, start, end) else start].end - 1,
       end: letters[end - 1].end,
       stress: sounds[index].stress,
-      word,
+      word: hash,
       index,
     }
   })

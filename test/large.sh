@@ -1,0 +1,32 @@
+#!/bin/sh
+# Runs sheets far larger than any song through the built program, $PROGRAM.
+set -eu
+
+marked='A[G]mazing grace, how [C]sweet the [G]sound'
+
+# This has just the same stresses, so that no shift along a very long line fits any better.
+bare='The river runs through fields of gold'
+filled='The [G]river runs through [C]fields of [G]gold'
+
+# Prints $1 $2 times, each followed by $3.
+repeat() {
+  awk -v text="$1" -v count="$2" -v gap="$3" 'BEGIN { while (count--) printf "%s%s", text, gap }'
+}
+
+# Checks a sheet of $1 marked lines and then $2 bare ones, each followed by $3.
+check() {
+  { repeat "$marked" "$1" "$3"; printf '\n\n'; } > models
+  { cat models; repeat "$bare" "$2" "$3"; } > in
+  { cat models; repeat "$filled" "$2" "$3"; } > expected
+  timeout 60 "$PROGRAM" in > out 2> err
+  cmp expected out
+}
+
+check 1 50000 '\n\n'  # many verses
+check 500 500 '\n\n'  # many models
+check 5000 5000 '\n'  # long stanzas
+check 2000 2000 ' '   # long lines
+
+{ printf '[G]'; repeat la 100000 ''; echo; } > in
+timeout 60 "$PROGRAM" in > out
+cmp in out
