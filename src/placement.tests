@@ -68,3 +68,10 @@ test "repeated words keep their chords exactly where they were" {
 test "a line that's too short still gets every chord" {
   expect chorded(grace, "Home") == "[G][C]Home[G]"
 }
+
+test "the word all doesn't draw a chord from its neighbor" {
+  expect chorded(
+    "Oh, I [D]come from Alabama with a banjo on my [A]knee",
+    "It rained all night the day I left, the weather it was dry",
+  ) == "It [D]rained all night the day I left, the weather it was [A]dry"
+}
