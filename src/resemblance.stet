@@ -56,12 +56,13 @@ fn is_similar_length(model_size: Size, target_size: Size) -> Bool {
 // Returns none if the stanza doesn't resemble the model.
 pub fn compare(model: Stanza, target: Stanza) -> Likeness? {
   model_lines = pairing.model_lines(model.lines, target.lines)
-  var cost = 0, compared = 0, shared = 0, shareable = 0
+  var cost = 0, compared = 0, shared = 0, shareable = 0, has_same_counts = true
   for at, line in target.lines {
     if model_lines[at] is some(index) {
       paired = model.lines[index]
       cost += pairing.rhythm_cost(paired, line)
       compared += paired.syllables.size + line.syllables.size
+      if paired.syllables.size != line.syllables.size { has_same_counts = false }
       shared += pairing.shared_syllables(paired, line)
       shareable += max(paired.syllables.size, line.syllables.size)
     } else {
@@ -73,10 +74,13 @@ pub fn compare(model: Stanza, target: Stanza) -> Likeness? {
     + if model.lines.size == target.lines.size { 0 } else { other_length_distance }
   share = 100 * shared / shareable
   kin = kinship(model.label?.role, target.label?.role)
+
+  // Lines with the same numbers of syllables fit the tune even if their stresses seem not to.
+  has_same_meter = has_same_counts or distance <= greatest_distance
   resembles = share >= repeat_share or match kin {
-    :same_label => distance <= greatest_distance_with_same_label
+    :same_label => has_same_meter or distance <= greatest_distance_with_same_label
     :possible | :unlikely =>
-      distance <= greatest_distance and is_similar_length(model.lines.size, target.lines.size)
+      has_same_meter and is_similar_length(model.lines.size, target.lines.size)
     :different_label => false
   }
 

@@ -56,6 +56,10 @@ test "each stanza follows the section that it resembles" {
   expect_completed("{chorus}\n{verse}", "{next_verse}\n{chorus}")
 }
 
+test "lines of the same lengths match, whatever their stresses" {
+  expect_completed("[G]Hello [C]world\n", "[G]Yellow [C]moon\n")
+}
+
 test "a model may come later" {
   expect complete("{without_chords(next_verse)}\n{verse}").sheet.text() == "{next_verse}\n{verse}"
 }
