@@ -17,3 +17,27 @@
 4. A stanza that resembles no marked section is left bare, and I'm told.
 5. Extra opening syllables don't pull the chords off their stresses.
 6. A placement that's a toss-up, or that had to be forced, is pointed out.
+
+## Other rules
+- A model is a stanza that the writer chorded. One that was completed is never a model. A bare
+  stanza may follow a later model, and a partly chorded one only an earlier model.
+- Stanzas are compared by rhythm, shared words and labels. A tie goes to the earlier model, and new
+  words prefer a verse to a chorus.
+- A stanza whose lines have just the model's numbers of syllables counts as having its rhythm.
+- Different labels keep two stanzas apart, unless one repeats the other's words. A stanza with a
+  label other than a verse's doesn't follow an unlabeled model either, unless it repeats its words.
+- Without a shared label or repeated words, a stanza needs as many lines as its model, a multiple of
+  that, or (if both have three or more) one more or one fewer.
+- A line beyond the model's length that repeats a model's line, or the line before it, gets that
+  line's chords. Any other line that's left over stays bare, and is reported.
+- A stanza with some bare lines is completed if more of its lines are bare than clash with the
+  model. One with no bare lines is completed only if none clash and it has at most half the chords.
+- A line with just the model's words gets its chords in just the same places.
+- A chord whose syllable has no counterpart goes in the gap, and chords pile up if they have to.
+- Letter names, solfège, Roman numerals, Nashville numbers and N.C. are chords. Other text in
+  brackets is kept, and is neither sung nor copied.
+- These pass through, and aren't matched or copied: lines of chords alone, `#` comments, ChordPro
+  directives and tabs, lines such as `Key: G` or `Capo: 2`, and a title (one bare line that opens
+  the sheet, above a longer stanza).
+- A line that's only a section's name is a heading, even with no brackets. One that stands alone to
+  mean "sing the chorus again" isn't expanded.

@@ -1,6 +1,7 @@
 #!/bin/sh
 # Tests the output and exit codes of the built program, $PROGRAM. It runs in an empty folder.
 set -eu
+example="$(dirname "$0")/../examples/susanna.txt"
 
 # Runs a command, saves what it prints in the files out and err, and checks its exit code.
 expect_exit() {
@@ -18,10 +19,22 @@ expect_text() {
   grep -qF -- "$2" "$1" || { echo "expected '$2' in $1, but got: $(cat "$1")"; exit 1; }
 }
 
-printf '[G]la\n' > in
-printf '[G]la\n' > expected
-expect_exit 0 "$PROGRAM" in
-diff expected out
+expect_exit 1 "$PROGRAM" "$example"
+expect_text out 'It [D]rained all night the day I left, the weather it was [A]dry'
+expect_text err 'line 12: this stanza takes its chords from Chorus at line 6'
+expect_text err 'line 18: left bare: this stanza resembles no marked section'
+sed 's/\[[ADG]\]//g' "$example" > lyrics
+sed 's/\[[ADG]\]//g' out | cmp lyrics -
+
+printf '\357\273\277[G]Hello [C]world\r\n\r\nYellow moon' > in
+printf '\357\273\277[G]Hello [C]world\r\n\r\n[G]Yellow [C]moon' > expected
+expect_exit 0 "$PROGRAM" < in
+cmp expected out
+
+if [ -w /dev/full ]; then
+  expect_exit 3 sh -c '"$PROGRAM" in > /dev/full'
+  expect_text err 'the output is incomplete'
+fi
 
 expect_exit 2 "$PROGRAM" missing
 expect_text err 'no such file or folder'
