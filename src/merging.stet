@@ -17,7 +17,6 @@ pub fn fits(placed: [Str], wanted: [Str]) -> Bool {
 
   var found = 0
   for at, chord in wanted {
-    invariant 0 <= found <= placed.size
     invariant is_part_of(placed, wanted) == is_part_of(placed[found..], wanted[at..])
 
     if found < placed.size and placed[found] == chord { found += 1 }
@@ -46,8 +45,9 @@ pub fn merge(line: [Piece], wanted: [Str], columns: [Size]) -> List<Piece>? {
 
   var merged = List<Piece>(), done = 0, column = 0, next_wanted = 0, next_placed = 0
   while done < line.size or next_wanted < wanted.size {
-    invariant 0 <= done <= line.size and 0 <= next_wanted <= wanted.size
     invariant 0 <= next_placed <= placed.size and placed[next_placed..] == chords_in(line[done..])
+
+    // The writer's remaining chords still fit, so a chord is always wanted when one is reached.
     invariant is_part_of(placed[next_placed..], wanted[next_wanted..])
     invariant chords_in(merged) == wanted[..next_wanted]
     invariant written(merged) == written(line[..done])

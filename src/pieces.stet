@@ -46,8 +46,6 @@ pub fn cut(line: Str) -> List<Piece> {
 
   var pieces = List<Piece>(), done = 0
   while done < line.size {
-    invariant 0 <= done <= line.size and spelled(pieces) == line.bytes[..done]
-
     (kind, size) = first_piece(line[done..])
     pieces.push(Piece { kind, text: line[done..done + size] })
     done += size

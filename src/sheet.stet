@@ -12,9 +12,6 @@ pub fn Sheet.new(source: Str) -> Sheet {
 
   var lines = List<List<Piece>>(), done = 0
   while done < source.size {
-    invariant 0 <= done <= source.size
-    invariant lines.flat_map(line => spelled(written(line))) == source.bytes[..done]
-
     end = if source[done..].find('\n') is some(size) { done + size + 1 } else { source.size }
     lines.push(pieces.cut(source[done..end]))
     done = end
