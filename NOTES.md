@@ -19,6 +19,8 @@
 6. A placement that's a toss-up, or that had to be forced, is pointed out.
 
 ## Other rules
+- A line ends at LF, CR, CR LF, CR CR LF, a vertical tab, or Unicode's NEL, LS or PS, and each of
+  those counts in the report's line numbers.
 - A model is a stanza that the writer chorded. One that was completed is never a model. A bare
   stanza may follow a later model, and a partly chorded one only an earlier model.
 - Stanzas are compared by rhythm, shared words and labels. A tie goes to the earlier model, and new

@@ -5,7 +5,7 @@ pub type Kind =
   | character  // one character of the lyrics
   | chord      // a chord that the writer placed
   | added      // a chord that was copied from another line
-  | ending     // LF or CR LF
+  | ending     // a line break
   | aside      // anything else in brackets
 
 // The text of a chord or an aside includes its brackets.
@@ -28,16 +28,36 @@ pub fn chords(pieces: [Piece]) -> List<Str> {
   pieces.filter(piece => piece.kind is :chord | :added).map(piece => piece.text)
 }
 
+// Old Macs end a line with CR, and word processors with the last four.
+fn is_line_break(c: Char) -> Bool {
+  c is '\n' | '\r' | '\u{b}' | '\u{85}' | '\u{2028}' | '\u{2029}'
+}
+
+// Returns the size of the text's first line, with its ending.
+pub fn line_size(text: Str) -> Size {
+  var size = 0
+  for c in text.chars {
+    // The second is what's left when a file is converted for Windows twice.
+    if c == '\r' and text[size..].starts_with("\r\n") { return size + 2 }
+    if c == '\r' and text[size..].starts_with("\r\r\n") { return size + 3 }
+    size += c.utf8_size()
+    if is_line_break(c) { break }
+  }
+
+  size
+}
+
 // A bracket that's never closed is an ordinary character.
 fn first_piece(text: Str) -> (Kind, Size) {
   require not text.is_empty()
 
-  if text == "\n" or text == "\r\n" { return (:ending, text.size) }
+  first = text.first_chars(1)
+  if first.chars.any(is_line_break) { return (:ending, line_size(text)) }
   if text[0] == '[' and text[1..].find_in(ascii_set("[]")) is some(size) and text[size + 1] == ']' {
     return (if chord_names.is_chord(text[1..size + 1]) { :chord } else { :aside }, size + 2)
   }
 
-  (:character, text.first_chars(1).size)
+  (:character, first.size)
 }
 
 pub fn cut(line: Str) -> List<Piece> {

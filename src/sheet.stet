@@ -12,7 +12,7 @@ pub fn Sheet.new(source: Str) -> Sheet {
 
   var lines = List<List<Piece>>(), done = 0
   while done < source.size {
-    end = if source[done..].find('\n') is some(size) { done + size + 1 } else { source.size }
+    end = done + pieces.line_size(source[done..])
     lines.push(pieces.cut(source[done..end]))
     done = end
   }

@@ -167,6 +167,20 @@ test "a chord after a space at the end of a repeated line stays on its line" {
   expect complete("[G]la la [D]\n\nla la\n").sheet.text() == "[G]la la [D]\n\n[G]la la[D]\n"
 }
 
+test "every kind of line ending gives the same chords and the same report" {
+  ending = each("\r", "\r\n", "\r\r\n", "\u{b}", "\u{85}", "\u{2028}", "\u{2029}")
+  source = "\{sov}\n{verse}\{eov}\n\nVerse 2\n{without_chords(next_verse)}\nHey\n"
+  (expected, outcome) = (complete(source), complete(source.replace("\n", ending)))
+  expect outcome.sheet.text() == expected.sheet.text().replace("\n", ending)
+  expect outcome.sheet.text().contains(next_verse.replace("\n", ending))
+  expect outcome.notes == expected.notes
+}
+
+test "line endings may be mixed" {
+  expect complete("la\r[G]la\n").sheet.lines.size == 2
+  expect complete("[G]la la [D]\r\rla la\n").sheet.text() == "[G]la la [D]\r\r[G]la la[D]\n"
+}
+
 fn doubts(model: Str, target: Str) -> List<Text> {
   notes = complete("Verse 1\n{model}\n\nVerse 2\n{target}").notes
   expect notes[0].finding is :copied(_, _)
@@ -282,13 +296,24 @@ fn chord_letters(line: Str) -> Text {
 
 fn spell(line: [Fragment]) -> Text { line.map(fragment => fragment.text).join("") }
 
+// A fragment's carriage return ends its line too.
+fn split_lines(text: Str) -> List<Text> {
+  text
+    .replace("\r\r\n", "\n")
+    .replace("\r\n", "\n")
+    .replace("\r", "\n")
+    .split('\n')
+    .map(line => Text(line))
+}
+
 test "any sheet only gains chords, and a changed line has those of one that didn't change" (
   lines: List<Line>,
   ending: Bool,
 ) {
   source = lines.map(line => spell(line)).join("\n") + if ending { "\n" } else { "" }
   text = complete(source).sheet.text()
-  (before, after) = (source.split('\n').list(), text.split('\n').list())
+  expect only_adds_chords(source, text)
+  (before, after) = (split_lines(source), split_lines(text))
   expect before.size == after.size
   for at, line in after {
     expect only_adds_chords(before[at], line)
@@ -297,7 +322,11 @@ test "any sheet only gains chords, and a changed line has those of one that didn
   }
 }
 
-type Sung = List<Fragment> where it.size <= 6 and not it.has(:label)
+// This is one line, so a carriage return can only be its last fragment.
+type Sung = List<Fragment>
+  where it.size <= 6
+    and not it.has(:label)
+    and every at in 1..it.size { it[at - 1] != :carriage_return }
 
 test "a second verse gets the first's chords line for line, or is unchanged and reported" (
   pairs: [(Sung, Sung); 3],

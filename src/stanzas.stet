@@ -62,7 +62,8 @@ fn starts_with_title(stanzas: [Stanza]) -> Bool {
 pub fn of_sheet(sheet: Sheet) -> List<Stanza> {
   var reader = Reader {}, is_in_tab = false
   for index, line in sheet.lines {
-    markup = labels.classify(line.map(piece => piece.text).join(""))
+    markup =
+      labels.classify(line.filter(piece => piece.kind != :ending).map(piece => piece.text).join(""))
     if is_in_tab and markup != :closes { continue }
     match markup {
       :blank => reader.end_stanza()
