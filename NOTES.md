@@ -40,6 +40,8 @@
   brackets is kept, and is neither sung nor copied.
 - These pass through, and aren't matched or copied: lines of chords alone, `#` comments, ChordPro
   directives and tabs, lines such as `Key: G` or `Capo: 2`, and a title (one bare line that opens
-  the sheet, above a longer stanza).
+  the sheet, above a longer stanza). The title is reported, in case it's sung.
+- A tab that's never closed runs until another block opens or closes, or the sheet ends. It's
+  reported, and the exit code is 1.
 - A line that's only a section's name is a heading, even with no brackets. One that stands alone to
   mean "sing the chorus again" isn't expanded.

@@ -12,6 +12,7 @@ pub type Markup =
   | opens(Label)    // names every stanza until it's closed
   | opens_tab       // nothing is sung until it's closed
   | closes
+  | closes_tab
   | labeled(Label, Size)  // a heading, with any lyrics from this column on
   | plain                 // lyrics, unless it turns out to have only chords
 
@@ -65,7 +66,8 @@ fn read_directive(directive: Str) -> Markup {
     "start_of_chorus" | "soc" => :chorus
     "start_of_bridge" | "sob" => :bridge
     "start_of_tab" | "sot" | "start_of_grid" | "sog" => return :opens_tab
-    "eov" | "eoc" | "eob" | "eot" | "eog" => return :closes
+    "end_of_tab" | "eot" | "end_of_grid" | "eog" => return :closes_tab
+    "eov" | "eoc" | "eob" => return :closes
     "comment" | "c" | "comment_italic" | "ci" | "comment_box" | "cb" => {
       return if named is some(label) { :heading(label) } else { :remark }
     }

@@ -39,6 +39,13 @@ test "a stanza that's left bare is reported, and the exit code is 1" with scenar
   })
 }
 
+test "a tab that's never closed makes the exit code 1, and a title doesn't" with scenarios {
+  with_tool(() => {
+    expect run_command("", input: "{first_verse}\n\{sot}\n\nla la\n").exit_code == 1
+    expect run_command("", input: "The Star\n\n{first_verse}").exit_code == 0
+  })
+}
+
 test "--syllables shows how each line is heard" with scenarios {
   with_tool(() => {
     expect run_command("--syllables", input: "A[G]mazing, every day\n\nAnd ^you, my love\n")

@@ -17,6 +17,8 @@ pub type Finding =
   | unmatched(stanza: Section)
   | spare_line(model: Section)
   | conflict(model_line: Size, chords: List<Text>)
+  | unclosed_tab
+  | title
   | kept(stanza: Section, model: Section)
   | loose_match
   | close_call(other: Section)
@@ -30,10 +32,10 @@ pub type Finding =
 // Says whether something was left without the chords that it may need.
 pub fn Finding.is_unfinished(self) -> Bool {
   match self {
-    :unmatched(_) | :spare_line(_) | :conflict(_, _) => true
+    :unmatched(_) | :spare_line(_) | :conflict(_, _) | :unclosed_tab => true
     :copied(_, _) | :kept(_, _) | :doubt(_) | :displaced(_) => false
     :loose_match | :close_call(_) | :line_counts(_, _) => false
-    :run_on | :not_a_chord(_) | :stray_bracket => false
+    :title | :run_on | :not_a_chord(_) | :stray_bracket => false
   }
 }
 
@@ -61,6 +63,9 @@ fn Finding.text(self) -> Text {
     :copied(stanza, model) => "{stanza.as_subject()} takes its chords from {model.as_model()}"
     :unmatched(stanza) => "left bare: {stanza.as_subject()} resembles no marked section"
     :spare_line(model) => "left bare: {model.as_model()} has no line to match this one"
+    :unclosed_tab =>
+      "left bare: this tab is never closed, so any lyrics after it were taken for part of it"
+    :title => "this line is taken for the title, so it gets no chords"
     :conflict(line, chords) => {
       wanted = if chords.is_empty() { "none" } else { chords.join(" ") }
       "left as written: its chords don't fit line {line + 1}, which has {wanted}"

@@ -21,5 +21,5 @@ fn scan(line: Phrase) -> Text {
 }
 
 pub fn of_song(source: Str) -> Text {
-  stanzas.of_sheet(Sheet(source)).map(stanza => stanza.lines.map(scan).join("")).join("\n")
+  stanzas.of_sheet(Sheet(source)).stanzas.map(stanza => stanza.lines.map(scan).join("")).join("\n")
 }

@@ -113,7 +113,10 @@ pub fn complete(source: Str) -> Outcome {
   claim result.sheet.source == source
 
   var outcome = Outcome { sheet: Sheet(source), notes: [] }
-  all = stanzas.of_sheet(outcome.sheet)
+  layout = stanzas.of_sheet(outcome.sheet)
+  all = layout.stanzas
+  if layout.title is some(line) { outcome.note(line, :title) }
+  for line in layout.unclosed_tabs { outcome.note(line, :unclosed_tab) }
 
   // Only the writer's own sections are models, so one guess is never built on another.
   var models = List<Stanza>()

@@ -254,6 +254,33 @@ test "slips in the sheet" {
   ])
 }
 
+const unclosed_tab =
+  "line 4: left bare: this tab is never closed, so any lyrics after it were taken for part of it"
+
+test "a tab that's never closed is reported, even if something else is closed later" {
+  opening = each("\{sot}", "\{start_of_tab: Intro}", "\{sog}")
+  later = each("", "\{sot}\ne|-2-|\n\{eot}\n", "\{soc}\n{chorus}\{eoc}\n", "\{eov}\n")
+  expect_unchanged("{verse}\n{opening}\ne|-0-|\n\n{without_chords(next_verse)}\n{later}", [
+    unclosed_tab,
+  ])
+}
+
+test "verses get their chords after a tab is closed, or cut off by another block" {
+  tab = each(
+    "\{sot}\ne|-0-|\n\{eot}",
+    "\{start_of_grid}\nla\n\{end_of_grid}",
+    "\{sot}\ne|-0-|\n\{sov}",
+  )
+  expect_completed("{verse}\n{tab}", next_verse)
+  expect notes_on("{verse}\n{tab}").has(unclosed_tab) == tab.ends_with("\{sov}")
+}
+
+test "a line that's taken for the title is reported, since it may be sung" {
+  expect_unchanged("Through many dangers, toils and snares\n\n{verse}", [
+    "line 1: this line is taken for the title, so it gets no chords",
+  ])
+}
+
 // The tests below judge the printed text by the rules in NOTES.md, on generated sheets.
 table Fragment    | text: Str {
   strong          | "love "

@@ -1,14 +1,18 @@
 // Groups the sung lines of a sheet into stanzas.
-import ./labels { Label }
+import ./labels { Label, Markup }
 import ./phrase { Phrase }
 import ./pieces { Piece }
 import ./sheet { Sheet }
+import ./tabs
 
 pub type Lines = List<Phrase> where it.size > 0
 
 pub data Stanza { label: Label?, lines: Lines }
 
 pub fn Stanza.chord_count(self) -> Int { @lines.sum(line => line.chords.size) }
+
+// A sheet's stanzas, and the places where it may have lyrics that are in none of them.
+pub data Layout { stanzas: List<Stanza>, title: Size?, unclosed_tabs: List<Size> }
 
 type Reader {
   stanzas: List<Stanza> = [],
@@ -59,24 +63,25 @@ fn starts_with_title(stanzas: [Stanza]) -> Bool {
     and second.lines.size > 1
 }
 
-pub fn of_sheet(sheet: Sheet) -> List<Stanza> {
-  var reader = Reader {}, is_in_tab = false
+fn markup_of(line: [Piece]) -> Markup {
+  labels.classify(line.filter(piece => piece.kind != :ending).map(piece => piece.text).join(""))
+}
+
+pub fn of_sheet(sheet: Sheet) -> Layout {
+  markups = sheet.lines.map(line => markup_of(line))
+  found = tabs.find(markups)
+  var reader = Reader {}
   for index, line in sheet.lines {
-    markup =
-      labels.classify(line.filter(piece => piece.kind != :ending).map(piece => piece.text).join(""))
-    if is_in_tab and markup != :closes { continue }
-    match markup {
+    if found.is_inside[index] { continue }
+    match markups[index] {
       :blank => reader.end_stanza()
-      :remark => {}
+      :remark | :opens_tab => {}
       :heading(label) => reader.begin(label)
       :opens(label) => {
         reader.begin(none)
         reader.block = label
       }
-      :opens_tab => is_in_tab = true
-      :closes => if is_in_tab {
-        is_in_tab = false
-      } else {
+      :closes | :closes_tab => {
         reader.begin(none)
         reader.block = none
       }
@@ -89,6 +94,7 @@ pub fn of_sheet(sheet: Sheet) -> List<Stanza> {
   }
 
   reader.end_stanza()
-  if starts_with_title(reader.stanzas) { _ = reader.stanzas.remove(0) }
-  reader.stanzas
+  var title: Size? = none
+  if starts_with_title(reader.stanzas) { title = reader.stanzas.remove(0).lines[0].line }
+  Layout { stanzas: reader.stanzas, title, unclosed_tabs: found.unclosed }
 }

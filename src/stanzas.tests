@@ -1,6 +1,6 @@
 // Gives each stanza's role and the numbers of its lines.
 fn outline(text: Str) -> Text {
-  of_sheet(Sheet(text))
+  of_sheet(Sheet(text)).stanzas
     .map(stanza => {
       numbers = stanza.lines.map(line => "{line.line + 1}").join(",")
       if stanza.label is some(label) { "{label.role.name}:{numbers}" } else { numbers }
@@ -36,7 +36,7 @@ test "lyrics that look like headings" {
 test "a label before the words isn't sung" {
   text = "1. la\nla\n2. la\nChorus: la\n"
   expect outline(text) == "verse:1,2 verse:3 chorus:4"
-  expect of_sheet(Sheet(text)).all(stanza => stanza.lines[0].syllables.size == 1)
+  expect of_sheet(Sheet(text)).stanzas.all(stanza => stanza.lines[0].syllables.size == 1)
 }
 
 test "a heading that stands alone" {
