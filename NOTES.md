@@ -34,6 +34,8 @@
   line's chords. Any other line that's left over stays bare, and is reported.
 - A stanza with some bare lines is completed if more of its lines are bare than clash with the
   model. One with no bare lines is completed only if none clash and it has at most half the chords.
+- Bare lines in a marked section stay bare. They're reported if there are four in a row, or if two
+  or more end the section and are at least half of it. That doesn't change the exit code.
 - A line with just the model's words gets its chords in just the same places.
 - A chord whose syllable has no counterpart goes in the gap, and chords pile up if they have to.
 - Letter names, solfège, Roman numerals, Nashville numbers and N.C. are chords. Other text in

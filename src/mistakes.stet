@@ -12,6 +12,25 @@ fn run_on(model: Stanza) -> Size? {
   model.lines[marked].line
 }
 
+// A tune seldom holds one chord for this many lines.
+const long_bare_run = 4
+
+// Points out the bare lines in a section that may be a verse with no blank line to set it off.
+fn bare_runs(model: Stanza) -> List<Note> {
+  chords_stop = run_on(model)
+  var found = List<Note>()
+  for run in model.lines.split_where(line => not line.chords.is_empty()) {
+    line = run.first()?.line else continue
+    if chords_stop == line {
+      found.push(Note { line, finding: :run_on })
+    } else if run.size >= long_bare_run {
+      found.push(Note { line, finding: :bare_run(run.size) })
+    }
+  }
+
+  found
+}
+
 // ChordPro writes a remark as [*text].
 fn is_deliberate(aside: Str) -> Bool {
   inside = aside[1..aside.size - 1]
@@ -21,7 +40,7 @@ fn is_deliberate(aside: Str) -> Bool {
 }
 
 pub fn find(sheet: Sheet, all: [Stanza], models: [Stanza]) -> List<Note> {
-  var found = models.filter_map(model => Note { line: try run_on(model), finding: :run_on })
+  var found = models.flat_map(model => bare_runs(model))
   for stanza in all {
     for phrase in stanza.lines {
       line = phrase.line

@@ -24,6 +24,7 @@ pub type Finding =
   | close_call(other: Section)
   | line_counts(lines: Size, model_lines: Size)
   | run_on
+  | bare_run(lines: Size)
   | not_a_chord(Text)
   | stray_bracket
   | doubt(Doubt)
@@ -35,7 +36,7 @@ pub fn Finding.is_unfinished(self) -> Bool {
     :unmatched(_) | :spare_line(_) | :conflict(_, _) | :unclosed_tab => true
     :copied(_, _) | :kept(_, _) | :doubt(_) | :displaced(_) => false
     :loose_match | :close_call(_) | :line_counts(_, _) => false
-    :title | :run_on | :not_a_chord(_) | :stray_bracket => false
+    :title | :run_on | :bare_run(_) | :not_a_chord(_) | :stray_bracket => false
   }
 }
 
@@ -56,6 +57,7 @@ fn Finding.text(self) -> Text {
     :line_counts(ours, theirs) =>
       "listen: it has {ours.with_noun("line", "lines")}, and its model has {theirs}"
     :run_on => "check: the chords stop here, so if this is a new stanza, put a blank line before it"
+    :bare_run(lines) => "check: {lines} lines in a row have no chords, so if they're a stanza, set them off with blank lines"
     :not_a_chord(text) => "check: {text} doesn't look like a chord, so it isn't copied"
     :stray_bracket => "check: a bracket here has no partner, so a chord may have been missed"
     :doubt(doubt) => "listen: {describe(doubt)}"

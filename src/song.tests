@@ -254,6 +254,16 @@ test "slips in the sheet" {
   ])
 }
 
+test "a bare verse with no blank lines around it is reported, wherever it is in a section" {
+  bare = without_chords(long_verse)
+  advice =
+    "check: 4 lines in a row have no chords, so if they're a stanza, set them off with blank lines"
+  expect_unchanged("{bare}{verse}", ["line 1: {advice}"])
+  expect_unchanged("{verse}{bare}{chorus}", ["line 3: {advice}"])
+  expect_unchanged("{long_verse}{chorus}{bare}", ["line 7: {advice}"])
+  expect_unchanged("{verse}{without_chords(next_verse + third_line)}{chorus}", [])
+}
+
 const unclosed_tab =
   "line 4: left bare: this tab is never closed, so any lyrics after it were taken for part of it"
 
