@@ -58,6 +58,9 @@ fn anchor(lyrics: [Char], sung: [Syllable], column: Size, previous: Size?) -> (S
 
 // Returns none for a line with nothing to sing from column `from` on.
 pub fn read(line: Size, parts: [Piece], from: Size = 0) -> Phrase? {
+  claim if result is some(found) { found.line == line }
+  claim if result is some(found) { found.chords.size == pieces.chords_in(parts).size }
+
   var lyrics = List<Char>(), placed = List<(Text, Size)>()
   for piece in parts {
     if piece.kind == :character { lyrics.extend(piece.text.char_list()) }

@@ -14,6 +14,41 @@ pub fn Stanza.chord_count(self) -> Int { @lines.sum(line => line.chords.size) }
 // A sheet's stanzas, and the places where it may have lyrics that are in none of them.
 pub data Layout { stanzas: List<Stanza>, title: Size?, unclosed_tabs: List<Size> }
 
+pub spec fn Stanza.has_line(self, line: Int) -> Bool {
+  any sung in @lines { sung.line == line }
+}
+
+// Says whether these stanzas' lines are in order and before line `end`, so that none is there
+// twice.
+pub spec fn are_in_order(all: [Stanza], end: Int) -> Bool {
+  every i, stanza in all {
+    is_rising(stanza.lines, end)
+      and every j in 0..i { is_rising(all[j].lines, stanza.lines[0].line) }
+  }
+}
+
+pub spec fn is_rising(lines: [Phrase], end: Int) -> Bool {
+  every at, sung in lines {
+    sung.line < end and every before in 0..at { lines[before].line < sung.line }
+  }
+}
+
+// Says whether each of these lines has as many chords as the sheet shows on it.
+spec fn counts_chords(lines: [Phrase], sheet: Sheet) -> Bool {
+  every sung in lines {
+    sung.line < sheet.lines.size
+      and sung.chords.size == pieces.chords_in(sheet.lines[sung.line]).size
+  }
+}
+
+spec fn has_lyrics(index: Size, line: [Piece], markup: Markup) -> Bool {
+  match markup {
+    :plain => phrase.read(index, line, 0) is not none
+    :labeled(_, size) => phrase.read(index, line, size) is not none
+    else => false
+  }
+}
+
 type Reader {
   stanzas: List<Stanza> = [],
   lines: List<Phrase> = [],  // of the stanza that's being read
@@ -32,7 +67,25 @@ fn Reader.is_awaiting_lyrics(self, heading: Label) -> Bool {
   }
 }
 
+spec fn Reader.has_line(self, line: Int) -> Bool {
+  (any sung in @lines { sung.line == line }) or any stanza in @stanzas { stanza.has_line(line) }
+}
+
+spec fn Reader.is_before(self, end: Int) -> Bool {
+  is_rising(@lines, end) and are_in_order(@stanzas, @lines.first()?.line else end)
+}
+
+spec fn Reader.counts_chords(self, sheet: Sheet) -> Bool {
+  counts_chords(@lines, sheet) and every stanza in @stanzas { counts_chords(stanza.lines, sheet) }
+}
+
 fn Reader.end_stanza(edit self) {
+  claim @lines.is_empty()
+  claim every line: Size { @has_line(line) == (old self).has_line(line) }
+  claim every end: Size {
+    if (old self).is_before(end) { @is_before(end) }
+  }
+
   if not @lines.is_empty() {
     @stanzas.push(Stanza { label: @heading.take() else @block, lines: replace(edit @lines, []) })
   } else if @heading is some(heading) and not @is_awaiting_lyrics(heading) {
@@ -45,7 +98,17 @@ fn Reader.begin(edit self, heading: Label?) {
   @heading = heading
 }
 
-fn Reader.add(edit self, index: Size, line: [Piece], from: Size) {
+fn Reader.add(edit self, sheet: Sheet, index: Size, from: Size) {
+  proved require @is_before(index)
+  claim @is_before(index + 1)
+  claim if (old self).counts_chords(sheet) { @counts_chords(sheet) }
+  claim every other: Size {
+    @has_line(other)
+      == ((old self).has_line(other)
+        or other == index and phrase.read(index, sheet.lines[index], from) is not none)
+  }
+
+  line = sheet.lines[index]
   if phrase.read(index, line, from) is some(sung) {
     @lines.push(sung)
   } else if @lines.is_empty()
@@ -68,12 +131,34 @@ fn markup_of(line: [Piece]) -> Markup {
 }
 
 pub fn of_sheet(sheet: Sheet) -> Layout {
+  // Each line with lyrics is in a stanza, unless it's the title or in a tab, and no other line is.
+  claim every index, line in sheet.lines {
+    (result.title == index or any stanza in result.stanzas { stanza.has_line(index) })
+      == (has_lyrics(index, line, markup_of(line))
+        and not tabs.is_in_tab(sheet.lines.map(each => markup_of(each)), index))
+  }
+
+  claim every index in 0..sheet.lines.size {
+    result.unclosed_tabs.has(index)
+      == tabs.is_unclosed(sheet.lines.map(line => markup_of(line)), index)
+  }
+
+  claim are_in_order(result.stanzas, sheet.lines.size)
+  claim every stanza in result.stanzas { counts_chords(stanza.lines, sheet) }
+
   markups = sheet.lines.map(line => markup_of(line))
   found = tabs.find(markups)
   var reader = Reader {}
-  for index, line in sheet.lines {
+  for index, markup in markups {
+    invariant reader.is_before(index)
+    invariant reader.counts_chords(sheet)
+    invariant every done in 0..index {
+      reader.has_line(done)
+        == (has_lyrics(done, sheet.lines[done], markups[done]) and not found.is_inside[done])
+    }
+
     if found.is_inside[index] { continue }
-    match markups[index] {
+    match markup {
       :blank => reader.end_stanza()
       :remark | :opens_tab => {}
       :heading(label) => reader.begin(label)
@@ -87,9 +172,9 @@ pub fn of_sheet(sheet: Sheet) -> Layout {
       }
       :labeled(label, size) => {
         reader.begin(label)
-        reader.add(index, line, size)
+        reader.add(sheet, index, size)
       }
-      :plain => reader.add(index, line, 0)
+      :plain => reader.add(sheet, index, 0)
     }
   }
 
