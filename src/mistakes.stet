@@ -1,4 +1,5 @@
 // Finds slips in a sheet that would otherwise lose chords without a word.
+import ./choices { Choice }
 import ./labels
 import ./notes { Note }
 import ./sheet { Sheet }
@@ -39,9 +40,10 @@ fn is_deliberate(aside: Str) -> Bool {
     or labels.read_bracketed(aside) is not none
 }
 
-pub fn find(sheet: Sheet, all: [Stanza], models: [Stanza]) -> List<Note> {
-  var found = models.flat_map(model => bare_runs(model))
-  for stanza in all {
+pub fn find(sheet: Sheet, all: [Stanza], plan: [Choice]) -> List<Note> {
+  var found = List<Note>()
+  for at, stanza in all {
+    if plan[at] is :own(_) { found.append(bare_runs(stanza)) }
     for phrase in stanza.lines {
       line = phrase.line
       if phrase.lyrics.any(c => c is '[' | ']') {

@@ -1,57 +1,24 @@
 // Completes a whole sheet: chooses each stanza's model, and copies the chords line by line.
-import ./drafts
+import ./choices { Candidate, Choice }
 import ./mistakes
 import ./notes { Finding, Note, Section }
 import ./phrase { Phrase }
 import ./placement
-import ./resemblance { Likeness }
 import ./sheet { Sheet }
 import ./stanzas { Stanza }
 
 pub data Outcome { sheet: Sheet, notes: List<Note> }
 
-data Candidate { model: read Stanza, likeness: Likeness }
-
-// Returns the models that the stanza resembles, the closest first. A tie goes to the earlier one.
-fn candidates(models: [Stanza], stanza: Stanza) -> List<Candidate> {
-  from models
-
-  var found = List<Candidate>()
-  for model in models {
-    if resemblance.compare(model, stanza) is some(likeness) {
-      found.push(Candidate { model, likeness })
-    }
-  }
-
-  found.sort_by(candidate => candidate.likeness.score)
-  found
-}
-
-fn Candidate.verdict(self, stanza: Stanza) -> drafts.Verdict {
-  drafts.judge(@model, stanza, @likeness.model_lines)
-}
-
-fn Candidate.chords(self) -> List<Text> {
-  @likeness.model_lines
-    .filter_map(index => index)
-    .flat_map(index => @model.lines[index].chords.map(chord => chord.text))
-}
-
 // Returns the reasons to doubt that the stanza is sung to the chosen model.
-fn match_doubts(stanza: Stanza, chosen: Candidate, others: [Candidate]) -> List<Finding> {
+fn match_doubts(all: [Stanza], stanza: Stanza, chosen: Candidate, rival: Size?) -> List<Finding> {
+  model = all[chosen.model]
   var found = List<Finding>()
   if chosen.likeness.is_loose { found.push(:loose_match) }
-  if stanza.lines.size != chosen.model.lines.size {
-    found.push(:line_counts(stanza.lines.size, chosen.model.lines.size))
+  if stanza.lines.size != model.lines.size {
+    found.push(:line_counts(stanza.lines.size, model.lines.size))
   }
 
-  reach = chosen.likeness.score + resemblance.close_scores
-  if others.first_where(
-    other => other.likeness.score <= reach and other.chords() != chosen.chords()
-  ) is some(rival) {
-    found.push(:close_call(Section(rival.model)))
-  }
-
+  if rival is some(other) { found.push(:close_call(Section(all[other]))) }
   found
 }
 
@@ -74,38 +41,28 @@ fn Outcome.fill_line(edit self, model: Phrase, target: Phrase) {
   for chord in wished.displaced(target, filled) { @note(target.line, :displaced(chord)) }
 }
 
-// Follows the first of the candidates.
-fn Outcome.fill(edit self, stanza: Stanza, ranked: [Candidate]) {
-  require not ranked.is_empty()
-
-  chosen = ranked[0]
-  @note(stanza.lines[0].line, :copied(Section(stanza), Section(chosen.model)))
-  for doubt in match_doubts(stanza, chosen, ranked[1..]) { @note(stanza.lines[0].line, doubt) }
+fn Outcome.fill(edit self, model: Stanza, stanza: Stanza, partners: [Size?]) {
   for at, target in stanza.lines {
-    index = chosen.likeness.model_lines[at] else {
-      @note(target.line, :spare_line(Section(chosen.model)))
-      continue
+    if partners[at] is some(index) {
+      @fill_line(model.lines[index], target)
+    } else {
+      @note(target.line, :spare_line(Section(model)))
     }
-
-    @fill_line(chosen.model.lines[index], target)
   }
 }
 
-// Completes a stanza with some chords if it's a draft of an earlier section. Returns whether it is.
-fn Outcome.fill_if_draft(edit self, stanza: Stanza, models: [Stanza]) -> Bool {
-  found = candidates(models, stanza)
-  if found.any(each => each.verdict(stanza) == :same) { return false }
-  drafted = found.filter(each => each.verdict(stanza) == :draft)
-  if not drafted.is_empty() {
-    @fill(stanza, drafted)
-    return true
+fn Outcome.carry_out(edit self, all: [Stanza], stanza: Stanza, choice: Choice) {
+  first = stanza.lines[0].line
+  match choice {
+    :own(none) => {}
+    :own(some(near)) => @note(first, :kept(Section(stanza), Section(all[near])))
+    :unmatched => @note(first, :unmatched(Section(stanza)))
+    :follows(chosen, rival) => {
+      @note(first, :copied(Section(stanza), Section(all[chosen.model])))
+      for doubt in match_doubts(all, stanza, chosen, rival) { @note(first, doubt) }
+      @fill(all[chosen.model], stanza, chosen.likeness.model_lines)
+    }
   }
-
-  if found.first_where(each => each.verdict(stanza) == :unclear) is some(near) {
-    @note(stanza.lines[0].line, :kept(Section(stanza), Section(near.model)))
-  }
-
-  false
 }
 
 pub fn complete(source: Str) -> Outcome {
@@ -114,29 +71,12 @@ pub fn complete(source: Str) -> Outcome {
 
   var outcome = Outcome { sheet: Sheet(source), notes: [] }
   layout = stanzas.of_sheet(outcome.sheet)
-  all = layout.stanzas
+  plan = choices.make(layout.stanzas)
+  for at, stanza in layout.stanzas { outcome.carry_out(layout.stanzas, stanza, plan[at]) }
+
   if layout.title is some(line) { outcome.note(line, :title) }
   for line in layout.unclosed_tabs { outcome.note(line, :unclosed_tab) }
-
-  // Only the writer's own sections are models, so one guess is never built on another.
-  var models = List<Stanza>()
-  for stanza in all {
-    if stanza.chord_count() > 0 and not outcome.fill_if_draft(stanza, models) {
-      models.push(stanza)
-    }
-  }
-
-  for stanza in all {
-    if stanza.chord_count() > 0 { continue }
-    ranked = candidates(models, stanza)
-    if ranked.is_empty() {
-      outcome.note(stanza.lines[0].line, :unmatched(Section(stanza)))
-    } else {
-      outcome.fill(stanza, ranked)
-    }
-  }
-
-  outcome.notes.append(mistakes.find(outcome.sheet, all, models))
+  outcome.notes.append(mistakes.find(outcome.sheet, layout.stanzas, plan))
   outcome.notes.sort_by(note => note.line)
   outcome
 }
