@@ -47,8 +47,19 @@ fn with_gaps(model: [Phrase], target: [Phrase]) -> List<Size?> {
   }).partners
 }
 
+// Says whether two stanzas of one length are paired line for line.
+pub spec fn keeps_step(partners: [Size?], model_size: Int, target_size: Int) -> Bool {
+  if model_size == target_size {
+    partners.size == target_size and every at in 0..target_size { partners[at] == at }
+  } else {
+    true
+  }
+}
+
 // Returns the model's line for each of the target's, or none for a line that's left over.
 pub fn model_lines(model: [Phrase], target: [Phrase]) -> List<Size?> {
+  claim keeps_step(result, model.size, target.size)
+
   var found = if is_multiple(model.size, target.size) {
     List<Size?>.filled_by(target.size, at => at % model.size)
   } else {
@@ -57,6 +68,8 @@ pub fn model_lines(model: [Phrase], target: [Phrase]) -> List<Size?> {
 
   // A line beyond the model's length that repeats another is sung as that one was.
   for at, line in target {
+    invariant keeps_step(found, model.size, target.size)
+
     if found[at] is some(paired) and (at < model.size or has_same_words(model[paired], line)) {
       continue
     }

@@ -55,6 +55,10 @@ fn is_similar_length(model_size: Size, target_size: Size) -> Bool {
 
 // Returns none if the stanza doesn't resemble the model.
 pub fn compare(model: Stanza, target: Stanza) -> Likeness? {
+  claim if result is some(found) {
+    pairing.keeps_step(found.model_lines, model.lines.size, target.lines.size)
+  }
+
   model_lines = pairing.model_lines(model.lines, target.lines)
   var cost = 0, compared = 0, shared = 0, shareable = 0, has_same_counts = true
   for at, line in target.lines {

@@ -9,7 +9,11 @@ pub type Lines = List<Phrase> where it.size > 0
 
 pub data Stanza { label: Label?, lines: Lines }
 
-pub fn Stanza.chord_count(self) -> Int { @lines.sum(line => line.chords.size) }
+pub fn Stanza.is_bare(self) -> Bool {
+  claim result == every line in @lines { line.chords.size == 0 }
+
+  @lines.all(line => line.chords.is_empty())
+}
 
 // A sheet's stanzas, and the places where it may have lyrics that are in none of them.
 pub data Layout { stanzas: List<Stanza>, title: Size?, unclosed_tabs: List<Size> }
@@ -120,10 +124,7 @@ fn Reader.add(edit self, sheet: Sheet, index: Size, from: Size) {
 
 fn starts_with_title(stanzas: [Stanza]) -> Bool {
   [first, second, ..] = stanzas else return false
-  first.label is none
-    and first.chord_count() == 0
-    and first.lines.size == 1
-    and second.lines.size > 1
+  first.label is none and first.is_bare() and first.lines.size == 1 and second.lines.size > 1
 }
 
 fn markup_of(line: [Piece]) -> Markup {
