@@ -1,7 +1,9 @@
 // chords [FILE]
 import cli
 import io
+import ./notes { Note }
 import ./pieces
+import ./promises
 import ./scansion
 import ./song
 
@@ -27,6 +29,20 @@ fn print_syllables(source: Str) -> u8 {
   0
 }
 
+// Returns the exit code.
+fn print_report(notes: [Note]) -> u8 {
+  claim every note in notes { io.print_error(note.text()) called }
+  claim result == if promises.has_left_bare(notes) { 1 } else { 0 }
+
+  for at, note in notes {
+    invariant every done in notes[..at] { io.print_error(done.text()) called }
+
+    io.print_error(note.text())
+  }
+
+  if notes.any(note => note.finding.is_unfinished()) { exit_left_bare } else { 0 }
+}
+
 fn print_sheet(source: Str) -> u8 {
   // What's printed is the source's own sheet, with every piece of it in order.
   claim if succeeds {
@@ -36,13 +52,27 @@ fn print_sheet(source: Str) -> u8 {
     }
   }
 
+  // All of that sheet's notes are reported, and they decide the exit code.
+  claim if succeeds {
+    any song.complete(_) returned outcome {
+      any print_report(notes) returned code { notes == outcome.notes and result == code }
+    }
+  }
+
   outcome = song.complete(source)
   io.with_stdout(add => add(outcome.sheet.text()))
-  for note in outcome.notes { io.print_error(note.text()) }
-  if outcome.notes.any(note => note.finding.is_unfinished()) { exit_left_bare } else { 0 }
+  print_report(outcome.notes)
 }
 
 fn main() -> u8 {
+  // The sheet is just what was read, and its exit code is the program's.
+  claim before print_sheet(text) {
+    any read_input(_) returned bytes { text.bytes == bytes }
+  }
+
+  claim every print_sheet(_) returned code { result == code }
+  claim if print_sheet failed _ { result == 3 }
+
   options = cli.read<Options>("chords") catch e { return cli.report(e) }
   input = read_input(options.file) catch e { return io.report(exit_bad_input, "chords: {e}") }
   source = input.utf8() else return io.report(exit_bad_input, "chords: the sheet isn't UTF-8 text")

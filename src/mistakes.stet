@@ -2,6 +2,7 @@
 import ./choices { Choice }
 import ./labels
 import ./notes { Note }
+import ./promises
 import ./sheet { Sheet }
 import ./stanzas { Stanza }
 import ./syllables
@@ -41,6 +42,8 @@ fn is_deliberate(aside: Str) -> Bool {
 }
 
 pub fn find(sheet: Sheet, all: [Stanza], plan: [Choice]) -> List<Note> {
+  claim not promises.has_left_bare(result)
+
   var found = List<Note>()
   for at, stanza in all {
     if plan[at] is :own(_) { found.append(bare_runs(stanza)) }
