@@ -91,6 +91,16 @@ pub spec fn has_left_bare(report: [Note]) -> Bool {
   any note in report { is_left_bare(note.finding) }
 }
 
+// Says whether a line has the chords of an untouched line, in a stanza that the writer gave chords.
+// That may be the line itself.
+pub spec fn is_playable(given: Sheet, sheet: Sheet, all: [Stanza], line: Int) -> Bool {
+  any marked in all {
+    not marked.is_bare() and is_unchanged(given, sheet, marked) and any sung in marked.lines {
+      chords_in(sheet.lines[line]) == chords_in(sheet.lines[sung.line])
+    }
+  }
+}
+
 // More notes, in any order, don't undo what was done.
 pub proof fn stays_done(
   given: Sheet,
@@ -110,4 +120,40 @@ pub proof fn stays_done(
   require every note in report { longer.has(note) }
   require is_done(given, sheet, report, all, stanza, choice)
   claim is_done(given, sheet, longer, all, stanza, choice)
+}
+
+pub proof fn none_is_forgotten(
+  given: Sheet,
+  sheet: Sheet,
+  report: [Note],
+  all: [Stanza],
+  plan: [Choice],
+) {
+  require sheet.lines.size == given.lines.size and plan.size == all.size
+  require every each in all {
+    every sung in each.lines { sung.line < given.lines.size }
+  }
+
+  require every at, stanza in all {
+    if plan[at] is :own(_) { not stanza.is_bare() }
+  }
+
+  require every choice in plan {
+    if choice is :follows(chosen, _) { chosen.model < all.size and plan[chosen.model] is :own(_) }
+  }
+
+  require every at, stanza in all { is_done(given, sheet, report, all, stanza, plan[at]) }
+  require every at, stanza in all { can_fill(given, all, stanza, plan[at]) }
+  claim every stanza in all {
+    every sung in stanza.lines { is_playable(given, sheet, all, sung.line) }
+  }
+
+  prove every at, stanza in all {
+    every sung in stanza.lines { is_playable(given, sheet, all, sung.line) }
+  } by {
+    if plan[at] is :follows(chosen, _) {
+      prove is_done(given, sheet, report, all, all[chosen.model], plan[chosen.model])
+      prove is_unchanged(given, sheet, all[chosen.model]) and not all[chosen.model].is_bare()
+    }
+  }
 }

@@ -235,6 +235,13 @@ pub fn complete(source: Str) -> Outcome {
     == not (found.unclosed_tabs.size == 0
       and every at, stanza in all { can_fill(given, all, stanza, chosen[at]) })
 
+  // Whatever was chosen, a report of nothing left bare never hides a line that was forgotten.
+  claim if not has_left_bare(result.notes) {
+    every stanza in all {
+      every sung in stanza.lines { promises.is_playable(given, result.sheet, all, sung.line) }
+    }
+  }
+
   sheet = Sheet(source)
   layout = stanzas.of_sheet(sheet)
   plan = choices.make(layout.stanzas)
@@ -245,6 +252,14 @@ pub fn complete(source: Str) -> Outcome {
     is_done(given, outcome.sheet, outcome.notes, all, stanza, plan[at])
   } by {
     promises.stays_done(given, outcome.sheet, filled.notes, outcome.notes, all, stanza, plan[at])
+  }
+
+  prove if not has_left_bare(outcome.notes) {
+    every stanza in all {
+      every sung in stanza.lines { promises.is_playable(given, outcome.sheet, all, sung.line) }
+    }
+  } by {
+    promises.none_is_forgotten(given, outcome.sheet, outcome.notes, all, plan)
   }
 
   outcome
