@@ -1,0 +1,100 @@
+// Builds sheets from three tunes that nobody would confuse, so that the right answer is known
+// without asking the code what resembles what.
+import ./song
+
+type Tune = hymn | march | chant
+
+table label(tune: Tune) -> Str {
+  :hymn  => "Verse"
+  :march => "Chorus"
+  :chant => "Bridge"
+}
+
+fn first_words(tune: Tune) -> List<Text> {
+  match tune {
+    :hymn => [
+      "A[G]mazing grace, how [C]sweet the [G]sound",
+      "That saved a wretch like [D]me",
+      "I [G]once was lost, but [Em]now am [G]found",
+      "Was blind, but [D]now I [G]see",
+    ]
+    :march => [
+      "Mine [A]eyes have seen the glory of the coming of the Lord",
+      "He is [F]trampling out the vintage where the [E]grapes of wrath are stored",
+    ]
+    :chant => ["[Bm]Rain [B7]down", "[Dm]Cold [Gm]ground", "[Cm]Slow [Fm]sound"]
+  }
+}
+
+fn later_words(tune: Tune) -> List<Text> {
+  match tune {
+    :hymn => [
+      "Through [G]many dangers, [C]toils and [G]snares",
+      "I have already [D]come",
+      "'Tis [G]grace hath brought me [Em]safe thus [G]far",
+      "And grace will [D]lead me [G]home",
+    ]
+    :march => [
+      "I have [A]seen him in the watch-fires of a hundred circling camps",
+      "They have [F]builded him an altar in the [E]evening dews and damps",
+    ]
+    :chant => ["[Bm]Wind [B7]blow", "[Dm]White [Gm]snow", "[Cm]Fires [Fm]glow"]
+  }
+}
+
+type Shape = marked | repeated | new_words | twice | a_line_short
+
+fn sung_lines(tune: Tune, shape: Shape) -> List<Text> {
+  later = later_words(tune)
+  match shape {
+    :marked | :repeated => first_words(tune)
+    :new_words => later
+    :twice => later + later
+
+    // The others are too short to lose a line.
+    :a_line_short => if tune == :hymn { copy later[..3] } else { later }
+  }
+}
+
+// Each of these takes up the place before a stanza, and has nothing to sing.
+table Filler | text: Str {
+  nothing    | ""
+  comment    | "# Slowly now\n"
+  chord_line | "[G] [C] [D]\n\n"
+  tab        | "\{sot}\nla la\n\ne|-0-|\n\{eot}\n"
+}
+
+data Part { filler: Filler, tune: Tune, shape: Shape }
+type Parts = List<Part> where it.size <= 7
+
+fn without_chords(text: Str) -> Text {
+  text.split('[').map(part => part.cut(']').1 else part).join("")
+}
+
+// The marked sections may be anywhere, or be missing.
+test "a stanza gets its own tune's chords, or is left bare and reported if that's never marked" (
+  parts: Parts,
+  has_labels: Bool,
+) {
+  var source = "", expected = "", left_bare = List<Text>()
+  for part in parts {
+    opening = part.filler.text + if has_labels { "{label(part.tune)}\n" } else { "" }
+    source.add(opening)
+    expected.add(opening)
+
+    has_model = parts.any(other => other.tune == part.tune and other.shape == :marked)
+    if not has_model {
+      name = if has_labels { label(part.tune) } else { "this stanza" }
+      left_bare.push("line {source.count("\n") + 1}: left bare: {name} resembles no marked section")
+    }
+
+    sung = "{sung_lines(part.tune, part.shape).join("\n")}\n\n"
+    source.add(if part.shape == :marked { sung } else { without_chords(sung) })
+    expected.add(if has_model { sung } else { without_chords(sung) })
+  }
+
+  outcome = song.complete(source)
+  expect outcome.sheet.text() == expected
+  expect outcome.notes.filter(note => note.finding.is_unfinished()).map(note => note.text())
+    == left_bare
+}
