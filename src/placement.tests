@@ -26,6 +26,45 @@ test "extra opening syllables come before the first chord" {
     == "{opening}[G]morning sun is [C]shining [G]bright"
 }
 
+const openings: List<Text> = [
+  "", "the ", "I ", "and the ", "but I ", "in a ", "oh I ", "and in the ", "for it was ",
+]
+
+// A stressed syllable and the unstressed ones after it, in two sets of words.
+table Foot | model: Str   | target: Str {
+  single   | "love "      | "stone "
+  double   | "river "     | "morning "
+  two_word | "hold the "  | "ring a "
+  small    | "take me "   | "tell you "
+  triple   | "water and " | "singing of "
+}
+
+type Feet = List<(Foot, Bool)> where it.size <= 5
+
+fn expect_chords_keep_their_stresses(model: Str, target: Str) {
+  bare = target.replace("[G]", "").replace("[C]", "")
+  for ours in openings {
+    for theirs in openings {
+      expect chorded("{ours}{model}", "{theirs}{bare}") == "{theirs}{target}"
+    }
+  }
+}
+
+test "either line may have extra opening syllables, whatever their rhythm" (
+  first: Foot,
+  has_chord: Bool,
+  rest: Feet,
+) {
+  var model = "", target = ""
+  for (foot, is_marked) in [(first, has_chord)] + rest {
+    chord = if is_marked { "[G]" } else { "" }
+    model.add("{chord}{foot.model}")
+    target.add("{chord}{foot.target}")
+  }
+
+  expect_chords_keep_their_stresses("{model}[C]home", "{target}[C]night")
+}
+
 test "a missing opening syllable" {
   model = each(grace, "[G]Amazing grace, how [C]sweet the [G]sound")
   expect chorded(model, "Morning sun is shining bright") == "[G]Morning sun is [C]shining [G]bright"
