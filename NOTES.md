@@ -37,6 +37,7 @@
 - Bare lines in a marked section stay bare. They're reported if there are four in a row, or if two
   or more end the section and are at least half of it. That doesn't change the exit code.
 - A line with just the model's words gets its chords in just the same places.
+- If the model has a pickup before a chord, that chord avoids an opening word such as "the".
 - A chord whose syllable has no counterpart goes in the gap, and chords pile up if they have to.
 - Letter names, solfège, Roman numerals, Nashville numbers and N.C. are chords. Other text in
   brackets is kept, and is neither sung nor copied.

@@ -8,6 +8,7 @@ import ./stress { Stress }
 const same_word_bonus = 3
 const same_small_word_bonus = 1
 const lost_chord_cost = 4
+const chord_on_pickup_cost = 4
 
 // This outweighs any rhythm, so that the rest of the line is fitted around the writer's chords.
 const fixed_chord_bonus = 1000
@@ -89,6 +90,12 @@ fn Side.fixed_chord(self, syllable: Size, wanted: Chord) -> read Chord? {
   @chords[syllable].first_where(chord => chord.text == wanted.text)
 }
 
+// If both lines open with a pickup, the model's first beat doesn't belong on the target's.
+fn pickup_cost(model: Side, target: Side, i: Size, j: Size) -> Int {
+  is_beat = i > 0 and model.has_chord_on(i) and not model.is_pickup(i)
+  if is_beat and j == 0 and target.stresses[0] == :weak { chord_on_pickup_cost } else { 0 }
+}
+
 fn step_cost(model: Side, target: Side, step: Step) -> Int {
   var cost = meter.cost(model.stresses, target.stresses, step)
   match step {
@@ -104,6 +111,7 @@ fn step_cost(model: Side, target: Side, step: Step) -> Int {
       }
 
       if model.has_chord_on(i) { cost += chord_cost(model.stresses[i], target.stresses[j]) }
+      cost += pickup_cost(model, target, i, j)
       if model.chords[i].any(chord => target.fixed_chord(j, chord) is not none) {
         cost -= fixed_chord_bonus
       }
@@ -112,6 +120,7 @@ fn step_cost(model: Side, target: Side, step: Step) -> Int {
       // A chord on a pickup that this line lacks simply opens the line.
       is_pickup = j == 0 and model.is_pickup(i)
       if model.has_chord_on(i) and not is_pickup { cost += lost_chord_cost }
+      cost += pickup_cost(model, target, i, j)
     }
     :skip_target(_, _) => {}
   }

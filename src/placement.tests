@@ -108,6 +108,18 @@ test "a line that's too short still gets every chord" {
   expect chorded(grace, "Home") == "[G][C]Home[G]"
 }
 
+test "an opening since doesn't take a chord" {
+  expect chorded("And [C]days of [D]auld lang [G]syne", "Since auld lang syne")
+    == "Since [C]auld [D]lang [G]syne"
+}
+
+test "a chord on the end of churchyard" {
+  expect chorded(
+    "In [C]Scarlet Town where [G]I was [Am]born",
+    "They laid her in the old churchyard",
+  ) == "They [C]laid her in the [G]old church[Am]yard"
+}
+
 test "the word all doesn't draw a chord from its neighbor" {
   expect chorded(
     "Oh, I [D]come from Alabama with a banjo on my [A]knee",

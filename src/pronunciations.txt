@@ -3,11 +3,12 @@
 # Endings such as -s, -ed, -ing and -ly needn't be listed.
 
 # Small words
-a an and as at but for from nor of or than the to 'tis 'twas 'neath 'cause 'em 'til ed eth ing
+a an and as at but for from nor of or since than the to 'tis 'twas 'neath 'cause 'em 'til ed eth ing
 +all +am +are +be +been +by +can +could +did +do +does +had +has +hath +have +he +her +him +his +i +if
 +in +is +it +its +like +may +me +must +my +o +oh +on +our +shall +she +should +so +that +thee
 +their +them +then +there +they +this +thou +through +thy +till +us +was +we +were +when +where
 +which +while +who +will +with +would +ye +yet +you +your
++doth +ere +lest +might +shalt +though +whilst +whom +whose
 +in-to +un-to +on-to +gon-na +wan-na +got-ta
 
 # Contractions

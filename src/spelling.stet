@@ -10,7 +10,7 @@ const neutral_suffixes: List<Text> = list("ly less ness ful fully ment ments som
 
 // It stays silent before these too, as in "lifeline".
 const compound_endings: List<Text> =
-  list("ty teen fire house land light line side time town way work")
+  list("ty teen fire house land light line side time town way work yard")
 
 // Consonants that begin a syllable together, as in "be-tween".
 const onsets: List<Text> =
@@ -30,6 +30,7 @@ pub fn is_vowel(word: Str, at: Size) -> Bool {
   follows_vowel = at > 0 and plain_vowels.has(word[at - 1])
   precedes_vowel = at + 1 < word.size and plain_vowels.has(word[at + 1])
   match word[at] {
+    'y' if word[at..].starts_with("yard") => false  // as in "churchyard"
     'y' => not precedes_vowel or at > 0 and not follows_vowel
     'u' => not (precedes_vowel and at > 0 and word[at - 1] is 'q' | 'g')
     else => plain_vowels.has(word[at])

@@ -22,6 +22,10 @@ test "vowels side by side, and the letter y" {
   expect misheard("^go-ing ^cry-ing ^li-on ^qui-et ^cru-el ^rain ^young ^pla-ying ^na-tion") == []
 }
 
+test "the y of yard begins a syllable" {
+  expect misheard("^church-yard ^grave-yard ^back-yards ^vine-yard ^court-yard ^yard") == []
+}
+
 test "prefixes and endings that move the stress" {
   expect misheard("a^ma-zing be^lieved re^turn for^got-ten sal^va-tion e^ter-ni+ty") == []
   expect misheard("^a-ching ^rest-less ^me-mo+ry +ci-ga^rette") == []
