@@ -38,6 +38,8 @@
   or more end the section and are at least half of it. That doesn't change the exit code.
 - A line with just the model's words gets its chords in just the same places.
 - If the model has a pickup before a chord, that chord avoids an opening word such as "the".
+- A placement is a toss-up if another fits nearly as well, or if it's outside the span between where
+  counting syllables from the line's start and from its end would put it.
 - A chord whose syllable has no counterpart goes in the gap, and chords pile up if they have to.
 - Letter names, solfège, Roman numerals, Nashville numbers and N.C. are chords. Other text in
   brackets is kept, and is neither sung nor copied.

@@ -150,6 +150,15 @@ fn column_for(chord: Chord, model: Side, target: Side, partners: [Size?]) -> Siz
   if chord.timing == :on { syllable.start } else { syllable.end }
 }
 
+// Gives a second opinion, since a misheard stress can mislead the alignment with no close rival.
+// Counting syllables from the start of the line gives one place, and counting from its end another.
+// Returns the nearer of them if the partner isn't between the two, and has no stress mark.
+fn by_counting(model: Side, target: Side, syllable: Size, partner: Size) -> Size? {
+  from_end = syllable + target.stresses.size - model.stresses.size
+  counted = partner.clamp(min(syllable, from_end), max(syllable, from_end))
+  if counted == partner or target.stresses[partner] == :marked { none } else { counted }
+}
+
 fn doubt_about(chord: Chord, model: Side, target: Side, partner: Size?, rival: Rival?) -> Doubt? {
   if partner is some(j) and target.fixed_chord(j, chord) is not none { return none }
   if chord.timing == :closing { return none }
@@ -160,9 +169,13 @@ fn doubt_about(chord: Chord, model: Side, target: Side, partner: Size?, rival: R
     return :unstressed(chord.text, target.phrase.quote(j))
   }
 
-  other = try rival
-  if other.extra_cost > toss_up_margin { return none }
-  :toss_up(chord.text, target.phrase.quote(j), target.phrase.quote(other.target))
+  other = if rival is some(near) and near.extra_cost <= toss_up_margin {
+    near.target
+  } else {
+    try by_counting(model, target, chord.syllable, j)
+  }
+
+  :toss_up(chord.text, target.phrase.quote(j), target.phrase.quote(other))
 }
 
 // Says whether the chord is on a pickup that the target lacks, and has the first syllable to

@@ -198,12 +198,22 @@ test "placements that deserve a listen" {
     == ["[C] is on \"to\" of \"into\", which isn't stressed"]
   expect doubts("I [C]walk a[G]lone", "And you and I go home")
     == ["[C] is on \"go\", but could go on \"I\""]
-  expect doubts("[G]Morning [C]sun is [D]bright", "Evening sky is [C]clear")
-    == ["[D] has no syllable of its own in this line"]
+  expect doubts("[G]Morning [C]sun is [D]bright", "Evening sky is [C]clear") == [
+    "[G] is on \"sky\", but could go on \"Eve\" of \"Evening\"",
+    "[D] has no syllable of its own in this line",
+  ]
   expect doubts(model, "And in the misty morning light we travel far")
     .has("this line has 12 syllables, and its model has 8")
   expect doubts("[G][C]Love is [D]here", "Sp[G]ring is near")
     .has("[C] was moved to keep the chords in order")
+}
+
+test "a chord that's out of step with a count of the syllables deserves a listen" {
+  model = "The [D]little Lord Jesus laid [C]down his sweet [G]head"
+  expect doubts(model, "Close by me forever, and love me, I pray")
+    == ["[D] is on \"Close\", but could go on \"by\""]
+  expect doubts(model, "Close ^by me forever, and love me, I pray") == []
+  expect doubts(model, "And the shepherds are watching the stars in the morning") == []
 }
 
 test "in the traditional songs, each line with a chord on the wrong word is pointed out" {
