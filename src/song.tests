@@ -1,5 +1,9 @@
 // Traditional songs, with every verse chorded by hand as it's sung.
 const songs: [(Str, Str)] = embed "../test/songs/"
+const more_songs: [(Str, Str)] = embed "../test/more_songs/"
+
+// Don't tune the rules on these, or nothing will show how they do on a new song.
+const unseen_songs: [(Str, Str)] = embed "../test/unseen_songs/"
 
 fn without_chords(text: Str) -> Text {
   text.split('[').map(part => part.cut(']').1 else part).join("")
@@ -231,6 +235,51 @@ test "in the traditional songs, each line with a chord on the wrong word is poin
 
   // Pointing out everything would be no help.
   expect pointed_out <= 20
+}
+
+// Counts the lines after the first verse.
+data Score {
+  right: Int = 0,
+  right_but_doubted: Int = 0,
+  wrong_and_doubted: Int = 0,
+  wrong_with_no_note: Int = 0,
+  left_bare: Int = 0,
+}
+
+fn score(collection: [(Str, Str)]) -> Score {
+  var total = Score {}
+  for (_, sung) in collection {
+    (first, some(rest)) = sung.cut_text("\n\n") else panic("a song has two verses")
+    outcome = complete("{first}\n\n{without_chords(rest)}")
+    text = outcome.sheet.text()
+    var is_unmatched = false
+    for at, line in text.lines() {
+      if line.is_empty() { is_unmatched = false }
+      if line.is_empty() or at < first.lines().size { continue }
+      findings = outcome.notes.filter(note => note.line == at).map(note => note.finding)
+      if findings.any(finding => finding is :unmatched(_)) { is_unmatched = true }
+      is_doubted = findings.any(finding => finding is :doubt(_) | :displaced(_))
+      match (is_unmatched, line == sung.lines()[at], is_doubted) {
+        (true, _, _) => total.left_bare += 1
+        (false, true, false) => total.right += 1
+        (false, true, true) => total.right_but_doubted += 1
+        (false, false, true) => total.wrong_and_doubted += 1
+        (false, false, false) => total.wrong_with_no_note += 1
+      }
+    }
+  }
+
+  total
+}
+
+// README.md quotes these figures.
+test "how many lines come out as they're sung, and how many of the rest are pointed out" {
+  expect score(songs)
+    == Score { right: 70, right_but_doubted: 12, wrong_and_doubted: 6, wrong_with_no_note: 2 }
+  expect score(more_songs)
+    == Score { right: 71, right_but_doubted: 12, wrong_and_doubted: 7, left_bare: 8 }
+  expect score(unseen_songs)
+    == Score { right: 57, right_but_doubted: 15, wrong_and_doubted: 15, wrong_with_no_note: 5 }
 }
 
 fn chords_by_word(line: Str) -> List<Int> { line.words().map(word => word.count("[")) }
