@@ -65,6 +65,24 @@ test "either line may have extra opening syllables, whatever their rhythm" (
   expect_chords_keep_their_stresses("{model}[C]home", "{target}[C]night")
 }
 
+// The two lines have nothing in common here, so the chords often can't all get a stress.
+test "a chord that's forced off the stresses is pointed out" (
+  ours: List<Foot>,
+  theirs: List<Foot>,
+  opening: Bool,
+) {
+  model = "{ours.first_items(5).map(foot => "[G]{foot.model}").join("")}[G]home"
+  target = "{if opening { "and the " } else { "" }}{theirs.first_items(5).map(foot => foot.target).join("")}night"
+  stresses = ["stone", "morning", "ring", "tell", "singing", "night", "you"]
+  is_forced = chorded(model, target)
+    .split_text("[G]")
+    .list()[1..]
+    .any(after => not stresses.any(word => after.starts_with(word)))
+  if is_forced {
+    expect not place(sung(model), sung(target)).doubts.is_empty()
+  }
+}
+
 test "a missing opening syllable" {
   model = each(grace, "[G]Amazing grace, how [C]sweet the [G]sound")
   expect chorded(model, "Morning sun is shining bright") == "[G]Morning sun is [C]shining [G]bright"
