@@ -146,8 +146,6 @@ pub fn make(all: [Stanza]) -> List<Choice> {
   }
 
   for at, stanza in all {
-    invariant plan.size == all.size
-    invariant every other in 0..all.size { (plan[other] is :own(_)) == models.has(other) }
     invariant every other in 0..all.size {
       if other < at or not all[other].is_bare() { is_right(all, plan, other) }
     }

@@ -34,11 +34,7 @@ fn print_report(notes: [Note]) -> u8 {
   claim every note in notes { io.print_error(note.text()) called }
   claim result == if promises.has_left_bare(notes) { 1 } else { 0 }
 
-  for at, note in notes {
-    invariant every done in notes[..at] { io.print_error(done.text()) called }
-
-    io.print_error(note.text())
-  }
+  for note in notes { io.print_error(note.text()) }
 
   if notes.any(note => note.finding.is_unfinished()) { exit_left_bare } else { 0 }
 }

@@ -68,8 +68,6 @@ pub fn model_lines(model: [Phrase], target: [Phrase]) -> List<Size?> {
 
   // A line beyond the model's length that repeats another is sung as that one was.
   for at, line in target {
-    invariant keeps_step(found, model.size, target.size)
-
     if found[at] is some(paired) and (at < model.size or has_same_words(model[paired], line)) {
       continue
     }

@@ -147,13 +147,4 @@ pub proof fn none_is_forgotten(
   claim every stanza in all {
     every sung in stanza.lines { is_playable(given, sheet, all, sung.line) }
   }
-
-  prove every at, stanza in all {
-    every sung in stanza.lines { is_playable(given, sheet, all, sung.line) }
-  } by {
-    if plan[at] is :follows(chosen, _) {
-      prove is_done(given, sheet, report, all, all[chosen.model], plan[chosen.model])
-      prove is_unchanged(given, sheet, all[chosen.model]) and not all[chosen.model].is_bare()
-    }
-  }
 }

@@ -89,7 +89,6 @@ fn Outcome.fill(edit self, model: Stanza, stanza: Stanza, partners: [Size?]) {
     })
 
   for at, target in stanza.lines {
-    invariant @continues(old self)
     invariant every other in 0..@sheet.lines.size {
       (any done in 0..at { stanza.lines[done].line == other })
         or @sheet.lines[other] == (old @sheet).lines[other]

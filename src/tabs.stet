@@ -38,15 +38,11 @@ pub fn find(markups: [Markup]) -> Tabs {
 
   var tabs = Tabs { is_inside: [], unclosed: [] }, start: Size? = none
   for line, markup in markups {
-    invariant tabs.is_inside.size == line
     invariant if start is some(first) { runs_to(markups, first, line) }
     invariant every first in 0..line {
       if runs_to(markups, first, line) { start == first }
     }
 
-    invariant every done in 0..line { tabs.is_inside[done] == is_in_tab(markups, done) }
-
-    invariant every first in tabs.unclosed { is_unclosed(markups, first) }
     invariant every end in 0..line {
       every first in 0..end {
         if runs_to(markups, first, end) and cuts_off(markups[end]) { tabs.unclosed.has(first) }
