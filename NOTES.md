@@ -3,7 +3,8 @@
 ## Open questions
 - SPEC.md doesn't say how a stanza with a few chords differs from a marked section. Here it's
   completed if it resembles an earlier section and its chords fit that section's. Otherwise it's a
-  section of its own.
+  section of its own. So one that comes before the fully chorded verse isn't completed, and may get
+  no note.
 - "Exactly its model's chords" and "the writer's chords stay fixed" can't both hold if the writer
   put a chord on a line that the model's line lacks. The writer wins: the line is left as it is,
   and reported.
@@ -17,6 +18,7 @@
 4. A stanza that resembles no marked section is left bare, and I'm told.
 5. Extra opening syllables don't pull the chords off their stresses.
 6. A placement that's a toss-up, or that had to be forced, is pointed out.
+7. Every line of lyrics outside a closed tab is in a marked section, gets its chords, or is reported.
 
 ## Other rules
 - A line ends at LF, CR, CR LF, CR CR LF, a vertical tab, or Unicode's NEL, LS or PS, and each of

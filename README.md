@@ -26,8 +26,8 @@ and the report to standard error. Line numbers are the same in both sheets.
     line 18: left bare: this stanza resembles no marked section
 
 The exit code is 0 if every stanza got its chords, and 1 if a stanza or a line couldn't be given
-them, as here. Either way the whole sheet is printed. It's 2 if the input can't be read, and 3 if
-the output can't be written.
+them, as here, or a ChordPro tab is never closed. Either way the whole sheet is printed. It's 2 if
+the input can't be read, and 3 if the output can't be written.
 
 ## Steering it
 
@@ -51,20 +51,39 @@ Words that it mishears can be added to src/pronunciations.txt.
 ## What's proved, and what's only tested
 
 Proved, for every sheet that it finishes printing:
-- The output is your text, byte for byte, with chords put in. So the lyrics never change, and no
-  chord of yours is moved, renamed or dropped.
-- Copying a model's line onto another leaves that line with exactly the model's chords, in the same
-  order, and changes no other line. It's refused just when the line's own chords aren't among the
-  model's in that order, and then nothing changes.
+- The output is the text that was read, byte for byte, with chords put in. So the lyrics never
+  change, and no chord of yours is moved, renamed or dropped.
+- In the finished sheet, each line of a matched stanza has exactly the chords that you gave its
+  partner in the model, in the same order. If it has no partner, or its own chords aren't among the
+  partner's in that order, it's unchanged and reported. No other line changes, so no model does.
+- A model is a stanza that you gave chords, and never one that was completed. A stanza with as many
+  lines as its model follows it line for line.
+- A bare stanza follows the marked section that it resembles most, or the earlier in a tie. If it
+  resembles none, before it or after, it's unchanged and reported.
+- Every line that's recognized as lyrics is in a stanza, unless it's in a tab or is taken for the
+  title. The title is reported, and so is every tab that's never closed.
+- The exit code is 1 if a stanza is unmatched, a line has no partner or doesn't fit it, or a tab is
+  never closed. Otherwise it's 0. Every note is sent to standard error.
 
-Only tested:
-- Reading the input, and telling chords from other brackets and lyrics from headings.
-- Choosing each stanza's model and each line's partner, copying onto every matched line, and leaving
-  the other stanzas bare.
+Those proofs take these judgments as they come, and they're only tested:
+- Reading the input, finding where lines and stanzas end, telling chords from other brackets and
+  lyrics from headings and remarks, and deciding that a line is the title.
+- Whether two stanzas resemble each other and how much, and which lines are partners when the
+  stanzas differ in length. Generated sheets mix three tunes, in any order and at several lengths.
+- Whether a stanza with a few chords is completed, and from which earlier section that it resembles.
+  If not, it's a section of its own, and any bare lines in it stay bare with exit code 0.
 - Syllables, stresses and where each chord lands. The alignment is compared with an exhaustive
-  search. In the ten traditional songs in test/songs, 82 of the 90 later lines come out as they were
-  chorded by hand, and each line with a chord on the wrong word is pointed out. The rules were tuned
-  on those songs, so expect more misses on others.
-- The report, and that the command never crashes.
+  search, and generated rhythms are tried with up to three extra opening syllables on either line.
+- Which placements and slips are pointed out, the report's wording, and that it never crashes.
+
+The tests also chord 34 traditional songs from their first verses, and compare each later line with
+a chording done by hand, from memory. The last row is the best guide to how a new song will do.
+
+| Songs | Later lines | Right | Wrong, with a note | Wrong, with no note | Left bare |
+|-|-|-|-|-|-|
+| 22 that the rules were tuned on | 188 | 165 | 13 | 2 | 8 |
+| 12 that they weren't (test/unseen_songs) | 92 | 72 | 15 | 5 | 0 |
+
+About one right line in six gets a note too.
 
 Words can't reveal a tune, so an unlabeled bridge in the verse's rhythm gets the verse's chords.
