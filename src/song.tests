@@ -110,6 +110,18 @@ test "a stanza that lacks a line, or repeats its last" {
   expect_completed(long_verse, "{next_verse}{third_line}{fourth_line}{fourth_line}")
 }
 
+test "a line that's sung twice doesn't shift the chords of the others" {
+  model = "A[G]way in a manger, no [C]crib for a [G]bed\n"
+    + "The [D]little Lord Jesus laid [C]down his sweet [G]head\n"
+    + "The stars in the bright sky looked [Em]down where he [Bm]lay\n"
+  twice = "But [D]little Lord Jesus, no [C]crying he [G]makes\n".repeat(2)
+  expect_completed(
+    model,
+    "The [G]cattle are lowing, the [C]baby a[G]wakes\n{twice}"
+      + "I love thee, Lord Jesus, look [Em]down from the [Bm]sky\n",
+  )
+}
+
 test "half a stanza needs a label or repeated words" {
   expect_completed("Verse 1\n{long_verse}", "Verse 2\n{next_verse}")
   expect_completed(long_verse, long_verse.trim_prefix(verse))
