@@ -98,3 +98,15 @@ test "a stanza gets its own tune's chords, or is left bare and reported if that'
   expect outcome.notes.filter(note => note.finding.is_unfinished()).map(note => note.text())
     == left_bare
 }
+
+type Times = Int where 1 <= it <= 3
+
+test "however often each line is sung in a row, it gets the chords of its place in the tune" (
+  tune: Tune,
+  times: [Times; 4],
+) {
+  marked = "Verse 1\n{first_words(tune).join("\n")}\n\nVerse 2\n"
+  var sung = ""
+  for at, line in later_words(tune) { sung.add("{line}\n".repeat(times[at])) }
+  expect song.complete(marked + without_chords(sung)).sheet.text() == marked + sung
+}
