@@ -32,8 +32,12 @@
   label other than a verse's doesn't follow an unlabeled model either, unless it repeats its words.
 - Without a shared label or repeated words, a stanza needs as many lines as its model, a multiple of
   that, or (if both have three or more) one more or one fewer.
-- A line beyond the model's length that repeats a model's line, or the line before it, gets that
-  line's chords. Any other line that's left over stays bare, and is reported.
+- A stanza that's a multiple of its model's length goes through the tune that many times, unless
+  it's only longer because lines are sung again at once. In any other longer stanza, those are the
+  first lines to be left over.
+- A line that's left over or beyond the model's length gets the chords of a model's line that it
+  repeats. Failing that, one that's left over gets those of the line before, if it repeats that.
+  Any other line that's left over stays bare, and is reported.
 - A stanza with some bare lines is completed if more of its lines are bare than clash with the
   model. One with no bare lines is completed only if none clash and it has at most half the chords.
 - Bare lines in a marked section stay bare. They're reported if there are four in a row, or if two

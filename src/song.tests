@@ -122,6 +122,11 @@ test "a line that's sung twice doesn't shift the chords of the others" {
   )
 }
 
+test "a tune with repeated lines of its own can be sung twice over" {
+  tune = each("[G]Hallelujah\n[C]Hallelujah\n", "[G]Roll a[C]long\n[D]Roll a[G]long\n[Em]Home\n")
+  expect_completed(tune, tune + tune)
+}
+
 test "half a stanza needs a label or repeated words" {
   expect_completed("Verse 1\n{long_verse}", "Verse 2\n{next_verse}")
   expect_completed(long_verse, long_verse.trim_prefix(verse))
