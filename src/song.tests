@@ -74,6 +74,11 @@ test "words and labels choose between sections with one rhythm" {
   expect_completed("Bridge\n{like_verse}\nChorus\n{verse}", "Chorus\n{next_verse}")
 }
 
+test "a labeled verse follows the labeled verse, though another section's words are closer" {
+  sung = "The [G]river runs a[C]long the [G]hill\nAnd bears me far a[D]way\n"
+  expect_completed("Verse 1\n{verse}\n{like_verse}", "Verse 2\n{sung}")
+}
+
 test "a stanza with another label only follows a section whose words it repeats" {
   expect_completed("Chorus\n{chorus}", "Outro\n{chorus}")
   expect_unchanged("Verse\n{verse}\nBridge\n{without_chords(next_verse)}", [
