@@ -48,6 +48,19 @@ pub spec fn is_right(all: [Stanza], plan: [Choice], at: Int) -> Bool {
   }
 }
 
+// If a bare stanza resembles a marked section with its own kind of label, it follows such a
+// section, or else one whose words it repeats.
+spec fn heeds_label(all: [Stanza], plan: [Choice], at: Int) -> Bool {
+  stanza = all[at]
+  :follows(chosen, _) = plan[at] else return true
+  if not stanza.is_bare() or chosen.likeness.is_repeat { return true }
+  stanza.shares_label(all[chosen.model]) or every other in 0..all.size {
+    if plan[other] is :own(_) and stanza.shares_label(all[other]) {
+      resemblance.compare(all[other], stanza) is none
+    }
+  }
+}
+
 spec fn is_rising(models: [Size]) -> Bool {
   every i in 0..models.size {
     every j in 0..i { models[j] < models[i] }
@@ -130,6 +143,7 @@ fn for_bare(all: [Stanza], models: [Size], stanza: Stanza) -> Choice {
 pub fn make(all: [Stanza]) -> List<Choice> {
   claim result.size == all.size
   claim every at in 0..all.size { is_right(all, result, at) }
+  claim every at in 0..all.size { heeds_label(all, result, at) }
 
   // Only the writer's own sections are models, so one guess is never built on another.
   var plan = List.filled(all.size, Choice.unmatched), models = List<Size>()

@@ -24,6 +24,7 @@ pub data Likeness {
   model_lines: List<Size?>,  // the model's line for each of the stanza's
   score: Int,                // the lower, the more alike
   is_loose: Bool,
+  is_repeat: Bool,  // it has nearly all of the model's words
 }
 
 type Kinship =
@@ -81,7 +82,8 @@ pub fn compare(model: Stanza, target: Stanza) -> Likeness? {
 
   // Lines with the same numbers of syllables fit the tune even if their stresses seem not to.
   has_same_meter = has_same_counts or distance <= greatest_distance
-  resembles = share >= repeat_share or match kin {
+  is_repeat = share >= repeat_share
+  resembles = is_repeat or match kin {
     :same_label => has_same_meter or distance <= greatest_distance_with_same_label
     :possible | :unlikely =>
       has_same_meter and is_similar_length(model.lines.size, target.lines.size)
@@ -89,7 +91,7 @@ pub fn compare(model: Stanza, target: Stanza) -> Likeness? {
   }
 
   if not resembles { return none }
-  is_loose = share < repeat_share
+  is_loose = not is_repeat
     and distance > if kin == :same_label { greatest_distance } else { doubtful_distance }
-  Likeness { model_lines, score: distance + penalty(kin) - share, is_loose }
+  Likeness { model_lines, score: distance + penalty(kin) - share, is_loose, is_repeat }
 }

@@ -18,6 +18,10 @@ pub fn Stanza.is_bare(self) -> Bool {
 // A sheet's stanzas, and the places where it may have lyrics that are in none of them.
 pub data Layout { stanzas: List<Stanza>, title: Size?, unclosed_tabs: List<Size> }
 
+pub spec fn Stanza.shares_label(self, other: Stanza) -> Bool {
+  @label is some(ours) and other.label is some(theirs) and ours.role == theirs.role
+}
+
 pub spec fn Stanza.has_line(self, line: Int) -> Bool {
   any sung in @lines { sung.line == line }
 }
