@@ -26,7 +26,8 @@
 - A model is a stanza that the writer chorded. One that was completed is never a model. A bare
   stanza may follow a later model, and a partly chorded one only an earlier model.
 - Stanzas are compared by rhythm, shared words and labels. A tie goes to the earlier model, and new
-  words prefer a verse to a chorus.
+  words prefer a verse to a chorus. A section with the stanza's own kind of label comes before any
+  other, even one whose words it repeats.
 - A stanza whose lines have just the model's numbers of syllables counts as having its rhythm.
 - Different labels keep two stanzas apart, unless one repeats the other's words. A stanza with a
   label other than a verse's doesn't follow an unlabeled model either, unless it repeats its words.

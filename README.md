@@ -58,8 +58,9 @@ Proved, for every sheet that it finishes printing:
   partner's in that order, it's unchanged and reported. No other line changes, so no model does.
 - A model is a stanza that you gave chords, and never one that was completed. A stanza with as many
   lines as its model follows it line for line.
-- A bare stanza follows the marked section that it resembles most, or the earlier in a tie. If it
-  resembles none, before it or after, it's unchanged and reported.
+- A bare stanza follows a marked section with its own kind of label, if it resembles one. Within
+  that rule it follows the section that it resembles most, or the earlier in a tie. If it resembles
+  none, before it or after, it's unchanged and reported.
 - Every line that's recognized as lyrics is in a stanza, unless it's in a tab or is taken for the
   title. The title is reported, and so is every tab that's never closed.
 - The exit code is 1 if a stanza is unmatched, a line has no partner or doesn't fit it, or a tab is

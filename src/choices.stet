@@ -18,7 +18,7 @@ spec fn Candidate.describes(self, all: [Stanza], stanza: Stanza) -> Bool {
 // Says whether the stanza is no closer to the other model, which is no earlier if they tie.
 spec fn Candidate.beats(self, all: [Stanza], stanza: Stanza, other: Int) -> Bool {
   if resemblance.compare(all[other], stanza) is some(likeness) {
-    @likeness.score < likeness.score or @likeness.score == likeness.score and @model <= other
+    @likeness.rank() < likeness.rank() or @likeness.rank() == likeness.rank() and @model <= other
   } else {
     true
   }
@@ -49,11 +49,11 @@ pub spec fn is_right(all: [Stanza], plan: [Choice], at: Int) -> Bool {
 }
 
 // If a bare stanza resembles a marked section with its own kind of label, it follows such a
-// section, or else one whose words it repeats.
+// section.
 spec fn heeds_label(all: [Stanza], plan: [Choice], at: Int) -> Bool {
   stanza = all[at]
   :follows(chosen, _) = plan[at] else return true
-  if not stanza.is_bare() or chosen.likeness.is_repeat { return true }
+  if not stanza.is_bare() { return true }
   stanza.shares_label(all[chosen.model]) or every other in 0..all.size {
     if plan[other] is :own(_) and stanza.shares_label(all[other]) {
       resemblance.compare(all[other], stanza) is none
@@ -96,7 +96,7 @@ fn candidates(all: [Stanza], models: [Size], stanza: Stanza) -> List<Candidate> 
     }
   }
 
-  found.sort_by(candidate => candidate.likeness.score)
+  found.sort_by(candidate => candidate.likeness.rank())
   found
 }
 

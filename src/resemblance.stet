@@ -24,8 +24,11 @@ pub data Likeness {
   model_lines: List<Size?>,  // the model's line for each of the stanza's
   score: Int,                // the lower, the more alike
   is_loose: Bool,
-  is_repeat: Bool,  // it has nearly all of the model's words
+  lacks_label: Bool,  // the stanza has a kind of label that the model hasn't
 }
+
+// The lower, the better the model. The writer's label counts for more than any score.
+pub fn Likeness.rank(self) -> (Bool, Int) { (@lacks_label, @score) }
 
 type Kinship =
   | same_label
@@ -58,6 +61,10 @@ fn is_similar_length(model_size: Size, target_size: Size) -> Bool {
 pub fn compare(model: Stanza, target: Stanza) -> Likeness? {
   claim if result is some(found) {
     pairing.keeps_step(found.model_lines, model.lines.size, target.lines.size)
+  }
+
+  claim if result is some(found) {
+    found.lacks_label == (target.label is not none and not target.shares_label(model))
   }
 
   model_lines = pairing.model_lines(model.lines, target.lines)
@@ -93,5 +100,7 @@ pub fn compare(model: Stanza, target: Stanza) -> Likeness? {
   if not resembles { return none }
   is_loose = not is_repeat
     and distance > if kin == :same_label { greatest_distance } else { doubtful_distance }
-  Likeness { model_lines, score: distance + penalty(kin) - share, is_loose, is_repeat }
+  lacks_label = target.label is not none and kin != :same_label
+  score = distance + penalty(kin) - share
+  Likeness { model_lines, score, is_loose, lacks_label }
 }
