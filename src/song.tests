@@ -366,6 +366,13 @@ test "verses get their chords after a tab is closed, or cut off by another block
   expect notes_on("{verse}\n{tab}").has(unclosed_tab) == tab.ends_with("\{sov}")
 }
 
+test "a chorus that's never closed doesn't take in the verses after it" {
+  marked = "{verse}\n\{soc}\n{like_verse}"
+  expect_completed(marked, next_verse)
+  expect notes_on(marked)
+    == ["line 4: check: this block is never closed, so only its first stanza takes its label"]
+}
+
 test "a line that's taken for the title is reported, since it may be sung" {
   expect_unchanged("Through many dangers, toils and snares\n\n{verse}", [
     "line 1: this line is taken for the title, so it gets no chords",
