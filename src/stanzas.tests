@@ -51,3 +51,25 @@ test "ChordPro blocks" {
   expect outline("\{soc}\nla\n\nla\n\{eoc}\nla\n\{sot}\ne|-0-|\n\nB|-1-|\n\{eot}\nla")
     == "chorus:2 chorus:4 6,12"
 }
+
+table Wrapping    | opening: Str          | closing: Str | role: Str {
+  unlabeled       | ""                    | ""           | ""
+  heading         | "Bridge\n"            | ""           | "bridge:"
+  chorus          | "\{soc}\n"            | "\{eoc}\n"   | "chorus:"
+  verse           | "\{start_of_verse}\n" | "\{eov}\n"   | "verse:"
+  unclosed_chorus | "\{soc}\n"            | ""           | "chorus:"
+  unclosed_verse  | "\{sov}\n"            | ""           | "verse:"
+}
+
+test "each stanza has the label that was written on it, and never another's" (
+  wrappings: List<Wrapping>,
+) {
+  var text = "", expected = List<Text>()
+  for wrapping in wrappings {
+    text.add(wrapping.opening)
+    expected.push("{wrapping.role}{text.count("\n") + 1}")
+    text.add("[G]la\n{wrapping.closing}\n")
+  }
+
+  expect outline(text) == expected.join(" ")
+}
