@@ -55,5 +55,6 @@
   the sheet, above a longer stanza). The title is reported, in case it's sung.
 - A tab that's never closed runs until another block opens or closes, or the sheet ends. It's
   reported, and the exit code is 1.
+- Any other ChordPro block that's never closed labels only its first stanza, and gets a note.
 - A line that's only a section's name is a heading, even with no brackets. One that stands alone to
   mean "sing the chorus again" isn't expanded.

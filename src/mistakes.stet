@@ -4,7 +4,7 @@ import ./labels
 import ./notes { Note }
 import ./promises
 import ./sheet { Sheet }
-import ./stanzas { Stanza }
+import ./stanzas { Layout, Stanza }
 import ./syllables
 
 // Returns the line where a section's chords stop, if what's left could be a verse of its own.
@@ -41,11 +41,11 @@ fn is_deliberate(aside: Str) -> Bool {
     or labels.read_bracketed(aside) is not none
 }
 
-pub fn find(sheet: Sheet, all: [Stanza], plan: [Choice]) -> List<Note> {
+pub fn find(sheet: Sheet, layout: Layout, plan: [Choice]) -> List<Note> {
   claim not promises.has_left_bare(result)
 
-  var found = List<Note>()
-  for at, stanza in all {
+  var found = layout.unclosed_blocks.map(line => Note { line, finding: :unclosed_block })
+  for at, stanza in layout.stanzas {
     if plan[at] is :own(_) { found.append(bare_runs(stanza)) }
     for phrase in stanza.lines {
       line = phrase.line

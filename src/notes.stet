@@ -27,6 +27,7 @@ pub type Finding =
   | bare_run(lines: Size)
   | not_a_chord(Text)
   | stray_bracket
+  | unclosed_block
   | doubt(Doubt)
   | displaced(chord: Text)
 
@@ -36,7 +37,7 @@ pub fn Finding.is_unfinished(self) -> Bool {
     :unmatched(_) | :spare_line(_) | :conflict(_, _) | :unclosed_tab => true
     :copied(_, _) | :kept(_, _) | :doubt(_) | :displaced(_) => false
     :loose_match | :close_call(_) | :line_counts(_, _) => false
-    :title | :run_on | :bare_run(_) | :not_a_chord(_) | :stray_bracket => false
+    :title | :run_on | :bare_run(_) | :not_a_chord(_) | :stray_bracket | :unclosed_block => false
   }
 }
 
@@ -60,6 +61,7 @@ fn Finding.text(self) -> Text {
     :bare_run(lines) => "check: {lines} lines in a row have no chords, so if they're a stanza, set them off with blank lines"
     :not_a_chord(text) => "check: {text} doesn't look like a chord, so it isn't copied"
     :stray_bracket => "check: a bracket here has no partner, so a chord may have been missed"
+    :unclosed_block => "check: this block is never closed, so only its first stanza takes its label"
     :doubt(doubt) => "listen: {describe(doubt)}"
     :displaced(chord) => "listen: {chord} was moved to keep the chords in order"
     :copied(stanza, model) => "{stanza.as_subject()} takes its chords from {model.as_model()}"

@@ -201,7 +201,7 @@ fn Outcome.finish_report(edit self, layout: Layout, plan: [Choice]) {
 
   if layout.title is some(line) { @note(line, :title) }
   @notes.append(layout.unclosed_tabs.map(line => Note { line, finding: :unclosed_tab }))
-  @notes.append(mistakes.find(@sheet, layout.stanzas, plan))
+  @notes.append(mistakes.find(@sheet, layout, plan))
   @notes.sort_by(note => note.line)
 }
 

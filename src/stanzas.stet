@@ -15,8 +15,13 @@ pub fn Stanza.is_bare(self) -> Bool {
   @lines.all(line => line.chords.is_empty())
 }
 
-// A sheet's stanzas, and the places where it may have lyrics that are in none of them.
-pub data Layout { stanzas: List<Stanza>, title: Size?, unclosed_tabs: List<Size> }
+// A sheet's stanzas, and the lines where it may have been misread.
+pub data Layout {
+  stanzas: List<Stanza>,
+  title: Size?,
+  unclosed_tabs: List<Size>,
+  unclosed_blocks: List<Size>,
+}
 
 pub spec fn Stanza.shares_label(self, other: Stanza) -> Bool {
   @label is some(ours) and other.label is some(theirs) and ours.role == theirs.role
@@ -135,6 +140,11 @@ fn markup_of(line: [Piece]) -> Markup {
   labels.classify(line.filter(piece => piece.kind != :ending).map(piece => piece.text).join(""))
 }
 
+// Says whether the block that opens at line `first` is closed before another one opens.
+fn is_closed(markups: [Markup], first: Size) -> Bool {
+  markups[first + 1..].first_where(markup => markup is :opens(_) | :closes) is some(:closes)
+}
+
 pub fn of_sheet(sheet: Sheet) -> Layout {
   // Each line with lyrics is in a stanza, unless it's the title or in a tab, and no other line is.
   claim every index, line in sheet.lines {
@@ -153,7 +163,7 @@ pub fn of_sheet(sheet: Sheet) -> Layout {
 
   markups = sheet.lines.map(line => markup_of(line))
   found = tabs.find(markups)
-  var reader = Reader {}
+  var reader = Reader {}, unclosed_blocks = List<Size>()
   for index, markup in markups {
     invariant reader.is_before(index)
     invariant reader.counts_chords(sheet)
@@ -168,8 +178,11 @@ pub fn of_sheet(sheet: Sheet) -> Layout {
       :remark | :opens_tab => {}
       :heading(label) => reader.begin(label)
       :opens(label) => {
-        reader.begin(none)
-        reader.block = label
+        // A block that's never closed is only a heading.
+        has_end = is_closed(markups, index)
+        reader.begin(if has_end { none } else { label })
+        reader.block = if has_end { label } else { none }
+        if not has_end { unclosed_blocks.push(index) }
       }
       :closes | :closes_tab => {
         reader.begin(none)
@@ -186,5 +199,5 @@ pub fn of_sheet(sheet: Sheet) -> Layout {
   reader.end_stanza()
   var title: Size? = none
   if starts_with_title(reader.stanzas) { title = reader.stanzas.remove(0).lines[0].line }
-  Layout { stanzas: reader.stanzas, title, unclosed_tabs: found.unclosed }
+  Layout { stanzas: reader.stanzas, title, unclosed_tabs: found.unclosed, unclosed_blocks }
 }
