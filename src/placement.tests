@@ -126,6 +126,13 @@ test "a line that's too short still gets every chord" {
   expect chorded(grace, "Home") == "[G][C]Home[G]"
 }
 
+test "single quotation marks don't move a chord" {
+  expect chorded(grace, "'Away,' he said, 'we travel still'")
+    == "'A[G]way,' he said, 'we [C]travel [G]still'"
+  expect chorded("I [G]sail a[C]cross the [D]wa[G]ter", "'We walk along the plain'")
+    == "'We [G]walk a[C]long the [D]plain'[G]"
+}
+
 test "an opening since doesn't take a chord" {
   expect chorded("And [C]days of [D]auld lang [G]syne", "Since auld lang syne")
     == "Since [C]auld [D]lang [G]syne"
