@@ -67,3 +67,34 @@ test "syllables are in order, and never part a letter from its accent" (
 }
 
 test "an accent on a stress mark isn't the previous letter's" { expect_in_order("é^\u{301}ï") }
+
+const songs: [(Str, Str)] = embed "../test/songs/"
+const more_songs: [(Str, Str)] = embed "../test/more_songs/"
+
+fn sample_words() -> Set<Text> {
+  sheets = songs.map(((_, sheet)) => Text(sheet)) + more_songs.map(((_, sheet)) => Text(sheet))
+  lyrics = sheets.join(" ").split('[').map(part => part.cut(']').1 else part).join("")
+  others = "rain again begin coin join vein ruin skin cabin in lovin' goin' bein' didn't 'twas o'"
+  Set.of("{lyrics} {others}".words().map(word => Text(word)))
+}
+
+// Gives each syllable's vowel, counted from column `first`, with its stress and its word.
+fn sounds_from(text: Str, first: Size) -> List<(Int, Stress, u64)> {
+  of_line(text.char_list()).map(each => (each.vowel - first, each.stress, each.word))
+}
+
+test "a word is heard the same whatever punctuation is around it" {
+  opening = each("", "'", "‘", "\"", "“", "(", "\"'", "—")
+  closing = each("", "'", "’", "\"", "”", ")", ",'", "'!")
+  for word in sample_words() {
+    expect (word, sounds_from("{opening}{word}{closing}", opening.char_count()))
+      == (word, sounds_from(word, 0))
+  }
+}
+
+test "a word is heard the same however its apostrophe is typed" {
+  apostrophe = each("’", "ʼ", "‘", "´", "`")
+  for word in sample_words() {
+    expect (word, sounds_from(word.replace("'", apostrophe), 0)) == (word, sounds_from(word, 0))
+  }
+}
