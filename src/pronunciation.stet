@@ -56,19 +56,33 @@ fn inflected(word: Str) -> List<Sound>? {
   none
 }
 
-// Returns the word without an apostrophe or a contraction that adds no syllable.
-fn uncontracted(word: Str) -> Text {
-  if word.strip_suffix("in'") is some(stem) { return "{stem}ing" }
-  for ending in "'s 'd 'll 're 've 'm '".words() {
-    if word.strip_suffix(ending) is some(stem) and not stem.is_empty() { return stem }
+// Returns the word without a contraction that adds no syllable.
+fn uncontracted(word: Str) -> Str {
+  for ending in "'s 'd 'll 're 've 'm".words() {
+    if word.strip_suffix(ending) is some(stem) { return stem }
   }
 
   word
 }
 
-// Takes a word in lower-case ASCII, which may have apostrophes.
-pub fn sounds(word: Str) -> List<Sound> {
-  if listed.get(word) is some(found) { return found }
-  plain = uncontracted(word)
+// Takes a word that doesn't start with an apostrophe. One at its end may stand for a g, as in
+// "lovin'", or close a quotation, as in "rain'".
+fn unquoted_sounds(word: Str) -> List<Sound> {
+  bare = word.trim_end_chars("'")
+  if listed.get(bare) is some(found) { return found }
+  lacks_g = bare.size < word.size and bare.ends_with("in") and not bare.ends_with("ain")
+  plain = if lacks_g { "{bare}g" } else { Text(uncontracted(bare)) }
   listed.get(plain) else inflected(plain) else spelling.sounds(plain)
+}
+
+// Takes a word in lower-case ASCII, which may have apostrophes or be in single quotation marks.
+pub fn sounds(word: Str) -> List<Sound> {
+  rest = word.trim_start_chars("'")
+  opening = word.size - rest.size
+  if opening == 0 { return unquoted_sounds(word) }
+  if listed.get("'{rest.trim_end_chars("'")}") is some(found) { return found }
+  unquoted_sounds(rest).map(sound => Sound {
+    ..sound,
+    start: if sound.start == 0 { 0 } else { opening + sound.start },
+  })
 }

@@ -42,6 +42,6 @@ with^out ju^ly sep^tem-ber oc^to-ber no^vem-ber for^ev-er+more +ev-er^more +ev-e
 ^home-ward ^home+town ^life+time ^there+fore ^side+walk ^love-li+er ^lone-li+ness ^may-be
 ^an-gel ^a-re+a ^bus-iness ^fi-ery ^na-ked ^wick-ed ^sa-cred ^rag-ged ^rug-ged ^crook-ed
 ^wretch-ed ^bless~ed ^o-cean ^po-em ^po-et ^ru~in ^sci-ence ^rhy-thm ^ra-di+o ^lis-ten ^noth-ing
-^ache ^isle ^aisle ^eye ^bye
+^ache ^isle ^aisle ^eye ^bye ^coin ^join ^rein ^vein
 ^an-y+bod-y ^a+men be^hav-ior ^can-yon ^de-cent ^di~a-mond pi^an-o ^re-gion ^rose+mar-y ^sav-ior
 ^sav-iour ^sol-dier un^less ^vid-e+o

@@ -31,7 +31,7 @@ pub fn is_vowel(word: Str, at: Size) -> Bool {
   precedes_vowel = at + 1 < word.size and plain_vowels.has(word[at + 1])
   match word[at] {
     'y' if word[at..].starts_with("yard") => false  // as in "churchyard"
-    'y' => not precedes_vowel or at > 0 and not follows_vowel
+    'y' => not precedes_vowel or at > 0 and word[at - 1] != '\'' and not follows_vowel
     'u' => not (precedes_vowel and at > 0 and word[at - 1] is 'q' | 'g')
     else => plain_vowels.has(word[at])
   }

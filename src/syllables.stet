@@ -9,7 +9,7 @@ pub data Syllable {
   vowel: Size,  // the column of its first vowel, or of its first letter if it has none
   end: Size,    // the column after its last character
   stress: Stress,
-  word: u64,    // a hash of the word that it's in, without its case or accents
+  word: u64,    // a hash of the word that it's in, without its case, accents or quotation marks
   index: Size,  // how many of the word's syllables come before it
 }
 
@@ -19,7 +19,7 @@ type Accent = plain | acute | grave | diaeresis
 data Letter { ascii: u8, start: Size, end: Size, accent: Accent = :plain, has_mark: Bool = false }
 
 pub fn is_stress_mark(c: Char) -> Bool { c is '^' | 'ˈ' }
-fn is_apostrophe(c: Char) -> Bool { c is '\'' | '’' | 'ʼ' }
+fn is_apostrophe(c: Char) -> Bool { c is '\'' | '’' | '‘' | 'ʼ' | '´' | '`' }
 fn is_combining(c: Char) -> Bool { unicode.category(c).label.starts_with("M") }
 
 fn is_spoken(c: Char) -> Bool {
@@ -146,7 +146,7 @@ fn word_syllables(parts: [List<Letter>]) -> List<Syllable> {
   var sounds = hyphenated_sounds(word, parts)
   sound_accents(edit sounds, word, letters)
   apply_marks(edit sounds, word, letters)
-  hash = fingerprint(word)
+  hash = fingerprint(word.trim_chars("'"))
   List.filled_by(sounds.size, index => {
     start = sounds[index].start
     end = sounds.get(index + 1)?.start else word.size
