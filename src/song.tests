@@ -132,6 +132,14 @@ test "a tune with repeated lines of its own can be sung twice over" {
   expect_completed(tune, tune + tune)
 }
 
+test "a verse's number and an instruction to repeat don't take chords" {
+  expect_completed(verse, next_verse.replace("come", "come (repeat)"))
+  expect_completed(
+    "[G]Twinkle, twinkle, [C]little [G]star\n",
+    "(2) [G]When the blazing [C]sun is [G]gone\n",
+  )
+}
+
 test "half a stanza needs a label or repeated words" {
   expect_completed("Verse 1\n{long_verse}", "Verse 2\n{next_verse}")
   expect_completed(long_verse, long_verse.trim_prefix(verse))
