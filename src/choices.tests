@@ -110,3 +110,41 @@ test "however often each line is sung in a row, it gets the chords of its place 
   for at, line in later_words(tune) { sung.add("{line}\n".repeat(times[at])) }
   expect song.complete(marked + without_chords(sung)).sheet.text() == marked + sung
 }
+
+table Number      | text: Str {
+  unnumbered      | ""
+  period          | "2. "
+  tight_period    | "2."
+  parenthesis     | "12) "
+  two_parentheses | "(2) "
+  colon           | "3: "
+}
+
+table Instruction | text: Str {
+  no_instruction  | ""
+  count           | " x2"
+  times_sign      | " ×2"
+  spaced          | " (x 2)"
+  sign_after      | " (3×)"
+  repeat          | " (repeat)"
+  repeat_count    | " (Repeat 2x)"
+  twice           | " (twice)"
+  times           | " (2 times)"
+  chorus          | " (Chorus)"
+}
+
+test "what isn't sung neither takes a chord nor moves one, in the model or in the verse" (
+  tune: Tune,
+  numbers: [Number; 2],
+  instructions: [[Instruction; 4]; 2],
+) {
+  var sung = List<Text>()
+  for index, lines in [first_words(tune), later_words(tune)] {
+    var stanza = Text(numbers[index].text)
+    for at, line in lines { stanza.add("{line}{instructions[index][at].text}\n") }
+    sung.push(stanza)
+  }
+
+  outcome = song.complete("{sung[0]}\n{without_chords(sung[1])}")
+  expect outcome.sheet.text() == sung.join("\n")
+}
