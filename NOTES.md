@@ -53,6 +53,8 @@
 - These pass through, and aren't matched or copied: lines of chords alone, `#` comments, ChordPro
   directives and tabs, lines such as `Key: G` or `Capo: 2`, and a title (one bare line that opens
   the sheet, above a longer stanza). The title is reported, in case it's sung.
+- A verse's number (`2.`, `2)`, `(2)` or `2:`) and a count such as `x2` aren't sung. Nor is an
+  instruction in parentheses that ends a line, such as `(repeat)`, `(2 times)` or `(chorus)`.
 - A tab that's never closed runs until another block opens or closes, or the sheet ends. It's
   reported, and the exit code is 1.
 - Any other ChordPro block that's never closed labels only its first stanza, and gets a note.

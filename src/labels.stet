@@ -48,7 +48,7 @@ fn is_qualifier(word: Str) -> Bool {
 
 // Reads a name such as "Verse 2", "**Final chorus**" or "[Bridge] (x2)".
 fn read_label(text: Str) -> Label? {
-  lower = text.lower_ascii().replace("pre-", "pre").replace("pre ", "pre")
+  lower = text.lower_ascii().replace("×", "x").replace("pre-", "pre").replace("pre ", "pre")
   words = lower.split_in(decoration).filter(word => not is_qualifier(word))
   role = try role_named(try words.first())
   if not words[1..].all(other => numerals.any(numeral => numeral == other)) { return none }
@@ -77,13 +77,16 @@ fn read_directive(directive: Str) -> Markup {
   :opens(named else Label { role, name: role.name })
 }
 
-// Reads the "2." of a numbered verse, or the "Chorus:" before a line's words.
+// Reads the "2." or "(2)" of a numbered verse, or the "Chorus:" before a line's words.
 fn read_prefix(text: Str) -> (Label, Str)? {
-  digits = text.bytes.skip(0, ascii_set("0123456789"))
+  number = text.trim_prefix("(")
+  digits = number.bytes.skip(0, ascii_set("0123456789"))
+
+  // "1.5 miles", "5:15" and "1... 2... 3" are sung.
   if digits > 0
-      and text.get(digits) is some('.' | ')')
-      and text.get(digits + 1) is none | some(' ' | '\t' | '[') {
-    return (Label { role: :verse, name: "verse {text[..digits]}" }, text[digits + 1..])
+      and number.get(digits) is some('.' | ')' | ':')
+      and number.get(digits + 1) is not some('0'..='9' | '.') {
+    return (Label { role: :verse, name: "verse {number[..digits]}" }, number[digits + 1..])
   }
 
   (head, some(rest)) = text.cut(':') else return none

@@ -21,6 +21,7 @@ test "headings" {
     "[Chorus: Ann]",
     "REFRAIN:",
     "(Final chorus x2)",
+    "Chorus ×2",
     "## Chorus",
     "\{c: Chorus}",
   )
@@ -29,7 +30,15 @@ test "headings" {
 }
 
 test "lyrics that look like headings" {
-  line = each("Bridge over the river", "I bridge", "[I]Bridge", "[G]Chorus: of angels", "1.5 miles")
+  line = each(
+    "Bridge over the river",
+    "I bridge",
+    "[I]Bridge",
+    "[G]Chorus: of angels",
+    "1.5 miles",
+    "5:15 train",
+    "1... 2... 3",
+  )
   expect outline("la\n{line}\n") == "1,2"
 }
 

@@ -23,7 +23,9 @@ fn is_apostrophe(c: Char) -> Bool { c is '\'' | '’' | '‘' | 'ʼ' | '´' | '`
 fn is_combining(c: Char) -> Bool { unicode.category(c).label.starts_with("M") }
 
 fn is_spoken(c: Char) -> Bool {
-  not is_stress_mark(c) and not is_apostrophe(c) and (unicode.is_letter(c) or c.is_digit())
+  not is_stress_mark(c)
+    and not is_apostrophe(c)
+    and (unicode.is_letter(c) or c.is_digit() or c == '×')
 }
 
 fn is_in_word(c: Char) -> Bool {
@@ -33,6 +35,7 @@ fn is_in_word(c: Char) -> Bool {
 // The spelling rules take any letter that isn't English for a consonant.
 fn to_ascii(c: Char) -> u8 {
   if is_apostrophe(c) { return '\'' }
+  if c == '×' { return 'x' }
   first = unicode.nfd("{c}")[0]
   if first < 0x80 { first.lower_ascii() } else { '?' }
 }
@@ -166,8 +169,25 @@ pub fn is_repeat_count(word: Str) -> Bool {
   (word.strip_prefix("x") else word.strip_suffix("x")) is some(count) and count.to_u64() is not none
 }
 
+table is_instruction_word(word: Str) -> Bool {
+  "repeat" or "twice" or "x" or "chorus" or "refrain" => true
+  else => false
+}
+
+// Returns the line without an instruction at its end, such as "(repeat)" or "(2 times)".
+fn without_instruction(line: [Char]) -> [Char] {
+  if line.last() != ')' { return line }
+  open = line.find_last_where(c => c == '(') else return line
+  inside = line[open + 1..line.size - 1].map(c => "{Char(to_ascii(c))}").join("")
+  is_instruction = inside.trim_suffix(" times")
+    .words()
+    .all(word => is_instruction_word(word) or is_repeat_count(word) or word.to_u64() is not none)
+  if is_instruction { line[..open] } else { line }
+}
+
 // Returns the syllables from column `from` on.
-pub fn of_line(line: [Char], from: Size = 0) -> List<Syllable> {
+pub fn of_line(written: [Char], from: Size = 0) -> List<Syllable> {
+  line = without_instruction(written)
   var found = List<Syllable>(), parts = List<List<Letter>>(), start = from
   while start < line.size {
     end = start + (line[start..].find_where(c => not is_in_word(c)) else line.size - start)
