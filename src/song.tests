@@ -343,6 +343,21 @@ test "slips in the sheet" {
   ])
 }
 
+test "a line in brackets that's neither a chord nor a known heading is reported" {
+  advice = "isn't a chord or a known heading, so it's passed over"
+  expect_unchanged("{verse}\n[I have already come]\n", [
+    "line 4: check: [I have already come] {advice}",
+  ])
+  expect notes_on("{verse}\n[Spoken]\n{without_chords(next_verse)}")
+    .has("line 4: check: [Spoken] {advice}")
+}
+
+test "ChordPro's other sections have their labels too" {
+  expect_unchanged("{verse}\n\{start_of_outro}\n{without_chords(next_verse)}\{end_of_outro}\n", [
+    "line 5: left bare: outro resembles no marked section",
+  ])
+}
+
 test "a bare verse with no blank lines around it is reported, wherever it is in a section" {
   bare = without_chords(long_verse)
   advice =
