@@ -148,3 +148,25 @@ test "what isn't sung neither takes a chord nor moves one, in the model or in th
   outcome = song.complete("{sung[0]}\n{without_chords(sung[1])}")
   expect outcome.sheet.text() == sung.join("\n")
 }
+
+table Disguise | before: Str   | after: Str {
+  brackets     | "["           | "]"
+  after_chords | "[G] [C] ["   | "] x2"
+  after_label  | "Chorus: ["   | "]"
+  block        | "\{start_of_" | "}"
+}
+
+table Place | before: Str | after: Str {
+  first     | ""          | "\n\n[G]la\nla\n"
+  alone     | "[G]la\n\n" | "\n"
+  heading   | "[G]la\n\n" | "\nla\n"
+  inside    | "[G]la\n"   | "\n[C]la\n"
+}
+
+test "words that are neither sung nor understood are reported, wherever they are" {
+  (disguise, place) = (each(Disguise.all), each(Place.all))
+  words = each("Spoken", "Post-Chorus", "Middle 8", "I have already come")
+  source = "{place.before}{disguise.before}{words}{disguise.after}{place.after}"
+  line = place.before.count("\n") + 1
+  expect song.complete(source).notes.any(note => note.text().starts_with("line {line}: check:"))
+}
