@@ -49,7 +49,8 @@
   counting syllables from the line's start and from its end would put it.
 - A chord whose syllable has no counterpart goes in the gap, and chords pile up if they have to.
 - Letter names, solfège, Roman numerals, Nashville numbers and N.C. are chords. Other text in
-  brackets is kept, and is neither sung nor copied.
+  brackets is kept, and is neither sung nor copied. It gets a note, even on a line of its own, unless
+  it's a label, a count such as `[x2]` or a remark such as `[*softly]`.
 - These pass through, and aren't matched or copied: lines of chords alone, `#` comments, ChordPro
   directives and tabs, lines such as `Key: G` or `Capo: 2`, and a title (one bare line that opens
   the sheet, above a longer stanza). The title is reported, in case it's sung.
@@ -58,5 +59,6 @@
 - A tab that's never closed runs until another block opens or closes, or the sheet ends. It's
   reported, and the exit code is 1.
 - Any other ChordPro block that's never closed labels only its first stanza, and gets a note.
+  One of an unknown kind, such as `{start_of_abc}`, is read as unlabeled lyrics, and gets a note.
 - A line that's only a section's name is a heading, even with no brackets. One that stands alone to
   mean "sing the chorus again" isn't expanded.

@@ -9,7 +9,7 @@ pub type Markup =
   | blank
   | remark          // a comment, a title or the like
   | heading(Label)  // names the stanza that follows
-  | opens(Label)    // names every stanza until it's closed
+  | opens(Label?)   // names every stanza until it's closed, if its name is known
   | opens_tab       // nothing is sung until it's closed
   | closes
   | closes_tab
@@ -71,7 +71,11 @@ fn read_directive(directive: Str) -> Markup {
     "comment" | "c" | "comment_italic" | "ci" | "comment_box" | "cb" => {
       return if named is some(label) { :heading(label) } else { :remark }
     }
-    else => return if key.starts_with("end_of_") { :closes } else { :remark }
+    else => {
+      if key.starts_with("end_of_") { return :closes }
+      section = key.strip_prefix("start_of_") else return :remark
+      return :opens(named else read_label(section.replace("_", " ")))
+    }
   }
 
   :opens(named else Label { role, name: role.name })

@@ -2,6 +2,7 @@
 import ./choices { Choice }
 import ./labels
 import ./notes { Note }
+import ./pieces { Piece }
 import ./promises
 import ./sheet { Sheet }
 import ./stanzas { Layout, Stanza }
@@ -41,10 +42,24 @@ fn is_deliberate(aside: Str) -> Bool {
     or labels.read_bracketed(aside) is not none
 }
 
+// Returns what's in brackets on the line, and is neither a chord nor clearly meant as a remark.
+fn odd_asides(line: [Piece]) -> List<Str> {
+  line
+    .filter(piece => piece.kind == :aside and not is_deliberate(piece.text))
+    .map(piece => piece.text)
+}
+
 pub fn find(sheet: Sheet, layout: Layout, plan: [Choice]) -> List<Note> {
   claim not promises.has_left_bare(result)
 
   var found = layout.unclosed_blocks.map(line => Note { line, finding: :unclosed_block })
+    + layout.unknown_blocks.map(line => Note { line, finding: :unknown_block })
+  for line in layout.unsung {
+    for text in odd_asides(sheet.lines[line]) {
+      found.push(Note { line, finding: :passed_over(text) })
+    }
+  }
+
   for at, stanza in layout.stanzas {
     if plan[at] is :own(_) { found.append(bare_runs(stanza)) }
     for phrase in stanza.lines {
@@ -53,10 +68,8 @@ pub fn find(sheet: Sheet, layout: Layout, plan: [Choice]) -> List<Note> {
         found.push(Note { line, finding: :stray_bracket })
       }
 
-      for piece in sheet.lines[line] {
-        if piece.kind == :aside and not is_deliberate(piece.text) {
-          found.push(Note { line, finding: :not_a_chord(piece.text) })
-        }
+      for text in odd_asides(sheet.lines[line]) {
+        found.push(Note { line, finding: :not_a_chord(text) })
       }
     }
   }

@@ -28,6 +28,8 @@ pub type Finding =
   | not_a_chord(Text)
   | stray_bracket
   | unclosed_block
+  | unknown_block
+  | passed_over(Text)
   | doubt(Doubt)
   | displaced(chord: Text)
 
@@ -37,7 +39,8 @@ pub fn Finding.is_unfinished(self) -> Bool {
     :unmatched(_) | :spare_line(_) | :conflict(_, _) | :unclosed_tab => true
     :copied(_, _) | :kept(_, _) | :doubt(_) | :displaced(_) => false
     :loose_match | :close_call(_) | :line_counts(_, _) => false
-    :title | :run_on | :bare_run(_) | :not_a_chord(_) | :stray_bracket | :unclosed_block => false
+    :title | :run_on | :bare_run(_) | :not_a_chord(_) | :stray_bracket => false
+    :unclosed_block | :unknown_block | :passed_over(_) => false
   }
 }
 
@@ -62,6 +65,8 @@ fn Finding.text(self) -> Text {
     :not_a_chord(text) => "check: {text} doesn't look like a chord, so it isn't copied"
     :stray_bracket => "check: a bracket here has no partner, so a chord may have been missed"
     :unclosed_block => "check: this block is never closed, so only its first stanza takes its label"
+    :unknown_block => "check: this kind of block isn't known, so it's read as lyrics with no label"
+    :passed_over(text) => "check: {text} isn't a chord or a known heading, so it's passed over"
     :doubt(doubt) => "listen: {describe(doubt)}"
     :displaced(chord) => "listen: {chord} was moved to keep the chords in order"
     :copied(stanza, model) => "{stanza.as_subject()} takes its chords from {model.as_model()}"

@@ -21,6 +21,8 @@ pub data Layout {
   title: Size?,
   unclosed_tabs: List<Size>,
   unclosed_blocks: List<Size>,
+  unknown_blocks: List<Size>,
+  unsung: List<Size>,  // these could have had lyrics, but have only chords, asides or the like
 }
 
 pub spec fn Stanza.shares_label(self, other: Stanza) -> Bool {
@@ -67,6 +69,7 @@ type Reader {
   lines: List<Phrase> = [],  // of the stanza that's being read
   heading: Label? = none,
   block: Label? = none,
+  unsung: List<Size> = [],
 }
 
 // A heading may be set off from its lyrics by a blank line. But one that stands alone can also mean
@@ -124,7 +127,11 @@ fn Reader.add(edit self, sheet: Sheet, index: Size, from: Size) {
   line = sheet.lines[index]
   if phrase.read(index, line, from) is some(sung) {
     @lines.push(sung)
-  } else if @lines.is_empty()
+    return
+  }
+
+  @unsung.push(index)
+  if @lines.is_empty()
       and line.any(piece => piece.is_chord())
       and @heading?.role is some(:intro | :interlude) {
     @heading = none  // These chords were all that it named.
@@ -163,7 +170,7 @@ pub fn of_sheet(sheet: Sheet) -> Layout {
 
   markups = sheet.lines.map(line => markup_of(line))
   found = tabs.find(markups)
-  var reader = Reader {}, unclosed_blocks = List<Size>()
+  var reader = Reader {}, unclosed_blocks = List<Size>(), unknown_blocks = List<Size>()
   for index, markup in markups {
     invariant reader.is_before(index)
     invariant reader.counts_chords(sheet)
@@ -183,6 +190,7 @@ pub fn of_sheet(sheet: Sheet) -> Layout {
         reader.begin(if has_end { none } else { label })
         reader.block = if has_end { label } else { none }
         if not has_end { unclosed_blocks.push(index) }
+        if label is none { unknown_blocks.push(index) }
       }
       :closes | :closes_tab => {
         reader.begin(none)
@@ -199,5 +207,12 @@ pub fn of_sheet(sheet: Sheet) -> Layout {
   reader.end_stanza()
   var title: Size? = none
   if starts_with_title(reader.stanzas) { title = reader.stanzas.remove(0).lines[0].line }
-  Layout { stanzas: reader.stanzas, title, unclosed_tabs: found.unclosed, unclosed_blocks }
+  Layout {
+    stanzas: reader.stanzas,
+    title,
+    unclosed_tabs: found.unclosed,
+    unclosed_blocks,
+    unknown_blocks,
+    unsung: reader.unsung,
+  }
 }
