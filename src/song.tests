@@ -86,6 +86,10 @@ test "a stanza with another label only follows a section whose words it repeats"
   ])
 }
 
+test "the verse after a cue to repeat the chorus isn't taken for the chorus" {
+  expect_completed("{verse}\n{chorus}\n(Repeat chorus)\n", next_verse)
+}
+
 test "a stanza with another rhythm is left bare" {
   expect_unchanged("{verse}\n{without_chords(chorus)}", [
     "line 4: left bare: this stanza resembles no marked section",
