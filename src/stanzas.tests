@@ -82,3 +82,14 @@ test "each stanza has the label that was written on it, and never another's" (
 
   expect outline(text) == expected.join(" ")
 }
+
+test "a cue to repeat a section parts stanzas as a blank line does, and labels none" (
+  first: Wrapping,
+  second: Wrapping,
+) {
+  cue = each("(Repeat chorus)", "[Repeat Verse 1]", "Bridge (repeat)", "\{c: Repeat chorus x2}")
+  gap = each("", "\n")
+  before = "{first.opening}[G]la\n{first.closing}{gap}"
+  after = "\n{gap}{second.opening}la\n{second.closing}"
+  expect outline("{before}{cue}{after}") == outline("{before}{after}")
+}
