@@ -61,4 +61,4 @@
 - Any other ChordPro block that's never closed labels only its first stanza, and gets a note.
   One of an unknown kind, such as `{start_of_abc}`, is read as unlabeled lyrics, and gets a note.
 - A line that's only a section's name is a heading, even with no brackets. One that stands alone to
-  mean "sing the chorus again" isn't expanded.
+  mean "sing the chorus again" isn't expanded. One that starts with "repeat" labels no stanza.

@@ -9,6 +9,7 @@ pub type Markup =
   | blank
   | remark          // a comment, a title or the like
   | heading(Label)  // names the stanza that follows
+  | cue             // says to sing an earlier section again
   | opens(Label?)   // names every stanza until it's closed, if its name is known
   | opens_tab       // nothing is sung until it's closed
   | closes
@@ -56,6 +57,11 @@ fn read_label(text: Str) -> Label? {
   Label { role, name }
 }
 
+// "Repeat chorus" is a cue, but "Chorus (repeat)" may head one that's sung twice.
+fn heading_or_cue(label: Label) -> Markup {
+  if label.name.lower_ascii().starts_with("repeat") { :cue } else { :heading(label) }
+}
+
 // Reads what's between the braces of a ChordPro directive.
 fn read_directive(directive: Str) -> Markup {
   (head, value) = directive.trim().cut_in(ascii_set(": "))
@@ -69,7 +75,7 @@ fn read_directive(directive: Str) -> Markup {
     "end_of_tab" | "eot" | "end_of_grid" | "eog" => return :closes_tab
     "eov" | "eoc" | "eob" => return :closes
     "comment" | "c" | "comment_italic" | "ci" | "comment_box" | "cb" => {
-      return if named is some(label) { :heading(label) } else { :remark }
+      return if named is some(label) { heading_or_cue(label) } else { :remark }
     }
     else => {
       if key.starts_with("end_of_") { return :closes }
@@ -114,7 +120,7 @@ pub fn classify(line: Str) -> Markup {
     return read_directive(directive)
   }
 
-  if read_label(text) is some(label) { return :heading(label) }
+  if read_label(text) is some(label) { return heading_or_cue(label) }
   if read_bracketed(text) is some(label) { return :labeled(label, 0) }
   if text.starts_with("#") { return :remark }
   if text.cut(':') is (head, some(_)) and metadata.any(key => key == head.lower_ascii()) {

@@ -184,6 +184,7 @@ pub fn of_sheet(sheet: Sheet) -> Layout {
       :blank => reader.end_stanza()
       :remark | :opens_tab => {}
       :heading(label) => reader.begin(label)
+      :cue => reader.begin(none)
       :opens(label) => {
         // A block that's never closed is only a heading.
         has_end = is_closed(markups, index)

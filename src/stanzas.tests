@@ -22,6 +22,7 @@ test "headings" {
     "REFRAIN:",
     "(Final chorus x2)",
     "Chorus ×2",
+    "Chorus (repeat)",
     "## Chorus",
     "\{c: Chorus}",
   )
@@ -87,7 +88,7 @@ test "a cue to repeat a section parts stanzas as a blank line does, and labels n
   first: Wrapping,
   second: Wrapping,
 ) {
-  cue = each("(Repeat chorus)", "[Repeat Verse 1]", "Bridge (repeat)", "\{c: Repeat chorus x2}")
+  cue = each("(Repeat chorus)", "[Repeat Verse 1]", "REPEAT BRIDGE:", "\{c: Repeat chorus x2}")
   gap = each("", "\n")
   before = "{first.opening}[G]la\n{first.closing}{gap}"
   after = "\n{gap}{second.opening}la\n{second.closing}"
