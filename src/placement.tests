@@ -117,6 +117,11 @@ test "chords on held syllables and after the line" {
   expect chorded("[G]Home[C] again, [D]\n", "Far away. \r\n") == "[G]Far[C] away.[D] \r\n"
 }
 
+test "a chord that the writer put after the line isn't the one on its last word" {
+  expect chorded("{grace} [D] [G]", "Through many dangers, toils and snares[G]")
+    == "Through [G]many dangers, [C]toils and [G]snares[D][G]"
+}
+
 test "repeated words keep their chords exactly where they were" {
   expect chorded("[G] Am[C]azing gra[D]ce, [G] ", " Amazing grace,  ")
     == "[G] Am[C]azing gra[D]ce, [G] "
