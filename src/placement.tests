@@ -156,3 +156,24 @@ test "the word all doesn't draw a chord from its neighbor" {
     "It rained all night the day I left, the weather it was dry",
   ) == "It [D]rained all night the day I left, the weather it was [A]dry"
 }
+
+// A chord that a tune may have at some place, and whether the writer has already put it there.
+type Slot = empty | to_copy | written
+
+test "chords that are already in their places don't disturb the others" (
+  slots: [Slot; 8],
+  is_g: [Bool; 8],
+) {
+  // The places are on a word, while it's held, and after the line.
+  ours = ["The ", "love", " of ", "home", " is ", "near", "", " "]
+  theirs = ["A ", "stone", " and ", "night", " was ", "cold", "", ""]
+  var model = "", draft = "", expected = ""
+  for at, slot in slots {
+    chord = if slot == :empty { "" } else if is_g[at] { "[G]" } else { "[C]" }
+    model.add("{ours[at]}{chord}")
+    expected.add("{theirs[at]}{chord}")
+    draft.add("{theirs[at]}{if slot == :written { chord } else { "" }}")
+  }
+
+  expect chorded(model, draft) == expected
+}
