@@ -86,8 +86,18 @@ fn Side.has_chord_on(self, syllable: Size) -> Bool {
 
 fn Side.is_pickup(self, syllable: Size) -> Bool { @stresses[syllable] is not :strong | :marked }
 
-fn Side.fixed_chord(self, syllable: Size, wanted: Chord) -> read Chord? {
-  @chords[syllable].first_where(chord => chord.text == wanted.text)
+fn is_played_alike(a: Chord, b: Chord) -> Bool { a.text == b.text and a.timing == b.timing }
+
+// Returns the writer's chord on this syllable that stands for the model's. If the model has it more
+// than once, as in "[G]home [D] [G]", the timing tells which is meant.
+fn Side.fixed_chord(self, syllable: Size, model: Side, wanted: Chord) -> read Chord? {
+  from self
+
+  placed = @chords[syllable][..]
+  placed.first_where(own => is_played_alike(own, wanted)) else placed.first_where(
+    own => own.text == wanted.text
+      and not model.chords[wanted.syllable].any(other => is_played_alike(own, other))
+  )
 }
 
 // If both lines open with a pickup, the model's first beat doesn't belong on the target's.
@@ -112,7 +122,7 @@ fn step_cost(model: Side, target: Side, step: Step) -> Int {
 
       if model.has_chord_on(i) { cost += chord_cost(model.stresses[i], target.stresses[j]) }
       cost += pickup_cost(model, target, i, j)
-      if model.chords[i].any(chord => target.fixed_chord(j, chord) is not none) {
+      if model.chords[i].any(chord => target.fixed_chord(j, model, chord) is not none) {
         cost -= fixed_chord_bonus
       }
     }
@@ -143,7 +153,10 @@ fn column_in_gap(model: Side, target: Phrase, partners: [Size?], syllable: Size)
 
 fn column_for(chord: Chord, model: Side, target: Side, partners: [Size?]) -> Size {
   partner = partners[chord.syllable]
-  if partner is some(j) and target.fixed_chord(j, chord) is some(fixed) { return fixed.column }
+  if partner is some(j) and target.fixed_chord(j, model, chord) is some(fixed) {
+    return fixed.column
+  }
+
   if chord.timing == :closing { return target.phrase.lyrics.size }
   j = partner else return column_in_gap(model, target.phrase, partners, chord.syllable)
   syllable = target.phrase.syllables[j]
@@ -160,7 +173,7 @@ fn by_counting(model: Side, target: Side, syllable: Size, partner: Size) -> Size
 }
 
 fn doubt_about(chord: Chord, model: Side, target: Side, partner: Size?, rival: Rival?) -> Doubt? {
-  if partner is some(j) and target.fixed_chord(j, chord) is not none { return none }
+  if partner is some(j) and target.fixed_chord(j, model, chord) is not none { return none }
   if chord.timing == :closing { return none }
   j = partner else return :no_syllable(chord.text)
   if chord.timing == :on
