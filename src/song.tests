@@ -214,6 +214,12 @@ test "every kind of line ending gives the same chords and the same report" {
   expect outcome.notes == expected.notes
 }
 
+test "a heading with a no-break space is still a heading" {
+  expect_unchanged("{verse}\nBridge\u{a0}\n{without_chords(next_verse)}", [
+    "line 5: left bare: Bridge resembles no marked section",
+  ])
+}
+
 test "line endings may be mixed" {
   expect complete("la\r[G]la\n").sheet.lines.size == 2
   expect complete("[G]la la [D]\r\rla la\n").sheet.text() == "[G]la la [D]\r\r[G]la la[D]\n"
