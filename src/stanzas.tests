@@ -94,3 +94,34 @@ test "a cue to repeat a section parts stanzas as a blank line does, and labels n
   after = "\n{gap}{second.opening}la\n{second.closing}"
   expect outline("{before}{cue}{after}") == outline("{before}{after}")
 }
+
+table Sample | text: Str {
+  blank      | ""
+  lyrics     | "[G]la la"
+  heading    | "Verse 2"
+  bracketed  | "[Pre Chorus 2]"
+  prefixed   | "Final chorus: la"
+  numbered   | "2. la"
+  remark     | "Key: G"
+  comment    | "# la"
+  opening    | "\{soc: Chorus 2}"
+  closing    | "\{eoc}"
+  tab        | "\{sot}"
+  tab_end    | "\{eot}"
+}
+
+test "a sheet is read the same whatever kind of space it's typed with" (
+  lines: List<(Bool, Sample, Bool)>,
+) {
+  text = lines
+    .map(
+      ((
+        is_indented,
+        line,
+        is_padded,
+      )) => "{if is_indented { " " } else { "" }}{line.text}{if is_padded { " " } else { "" }}\n"
+    )
+    .join("")
+  space = each("\t", "\u{a0}", "\u{2003}", "\u{202f}", "\u{3000}")
+  expect outline(text.replace(" ", space)) == outline(text)
+}
