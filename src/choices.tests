@@ -125,6 +125,7 @@ table Instruction | text: Str {
   count           | " x2"
   times_sign      | " ×2"
   spaced          | " (x 2)"
+  no_break        | " (x\u{a0}2)"
   sign_after      | " (3×)"
   repeat          | " (repeat)"
   repeat_count    | " (Repeat 2x)"

@@ -1,4 +1,5 @@
 // Tells a chord from anything else that people put in brackets, such as [Chorus] or [x2].
+import ./spaces
 
 // In each list, a spelling comes before any shorter one that it starts with.
 const roots: List<Text> =
@@ -39,7 +40,8 @@ fn is_rooted(name: Str) -> Bool {
 // Takes what's between the brackets. That may be a quick run of chords, as in [G C] or [G-C].
 pub fn is_chord(name: Str) -> Bool {
   if silences.any(silence => silence == name) { return true }
-  parts = name.split_in(ascii_set(" /-|")).filter(part => not part.is_empty())
+  spaced = spaces.plain(name)
+  parts = spaced.split_in(ascii_set(" /-|")).filter(part => not part.is_empty())
   first = parts.first() else return false
   is_rooted(first.trim_prefix("("))
     and parts.all(part => is_rooted(part.trim_prefix("(")) or is_quality(part))
@@ -47,7 +49,9 @@ pub fn is_chord(name: Str) -> Bool {
 
 test "chords in the usual notations" {
   expect is_chord(each("G", "F#m7b5", "Bb/D", "Fadd9", "C6/9", "E7(#9)", "B♭maj7", "A-7", "(D7)"))
-  expect is_chord(each("am", "Sol7", "Rem", "bVII", "ii7", "4", "N.C.", "G C", "G-D/F#"))
+  expect is_chord(
+    each("am", "Sol7", "Rem", "bVII", "ii7", "4", "N.C.", "G C", "G\u{a0}C", "G-D/F#")
+  )
 }
 
 test "other things in brackets" {

@@ -1,4 +1,5 @@
 // Recognizes the lines of a sheet that aren't lyrics: headings, directives and comments.
+import ./spaces
 import ./syllables
 
 pub type Role = verse | chorus | pre_chorus | bridge | intro | outro | tag | interlude
@@ -29,7 +30,7 @@ table role_named(word: Str) -> Role? {
   else                                    => none
 }
 
-const decoration = ascii_set("[]()*#:._ \t")
+const decoration = ascii_set("[]()*#:._ ")
 
 const qualifiers: List<Text> =
   "first second third fourth last final repeat one two three four five six".words()
@@ -113,9 +114,10 @@ pub fn read_bracketed(text: Str) -> Label? {
 }
 
 pub fn classify(line: Str) -> Markup {
-  unended = line.trim_end()
+  spaced = spaces.plain(line)
+  unended = spaced.trim_end()
   text = unended.trim_prefix("\u{feff}").trim_start()
-  if text.chars.all(c => c.is_space()) { return :blank }
+  if text.is_empty() { return :blank }
   if text.strip_prefix("\{")?.strip_suffix("}") is some(directive) {
     return read_directive(directive)
   }

@@ -5,6 +5,7 @@ import ./notes { Note }
 import ./pieces { Piece }
 import ./promises
 import ./sheet { Sheet }
+import ./spaces
 import ./stanzas { Layout, Stanza }
 import ./syllables
 
@@ -39,7 +40,7 @@ fn is_deliberate(aside: Str) -> Bool {
   inside = aside[1..aside.size - 1]
   inside.starts_with("*")
     or syllables.is_repeat_count(inside.lower_ascii())
-    or labels.read_bracketed(aside) is not none
+    or labels.read_bracketed(spaces.plain(aside)) is not none
 }
 
 // Returns what's in brackets on the line, and is neither a chord nor clearly meant as a remark.

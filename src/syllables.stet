@@ -36,6 +36,7 @@ fn is_in_word(c: Char) -> Bool {
 fn to_ascii(c: Char) -> u8 {
   if is_apostrophe(c) { return '\'' }
   if c == '×' { return 'x' }
+  if c.is_space() { return ' ' }
   first = unicode.nfd("{c}")[0]
   if first < 0x80 { first.lower_ascii() } else { '?' }
 }
