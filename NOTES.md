@@ -4,7 +4,20 @@
 - SPEC.md doesn't say how a stanza with a few chords differs from a marked section. Here it's
   completed if it resembles an earlier section and its chords fit that section's. Otherwise it's a
   section of its own. So one that comes before the fully chorded verse isn't completed, and may get
-  no note.
+  no note. It's also a model, so a bare verse may get only its few chords, with exit code 0. Should
+  a fuller section be preferred, wherever it is?
+- A lone `Chorus` or `Bridge` with a blank line after it may be a heading, or a cue to sing that
+  section again. Here it's a heading until some stanza has that label, and a cue after that. So a
+  second `## Bridge` with new words may get a verse's chords, and a cue after an unlabeled chorus
+  leaves the next verse bare. The other way is to take it always as a heading.
+- Up to three bare lines in a marked section may be a held chord, so they usually get no note, even
+  if they're a verse with no blank line before it. Should they all get one?
+- A lyric that looks like markup, such as `One last chorus` or `#1 in my heart`, gets no chords and
+  no note of its own, which falls short of rule 7. Should such a line inside a stanza be reported?
+- A number is heard as one syllable, since `2 When the sun` can't be told from `500 miles`. So a
+  verse number with no punctuation, or a Roman one, may take a chord. Should the first be a label?
+- Chords on a line above the words aren't read, so such a stanza counts as bare and may get another
+  section's chords as well. Should it be left alone?
 - "Exactly its model's chords" and "the writer's chords stay fixed" can't both hold if the writer
   put a chord on a line that the model's line lacks. The writer wins: the line is left as it is,
   and reported.
@@ -34,8 +47,8 @@
 - Without a shared label or repeated words, a stanza needs as many lines as its model, a multiple of
   that, or (if both have three or more) one more or one fewer.
 - A stanza that's a multiple of its model's length goes through the tune that many times, unless
-  it's only longer because lines are sung again at once. In any other longer stanza, those are the
-  first lines to be left over.
+  it's only longer because some lines repeat the line before. Otherwise, in a longer stanza, such
+  repeats are the first lines to be left over.
 - A line that's left over or beyond the model's length gets the chords of a model's line that it
   repeats. Failing that, one that's left over gets those of the line before, if it repeats that.
   Any other line that's left over stays bare, and is reported.
@@ -43,14 +56,14 @@
   model. One with no bare lines is completed only if none clash and it has at most half the chords.
 - Bare lines in a marked section stay bare. They're reported if there are four in a row, or if two
   or more end the section and are at least half of it. That doesn't change the exit code.
-- A line with just the model's words gets its chords in just the same places.
+- A line that's just the same as the model's gets its chords in just the same places.
 - If the model has a pickup before a chord, that chord avoids an opening word such as "the".
 - A placement is a toss-up if another fits nearly as well, or if it's outside the span between where
   counting syllables from the line's start and from its end would put it.
 - A chord whose syllable has no counterpart goes in the gap, and chords pile up if they have to.
 - Letter names, solfège, Roman numerals, Nashville numbers and N.C. are chords. Other text in
-  brackets is kept, and is neither sung nor copied. It gets a note, even on a line of its own, unless
-  it's a label, a count such as `[x2]` or a remark such as `[*softly]`.
+  brackets is kept, and is neither sung nor copied. It gets a note, even on a line of its own,
+  unless it's a label, a count such as `[x2]` or a remark such as `[*softly]`.
 - These pass through, and aren't matched or copied: lines of chords alone, `#` comments, ChordPro
   directives and tabs, lines such as `Key: G` or `Capo: 2`, and a title (one bare line that opens
   the sheet, above a longer stanza). The title is reported, in case it's sung.

@@ -39,7 +39,10 @@ Put a blank line between stanzas, and each chord just before its syllable: `A[G]
 | Sound a syllable | a hyphen, a grave accent or a diaeresis: `gra-ace`, `learnèd`, `naïve` |
 | Fix a chord's place | the chord itself. The line's other chords are fitted around it |
 | Choose a stanza's model | the same kind of label on both: `Verse 2`, `2.`, `[Chorus]`, `Bridge:`, `{soc}` |
-| Keep a stanza bare | a label that no marked section has |
+| Keep a stanza bare | a label that no marked section has, other than a verse's. It still gets chords if it repeats a marked section's words |
+
+The labels that it knows are verse or stanza, chorus, refrain or hook, pre-chorus, bridge, intro,
+outro, coda or ending, tag, and interlude, instrumental or solo.
 
 To see how it hears each line, where `^` is stressed, `+` can take a beat and `~` may be swallowed:
 
@@ -68,7 +71,8 @@ Proved, for every sheet that it finishes printing:
 
 Those proofs take these judgments as they come, and they're only tested:
 - Reading the input, finding where lines and stanzas end, telling chords from other brackets and
-  lyrics from headings and remarks, and deciding that a line is the title.
+  lyrics from headings and remarks, and deciding which label a stanza has and that a line is the
+  title.
 - Whether two stanzas resemble each other and how much, and which lines are partners when the
   stanzas differ in length. Generated sheets mix three tunes, in any order and at several lengths.
 - Whether a stanza with a few chords is completed, and from which earlier section that it resembles.
