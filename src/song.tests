@@ -195,6 +195,46 @@ test "a finished section is left alone, even if it resembles another" {
   ])
 }
 
+const bare_verse = "Twas grace that taught my heart to fear\nAnd grace my fears relieved\n"
+  + "How precious did that grace appear\nThe hour I first believed\n"
+
+// The first of these has a chord that fits the full verse, and the second has two that don't.
+const fitting_sketch = bare_verse.replace("Twas ", "Twas [G]")
+const clashing_sketch = bare_verse.replace("Twas ", "Twas [Em]").replace("I first", "I [D7]first")
+
+const full_verse = long_verse.replace("[Em]", "[C]")
+const last_verse = "{next_verse}Tis [G]grace hath brought me [C]safe thus [G]far\n{fourth_line}"
+
+fn lacks(line: Int, model_line: Int) -> Text {
+  "line {line}: listen: this stanza lacks some chords of the stanza at line {model_line}, "
+    + "but has enough of its own to be left as written"
+}
+
+test "a verse follows the full verse, and not one with a chord or two penciled in" {
+  marked = "{full_verse}\n{clashing_sketch}"
+  expect_completed(marked, last_verse)
+  expect notes_on("{marked}\n{without_chords(last_verse)}")
+    == [lacks(6, 1), "line 11: this stanza takes its chords from the stanza at line 1"]
+}
+
+test "a sketch is completed from a later verse that its chords fit" {
+  completed = "Twas [G]grace that taught my [C]heart to [G]fear\nAnd grace my fears re[D]lieved\n"
+    + "How [G]precious did that [C]grace ap[G]pear\nThe hour I [D]first be[G]lieved\n"
+  outcome = complete("{fitting_sketch}\n{full_verse}\n{without_chords(last_verse)}")
+  expect outcome.sheet.text() == "{completed}\n{full_verse}\n{last_verse}"
+  expect not outcome.notes.any(note => note.finding.is_unfinished())
+}
+
+test "a sketch that doesn't fit a later verse is reported, and only its own words follow it" {
+  marked = "{clashing_sketch}\n{full_verse}"
+  expect_completed(marked, "{last_verse}\n{clashing_sketch}")
+  expect_unchanged(marked, [lacks(1, 6)])
+}
+
+test "a verse that holds one chord for a line isn't completed from a later one" {
+  expect_unchanged("{full_verse.replace("like [D]me", "like me")}\n{last_verse}", [])
+}
+
 test "a line on which the model holds its chord stays bare" {
   held = verse.replace("[D]", "")
   expect_completed(held, next_verse.replace("[D]", ""))
