@@ -61,6 +61,41 @@ spec fn heeds_label(all: [Stanza], plan: [Choice], at: Int) -> Bool {
   }
 }
 
+// Says whether the model is only a sketch of a marked section that the stanza resembles too, and
+// neither the stanza's words nor its label point to the sketch.
+spec fn is_passed_over(all: [Stanza], plan: [Choice], stanza: Stanza, model: Int) -> Bool {
+  likeness = resemblance.compare(all[model], stanza) else return false
+  not likeness.is_repeat and any fuller in 0..all.size {
+    plan[fuller] is :own(_)
+      and drafts.is_sketch(all[model], all[fuller])
+      and resemblance.compare(all[fuller], stanza) is not none
+      and (stanza.shares_label(all[fuller]) or not stanza.shares_label(all[model]))
+  }
+}
+
+// Says whether stanza `at` is a sketch of a later marked section, which all its chords fit.
+spec fn can_look_ahead(all: [Stanza], plan: [Choice], at: Int, later: Int) -> Bool {
+  likeness = resemblance.compare(all[later], all[at]) else return false
+  at < later
+    and plan[later] is :own(_)
+    and drafts.is_sketch(all[at], all[later])
+    and drafts.all_fit(all[later], all[at], likeness.model_lines)
+    and not is_passed_over(all, plan, all[at], later)
+}
+
+// A sketch doesn't stand in for its fuller section. It's completed, or else it's pointed out.
+spec fn heeds_sketches(all: [Stanza], plan: [Choice], at: Int) -> Bool {
+  match plan[at] {
+    :unmatched => true
+    :follows(chosen, _) => not is_passed_over(all, plan, all[at], chosen.model)
+    :own(near) => every other in 0..all.size {
+      if plan[other] is :own(_) and drafts.is_sketch(all[at], all[other]) {
+        near is not none and not can_look_ahead(all, plan, at, other)
+      }
+    }
+  }
+}
+
 spec fn is_rising(models: [Size]) -> Bool {
   every i in 0..models.size {
     every j in 0..i { models[j] < models[i] }
@@ -144,6 +179,7 @@ pub fn make(all: [Stanza]) -> List<Choice> {
   claim result.size == all.size
   claim every at in 0..all.size { is_right(all, result, at) }
   claim every at in 0..all.size { heeds_label(all, result, at) }
+  claim every at in 0..all.size { heeds_sketches(all, result, at) }
 
   // Only the writer's own sections are models, so one guess is never built on another.
   var plan = List.filled(all.size, Choice.unmatched), models = List<Size>()

@@ -99,6 +99,59 @@ test "a stanza gets its own tune's chords, or is left bare and reported if that'
     == left_bare
 }
 
+// A third verse of the hymn. These chords aren't the tune's, so it can't be completed.
+const clashing_verse = "The [F]Lord has promised good to me\nHis word my hope secures\n"
+  + "He will my shield and portion be\nAs long as [D7]life endures\n\n"
+
+type HymnLine = Int where 0 <= it <= 3
+
+type Chording =
+  | full
+  | bare
+  | penciled(HymnLine, HymnLine)  // only these one or two lines have their chords
+  | clashing
+  | bare_repeat_of_clashing
+
+type Verses = List<(Chording, Bool)> where it.size <= 3
+
+test "wherever the full verse stands, every verse that can take its chords gets them all" (
+  before: Verses,
+  after: Verses,
+  has_labels: Bool,
+) {
+  verses = before + [(Chording.full, true)] + after
+  has_clashing = verses.any(verse => verse.0 == :clashing)
+  var source = "", expected = "", kept = List<Size>()
+  for index, (chording, has_first_words) in verses {
+    heading = if has_labels { "Verse {index + 1}\n" } else { "" }
+    if chording == :bare_repeat_of_clashing and not has_clashing { continue }
+    source.add(heading)
+    expected.add(heading)
+    if chording == :clashing { kept.push(source.count("\n")) }
+    if chording is :clashing | :bare_repeat_of_clashing {
+      source.add(
+        if chording == :clashing { clashing_verse } else { without_chords(clashing_verse) }
+      )
+      expected.add(clashing_verse)
+      continue
+    }
+
+    for at, line in if has_first_words { first_words(:hymn) } else { later_words(:hymn) } {
+      is_written = chording == :full or chording is :penciled(a, b) and (at == a or at == b)
+      source.add("{if is_written { line } else { without_chords(line) }}\n")
+      expected.add("{line}\n")
+    }
+
+    source.add("\n")
+    expected.add("\n")
+  }
+
+  outcome = song.complete(source)
+  expect outcome.sheet.text() == expected
+  expect outcome.notes.filter(note => note.finding is :kept(_, _)).map(note => note.line) == kept
+  expect not outcome.notes.any(note => note.finding.is_unfinished())
+}
+
 type Times = Int where 1 <= it <= 3
 
 test "however often each line is sung in a row, it gets the chords of its place in the tune" (

@@ -24,6 +24,7 @@ pub data Likeness {
   model_lines: List<Size?>,  // the model's line for each of the stanza's
   score: Int,                // the lower, the more alike
   is_loose: Bool,
+  is_repeat: Bool,    // the stanza repeats the model's words
   lacks_label: Bool,  // the stanza has a kind of label that the model hasn't
 }
 
@@ -102,5 +103,5 @@ pub fn compare(model: Stanza, target: Stanza) -> Likeness? {
     and distance > if kin == :same_label { greatest_distance } else { doubtful_distance }
   lacks_label = target.label is not none and kin != :same_label
   score = distance + penalty(kin) - share
-  Likeness { model_lines, score, is_loose, lacks_label }
+  Likeness { model_lines, score, is_loose, is_repeat, lacks_label }
 }

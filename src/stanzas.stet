@@ -15,6 +15,8 @@ pub fn Stanza.is_bare(self) -> Bool {
   @lines.all(line => line.chords.is_empty())
 }
 
+pub fn Stanza.chord_count(self) -> Int { @lines.sum(line => line.chords.size) }
+
 // A sheet's stanzas, and the lines where it may have been misread.
 pub data Layout {
   stanzas: List<Stanza>,
