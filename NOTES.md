@@ -1,11 +1,6 @@
 # Notes
 
 ## Open questions
-- SPEC.md doesn't say how a stanza with a few chords differs from a marked section. Here it's
-  completed if it resembles an earlier section and its chords fit that section's. Otherwise it's a
-  section of its own. So one that comes before the fully chorded verse isn't completed, and may get
-  no note. It's also a model, so a bare verse may get only its few chords, with exit code 0. Should
-  a fuller section be preferred, wherever it is?
 - A lone `Chorus` or `Bridge` with a blank line after it may be a heading, or a cue to sing that
   section again. Here it's a heading until some stanza has that label, and a cue after that. So a
   second `## Bridge` with new words may get a verse's chords, and a cue after an unlabeled chorus
@@ -32,12 +27,25 @@
 5. Extra opening syllables don't pull the chords off their stresses.
 6. A placement that's a toss-up, or that had to be forced, is pointed out.
 7. Every line of lyrics outside a closed tab is in a marked section, gets its chords, or is reported.
+8. A verse that resembles both a sketch and its fuller section never follows the sketch, unless its
+   words or label point there.
+9. A model is a stanza that I chorded. One that was completed is never a model.
 
 ## Other rules
 - A line ends at LF, CR, CR LF, CR CR LF, a vertical tab, or Unicode's NEL, LS or PS, and each of
   those counts in the report's line numbers.
-- A model is a stanza that the writer chorded. One that was completed is never a model. A bare
-  stanza may follow a later model, and a partly chorded one only an earlier model.
+- A bare stanza may follow a later model. A partly chorded one may only do so as a sketch.
+- A chorded stanza is a sketch of a marked section, before or after it, if it resembles that
+  section, has fewer chords in all, and at least half of its lines are bare where that section's
+  have chords.
+- A stanza's words point to a sketch if it repeats them, even if the fuller section has them too.
+  Its label does if only the sketch has that kind.
+- A sketch is completed from an earlier section like any other stanza. Failing that, it's completed
+  from the closest later section that it's a sketch of, and that all its chords fit. A chord on a
+  line that's left over doesn't fit. Failing that too, it stays as written and gets a note, which
+  doesn't change the exit code.
+- A sketch that stands before its fuller section is settled after it. A stanza with more chords than
+  that sketch doesn't wait for it, and so may not be completed from it.
 - Stanzas are compared by rhythm, shared words and labels. A tie goes to the earlier model, and new
   words prefer a verse to a chorus. A section with the stanza's own kind of label comes before any
   other, even one whose words it repeats.
@@ -52,8 +60,9 @@
 - A line that's left over or beyond the model's length gets the chords of a model's line that it
   repeats. Failing that, one that's left over gets those of the line before, if it repeats that.
   Any other line that's left over stays bare, and is reported.
-- A stanza with some bare lines is completed if more of its lines are bare than clash with the
-  model. One with no bare lines is completed only if none clash and it has at most half the chords.
+- A stanza with some bare lines is completed from an earlier section if more of its lines are bare
+  than clash with it. One with no bare lines is only if none clash and it has at most half the
+  chords. Neither is if it already has just the chords of an earlier section that it resembles.
 - Bare lines in a marked section stay bare. They're reported if there are four in a row, or if two
   or more end the section and are at least half of it. That doesn't change the exit code.
 - A line that's just the same as the model's gets its chords in just the same places.

@@ -51,6 +51,19 @@ To see how it hears each line, where `^` is stressed, `+` can take a beat and `~
 
 Words that it mishears can be added to src/pronunciations.txt.
 
+## Limits
+
+- **Sketches.** A stanza is a *sketch* of a marked section that it resembles, if it has fewer chords
+  and at least half of its lines are bare where that section's have chords. Other verses follow the
+  fuller section, unless they repeat the sketch's words or only the sketch has their kind of label.
+  The sketch is completed if it can be, and is otherwise left as written, with a note.
+  - A stanza with chords on more than half of its lines is no sketch, however few they are. It isn't
+    completed from a later section, and other verses may follow it. Put the full verse first, or
+    take the stray chords out. If they clash with the full verse's, label the full verse and those
+    that should follow it, and leave that stanza unlabeled.
+  - A section that's meant to be sparse may be taken for a sketch of another in the same rhythm.
+    Give the two different kinds of label, such as `Verse` and `Chorus`.
+
 ## What's proved, and what's only tested
 
 Proved, for every sheet that it finishes printing:
@@ -61,9 +74,14 @@ Proved, for every sheet that it finishes printing:
   partner's in that order, it's unchanged and reported. No other line changes, so no model does.
 - A model is a stanza that you gave chords, and never one that was completed. A stanza with as many
   lines as its model follows it line for line.
+- No stanza that resembles both a sketch and its fuller section follows the sketch, unless it
+  repeats the sketch's words or only the sketch has its kind of label.
 - A bare stanza follows a marked section with its own kind of label, if it resembles one. Within
-  that rule it follows the section that it resembles most, or the earlier in a tie. If it resembles
-  none, before it or after, it's unchanged and reported.
+  those two rules it follows the section that it resembles most, or the earlier in a tie. If it
+  resembles none, before it or after, it's unchanged and reported.
+- A chorded stanza only follows a later section that it's a sketch of and that its chords fit, and
+  then the closest that it may follow. A sketch only stays a marked section if there's none, and
+  then it's reported.
 - Every line that's recognized as lyrics is in a stanza, unless it's in a tab or is taken for the
   title. The title is reported, and so is every tab that's never closed.
 - The exit code is 1 if a stanza is unmatched, a line has no partner or doesn't fit it, or a tab is
@@ -75,8 +93,10 @@ Those proofs take these judgments as they come, and they're only tested:
   title.
 - Whether two stanzas resemble each other and how much, and which lines are partners when the
   stanzas differ in length. Generated sheets mix three tunes, in any order and at several lengths.
-- Whether a stanza with a few chords is completed, and from which earlier section that it resembles.
-  If not, it's a section of its own, and any bare lines in it stay bare with exit code 0.
+- Whether a stanza is a sketch, whether its chords fit a later section, and whether it repeats
+  another's words. Generated sheets put full, bare and sketched verses in any order.
+- Whether a stanza with a few chords is completed from an earlier section, and from which. If it
+  isn't completed at all, it's a section of its own, and its bare lines stay bare with exit code 0.
 - Syllables, stresses and where each chord lands. The alignment is compared with an exhaustive
   search, and generated rhythms are tried with up to three extra opening syllables on either line.
 - Which placements and slips are pointed out, the report's wording, and that it never crashes.

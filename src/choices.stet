@@ -24,10 +24,10 @@ spec fn Candidate.beats(self, all: [Stanza], stanza: Stanza, other: Int) -> Bool
   }
 }
 
-// The rules for the choice of stanza `at`.
-pub spec fn is_right(all: [Stanza], plan: [Choice], at: Int) -> Bool {
+// The rules for the choice of stanza `at`. The plan says which stanzas are marked sections.
+spec fn is_right(all: [Stanza], plan: [Choice], at: Int, choice: Choice) -> Bool {
   stanza = all[at]
-  match plan[at] {
+  match choice {
     :own(_) => not stanza.is_bare()
 
     // It's bare, and resembles no marked section, before it or after.
@@ -35,24 +35,30 @@ pub spec fn is_right(all: [Stanza], plan: [Choice], at: Int) -> Bool {
       if plan[other] is :own(_) { resemblance.compare(all[other], stanza) is none }
     }
 
-    // It resembles its model, which is the writer's own. A bare stanza follows the closest.
+    // It resembles its model, which is the writer's own. A bare stanza follows the closest, and so
+    // does a sketch that looks ahead. No other looks ahead.
     :follows(chosen, _) => chosen.describes(all, stanza)
       and plan[chosen.model] is :own(_)
       and if stanza.is_bare() {
         every other in 0..all.size {
-          if plan[other] is :own(_) { chosen.beats(all, stanza, other) }
+          if plan[other] is :own(_) and not is_passed_over(all, plan, stanza, other) {
+            chosen.beats(all, stanza, other)
+          }
         }
       } else {
         chosen.model < at
+          or can_look_ahead(all, plan, at, chosen.model) and every other in 0..all.size {
+            if can_look_ahead(all, plan, at, other) { chosen.beats(all, stanza, other) }
+          }
       }
   }
 }
 
 // If a bare stanza resembles a marked section with its own kind of label, it follows such a
 // section.
-spec fn heeds_label(all: [Stanza], plan: [Choice], at: Int) -> Bool {
+spec fn heeds_label(all: [Stanza], plan: [Choice], at: Int, choice: Choice) -> Bool {
   stanza = all[at]
-  :follows(chosen, _) = plan[at] else return true
+  :follows(chosen, _) = choice else return true
   if not stanza.is_bare() { return true }
   stanza.shares_label(all[chosen.model]) or every other in 0..all.size {
     if plan[other] is :own(_) and stanza.shares_label(all[other]) {
@@ -84,8 +90,8 @@ spec fn can_look_ahead(all: [Stanza], plan: [Choice], at: Int, later: Int) -> Bo
 }
 
 // A sketch doesn't stand in for its fuller section. It's completed, or else it's pointed out.
-spec fn heeds_sketches(all: [Stanza], plan: [Choice], at: Int) -> Bool {
-  match plan[at] {
+spec fn heeds_sketches(all: [Stanza], plan: [Choice], at: Int, choice: Choice) -> Bool {
+  match choice {
     :unmatched => true
     :follows(chosen, _) => not is_passed_over(all, plan, all[at], chosen.model)
     :own(near) => every other in 0..all.size {
@@ -96,22 +102,30 @@ spec fn heeds_sketches(all: [Stanza], plan: [Choice], at: Int) -> Bool {
   }
 }
 
-spec fn is_rising(models: [Size]) -> Bool {
-  every i in 0..models.size {
-    every j in 0..i { models[j] < models[i] }
+spec fn obeys(all: [Stanza], plan: [Choice], at: Int, choice: Choice) -> Bool {
+  is_right(all, plan, at, choice)
+    and heeds_label(all, plan, at, choice)
+    and heeds_sketches(all, plan, at, choice)
+}
+
+// Says whether the closest comes first. A tie goes to the earlier model.
+spec fn is_ranked(found: [Candidate]) -> Bool {
+  every i, later in found {
+    every j in 0..i {
+      found[j].likeness.rank() < later.likeness.rank()
+        or found[j].likeness.rank() == later.likeness.rank() and found[j].model <= later.model
+    }
   }
 }
 
-// Returns the models that the stanza resembles, the closest first. A tie goes to the earlier one.
+// Returns the models that the stanza resembles.
 fn candidates(all: [Stanza], models: [Size], stanza: Stanza) -> List<Candidate> {
   claim every each in result { models.has(each.model) and each.describes(all, stanza) }
-  claim if result.is_empty() {
-    every model in models { resemblance.compare(all[model], stanza) is none }
+  claim every model in models {
+    resemblance.compare(all[model], stanza) is none or any each in result { each.model == model }
   }
 
-  claim if is_rising(models) and not result.is_empty() {
-    every model in models { result[0].beats(all, stanza, model) }
-  }
+  claim is_ranked(result)
 
   var found = List<Candidate>()
   for at, model in models {
@@ -120,18 +134,12 @@ fn candidates(all: [Stanza], models: [Size], stanza: Stanza) -> List<Candidate> 
       resemblance.compare(all[done], stanza) is none or any each in found { each.model == done }
     }
 
-    invariant if is_rising(models) {
-      every i in 0..found.size {
-        every j in 0..i { found[j].model < found[i].model }
-      }
-    }
-
     if resemblance.compare(all[model], stanza) is some(likeness) {
       found.push(Candidate { model, likeness })
     }
   }
 
-  found.sort_by(candidate => candidate.likeness.rank())
+  found.sort_by(candidate => (candidate.likeness.rank(), candidate.model))
   found
 }
 
@@ -157,50 +165,279 @@ fn follow_first(all: [Stanza], ranked: [Candidate]) -> Choice {
   :follows(chosen, rival?.model)
 }
 
-// A stanza with some chords is only completed if it's a draft of an earlier section.
-fn for_chorded(all: [Stanza], models: [Size], stanza: Stanza) -> Choice {
-  claim result is :own(_)
-    or result is :follows(chosen, _) and models.has(chosen.model) and chosen.describes(all, stanza)
-
-  found = candidates(all, models, stanza)
-  if found.any(each => each.verdict(all, stanza) == :same) { return :own(none) }
-  drafted = found.filter(each => each.verdict(all, stanza) == :draft)
-  if not drafted.is_empty() { return follow_first(all, drafted) }
-  :own(found.first_where(each => each.verdict(all, stanza) == :unclear)?.model)
+// Only the writer's own sections are models, so one guess is never built on another.
+type Planner {
+  plan: List<Choice>,  // a stanza is unmatched until it's settled
+  models: List<Size>,
+  fuller: List<List<Size>>,  // for each stanza that's a model, the models that it's a sketch of
 }
 
-fn for_bare(all: [Stanza], models: [Size], stanza: Stanza) -> Choice {
-  ranked = candidates(all, models, stanza)
-  if ranked.is_empty() { :unmatched } else { follow_first(all, ranked) }
+spec fn Planner.lists_models(self, all: [Stanza]) -> Bool {
+  @plan.size == all.size
+    and @fuller.size == all.size
+    and (every model in @models { model < all.size })
+    and (every at in 0..all.size { (@plan[at] is :own(_)) == @models.has(at) })
+    and every model in @models {
+      every other: Size {
+        @fuller[model].has(other)
+          == (@models.has(other) and drafts.is_sketch(all[model], all[other]))
+      }
+    }
+}
+
+// Says whether the candidate is a sketch that gives way to another of those that were found.
+fn Planner.gives_way(self, sketch: Candidate, found: [Candidate]) -> Bool {
+  not sketch.likeness.is_repeat
+    and @fuller[sketch.model].any(
+      model => found.any(
+        other => other.model == model
+          and (sketch.likeness.lacks_label or not other.likeness.lacks_label)
+      )
+    )
+}
+
+spec fn Planner.has_found(self, all: [Stanza], stanza: Stanza, found: [Candidate]) -> Bool {
+  is_ranked(found)
+    and (every each in found { @models.has(each.model) and each.describes(all, stanza) })
+    and every model in @models {
+      resemblance.compare(all[model], stanza) is none or any each in found { each.model == model }
+    }
+}
+
+spec fn Candidate.fullness(self, all: [Stanza]) -> (Bool, Int) {
+  (not @likeness.lacks_label, all[@model].chord_count())
+}
+
+// Returns the candidate with the most chords, among those with the stanza's label if there are any.
+spec fn fullest(all: [Stanza], found: [Candidate]) -> Candidate {
+  require found.size > 0 and every each in found { each.model < all.size }
+  claim found.has(result) and every each in found { each.fullness(all) <= result.fullness(all) }
+
+  if found.size == 1 { return found[0] }
+  rest = fullest(all, found[1..])
+  if found[0].fullness(all) <= rest.fullness(all) { rest } else { found[0] }
+}
+
+// Returns the candidates that the stanza may follow.
+fn Planner.usable(self, all: [Stanza], stanza: Stanza, found: [Candidate]) -> List<Candidate> {
+  proved require @lists_models(all) and @has_found(all, stanza, found)
+  claim is_ranked(result)
+  claim every each in result {
+    found.has(each) and not is_passed_over(all, @plan, stanza, each.model)
+  }
+
+  claim every model in 0..all.size {
+    if @plan[model] is :own(_) and resemblance.compare(all[model], stanza) is not none {
+      is_passed_over(all, @plan, stanza, model) or any each in result { each.model == model }
+    }
+  }
+
+  // Passing over sketches never leaves the stanza with no model, or with none that has its label.
+  claim every each in found {
+    any other in result { each.likeness.lacks_label or not other.likeness.lacks_label }
+  }
+
+  prove every each in found {
+    @gives_way(each, found) == is_passed_over(all, @plan, stanza, each.model)
+  }
+
+  prove if found.size > 0 { not @gives_way(fullest(all, found), found) }
+
+  found.filter(each => not @gives_way(each, found))
+}
+
+// A stanza with some chords is completed if it's a draft of an earlier section, or else a sketch of
+// a later one that its chords fit.
+fn Planner.for_chorded(self, all: [Stanza], at: Size) -> Choice {
+  proved require @lists_models(all) and at < all.size and not all[at].is_bare()
+  claim result is not :unmatched
+  claim obeys(all, @plan, at, result)
+
+  stanza = all[at]
+  found = candidates(all, @models, stanza)
+  usable = @usable(all, stanza, found)
+  is_finished = found.any(each => each.model < at and each.verdict(all, stanza) == :same)
+  drafted = usable.filter(each => each.model < at and each.verdict(all, stanza) == :draft)
+  if not is_finished and not drafted.is_empty() { return follow_first(all, drafted) }
+
+  ahead = usable.filter(
+    each => each.model > at
+      and drafts.is_sketch(stanza, all[each.model])
+      and drafts.all_fit(all[each.model], stanza, each.likeness.model_lines)
+  )
+  prove is_ranked(ahead)
+  prove every each in usable {
+    ahead.has(each) == can_look_ahead(all, @plan, at, each.model)
+  }
+
+  prove every other in 0..all.size {
+    if can_look_ahead(all, @plan, at, other) {
+      any each in usable { each.model == other }
+    }
+  }
+
+  if not ahead.is_empty() { return follow_first(all, ahead) }
+
+  if found.first_where(each => drafts.is_sketch(stanza, all[each.model])) is some(fuller) {
+    return :own(fuller.model)
+  }
+
+  if is_finished { return :own(none) }
+  :own(found.first_where(each => each.model < at and each.verdict(all, stanza) != :distinct)?.model)
+}
+
+fn Planner.for_bare(self, all: [Stanza], at: Size) -> Choice {
+  proved require @lists_models(all) and at < all.size and all[at].is_bare()
+  claim result is not :own(_)
+  claim obeys(all, @plan, at, result)
+
+  usable = @usable(all, all[at], candidates(all, @models, all[at]))
+  if usable.is_empty() { :unmatched } else { follow_first(all, usable) }
+}
+
+// Says whether the stanza is a sketch of one that may yet turn out to be a marked section.
+spec fn awaits_fuller(all: [Stanza], plan: [Choice], at: Int) -> Bool {
+  any other in 0..all.size {
+    plan[other] is :unmatched and drafts.is_sketch(all[at], all[other])
+  }
+}
+
+spec fn is_final(all: [Stanza], plan: [Choice], at: Int, choice: Choice) -> Bool {
+  choice is :follows(chosen, _) and chosen.model < at or not awaits_fuller(all, plan, at)
+}
+
+// Says whether no marked section that's found later could change the choice.
+fn Planner.is_ready(self, all: [Stanza], at: Size, choice: Choice) -> Bool {
+  proved require @plan.size == all.size and at < all.size
+  claim if result { is_final(all, @plan, at, choice) }
+
+  if choice is :follows(chosen, _) and chosen.model < at { return true }
+  for other, stanza in all {
+    if @plan[other] is :unmatched and drafts.is_sketch(all[at], stanza) { return false }
+  }
+
+  true
+}
+
+spec fn Planner.is_sound(self, all: [Stanza]) -> Bool {
+  @lists_models(all) and every at in 0..all.size {
+    @plan[at] is :unmatched
+      or not all[at].is_bare()
+        and obeys(all, @plan, at, @plan[at])
+        and is_final(all, @plan, at, @plan[at])
+  }
+}
+
+proof fn still_obeys(all: [Stanza], before: [Choice], after: [Choice], at: Size, choice: Choice) {
+  require before.size == all.size and after.size == all.size and at < all.size
+  require every other in 0..all.size {
+    before[other] is :unmatched or after[other] == before[other]
+  }
+
+  require every other in 0..all.size {
+    if before[other] is :own(_) { not awaits_fuller(all, before, other) }
+  }
+
+  require if all[at].is_bare() {
+    every other in 0..all.size { (after[other] is :own(_)) == (before[other] is :own(_)) }
+  } else {
+    is_final(all, before, at, choice)
+  }
+
+  require obeys(all, before, at, choice)
+  claim obeys(all, after, at, choice)
+
+  prove every model in 0..all.size {
+    if before[model] is :own(_) {
+      is_passed_over(all, after, all[at], model) == is_passed_over(all, before, all[at], model)
+    }
+  }
+}
+
+fn Planner.settle(edit self, all: [Stanza], at: Size, take choice: Choice) {
+  proved require @is_sound(all) and at < all.size and @plan[at] is :unmatched
+  proved require not all[at].is_bare()
+    and obeys(all, @plan, at, choice)
+    and is_final(all, @plan, at, choice)
+  claim @is_sound(all)
+  claim every other in 0..all.size {
+    @plan[other] == if other == at { old choice } else { (old @plan)[other] }
+  }
+
+  if choice is :own(_) {
+    @fuller[at] = @models.filter(model => drafts.is_sketch(all[at], all[model]))
+    @models.push(at)
+  }
+
+  @plan[at] = choice
+  prove every other in 0..all.size {
+    if @plan[other] is not :unmatched { obeys(all, @plan, other, @plan[other]) }
+  } by {
+    still_obeys(all, old @plan, @plan, other, @plan[other])
+  }
+}
+
+fn may_follow(stanza: Stanza, earlier: Stanza) -> Bool {
+  stanza.chord_count() <= earlier.chord_count() and resemblance.compare(earlier, stanza) is not none
+}
+
+// Settles the chorded stanzas in order, and says whether that was all of them. A sketch is put off
+// until its fuller stanzas are settled, and so is any stanza that may follow it. The first of the
+// fullest is never put off, so each round settles at least one.
+fn Planner.settle_round(edit self, all: [Stanza]) -> Bool {
+  proved require @is_sound(all)
+  claim @is_sound(all)
+  claim if result {
+    every at in 0..all.size { all[at].is_bare() or @plan[at] is not :unmatched }
+  }
+
+  var put_off = List<Size>()
+  for at, stanza in all {
+    invariant @is_sound(all)
+    invariant if put_off.is_empty() {
+      every done in 0..at { all[done].is_bare() or @plan[done] is not :unmatched }
+    }
+
+    if stanza.is_bare() or @plan[at] is not :unmatched { continue }
+    if put_off.any(earlier => may_follow(stanza, all[earlier])) {
+      put_off.push(at)
+      continue
+    }
+
+    choice = @for_chorded(all, at)
+    if @is_ready(all, at, choice) { @settle(all, at, choice) } else { put_off.push(at) }
+  }
+
+  put_off.is_empty()
 }
 
 // Returns a choice for each stanza.
 pub fn make(all: [Stanza]) -> List<Choice> {
   claim result.size == all.size
-  claim every at in 0..all.size { is_right(all, result, at) }
-  claim every at in 0..all.size { heeds_label(all, result, at) }
-  claim every at in 0..all.size { heeds_sketches(all, result, at) }
+  claim every at in 0..all.size { is_right(all, result, at, result[at]) }
+  claim every at in 0..all.size { heeds_label(all, result, at, result[at]) }
+  claim every at in 0..all.size { heeds_sketches(all, result, at, result[at]) }
 
-  // Only the writer's own sections are models, so one guess is never built on another.
-  var plan = List.filled(all.size, Choice.unmatched), models = List<Size>()
-  for at, stanza in all {
-    invariant plan.size == all.size and is_rising(models)
-    invariant every model in models { model < at }
-    invariant every other in 0..all.size { (plan[other] is :own(_)) == models.has(other) }
-    invariant every model in models { not all[model].is_bare() }
-    invariant every done in 0..at { all[done].is_bare() or is_right(all, plan, done) }
-
-    if stanza.is_bare() { continue }
-    plan[at] = for_chorded(all, models, stanza)
-    if plan[at] is :own(_) { models.push(at) }
+  var planner = Planner {
+    plan: List.filled(all.size, Choice.unmatched),
+    models: [],
+    fuller: List.filled(all.size, List<Size>()),
   }
 
-  for at, stanza in all {
-    invariant every other in 0..all.size {
-      if other < at or not all[other].is_bare() { is_right(all, plan, other) }
-    }
+  loop {
+    invariant planner.is_sound(all)
 
-    if stanza.is_bare() { plan[at] = for_bare(all, models, stanza) }
+    if planner.settle_round(all) { break }
+  }
+
+  plan = List.filled_by(all.size, at => if all[at].is_bare() {
+    planner.for_bare(all, at)
+  } else {
+    planner.plan[at]
+  })
+
+  prove every at in 0..all.size { obeys(all, plan, at, plan[at]) } by {
+    still_obeys(all, planner.plan, plan, at, plan[at])
   }
 
   plan

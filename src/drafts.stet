@@ -52,7 +52,14 @@ pub fn all_fit(model: Stanza, stanza: Stanza, model_lines: [Size?]) -> Bool {
 // Says whether the stanza resembles the fuller one, has fewer chords, and is bare on at least half
 // of its lines where that one has chords.
 pub fn is_sketch(stanza: Stanza, fuller: Stanza) -> Bool {
+  claim if result { stanza.chord_count() < fuller.chord_count() }
+  claim if result { resemblance.compare(fuller, stanza) is not none }
+
   if stanza.chord_count() >= fuller.chord_count() { return false }
+
+  // Comparing is slow, and this rules out most stanzas without it.
+  if 2 * stanza.lines.count(line => line.chords.is_empty()) < stanza.lines.size { return false }
+
   likeness = resemblance.compare(fuller, stanza) else return false
   var bare_lines = 0
   for at, line in stanza.lines {

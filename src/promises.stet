@@ -40,8 +40,8 @@ pub spec fn is_unchanged(given: Sheet, sheet: Sheet, stanza: Stanza) -> Bool {
   every sung in stanza.lines { sheet.lines[sung.line] == given.lines[sung.line] }
 }
 
-// A marked section is unchanged, and so is an unmatched stanza, which is reported. Any other has
-// each of its lines done, and the report names its model.
+// A marked section is unchanged, and is reported if it lacks chords. An unmatched stanza is
+// unchanged and reported. Any other has each of its lines done, and the report names its model.
 pub spec fn is_done(
   given: Sheet,
   sheet: Sheet,
@@ -52,7 +52,9 @@ pub spec fn is_done(
 ) -> Bool {
   first = stanza.lines[0].line
   match choice {
-    :own(_) => is_unchanged(given, sheet, stanza)
+    :own(near) => is_unchanged(given, sheet, stanza)
+      and (near is none
+        or any note in report { note.line == first and note.finding is :kept(_, _) })
     :unmatched => is_unchanged(given, sheet, stanza)
       and any note in report { note.line == first and note.finding is :unmatched(_) }
     :follows(chosen, _) => (any note in report {

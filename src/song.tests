@@ -235,6 +235,74 @@ test "a verse that holds one chord for a line isn't completed from a later one" 
   expect_unchanged("{full_verse.replace("like [D]me", "like me")}\n{last_verse}", [])
 }
 
+fn model_line(source: Str, line: Int) -> Int? {
+  for note in complete(source).notes {
+    if note.line + 1 == line and note.finding is :copied(_, model) { return model.line + 1 }
+  }
+
+  none
+}
+
+test "a verse with a chord of its own doesn't follow a sketch either" {
+  draft = without_chords(last_verse).replace("Through ", "Through [Em]")
+  expect model_line("{clashing_sketch}\n{full_verse}\n{draft}", 11) == 6
+  expect model_line("{clashing_sketch}\n{draft}\n{full_verse}", 6) is none
+  expect notes_on("{clashing_sketch}\n{draft}\n{full_verse}") == [
+    lacks(1, 11),
+    lacks(6, 11),
+    "line 7: check: the chords stop here, so if this is a new stanza, put a blank line before it",
+  ]
+}
+
+test "a verse that repeats a sketch's words is completed from it, wherever the full verse is" {
+  draft = bare_verse.replace("Twas ", "Twas [Em]")
+  expect model_line("{clashing_sketch}\n{draft}\n{full_verse}", 6) == 1
+  expect model_line("{clashing_sketch}\n{full_verse}\n{draft}", 11) == 1
+}
+
+test "a label points to a sketch only if the full verse lacks it" {
+  rest = "Verse 2\n{clashing_sketch}\nVerse 3\n{without_chords(last_verse)}"
+  expect model_line("# No label\n{full_verse}\n{rest}", 14) == 8
+  expect model_line("Verse 1\n{full_verse}\n{rest}", 14) == 2
+}
+
+test "a sketch looks back first, and then to the closest later verse that it fits" {
+  same_words = fitting_sketch
+    .replace("relieved", "re[A7]lieved")
+    .replace("How ", "How [G]")
+    .replace("I first", "I [D]first")
+  expect model_line("{full_verse}\n{fitting_sketch}\n{same_words}", 6) == 1
+  expect model_line("{fitting_sketch}\n{full_verse}\n{same_words}", 1) == 11
+  expect model_line("{fitting_sketch}\n{full_verse}\n{same_words.replace("[G]", "[F]")}", 1) == 6
+
+  // The clash keeps it from the earlier verse, but not from the later.
+  fuller = last_verse.replace("[G]many", "[Em]many").replace("[D]lead", "[D7]lead")
+  expect model_line("{full_verse}\n{clashing_sketch}\n{fuller}", 6) == 11
+}
+
+test "a chord on a line that the later verse has no place for doesn't fit it" {
+  lines = bare_verse.lines()
+  sketch = "{lines[..2].join("\n")}\n[G]Hey\n{lines[2..].join("\n")}\n"
+  expect model_line("{sketch}\n{full_verse}", 1) is none
+  expect notes_on("{sketch}\n{full_verse}").has(lacks(1, 7))
+}
+
+test "a stanza is no sketch unless it has fewer chords, on lines that the other has too" {
+  crowded = bare_verse.replace("Twas ", "Twas {"[F]".repeat(9)}")
+  expect not notes_on("{crowded}\n{full_verse}").has(lacks(1, 6))
+  expect notes_on("{crowded.replace("Twas [F]", "Twas ")}\n{full_verse}").has(lacks(1, 6))
+
+  held = full_verse.replace("like [D]me", "like me").replace("[D]now I [G]see", "now I see")
+  expect_unchanged("{fitting_sketch.replace("How ", "How [G]")}\n{held}", [])
+}
+
+test "different labels keep a sparse section from being taken for a sketch" {
+  expect_unchanged(
+    "Verse\n{fitting_sketch.replace("I first", "I [D]first")}\nChorus\n{full_verse}",
+    [],
+  )
+}
+
 test "a line on which the model holds its chord stays bare" {
   held = verse.replace("[D]", "")
   expect_completed(held, next_verse.replace("[D]", ""))
