@@ -144,6 +144,21 @@ test "a verse's number and an instruction to repeat don't take chords" {
   )
 }
 
+test "a hymnal's verse number doesn't take a chord" {
+  expect_completed(
+    "[G]Twinkle, twinkle, [C]little [G]star\n[C]How I [G]wonder [D]what you [G]are\n",
+    "2 [G]When the blazing [C]sun is [G]gone\n[C]When he [G]nothing [D]shines u[G]pon\n\n"
+      + "III. [G]Then you show your [C]little [G]light\n[C]Twinkle, [G]twinkle, [D]all the [G]night\n",
+  )
+}
+
+test "a larger number is sung" {
+  expect_completed(
+    "[G]99 bottles of beer on the wall\n[D]99 bottles of [G]beer\n",
+    "[G]98 bottles of beer on the wall\n[D]98 bottles of [G]beer\n",
+  )
+}
+
 test "half a stanza needs a label or repeated words" {
   expect_completed("Verse 1\n{long_verse}", "Verse 2\n{next_verse}")
   expect_completed(long_verse, long_verse.trim_prefix(verse))
