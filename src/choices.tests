@@ -171,6 +171,8 @@ table Number      | text: Str {
   parenthesis     | "12) "
   two_parentheses | "(2) "
   colon           | "3: "
+  hymnal          | "4 "
+  roman           | "XIV. "
 }
 
 table Instruction | text: Str {
