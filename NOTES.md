@@ -9,8 +9,6 @@
   if they're a verse with no blank line before it. Should they all get one?
 - A lyric that looks like markup, such as `One last chorus` or `#1 in my heart`, gets no chords and
   no note of its own, which falls short of rule 7. Should such a line inside a stanza be reported?
-- A number is heard as one syllable, since `2 When the sun` can't be told from `500 miles`. So a
-  verse number with no punctuation, or a Roman one, may take a chord. Should the first be a label?
 - Chords on a line above the words aren't read, so such a stanza counts as bare and may get another
   section's chords as well. Should it be left alone?
 - "Exactly its model's chords" and "the writer's chords stay fixed" can't both hold if the writer
@@ -78,6 +76,10 @@
   the sheet, above a longer stanza). The title is reported, in case it's sung.
 - A verse's number (`2.`, `2)`, `(2)` or `2:`) and a count such as `x2` aren't sung. Nor is an
   instruction in parentheses that ends a line, such as `(repeat)`, `(2 times)` or `(chorus)`.
+- At the start of a stanza's first line, a number from 1 to 20 and a space, or a capital Roman
+  numeral from I to XX, a dot and a space, is a verse's label. Like `2.`, it overrules a heading
+  above it. It isn't one in a title, after a chord, or with no words after it.
+- A number that's sung is heard as one syllable.
 - A tab that's never closed runs until another block opens or closes, or the sheet ends. It's
   reported, and the exit code is 1.
 - Any other ChordPro block that's never closed labels only its first stanza, and gets a note.

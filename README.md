@@ -63,6 +63,11 @@ Words that it mishears can be added to src/pronunciations.txt.
     that should follow it, and leave that stanza unlabeled.
   - A section that's meant to be sparse may be taken for a sketch of another in the same rhythm.
     Give the two different kinds of label, such as `Verse` and `Chorus`.
+- **Hymnal numbers.** At the start of a stanza's first line, `1` to `20` or `I.` to `XX.`, followed
+  by a space and words, is a verse's label, even under another heading.
+  - So the 10 of `10 green bottles` isn't sung. Spell it out, or put its chord before it.
+  - A larger number, a small Roman one, one that's alone on its line, and one with no blank line or
+    heading above it are all sung. Write `21.` or `Verse 21`, which are labels anywhere.
 
 ## What's proved, and what's only tested
 

@@ -15,8 +15,9 @@ pub type Markup =
   | opens_tab       // nothing is sung until it's closed
   | closes
   | closes_tab
-  | labeled(Label, Size)  // a heading, with any lyrics from this column on
-  | plain                 // lyrics, unless it turns out to have only chords
+  | labeled(Label, Size)   // a heading, with any lyrics from this column on
+  | numbered(Label, Size)  // the same if it opens a stanza, but anywhere else it's all sung
+  | plain                  // lyrics, unless it turns out to have only chords
 
 table role_named(word: Str) -> Role? {
   "verse" or "stanza"                     => :verse
@@ -107,6 +108,20 @@ fn read_prefix(text: Str) -> (Label, Str)? {
   (try read_label(head), rest)
 }
 
+// A hymnal's verses are numbered up to 20, or with one of these.
+const hymnal_numerals: List<Text> =
+  "I II III IV V VI VII VIII IX X XI XII XIII XIV XV XVI XVII XVIII XIX XX".words()
+    .map(word => Text(word))
+
+// Reads the "2" or "III." before a hymnal's verse. "500 miles" and "I wonder" are sung.
+fn read_hymnal_number(text: Str) -> (Label, Str)? {
+  (head, some(rest)) = text.cut(' ') else return none
+  is_number = head.parse_digits(10) is some(1..=20)
+    or head.strip_suffix(".") is some(roman) and hymnal_numerals.any(numeral => numeral == roman)
+  if not is_number { return none }
+  (Label { role: :verse, name: "verse {head.trim_suffix(".")}" }, rest)
+}
+
 // Reads a label at the start of a line, as in "[Verse 2: Ann]" or "[Chorus] Sing along".
 pub fn read_bracketed(text: Str) -> Label? {
   (inside, some(_)) = (try text.strip_prefix("[")).cut(']') else return none
@@ -129,6 +144,10 @@ pub fn classify(line: Str) -> Markup {
     return :remark
   }
 
-  (label, rest) = read_prefix(text) else return :plain
-  :labeled(label, unended.char_count() - rest.char_count())
+  if read_prefix(text) is some((label, rest)) {
+    return :labeled(label, unended.char_count() - rest.char_count())
+  }
+
+  (label, rest) = read_hymnal_number(text) else return :plain
+  :numbered(label, unended.char_count() - rest.char_count())
 }

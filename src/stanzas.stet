@@ -60,7 +60,7 @@ spec fn counts_chords(lines: [Phrase], sheet: Sheet) -> Bool {
 
 spec fn has_lyrics(index: Size, line: [Piece], markup: Markup) -> Bool {
   match markup {
-    :plain => phrase.read(index, line, 0) is not none
+    :plain | :numbered(_, _) => phrase.read(index, line, 0) is not none
     :labeled(_, size) => phrase.read(index, line, size) is not none
     else => false
   }
@@ -145,6 +145,18 @@ fn starts_with_title(stanzas: [Stanza]) -> Bool {
   first.label is none and first.is_bare() and first.lines.size == 1 and second.lines.size > 1
 }
 
+// A hymnal's number is a verse's label if it opens the stanza, and there are words after it.
+fn Stanza.read_number(edit self, sheet: Sheet, markups: [Markup]) {
+  claim @lines.size == (old @lines).size
+  claim every at, sung in @lines { sung.line == (old @lines)[at].line }
+  claim if counts_chords(old @lines, sheet) { counts_chords(@lines, sheet) }
+
+  index = @lines[0].line
+  :numbered(label, size) = markups[index] else return
+  @lines[0] = phrase.read(index, sheet.lines[index], size) else return
+  @label = label
+}
+
 fn markup_of(line: [Piece]) -> Markup {
   labels.classify(line.filter(piece => piece.kind != :ending).map(piece => piece.text).join(""))
 }
@@ -203,13 +215,17 @@ pub fn of_sheet(sheet: Sheet) -> Layout {
         reader.begin(label)
         reader.add(sheet, index, size)
       }
-      :plain => reader.add(sheet, index, 0)
+      :plain | :numbered(_, _) => reader.add(sheet, index, 0)
     }
   }
 
   reader.end_stanza()
   var title: Size? = none
   if starts_with_title(reader.stanzas) { title = reader.stanzas.remove(0).lines[0].line }
+
+  // This comes after the title is found, since "3 Blind Mice" may be one.
+  for edit stanza in reader.stanzas { stanza.read_number(sheet, markups) }
+
   Layout {
     stanzas: reader.stanzas,
     title,
