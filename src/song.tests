@@ -375,6 +375,16 @@ test "placements that deserve a listen" {
     .has("[C] was moved to keep the chords in order")
 }
 
+test "a chord that's squeezed against the writer's deserves a listen" {
+  model = "[G]Twinkle, twinkle, little [C]star [D]\n\n"
+  source = "{model}When the blazing sun is [D]gone\n"
+  expect complete(source).sheet.text() == "{model}[G]When the blazing sun is [C][D]gone\n"
+  expect notes_on(source) == [
+    "line 3: this stanza takes its chords from the stanza at line 1",
+    "line 3: listen: [C] is squeezed against your [D], though the model has them apart",
+  ]
+}
+
 test "a chord that's out of step with a count of the syllables deserves a listen" {
   model = "The [D]little Lord Jesus laid [C]down his sweet [G]head"
   expect doubts(model, "Close by me forever, and love me, I pray")
