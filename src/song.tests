@@ -385,6 +385,56 @@ test "a chord that's squeezed against the writer's deserves a listen" {
   ]
 }
 
+// The places for a chord are before each of a line's syllables, and after its end.
+type Place = Int where 0 <= it <= 4
+
+fn with_chords(syllables: [Str], chords: [(Place, Str)]) -> Text {
+  var line = ""
+  for place, syllable in syllables {
+    line.add(chords.filter(chord => chord.0 == place).map(chord => chord.1).join("") + syllable)
+  }
+
+  line
+}
+
+test "a squeeze is pointed out just where the printed line has one, wherever the chords are" (
+  places: [Place; 4],
+  own_places: [Place; 4],
+  is_own: [Bool; 4],
+) {
+  names = ["[G]", "[C]", "[D]", "[F]"]
+  (ours, theirs) = (places.sorted(), own_places.sorted())
+  var wanted = List<(Place, Str)>(), written = List<(Place, Str)>()
+  for at, name in names {
+    wanted.push((ours[at], name))
+    if is_own[at] { written.push((theirs[at], name)) }
+  }
+
+  // The bare second line makes sure that the verse is completed.
+  model = with_chords(["Love ", "the ", "ri", "ver", ""], wanted)
+  draft = with_chords(["Hold ", "a ", "can", "dle", ""], written)
+  outcome = complete("Verse 1\n{model}\n[Em]Home\n\nVerse 2\n{draft}\nNight\n")
+  text = outcome.sheet.text()
+  line = text.lines()[5]
+  expect names.all(name => line.contains(name))
+
+  var squeezes = 0
+  for at in 1..names.size {
+    pair = "{names[at - 1]}{names[at]}"
+    is_before_syllable = line.cut_text(pair).1 is some(rest)
+      and not without_chords(rest).is_empty()
+      and not without_chords(rest).starts_with(" ")
+    if is_own[at - 1] != is_own[at] and is_before_syllable and not model.contains(pair) {
+      squeezes += 1
+    }
+  }
+
+  expect outcome.notes.count(
+    note => note.text().starts_with("line 6: listen:") and note.text().contains("squeezed")
+  ) == squeezes
+  expect not outcome.notes.any(note => note.finding.is_unfinished())
+}
+
 test "a chord that's out of step with a count of the syllables deserves a listen" {
   model = "The [D]little Lord Jesus laid [C]down his sweet [G]head"
   expect doubts(model, "Close by me forever, and love me, I pray")
