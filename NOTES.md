@@ -68,6 +68,8 @@
 - A placement is a toss-up if another fits nearly as well, or if it's outside the span between where
   counting syllables from the line's start and from its end would put it.
 - A chord whose syllable has no counterpart goes in the gap, and chords pile up if they have to.
+- An added chord that's right against one of the writer's before a syllable stays there. It gets a
+  note, unless the model has the two right against each other too.
 - Letter names, solfège, Roman numerals, Nashville numbers and N.C. are chords. Other text in
   brackets is kept, and is neither sung nor copied. It gets a note, even on a line of its own,
   unless it's a label, a count such as `[x2]` or a remark such as `[*softly]`.

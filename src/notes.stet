@@ -32,12 +32,13 @@ pub type Finding =
   | passed_over(Text)
   | doubt(Doubt)
   | displaced(chord: Text)
+  | squeezed(added: Text, own: Text)
 
 // Says whether something was left without the chords that it may need.
 pub fn Finding.is_unfinished(self) -> Bool {
   match self {
     :unmatched(_) | :spare_line(_) | :conflict(_, _) | :unclosed_tab => true
-    :copied(_, _) | :kept(_, _) | :doubt(_) | :displaced(_) => false
+    :copied(_, _) | :kept(_, _) | :doubt(_) | :displaced(_) | :squeezed(_, _) => false
     :loose_match | :close_call(_) | :line_counts(_, _) => false
     :title | :run_on | :bare_run(_) | :not_a_chord(_) | :stray_bracket => false
     :unclosed_block | :unknown_block | :passed_over(_) => false
@@ -69,6 +70,8 @@ fn Finding.text(self) -> Text {
     :passed_over(text) => "check: {text} isn't a chord or a known heading, so it's passed over"
     :doubt(doubt) => "listen: {describe(doubt)}"
     :displaced(chord) => "listen: {chord} was moved to keep the chords in order"
+    :squeezed(added, own) =>
+      "listen: {added} is squeezed against your {own}, though the model has them apart"
     :copied(stanza, model) => "{stanza.as_subject()} takes its chords from {model.as_model()}"
     :unmatched(stanza) => "left bare: {stanza.as_subject()} resembles no marked section"
     :spare_line(model) => "left bare: {model.as_model()} has no line to match this one"

@@ -3,6 +3,7 @@ import ./choices { Candidate, Choice }
 import ./mistakes
 import ./notes { Finding, Note, Section }
 import ./phrase { Phrase }
+import ./pieces { Piece }
 import ./placement { Placement }
 import ./promises { can_fill, can_fill_line, has_left_bare, is_done, is_line_done, partner }
 import ./sheet { Sheet }
@@ -36,6 +37,31 @@ fn Outcome.note(edit self, line: Size, take finding: Finding) {
   @notes.push(Note { line, finding })
 }
 
+// Finds the added chords that are right against one of the writer's before a syllable, where the
+// model has the two apart. `filled` is the target once it has the model's chords.
+fn squeezes(model: Phrase, target: Phrase, filled: Phrase, line: [Piece]) -> List<Finding> {
+  claim every finding in result { finding is :squeezed(_, _) }
+
+  placed = line.filter(piece => piece.is_chord())
+  var found = List<Finding>()
+  for at in 1..placed.size {
+    (added, own) = match (placed[at - 1].kind, placed[at].kind) {
+      (:added, :chord) => (at - 1, at)
+      (:chord, :added) => (at, at - 1)
+      else => continue
+    }
+
+    column = filled.chords[own].column
+    if filled.chords[added].column == column
+        and model.chords[added].column != model.chords[own].column
+        and target.chords.any(chord => chord.column == column and chord.timing == :on) {
+      found.push(:squeezed(placed[added].text, placed[own].text))
+    }
+  }
+
+  found
+}
+
 // Points out the placements on a line that deserve a listen, once it has its chords.
 fn listen_to(sheet: Sheet, model: Phrase, target: Phrase, wished: Placement) -> List<Note> {
   claim not has_left_bare(result)
@@ -45,6 +71,7 @@ fn listen_to(sheet: Sheet, model: Phrase, target: Phrase, wished: Placement) -> 
   filled = phrase.read(line, sheet.lines[line]) else panic("the lyrics are still there")
   wished.doubts.map(doubt => Note { line, finding: :doubt(doubt) })
     + wished.displaced(target, filled).map(chord => Note { line, finding: :displaced(chord) })
+    + squeezes(model, target, filled, sheet.lines[line]).map(finding => Note { line, finding })
 }
 
 fn Outcome.fill_line(edit self, model: Phrase, target: Phrase) {
