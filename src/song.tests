@@ -545,6 +545,18 @@ test "a line in brackets that's neither a chord nor a known heading is reported"
     .has("line 4: check: [Spoken] {advice}")
 }
 
+test "a lyric that's taken for a heading or a comment is reported" {
+  three_lines = "{next_verse}{third_line}"
+  for (lyric, reading) in [("One last chorus", "a heading"), ("#1 in my heart", "a comment")] {
+    outcome = complete("{long_verse}\n{without_chords(three_lines)}{lyric}\n")
+    expect outcome.sheet.text() == "{long_verse}\n{three_lines}{lyric}\n"
+    expect outcome.notes
+      .map(note => note.text())
+      .has("line 9: check: this line is taken for {reading}, so it gets no chords")
+    expect not outcome.notes.any(note => note.finding.is_unfinished())
+  }
+}
+
 test "ChordPro's other sections have their labels too" {
   expect_unchanged("{verse}\n\{start_of_outro}\n{without_chords(next_verse)}\{end_of_outro}\n", [
     "line 5: left bare: outro resembles no marked section",
