@@ -1,6 +1,8 @@
 // Builds sheets from three tunes that nobody would confuse, so that the right answer is known
 // without asking the code what resembles what.
+import ./sheet { Sheet }
 import ./song
+import ./stanzas
 
 type Tune = hymn | march | chant
 
@@ -225,4 +227,36 @@ test "words that are neither sung nor understood are reported, wherever they are
   source = "{place.before}{disguise.before}{words}{disguise.after}{place.after}"
   line = place.before.count("\n") + 1
   expect song.complete(source).notes.any(note => note.text().starts_with("line {line}: check:"))
+}
+
+// Any of these may be in a lyric, and most may be in a heading too.
+type Word = one | last | repeat | pre | verse | chorus | bridge | ii | love
+type Words = List<Word> where 2 <= it.size <= 3
+
+test "plain words under a lyric are sung, or else a note says how they were taken" (words: Words) {
+  text = words.map(word => word.name).join(each(" ", "\u{a0}"))
+  opening = each("", "  ", "#1 ", " #20 ")
+  source = "Verse\n[G]love the river\n{opening}{text}\n{each("", "\n")}[C]home\n"
+  is_sung = stanzas.of_sheet(Sheet(source)).stanzas[0].lines.any(sung => sung.line == 2)
+  notes = song.complete(source).notes
+  expect notes.count(note => note.text().starts_with("line 3: check: this line is taken for"))
+    == if is_sung { 0 } else { 1 }
+}
+
+test "markup that can't be taken for a lyric gets no note" {
+  markup = each(
+    "Chorus",
+    "Verse 2",
+    "Final chorus:",
+    "[Final chorus]",
+    "(Repeat chorus)",
+    "# 1 in my heart",
+    "#slowly",
+    "Key: G",
+    "\nFinal chorus",
+    "[G] [C]\nFinal chorus",
+    "# slowly\nFinal chorus",
+    "\{sot}\n#1 string\nFinal chorus\n\{eot}",
+  )
+  expect song.complete("[G]love the river\n{markup}\n").notes == []
 }
