@@ -7,8 +7,6 @@
   leaves the next verse bare. The other way is to take it always as a heading.
 - Up to three bare lines in a marked section may be a held chord, so they usually get no note, even
   if they're a verse with no blank line before it. Should they all get one?
-- A lyric that looks like markup, such as `One last chorus` or `#1 in my heart`, gets no chords and
-  no note of its own, which falls short of rule 7. Should such a line inside a stanza be reported?
 - Chords on a line above the words aren't read, so such a stanza counts as bare and may get another
   section's chords as well. Should it be left alone?
 - "Exactly its model's chords" and "the writer's chords stay fixed" can't both hold if the writer
@@ -88,3 +86,6 @@
   One of an unknown kind, such as `{start_of_abc}`, is read as unlabeled lyrics, and gets a note.
 - A line that's only a section's name is a heading, even with no brackets. One that stands alone to
   mean "sing the chorus again" isn't expanded. One that starts with "repeat" labels no stanza.
+- Outside a tab, a line that starts with `#` and a digit gets a note that says how it was taken. So
+  does a heading of two or more plain words directly under a line of lyrics or the title, even one
+  that starts with "repeat". That doesn't change the exit code.

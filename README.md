@@ -68,6 +68,12 @@ Words that it mishears can be added to src/pronunciations.txt.
   - So the 10 of `10 green bottles` isn't sung. Spell it out, or put its chord before it.
   - A larger number, a small Roman one, one that's alone on its line, and one with no blank line or
     heading above it are all sung. Write `21.` or `Verse 21`, which are labels anywhere.
+- **Lyrics that look like markup.** `One last chorus` is taken for a heading, and `#1 in my heart`
+  for a comment, so they get no chords. A note says so if the line starts with `#` and a digit, or
+  is two or more plain words directly under a line of lyrics. Any other gets none, such as
+  `One last chorus.` or a stanza's first line.
+  - To have such a line sung, put it in quotation marks.
+  - To quiet the note on real markup, write `Final chorus:` or `# 1`.
 
 ## What's proved, and what's only tested
 

@@ -151,3 +151,26 @@ pub fn classify(line: Str) -> Markup {
   (label, rest) = read_hymnal_number(text) else return :plain
   :numbered(label, unended.char_count() - rest.char_count())
 }
+
+// How a line was taken, if it may be a lyric after all.
+pub table Reading | description: Str {
+  comment         | "a comment"
+  heading         | "a heading"
+  cue             | "a cue to repeat a section"
+}
+
+// Words can't settle whether "#1 in my heart" is sung, or "One last chorus" under another lyric.
+pub fn doubtful_reading(line: Str, markup: Markup, is_under_lyrics: Bool) -> Reading? {
+  reading: Reading = match markup {
+    :remark => :comment
+    :heading(_) => :heading
+    :cue => :cue
+    else => return none
+  }
+
+  spaced = spaces.plain(line)
+  text = spaced.trim_prefix("\u{feff}").trim()
+  is_numbered = text.starts_with("#") and text.get(1) is some('0'..='9')
+  is_plain_words = text.has(' ') and text.bytes.all(byte => byte.is_letter() or byte == ' ')
+  if is_numbered or is_plain_words and is_under_lyrics { reading } else { none }
+}

@@ -55,6 +55,7 @@ pub fn find(sheet: Sheet, layout: Layout, plan: [Choice]) -> List<Note> {
 
   var found = layout.unclosed_blocks.map(line => Note { line, finding: :unclosed_block })
     + layout.unknown_blocks.map(line => Note { line, finding: :unknown_block })
+    + layout.lookalikes.map(((line, reading)) => Note { line, finding: :lookalike(reading) })
   for line in layout.unsung {
     for text in odd_asides(sheet.lines[line]) {
       found.push(Note { line, finding: :passed_over(text) })

@@ -1,4 +1,5 @@
 // What the command tells its user, besides the sheet.
+import ./labels { Reading }
 import ./placement { Doubt }
 import ./stanzas { Stanza }
 
@@ -30,6 +31,7 @@ pub type Finding =
   | unclosed_block
   | unknown_block
   | passed_over(Text)
+  | lookalike(Reading)
   | doubt(Doubt)
   | displaced(chord: Text)
   | squeezed(added: Text, own: Text)
@@ -41,7 +43,7 @@ pub fn Finding.is_unfinished(self) -> Bool {
     :copied(_, _) | :kept(_, _) | :doubt(_) | :displaced(_) | :squeezed(_, _) => false
     :loose_match | :close_call(_) | :line_counts(_, _) => false
     :title | :run_on | :bare_run(_) | :not_a_chord(_) | :stray_bracket => false
-    :unclosed_block | :unknown_block | :passed_over(_) => false
+    :unclosed_block | :unknown_block | :passed_over(_) | :lookalike(_) => false
   }
 }
 
@@ -68,6 +70,8 @@ fn Finding.text(self) -> Text {
     :unclosed_block => "check: this block is never closed, so only its first stanza takes its label"
     :unknown_block => "check: this kind of block isn't known, so it's read as lyrics with no label"
     :passed_over(text) => "check: {text} isn't a chord or a known heading, so it's passed over"
+    :lookalike(reading) =>
+      "check: this line is taken for {reading.description}, so it gets no chords"
     :doubt(doubt) => "listen: {describe(doubt)}"
     :displaced(chord) => "listen: {chord} was moved to keep the chords in order"
     :squeezed(added, own) =>

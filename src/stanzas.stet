@@ -1,5 +1,5 @@
 // Groups the sung lines of a sheet into stanzas.
-import ./labels { Label, Markup }
+import ./labels { Label, Markup, Reading }
 import ./phrase { Phrase }
 import ./pieces { Piece }
 import ./sheet { Sheet }
@@ -25,6 +25,7 @@ pub data Layout {
   unclosed_blocks: List<Size>,
   unknown_blocks: List<Size>,
   unsung: List<Size>,  // these could have had lyrics, but have only chords, asides or the like
+  lookalikes: List<(Size, Reading)>,  // these were taken for markup, but may be lyrics
 }
 
 pub spec fn Stanza.shares_label(self, other: Stanza) -> Bool {
@@ -157,13 +158,49 @@ fn Stanza.read_number(edit self, sheet: Sheet, markups: [Markup]) {
   @label = label
 }
 
-fn markup_of(line: [Piece]) -> Markup {
-  labels.classify(line.filter(piece => piece.kind != :ending).map(piece => piece.text).join(""))
+fn read_numbers(edit all: List<Stanza>, sheet: Sheet, markups: [Markup]) {
+  proved require are_in_order(all, sheet.lines.size)
+  proved require every stanza in all { counts_chords(stanza.lines, sheet) }
+  claim are_in_order(all, sheet.lines.size)
+  claim every stanza in all { counts_chords(stanza.lines, sheet) }
+  claim every line: Size {
+    (any stanza in all { stanza.has_line(line) }) == any stanza in old all { stanza.has_line(line) }
+  }
+
+  for edit stanza in all { stanza.read_number(sheet, markups) }
 }
+
+fn text_of(line: [Piece]) -> Text {
+  line.filter(piece => piece.kind != :ending).map(piece => piece.text).join("")
+}
+
+fn markup_of(line: [Piece]) -> Markup { labels.classify(text_of(line)) }
 
 // Says whether the block that opens at line `first` is closed before another one opens.
 fn is_closed(markups: [Markup], first: Size) -> Bool {
   markups[first + 1..].first_where(markup => markup is :opens(_) | :closes) is some(:closes)
+}
+
+fn find_lookalikes(
+  sheet: Sheet,
+  markups: [Markup],
+  is_in_tab: [Bool],
+  all: [Stanza],
+) -> List<(Size, Reading)> {
+  var is_under_lyrics = List.filled(markups.size + 1, false)
+  for stanza in all {
+    for sung in stanza.lines { is_under_lyrics[sung.line + 1] = true }
+  }
+
+  var found = List<(Size, Reading)>()
+  for index, line in sheet.lines {
+    if is_in_tab[index] { continue }
+    reading =
+      labels.doubtful_reading(text_of(line), markups[index], is_under_lyrics[index]) else continue
+    found.push((index, reading))
+  }
+
+  found
 }
 
 pub fn of_sheet(sheet: Sheet) -> Layout {
@@ -220,12 +257,12 @@ pub fn of_sheet(sheet: Sheet) -> Layout {
   }
 
   reader.end_stanza()
+  lookalikes = find_lookalikes(sheet, markups, found.is_inside, reader.stanzas)
   var title: Size? = none
   if starts_with_title(reader.stanzas) { title = reader.stanzas.remove(0).lines[0].line }
 
   // This comes after the title is found, since "3 Blind Mice" may be one.
-  for edit stanza in reader.stanzas { stanza.read_number(sheet, markups) }
-
+  read_numbers(edit reader.stanzas, sheet, markups)
   Layout {
     stanzas: reader.stanzas,
     title,
@@ -233,5 +270,6 @@ pub fn of_sheet(sheet: Sheet) -> Layout {
     unclosed_blocks,
     unknown_blocks,
     unsung: reader.unsung,
+    lookalikes,
   }
 }

@@ -39,6 +39,8 @@ test "lyrics that look like headings" {
     "1.5 miles",
     "5:15 train",
     "1... 2... 3",
+    "\"One last chorus\"",
+    "\"#1 in my heart\"",
   )
   expect outline("la\n{line}\n") == "1,2"
 }
