@@ -1,19 +1,7 @@
 # Notes
 
 ## Open questions
-- A lone `Chorus` or `Bridge` with a blank line after it may be a heading, or a cue to sing that
-  section again. Here it's a heading until some stanza has that label, and a cue after that. So a
-  second `## Bridge` with new words may get a verse's chords, and a cue after an unlabeled chorus
-  leaves the next verse bare. The other way is to take it always as a heading.
-- Up to three bare lines in a marked section may be a held chord, so they usually get no note, even
-  if they're a verse with no blank line before it. Should they all get one?
-- Chords on a line above the words aren't read, so such a stanza counts as bare and may get another
-  section's chords as well. Should it be left alone?
-- "Exactly its model's chords" and "the writer's chords stay fixed" can't both hold if the writer
-  put a chord on a line that the model's line lacks. The writer wins: the line is left as it is,
-  and reported.
-- SPEC.md doesn't say what a stress mark looks like. Here it's `^` or `ˈ` before a syllable, or an
-  acute accent on its vowel. Marks stay in the output, since the lyrics never change.
+None.
 
 ## Rules that must always hold
 1. My lyrics never change: take out the added chords, and it's my sheet, byte for byte.
@@ -61,6 +49,9 @@
   chords. Neither is if it already has just the chords of an earlier section that it resembles.
 - Bare lines in a marked section stay bare. They're reported if there are four in a row, or if two
   or more end the section and are at least half of it. That doesn't change the exit code.
+- If the writer put a chord on a line that the model's line lacks, the writer wins: the line is left
+  as it is, and reported.
+- Stress marks stay in the output, since the lyrics never change.
 - A line that's just the same as the model's gets its chords in just the same places.
 - If the model has a pickup before a chord, that chord avoids an opening word such as "the".
 - A placement is a toss-up if another fits nearly as well, or if it's outside the span between where

@@ -74,6 +74,14 @@ Words that it mishears can be added to src/pronunciations.txt.
   `One last chorus.` or a stanza's first line.
   - To have such a line sung, put it in quotation marks.
   - To quiet the note on real markup, write `Final chorus:` or `# 1`.
+- **A lone `Chorus` or `Bridge`** with a blank line after it is a heading until some stanza has that
+  label, and a cue to sing it again after that. So a second bridge with new words may get a verse's
+  chords, and a cue after an unlabeled chorus may leave the next verse bare. Put a heading directly
+  above its words, and write a cue as `(Repeat chorus)`.
+- **Up to three bare lines in a marked section** may be a held chord, so they usually get no note,
+  even if they're a verse with no blank line before it. Put a blank line between stanzas.
+- **Chords on a line above the words aren't read.** Such a stanza counts as bare, and may get another
+  section's chords as well. Put each chord in brackets, just before its syllable.
 
 ## What's proved, and what's only tested
 
@@ -110,7 +118,7 @@ Those proofs take these judgments as they come, and they're only tested:
   isn't completed at all, it's a section of its own, and its bare lines stay bare with exit code 0.
 - Syllables, stresses and where each chord lands. The alignment is compared with an exhaustive
   search, and generated rhythms are tried with up to three extra opening syllables on either line.
-- Which placements and slips are pointed out, the report's wording, and that it never crashes.
+- Which placements, slips and lyrics that look like markup are pointed out, the report's wording, and that it never crashes.
 
 The tests also chord 34 traditional songs from their first verses, and compare each later line with
 a chording done by hand, from memory. The last row is the best guide to how a new song will do.
