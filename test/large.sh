@@ -27,6 +27,13 @@ check 500 500 '\n\n'  # many models
 check 5000 5000 '\n'  # long stanzas
 check 2000 2000 ' '   # long lines
 
+# Many sketches wait for the one full verse after them.
+printf '%s\n%s\n' "$marked" "$marked" > full
+{ repeat "$filled\n$bare" 10000 '\n\n'; cat full; } > in
+{ repeat "$filled\n$filled" 10000 '\n\n'; cat full; } > expected
+timeout 60 "$PROGRAM" in > out 2> err
+cmp expected out
+
 { printf '[G]'; repeat la 100000 ''; echo; } > in
 timeout 60 "$PROGRAM" in > out
 cmp in out
