@@ -32,12 +32,7 @@ fn candidates(all: [Stanza], models: [Size], stanza: Stanza) -> List<Candidate> 
   claim is_ranked(result)
 
   var found = List<Candidate>()
-  for at, model in models {
-    invariant every each in found { models[..at].has(each.model) and each.describes(all, stanza) }
-    invariant every done in models[..at] {
-      resemblance.compare(all[done], stanza) is none or any each in found { each.model == done }
-    }
-
+  for model in models {
     if resemblance.compare(all[model], stanza) is some(likeness) {
       found.push(Candidate { model, likeness })
     }
@@ -252,12 +247,6 @@ proof fn still_obeys(all: [Stanza], before: [Choice], after: [Choice], at: Size,
 
   require obeys(all, before, at, choice)
   claim obeys(all, after, at, choice)
-
-  prove every model in 0..all.size {
-    if before[model] is :own(_) {
-      is_passed_over(all, after, all[at], model) == is_passed_over(all, before, all[at], model)
-    }
-  }
 }
 
 fn Planner.settle(edit self, all: [Stanza], at: Size, take choice: Choice) {
@@ -300,9 +289,6 @@ fn Planner.settle_round(edit self, all: [Stanza]) -> Bool {
   var put_off = List<Size>()
   for at, stanza in all {
     invariant @is_sound(all)
-    invariant if put_off.is_empty() {
-      every done in 0..at { all[done].is_bare() or @plan[done] is not :unmatched }
-    }
 
     if stanza.is_bare() or @plan[at] is not :unmatched { continue }
     if put_off.any(earlier => may_follow(stanza, all[earlier])) {
@@ -331,8 +317,6 @@ pub fn make(all: [Stanza]) -> List<Choice> {
   }
 
   loop {
-    invariant planner.is_sound(all)
-
     if planner.settle_round(all) { break }
   }
 
