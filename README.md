@@ -58,16 +58,16 @@ Words that it mishears can be added to src/pronunciations.txt.
   fuller section, unless they repeat the sketch's words or only the sketch has their kind of label.
   The sketch is completed if it can be, and is otherwise left as written, with a note.
   - A stanza with chords on more than half of its lines is no sketch, however few they are. It isn't
-    completed from a later section, and other verses may follow it. Put the full verse first, or
-    take the stray chords out. If they clash with the full verse's, label the full verse and those
-    that should follow it, and leave that stanza unlabeled.
+    completed from a later section, so put the full verse first. If it stays as written, other
+    verses may follow it. Take its chords out, or label the full verse and those that should follow
+    that, and leave this one unlabeled.
   - A section that's meant to be sparse may be taken for a sketch of another in the same rhythm.
     Give the two different kinds of label, such as `Verse` and `Chorus`.
 - **Hymnal numbers.** At the start of a stanza's first line, `1` to `20` or `I.` to `XX.`, followed
   by a space and words, is a verse's label, even under another heading.
   - So the 10 of `10 green bottles` isn't sung. Spell it out, or put its chord before it.
   - A larger number, a small Roman one, one that's alone on its line, and one with no blank line or
-    heading above it are all sung. Write `21.` or `Verse 21`, which are labels anywhere.
+    heading above it are all sung. Write `21.` or `Verse 21:`, which are labels anywhere.
 - **Lyrics that look like markup.** `One last chorus` is taken for a heading, and `#1 in my heart`
   for a comment, so they get no chords. A note says so if the line starts with `#` and a digit, or
   is two or more plain words directly under a line of lyrics. Any other gets none, such as
@@ -80,8 +80,8 @@ Words that it mishears can be added to src/pronunciations.txt.
   above its words, and write a cue as `(Repeat chorus)`.
 - **Up to three bare lines in a marked section** may be a held chord, so they usually get no note,
   even if they're a verse with no blank line before it. Put a blank line between stanzas.
-- **Chords on a line above the words aren't read.** Such a stanza counts as bare, and may get another
-  section's chords as well. Put each chord in brackets, just before its syllable.
+- **Chords on a line above the words aren't read.** Such a stanza counts as bare, and may get
+  another section's chords as well. Put each chord in brackets, just before its syllable.
 
 ## What's proved, and what's only tested
 
@@ -118,7 +118,8 @@ Those proofs take these judgments as they come, and they're only tested:
   isn't completed at all, it's a section of its own, and its bare lines stay bare with exit code 0.
 - Syllables, stresses and where each chord lands. The alignment is compared with an exhaustive
   search, and generated rhythms are tried with up to three extra opening syllables on either line.
-- Which placements, slips and lyrics that look like markup are pointed out, the report's wording, and that it never crashes.
+- Which placements, slips and lyrics that look like markup are pointed out, the report's wording,
+  and that it never crashes.
 
 The tests also chord 34 traditional songs from their first verses, and compare each later line with
 a chording done by hand, from memory. The last row is the best guide to how a new song will do.
