@@ -4,9 +4,11 @@
 None.
 
 ## Rules that must always hold
-1. My lyrics never change: take out the added chords, and it's my sheet, byte for byte.
-2. A chord that I placed is never moved, renamed or dropped.
-3. A matched line has exactly its model's chords, in the same order.
+1. My lyrics never change, and are never spaced out to make room. Without `--inline`, every line of
+   mine is printed byte for byte, but for its added chords.
+2. A chord that I placed stays on its letter, under its name, and is never dropped.
+3. A matched line has exactly its model's chords, in the same order, or is left as written and
+   reported.
 4. A stanza that resembles no marked section is left bare, and I'm told.
 5. Extra opening syllables don't pull the chords off their stresses.
 6. A placement that's a toss-up, or that had to be forced, is pointed out.
@@ -14,6 +16,8 @@ None.
 8. A verse that resembles both a sketch and its fuller section never follows the sketch, unless its
    words or label point there.
 9. A model is a stanza that I chorded. One that was completed is never a model.
+10. A song gets the same chords on the same letters in either form, except where a chord had no
+    room, and then I'm told.
 
 ## Other rules
 - A line ends at LF, CR, CR LF, CR CR LF, a vertical tab, or Unicode's NEL, LS or PS, and each of
@@ -80,3 +84,34 @@ None.
 - Outside a tab, a line that starts with `#` and a digit gets a note that says how it was taken. So
   does a heading of two or more plain words directly under a line of lyrics or the title, even one
   that starts with "repeat". That doesn't change the exit code.
+
+### Chords above the words
+- A chord line has chords, and otherwise only spaces of any kind, tabs, bar signs and counts (`x2`,
+  `2x` or `×2`, even in parentheses or brackets). `G` and `[G]` are the same chord.
+- Without brackets, a chord is `N.C.`, or a capital A to G with the usual endings. An ending that
+  could spell a word needs its number, so `Go7` is a chord and `Go` isn't. One that touches a
+  bracketed chord, as in `[G]A`, is a word.
+- A chord line belongs to the lyrics directly under it, unless it has a label, a bar sign or a
+  count, or they have bracketed chords. If all its chords are in brackets, it doesn't belong either
+  in a sheet that has a bracketed chord on any sung line. Any other chord line passes through.
+- Each chord counts as if it were bracketed before the character under its start, or at the line's
+  end if it's past that. So one over a verse's number makes that number sung. One that starts inside
+  other bracketed text, such as `[x2]`, counts as after it.
+- A character takes one column, a combining accent or a byte-order mark none, and a tab reaches the
+  next multiple of eight. A byte-order mark stays at the start of the output.
+- A line that has chords of mine gets the rest in the same form, and a bare line gets its model
+  line's. Chords above the words get brackets if all those on that chord line have them, or if they
+  couldn't be read without, as with `[Sol7]`.
+- A new chord line ends as its lyrics do, or as the line before does if they have no ending.
+- An added chord starts over the character that it would have been bracketed before, or just past
+  the line's end. A bare line that's the same as its model's, but for trailing space, gets the same
+  columns.
+- In a chord line of mine, added chords take the place of spaces, or extend it. A tab is kept, so a
+  chord may go in the gap that it leaves, but not in that gap's last column.
+- Chords need a space between them. An added chord with no room moves right as little as it must, or
+  left if one of mine is in the way, and then it may push other added chords left too. It gets a
+  note, unless it was past the words and still is.
+- If there's no room either way, the line is left as written and reported, and the exit code is 1.
+  It then gets no notes on where its chords would have gone.
+- The report's line numbers are those of the printed sheet, and a note on a sung line names the
+  words' line. Those of `--syllables` are the input's. A note always shows a chord in brackets.
