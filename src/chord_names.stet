@@ -47,6 +47,55 @@ pub fn is_chord(name: Str) -> Bool {
     and parts.all(part => is_rooted(part.trim_prefix("(")) or is_quality(part))
 }
 
+// These are stricter than `qualities`, since a name with no brackets mustn't be a word.
+const plain_endings: List<Text> =
+  "major minor maj Maj min dim aug sus add alt M ° º ø Δ + - * ( )".words().map(word => Text(word))
+
+// Without a number, these would make chords of Go, Emma and Ebb.
+const numbered_endings: List<Text> =
+  "omit dom ma mi no o # b ♯ ♭ ^ ,# ,b , /# /b /".words().map(word => Text(word))
+
+const accidentals: List<Text> = ["#", "b", "♯", "♭"]
+
+fn strip_note(text: Str) -> Str? {
+  if text.get(0) is not some('A'..='G') { return none }
+  strip_any(text[1..], accidentals) else text[1..]
+}
+
+fn strip_plain_ending(text: Str) -> Str? {
+  if strip_any(text, plain_endings) is some(rest) { return rest }
+  number = strip_any(text, numbered_endings) else text
+  if number.get(0) is some('0'..='9') { number[1..] } else { none }
+}
+
+// Says whether a word with no brackets is a chord.
+pub fn is_plain_chord(word: Str) -> Bool {
+  claim if result { is_chord(word) }
+
+  if word == "N.C." { return true }
+  var rest = strip_note(word) else return false
+  rest = strip_plain_ending(rest) else rest.trim_prefix("m")
+  while strip_plain_ending(rest) is some(shorter) { rest = shorter }
+  is_whole = rest.is_empty() or rest.starts_with("/") and strip_note(rest[1..]) == ""
+  is_whole and word.count("(") == word.count(")") and is_chord(word)
+}
+
+test "chords that need no brackets" {
+  expect is_plain_chord(
+    each("A", "Am", "Bb", "F#m7", "Cadd9", "D/F#", "N.C.", "Gsus", "Asus4", "Bbmaj7", "C6/9", "G+")
+  )
+  expect is_plain_chord(
+    each("F#m7b5", "E7(#9,b13)", "AmM7", "Cmmaj7", "Go7", "B°", "Ddim", "B♭m/D♭", "A-7", "C7no3")
+  )
+}
+
+test "words that would be chords in brackets, and others" {
+  expect not is_plain_chord(
+    each("Go", "Doo", "Do", "La", "Bob", "Ebb", "Emma", "Amino", "Amm", "am", "H", "I", "4", "NC")
+  )
+  expect not is_plain_chord(each("", "A,", "A)", "A.", "Ah", "Bad", "Amen", "D/", "D/Fa", "GC"))
+}
+
 test "chords in the usual notations" {
   expect is_chord(each("G", "F#m7b5", "Bb/D", "Fadd9", "C6/9", "E7(#9)", "B♭maj7", "A-7", "(D7)"))
   expect is_chord(

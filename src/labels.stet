@@ -1,4 +1,5 @@
 // Recognizes the lines of a sheet that aren't lyrics: headings, directives and comments.
+import ./pieces { Piece }
 import ./spaces
 import ./syllables
 
@@ -151,6 +152,8 @@ pub fn classify(line: Str) -> Markup {
   (label, rest) = read_hymnal_number(text) else return :plain
   :numbered(label, unended.char_count() - rest.char_count())
 }
+
+pub fn markup_of(line: [Piece]) -> Markup { classify(pieces.text_of(line)) }
 
 // How a line was taken, if it may be a lyric after all.
 pub table Reading | description: Str {

@@ -55,6 +55,13 @@ test "--syllables shows how each line is heard" with scenarios {
   })
 }
 
+test "--syllables skips chord lines" with scenarios {
+  with_tool(() => {
+    expect run_command("--syllables", input: "Intro: G C D\n\nG   C\nGo, my love\n| D | x2\n")
+      == CommandResult { stdout: "line 4: ^Go +my ^love (3)\n" }
+  })
+}
+
 test "input that can't be read" with scenarios {
   with_tool(() => {
     expect run_command("x")

@@ -1,4 +1,5 @@
 // A line of a sheet, cut into pieces so that a chord can go between any two characters.
+import unicode
 import ./chord_names
 
 pub type Kind =
@@ -8,7 +9,7 @@ pub type Kind =
   | ending     // a line break
   | aside      // anything else in brackets
 
-// The text of a chord or an aside includes its brackets.
+// The text of a chord or an aside includes any brackets.
 pub data Piece { kind: Kind, text: Str }
 
 pub spec fn spelled(pieces: [Piece]) -> [u8] { pieces.flat_map(piece => piece.text.bytes) }
@@ -21,6 +22,15 @@ pub spec fn chords_in(pieces: [Piece]) -> [Str] {
 }
 
 pub fn Piece.is_chord(self) -> Bool { @kind is :chord | :added }
+
+pub fn Piece.is_space(self) -> Bool { @kind == :character and @text.chars.all(c => c.is_space()) }
+
+pub fn Piece.is_byte_order_mark(self) -> Bool { @kind == :character and @text == "\u{feff}" }
+
+// Returns the line without its ending.
+pub fn text_of(line: [Piece]) -> Text {
+  line.filter(piece => piece.kind != :ending).map(piece => piece.text).join("")
+}
 
 pub fn chords(pieces: [Piece]) -> List<Str> {
   claim result == chords_in(pieces)
@@ -60,13 +70,24 @@ fn first_piece(text: Str) -> (Kind, Size) {
   (:character, first.size)
 }
 
-pub fn cut(line: Str) -> List<Piece> {
+fn plain_chord_size(text: Str) -> Size? {
+  (word, _) = unicode.split_prefix_where(text, c => not c.is_space() and c != '|')
+  if chord_names.is_plain_chord(word) { word.size } else { none }
+}
+
+// On a chord line, a chord needs no brackets.
+pub fn cut(line: Str, is_chord_line: Bool = false) -> List<Piece> {
   claim spelled(result) == line.bytes
   claim written(result) == result
 
   var pieces = List<Piece>(), done = 0
   while done < line.size {
-    (kind, size) = first_piece(line[done..])
+    (kind, size) = if is_chord_line and plain_chord_size(line[done..]) is some(name_size) {
+      (Kind.chord, name_size)
+    } else {
+      first_piece(line[done..])
+    }
+
     pieces.push(Piece { kind, text: line[done..done + size] })
     done += size
   }

@@ -1,4 +1,5 @@
 // A song sheet, to which chords can be added, and which can't be changed in any other way.
+import ./chord_lines
 import ./merging { is_part_of }
 import ./pieces { Piece, chords_in, spelled, written }
 
@@ -13,7 +14,7 @@ pub fn Sheet.new(source: Str) -> Sheet {
   var lines = List<List<Piece>>(), done = 0
   while done < source.size {
     end = done + pieces.line_size(source[done..])
-    lines.push(pieces.cut(source[done..end]))
+    lines.push(chord_lines.cut(source[done..end]))
     done = end
   }
 

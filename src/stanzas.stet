@@ -1,7 +1,7 @@
 // Groups the sung lines of a sheet into stanzas.
-import ./labels { Label, Markup, Reading }
+import ./labels { Label, Markup, Reading, markup_of }
 import ./phrase { Phrase }
-import ./pieces { Piece }
+import ./pieces { Piece, text_of }
 import ./sheet { Sheet }
 import ./tabs
 
@@ -169,12 +169,6 @@ fn read_numbers(edit all: List<Stanza>, sheet: Sheet, markups: [Markup]) {
 
   for edit stanza in all { stanza.read_number(sheet, markups) }
 }
-
-fn text_of(line: [Piece]) -> Text {
-  line.filter(piece => piece.kind != :ending).map(piece => piece.text).join("")
-}
-
-fn markup_of(line: [Piece]) -> Markup { labels.classify(text_of(line)) }
 
 // Says whether the block that opens at line `first` is closed before another one opens.
 fn is_closed(markups: [Markup], first: Size) -> Bool {

@@ -163,3 +163,10 @@ test "a sheet is read the same whatever kind of space it's typed with" (
   space = each("\t", "\u{a0}", "\u{2003}", "\u{202f}", "\u{3000}")
   expect outline(text.replace(" ", space)) == outline(text)
 }
+
+test "chords pass through in the same way with brackets or without" {
+  line = each("| [G] | [C] |", "[G] [C] x2", "Intro: [G] [C] [D]", "[Solo] [G]", "Verse: [G]")
+  before = each("", "Intro\n", "la\nla\n", "Chorus\n")
+  plain = line.replace("[G]", "G").replace("[C]", "C").replace("[D]", "D")
+  expect outline("{before}{plain}\nla\nla") == outline("{before}{line}\nla\nla")
+}
