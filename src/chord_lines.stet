@@ -1,8 +1,11 @@
-// Reads the lines that have chords and no words.
+// Reads the lines that have chords and no words, and gives their chords to the lyrics under them.
 import ./chord_names
-import ./labels
-import ./pieces { Piece, spelled, text_of, written }
+import ./columns
+import ./labels { Markup }
+import ./phrase
+import ./pieces { Piece, spelled, text_of, typed }
 import ./syllables
+import ./tabs
 
 fn is_gap(piece: Piece) -> Bool {
   piece.is_space() or piece.text == "|" or piece.kind == :ending or piece.is_byte_order_mark()
@@ -39,11 +42,88 @@ fn label_size(line: [Piece]) -> Size {
 // no brackets.
 pub fn cut(text: Str) -> List<Piece> {
   claim spelled(result) == text.bytes
-  claim written(result) == result
+  claim typed(result) == result
 
   line = pieces.cut(text)
   size = label_size(line)
   if not is_chord_line(line[size..]) { return line }
   start = line[..size].sum(piece => piece.text.size)
   pieces.cut(text[..start]) + pieces.cut(text[start..], is_chord_line: true)
+}
+
+// Says whether all of a chord line's chords are in brackets.
+pub fn is_bracketed(line: [Piece]) -> Bool {
+  line.all(piece => not piece.is_chord() or piece.text.starts_with("["))
+}
+
+// A line with a label, a bar sign or a count is played on its own.
+fn has_only_chords(line: [Piece]) -> Bool {
+  line.all(piece => piece.is_chord() or is_gap(piece) and piece.text != "|")
+    and line.any(piece => piece.is_chord())
+}
+
+fn is_sung(index: Size, line: [Piece], markup: Markup) -> Bool {
+  match markup {
+    :plain | :numbered(_, _) => phrase.read(index, line) is not none
+    :labeled(_, size) => phrase.read(index, line, size) is not none
+    else => false
+  }
+}
+
+// Returns the chord lines that belong to the lyrics under them.
+fn find_attached(lines: [List<Piece>]) -> List<Size> {
+  var found = List<Size>()
+  for under in 1..lines.size {
+    if has_only_chords(lines[under - 1]) and not lines[under].any(piece => piece.is_chord()) {
+      found.push(under - 1)
+    }
+  }
+
+  // Most sheets with their chords among the words need no more work.
+  if found.is_empty() { return found }
+
+  markups = lines.map(line => labels.markup_of(line))
+  is_in_tab = tabs.find(markups).is_inside
+  var has_lyrics = List<Bool>(), has_chords_in_words = false
+  for index, line in lines {
+    has_lyrics.push(not is_in_tab[index] and is_sung(index, line, markups[index]))
+    if has_lyrics[index] and line.any(piece => piece.is_chord()) { has_chords_in_words = true }
+  }
+
+  found.filter(
+    index => has_lyrics[index + 1] and not (has_chords_in_words and is_bracketed(lines[index]))
+  )
+}
+
+// Puts each chord before the character under its start, or else at the end of the line.
+fn fold(chord_line: [Piece], words: [Piece]) -> List<Piece> {
+  from chord_line, words
+  claim typed(result) == typed(words)
+
+  names = pieces.chords(chord_line)
+  starts = columns.of_chords(chord_line)
+  var folded = List<Piece>(), next = 0, column = 0
+  for piece in words {
+    end = columns.after(column, piece.text)
+
+    // An aside can't be split, so a chord that starts inside it waits for the next piece.
+    reach = if piece.kind == :aside { column + 1 } else { end }
+    while next < names.size and (piece.kind == :ending or starts[next] < reach) {
+      folded.push(Piece { kind: :above, text: names[next] })
+      next += 1
+    }
+
+    folded.push(piece)
+    column = end
+  }
+
+  for name in names[next..] { folded.push(Piece { kind: :above, text: name }) }
+  folded
+}
+
+// Gives each line of lyrics the chords of the chord line that belongs to it, which stays as it is.
+pub fn attach(edit lines: List<List<Piece>>) {
+  claim lines.map(line => typed(line)) == (old lines).map(line => typed(line))
+
+  for index in find_attached(lines) { lines[index + 1] = fold(lines[index], lines[index + 1]) }
 }

@@ -59,7 +59,7 @@ pub fn merge(line: [Piece], wanted: [Str], columns: [Size]) -> List<Piece>? {
     is_at_end = done == line.size or done == line.size - 1 and line[done].kind == :ending
     is_due = next_wanted < wanted.size
       and (is_at_end or line[done].kind == :character and columns[next_wanted] <= column)
-    if is_at_chord and line[done].text == wanted[next_wanted] {
+    if is_at_chord and line[done].name() == wanted[next_wanted] {
       merged.push(line[done])
       done += 1
       next_wanted += 1

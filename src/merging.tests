@@ -1,6 +1,6 @@
 fn merged(line: Str, columns: [Size]) -> Text? {
-  found = try merge(pieces.cut(line), ["[G]", "[C]", "[G]"], columns)
-  found.map(piece => piece.text).join("")
+  found = try merge(pieces.cut(line), ["G", "C", "G"], columns)
+  pieces.inline_text(found)
 }
 
 test "each chord goes at its column, and asides take up none" {

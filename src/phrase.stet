@@ -64,7 +64,7 @@ pub fn read(line: Size, parts: [Piece], from: Size = 0) -> Phrase? {
   var lyrics = List<Char>(), placed = List<(Text, Size)>()
   for piece in parts {
     if piece.kind == :character { lyrics.extend(piece.text.char_list()) }
-    if piece.is_chord() { placed.push((piece.text, lyrics.size)) }
+    if piece.is_chord() { placed.push((piece.in_brackets(), lyrics.size)) }
   }
 
   while lyrics.last() is some(c) and c.is_space() { _ = lyrics.pop() }

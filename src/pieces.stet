@@ -5,11 +5,13 @@ import ./chord_names
 pub type Kind =
   | character  // one character of the lyrics
   | chord      // a chord that the writer placed
+  | above      // a chord that the writer placed over this spot, on the line above
   | added      // a chord that was copied from another line
   | ending     // a line break
   | aside      // anything else in brackets
 
-// The text of a chord or an aside includes any brackets.
+// The text is what the writer typed on this line, with any brackets. For a chord that came from
+// another line, it's just the name.
 pub data Piece { kind: Kind, text: Str }
 
 pub spec fn spelled(pieces: [Piece]) -> [u8] { pieces.flat_map(piece => piece.text.bytes) }
@@ -17,25 +19,55 @@ pub spec fn spelled(pieces: [Piece]) -> [u8] { pieces.flat_map(piece => piece.te
 // The pieces that came from the writer.
 pub spec fn written(pieces: [Piece]) -> [Piece] { pieces.filter(piece => piece.kind != :added) }
 
-pub spec fn chords_in(pieces: [Piece]) -> [Str] {
-  pieces.filter(piece => piece.kind is :chord | :added).map(piece => piece.text)
+// The pieces that the writer typed on this very line.
+pub spec fn typed(pieces: [Piece]) -> [Piece] {
+  pieces.filter(piece => piece.kind is not :above | :added)
 }
 
-pub fn Piece.is_chord(self) -> Bool { @kind is :chord | :added }
+pub spec fn chords_in(pieces: [Piece]) -> [Str] {
+  pieces.filter(piece => piece.kind is :chord | :above | :added).map(piece => piece.name())
+}
+
+// The line with all its chords among its words.
+pub spec fn inlined(pieces: [Piece]) -> [u8] {
+  pieces.flat_map(piece => if piece.kind is :above | :added {
+    ['['] + piece.text.bytes + [']']
+  } else {
+    piece.text.bytes
+  })
+}
+
+pub fn Piece.is_chord(self) -> Bool { @kind is :chord | :above | :added }
+
+// G and [G] have the same name.
+pub fn Piece.name(self) -> Str {
+  if @kind == :chord { @text.trim_prefix("[").trim_suffix("]") } else { @text }
+}
+
+pub fn Piece.in_brackets(self) -> Text { "[{@name()}]" }
 
 pub fn Piece.is_space(self) -> Bool { @kind == :character and @text.chars.all(c => c.is_space()) }
 
 pub fn Piece.is_byte_order_mark(self) -> Bool { @kind == :character and @text == "\u{feff}" }
 
-// Returns the line without its ending.
-pub fn text_of(line: [Piece]) -> Text {
-  line.filter(piece => piece.kind != :ending).map(piece => piece.text).join("")
+pub fn inline_text(line: [Piece]) -> Text {
+  claim result.bytes == inlined(line)
+
+  var text = ""
+  for piece in line {
+    if piece.kind is :above | :added { text.add("[{piece.text}]") } else { text.add(piece.text) }
+  }
+
+  text
 }
+
+// Returns the line without its ending.
+pub fn text_of(line: [Piece]) -> Text { inline_text(line.filter(piece => piece.kind != :ending)) }
 
 pub fn chords(pieces: [Piece]) -> List<Str> {
   claim result == chords_in(pieces)
 
-  pieces.filter(piece => piece.kind is :chord | :added).map(piece => piece.text)
+  pieces.filter(piece => piece.kind is :chord | :above | :added).map(piece => piece.name())
 }
 
 // Old Macs end a line with CR, and word processors with the last four.
@@ -78,7 +110,7 @@ fn plain_chord_size(text: Str) -> Size? {
 // On a chord line, a chord needs no brackets.
 pub fn cut(line: Str, is_chord_line: Bool = false) -> List<Piece> {
   claim spelled(result) == line.bytes
-  claim written(result) == result
+  claim typed(result) == result
 
   var pieces = List<Piece>(), done = 0
   while done < line.size {

@@ -10,7 +10,7 @@ fn chorded(model: Str, target: Str) -> Text {
   wished = place(sung(model), sung(target)).columns
   merged =
     merging.merge(pieces.cut(target), pieces.chords(pieces.cut(model)), wished) else panic("no fit")
-  merged.map(piece => piece.text).join("")
+  pieces.inline_text(merged)
 }
 
 const grace = "A[G]mazing grace, how [C]sweet the [G]sound"

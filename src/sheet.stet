@@ -1,11 +1,11 @@
 // A song sheet, to which chords can be added, and which can't be changed in any other way.
 import ./chord_lines
 import ./merging { is_part_of }
-import ./pieces { Piece, chords_in, spelled, written }
+import ./pieces { Piece, chords_in, spelled, typed, written }
 
 pub type Sheet { pub readonly source: Str, pub readonly lines: List<List<Piece>> }
   // Without the added chords, it's the text that was read, byte for byte.
-  claim @lines.flat_map(line => spelled(written(line))) == @source.bytes
+  claim @lines.flat_map(line => spelled(typed(line))) == @source.bytes
 
 // Each line keeps its ending.
 pub fn Sheet.new(source: Str) -> Sheet {
@@ -18,7 +18,13 @@ pub fn Sheet.new(source: Str) -> Sheet {
     done = end
   }
 
+  chord_lines.attach(edit lines)
   Sheet { source, lines }
+}
+
+// Says whether this is a chord line that belongs to the lyrics under it.
+pub fn Sheet.is_above_lyrics(self, line: Size) -> Bool {
+  @lines.get(line + 1) is some(under) and under.any(piece => piece.kind == :above)
 }
 
 // Gives line `target` the chords of line `model`, as near to `columns` as it can. Returns false if
@@ -34,6 +40,7 @@ pub fn Sheet.copy_chords(edit self, model: Size, target: Size, columns: [Size]) 
     @lines == old @lines
   }
 
+  claim written(@lines[target]) == written((old @lines)[target])
   claim every other in 0..@lines.size { other == target or @lines[other] == (old @lines)[other] }
 
   merged = merging.merge(@lines[target], pieces.chords(@lines[model]), columns) else return false
@@ -42,11 +49,9 @@ pub fn Sheet.copy_chords(edit self, model: Size, target: Size, columns: [Size]) 
 }
 
 pub fn Sheet.text(self) -> Text {
-  claim result.bytes == @lines.flat_map(line => spelled(line))
-
   var text = ""
   for line in @lines {
-    for piece in line { text.add(piece.text) }
+    text.add(pieces.inline_text(line.filter(piece => piece.kind != :above)))
   }
 
   text

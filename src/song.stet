@@ -46,8 +46,8 @@ fn squeezes(model: Phrase, target: Phrase, filled: Phrase, line: [Piece]) -> Lis
   var found = List<Finding>()
   for at in 1..placed.size {
     (added, own) = match (placed[at - 1].kind, placed[at].kind) {
-      (:added, :chord) => (at - 1, at)
-      (:chord, :added) => (at, at - 1)
+      (:added, :chord | :above) => (at - 1, at)
+      (:chord | :above, :added) => (at, at - 1)
       else => continue
     }
 
@@ -55,7 +55,7 @@ fn squeezes(model: Phrase, target: Phrase, filled: Phrase, line: [Piece]) -> Lis
     if filled.chords[added].column == column
         and model.chords[added].column != model.chords[own].column
         and target.chords.any(chord => chord.column == column and chord.timing == :on) {
-      found.push(:squeezed(placed[added].text, placed[own].text))
+      found.push(:squeezed(placed[added].in_brackets(), placed[own].in_brackets()))
     }
   }
 

@@ -136,6 +136,7 @@ fn Reader.add(edit self, sheet: Sheet, index: Size, from: Size) {
   @unsung.push(index)
   if @lines.is_empty()
       and line.any(piece => piece.is_chord())
+      and not sheet.is_above_lyrics(index)
       and @heading?.role is some(:intro | :interlude) {
     @heading = none  // These chords were all that it named.
   }

@@ -170,3 +170,8 @@ test "chords pass through in the same way with brackets or without" {
   plain = line.replace("[G]", "G").replace("[C]", "C").replace("[D]", "D")
   expect outline("{before}{plain}\nla\nla") == outline("{before}{line}\nla\nla")
 }
+
+test "an intro's chords name the lyrics that they belong to" {
+  expect outline("Intro\nG C\nla\nla") == "intro:3,4"
+  expect outline("Intro\n| G C |\nla\nla") == "3,4"
+}

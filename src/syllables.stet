@@ -20,7 +20,7 @@ data Letter { ascii: u8, start: Size, end: Size, accent: Accent = :plain, has_ma
 
 pub fn is_stress_mark(c: Char) -> Bool { c is '^' | 'ˈ' }
 fn is_apostrophe(c: Char) -> Bool { c is '\'' | '’' | '‘' | 'ʼ' | '´' | '`' }
-fn is_combining(c: Char) -> Bool { unicode.category(c).label.starts_with("M") }
+pub fn is_combining(c: Char) -> Bool { unicode.category(c).label.starts_with("M") }
 
 fn is_spoken(c: Char) -> Bool {
   not is_stress_mark(c)

@@ -1,0 +1,30 @@
+// Where things are on a printed line, in a fixed-width font.
+import ./pieces { Piece }
+import ./syllables
+
+const tab_width = 8
+
+// Returns the column that follows the text, if it starts at `start`.
+pub fn after(start: Size, text: Str) -> Size {
+  var column = start
+  for c in text.chars {
+    if c == '\t' {
+      column += tab_width - column % tab_width
+    } else if c != '\u{feff}' and not syllables.is_combining(c) {
+      column += 1
+    }
+  }
+
+  column
+}
+
+// Returns the column of each of the line's chords. One from another line takes up none.
+pub fn of_chords(line: [Piece]) -> List<Size> {
+  var found = List<Size>(), column = 0
+  for piece in line {
+    if piece.is_chord() { found.push(column) }
+    if piece.kind is not :above | :added { column = after(column, piece.text) }
+  }
+
+  found
+}
