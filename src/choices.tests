@@ -1,8 +1,12 @@
 // Builds sheets from three tunes that nobody would confuse, so that the right answer is known
 // without asking the code what resembles what.
+import ./printout
 import ./sheet { Sheet }
 import ./song
 import ./stanzas
+
+// Gives the sheet as the command prints it.
+fn Sheet.text(self) -> Text { printout.in_own_form(self, []).text() }
 
 type Tune = hymn | march | chant
 

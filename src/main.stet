@@ -3,13 +3,14 @@ import cli
 import io
 import ./notes { Note }
 import ./pieces
+import ./printout
 import ./promises
 import ./scansion
 import ./song
 
 // Copies the chords of a song's marked sections onto its bare stanzas.
 data Options {
-  file: cli.FileOrDash?,  // lyrics with [G]bracketed chords, or else standard input
+  file: cli.FileOrDash?,  // lyrics with chords [G]in or above them, or else standard input
   syllables: Bool,  // only show how each line is heard: ^ stressed, + can take a beat, ~ swallowed
 }
 
@@ -56,8 +57,9 @@ fn print_sheet(source: Str) -> u8 {
   }
 
   outcome = song.complete(source)
-  io.with_stdout(add => add(outcome.sheet.text()))
-  print_report(outcome.notes)
+  page = printout.in_own_form(outcome.sheet, outcome.notes)
+  io.with_stdout(add => add(page.text()))
+  print_report(page.report())
 }
 
 fn main() -> u8 {

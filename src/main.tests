@@ -46,6 +46,93 @@ test "a tab that's never closed makes the exit code 1, and a title doesn't" with
   })
 }
 
+const grace = """
+  Amazing Grace
+
+  [Intro]
+  G  C  G  D
+
+  [Verse 1]
+   G                 C         G
+  Amazing grace, how sweet the sound
+                           D
+  That saved a wretch like me
+    G                  C      G
+  I once was lost, but now am found
+                 D     G
+  Was blind, but now I see
+
+  [Verse 2]
+  Twas grace that taught my heart to fear
+  And grace my fears relieved
+  How precious did that grace appear
+  The hour I first believed
+
+  [Verse 3]
+  Through many dangers, toils and snares
+  I have already come
+  Tis grace hath brought me safe thus far
+  And grace will lead me home
+
+  """
+
+const grace_above = """
+  Amazing Grace
+
+  [Intro]
+  G  C  G  D
+
+  [Verse 1]
+   G                 C         G
+  Amazing grace, how sweet the sound
+                           D
+  That saved a wretch like me
+    G                  C      G
+  I once was lost, but now am found
+                 D     G
+  Was blind, but now I see
+
+  [Verse 2]
+       G                    C        G
+  Twas grace that taught my heart to fear
+                       D
+  And grace my fears relieved
+      G                 C       G
+  How precious did that grace appear
+             D       G
+  The hour I first believed
+
+  [Verse 3]
+          G             C         G
+  Through many dangers, toils and snares
+                 D
+  I have already come
+      G                     C         G
+  Tis grace hath brought me safe thus far
+                 D       G
+  And grace will lead me home
+
+  """
+
+test "a sheet with its chords above the words comes back complete, in that form" with scenarios {
+  with_tool(() => {
+    outcome = run_command("", input: grace)
+    expect outcome.exit_code == 0 and outcome.stdout == grace_above
+    expect outcome.stderr.contains("line 28: Verse 3 takes its chords from Verse 1 at line 8")
+  })
+}
+
+test "a line with no room for its chords makes the exit code 1, and a moved chord doesn't"
+    with scenarios {
+  with_tool(() => {
+    expect run_command(
+      "",
+      input: "{first_verse}\nC\nWhen the blazing sun is gone\nWhen he nothing shines upon\n",
+    ).exit_code == 1
+    expect run_command("", input: "Cadd9    G/B\nTwinkle, twinkle\n\nUp above it\n").exit_code == 0
+  })
+}
+
 test "--syllables shows how each line is heard" with scenarios {
   with_tool(() => {
     expect run_command("--syllables", input: "A[G]mazing, every day\n\nAnd ^you, my love\n")

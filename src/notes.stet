@@ -13,6 +13,9 @@ fn Section.as_subject(self) -> Text { @name else "this stanza" }
 
 fn Section.as_model(self) -> Text { "{@name else "the stanza"} at line {@line + 1}" }
 
+fn Section.renumbered(self, numbers: [Size]) -> Section { Section { ..self, line: numbers[@line] } }
+
+// A case that names a line has to be in Note.renumbered too.
 pub type Finding =
   | copied(stanza: Section, model: Section)
   | unmatched(stanza: Section)
@@ -35,13 +38,15 @@ pub type Finding =
   | doubt(Doubt)
   | displaced(chord: Text)
   | squeezed(added: Text, own: Text)
+  | shifted(chord: Text, columns_right: Int)
+  | no_room(chords: List<Text>)
 
 // Says whether something was left without the chords that it may need.
 pub fn Finding.is_unfinished(self) -> Bool {
   match self {
-    :unmatched(_) | :spare_line(_) | :conflict(_, _) | :unclosed_tab => true
+    :unmatched(_) | :spare_line(_) | :conflict(_, _) | :no_room(_) | :unclosed_tab => true
     :copied(_, _) | :kept(_, _) | :doubt(_) | :displaced(_) | :squeezed(_, _) => false
-    :loose_match | :close_call(_) | :line_counts(_, _) => false
+    :loose_match | :close_call(_) | :line_counts(_, _) | :shifted(_, _) => false
     :title | :run_on | :bare_run(_) | :not_a_chord(_) | :stray_bracket => false
     :unclosed_block | :unknown_block | :passed_over(_) | :lookalike(_) => false
   }
@@ -76,6 +81,11 @@ fn Finding.text(self) -> Text {
     :displaced(chord) => "listen: {chord} was moved to keep the chords in order"
     :squeezed(added, own) =>
       "listen: {added} is squeezed against your {own}, though the model has them apart"
+    :shifted(chord, right) => {
+      side = if right > 0 { "right" } else { "left" }
+      "listen: {chord} had no room, so it's {right.abs().with_noun("column", "columns")} too far {side}"
+    }
+    :no_room(chords) => "left as written: your chord line has no room for all of {chords.join(" ")}"
     :copied(stanza, model) => "{stanza.as_subject()} takes its chords from {model.as_model()}"
     :unmatched(stanza) => "left bare: {stanza.as_subject()} resembles no marked section"
     :spare_line(model) => "left bare: {model.as_model()} has no line to match this one"
@@ -95,3 +105,20 @@ fn Finding.text(self) -> Text {
 pub data Note { line: Size, finding: Finding }
 
 pub fn Note.text(self) -> Text { "line {@line + 1}: {@finding.text()}" }
+
+// `numbers` has the index in the printed sheet of each line that was read.
+pub fn Note.renumbered(self, numbers: [Size]) -> Note {
+  claim result.finding.is_unfinished() == @finding.is_unfinished()
+
+  finding: Finding = match @finding {
+    :copied(stanza, model) => :copied(stanza.renumbered(numbers), model.renumbered(numbers))
+    :kept(stanza, model) => :kept(stanza.renumbered(numbers), model.renumbered(numbers))
+    :unmatched(stanza) => :unmatched(stanza.renumbered(numbers))
+    :spare_line(model) => :spare_line(model.renumbered(numbers))
+    :close_call(other) => :close_call(other.renumbered(numbers))
+    :conflict(line, chords) => :conflict(numbers[line], chords)
+    else => @finding
+  }
+
+  Note { line: numbers[@line], finding }
+}

@@ -50,6 +50,8 @@ pub fn Piece.is_space(self) -> Bool { @kind == :character and @text.chars.all(c 
 
 pub fn Piece.is_byte_order_mark(self) -> Bool { @kind == :character and @text == "\u{feff}" }
 
+pub fn has_kind(line: [Piece], kind: Kind) -> Bool { line.any(piece => piece.kind == kind) }
+
 pub fn inline_text(line: [Piece]) -> Text {
   claim result.bytes == inlined(line)
 

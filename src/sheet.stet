@@ -3,7 +3,11 @@ import ./chord_lines
 import ./merging { is_part_of }
 import ./pieces { Piece, chords_in, spelled, typed, written }
 
-pub type Sheet { pub readonly source: Str, pub readonly lines: List<List<Piece>> }
+pub type Sheet {
+  pub readonly source: Str,
+  pub readonly lines: List<List<Piece>>,
+  pub readonly models: List<Size?>,  // for each line, the one that it took chords from
+}
   // Without the added chords, it's the text that was read, byte for byte.
   claim @lines.flat_map(line => spelled(typed(line))) == @source.bytes
 
@@ -19,12 +23,12 @@ pub fn Sheet.new(source: Str) -> Sheet {
   }
 
   chord_lines.attach(edit lines)
-  Sheet { source, lines }
+  Sheet { source, models: List<Size?>.filled(lines.size, none), lines }
 }
 
 // Says whether this is a chord line that belongs to the lyrics under it.
 pub fn Sheet.is_above_lyrics(self, line: Size) -> Bool {
-  @lines.get(line + 1) is some(under) and under.any(piece => piece.kind == :above)
+  @lines.get(line + 1) is some(under) and pieces.has_kind(under, :above)
 }
 
 // Gives line `target` the chords of line `model`, as near to `columns` as it can. Returns false if
@@ -45,24 +49,13 @@ pub fn Sheet.copy_chords(edit self, model: Size, target: Size, columns: [Size]) 
 
   merged = merging.merge(@lines[target], pieces.chords(@lines[model]), columns) else return false
   @lines[target] = merged
+  @models[target] = model
   true
-}
-
-pub fn Sheet.text(self) -> Text {
-  var text = ""
-  for line in @lines {
-    text.add(pieces.inline_text(line.filter(piece => piece.kind != :above)))
-  }
-
-  text
-}
-
-test "any text is written back as it was read" (source: Text) {
-  expect Sheet(source).text() == source
 }
 
 test "chords are copied to one line" {
   var sheet = Sheet("[G]one [C]two\r\nthree four\r\n[D]five")
   expect sheet.copy_chords(0, 1, [0, 6]) and not sheet.copy_chords(0, 2, [0, 2])
-  expect sheet.text() == "[G]one [C]two\r\n[G]three [C]four\r\n[D]five"
+  expect sheet.lines.map(line => pieces.inline_text(line)).join("")
+    == "[G]one [C]two\r\n[G]three [C]four\r\n[D]five"
 }

@@ -1,9 +1,14 @@
+import ./printout
+
 // Traditional songs, with every verse chorded by hand as it's sung.
 const songs: [(Str, Str)] = embed "../test/songs/"
 const more_songs: [(Str, Str)] = embed "../test/more_songs/"
 
 // Don't tune the rules on these, or nothing will show how they do on a new song.
 const unseen_songs: [(Str, Str)] = embed "../test/unseen_songs/"
+
+// Gives the sheet as the command prints it.
+fn Sheet.text(self) -> Text { printout.in_own_form(self, []).text() }
 
 fn without_chords(text: Str) -> Text {
   text.split('[').map(part => part.cut(']').1 else part).join("")
@@ -659,20 +664,51 @@ fn split_lines(text: Str) -> List<Text> {
     .map(line => Text(line))
 }
 
+fn is_chord_line(line: Str) -> Bool {
+  not line.is_blank() and line.replace("[G]", "").replace("[C]", "").is_blank()
+}
+
+fn expect_only_gains_chords(source: Str) {
+  text = complete(source).sheet.text()
+  (before, after) = (split_lines(source), split_lines(text))
+  var at = 0, has_written_above = false
+  for line in after {
+    if line == before[at] {
+      at += 1
+      continue
+    }
+
+    expect before.any(other => after.has(other) and chord_letters(other) == chord_letters(line))
+    if is_chord_line(line) {
+      has_written_above = true
+      if not is_chord_line(before[at]) { continue }  // It's a new one.
+      expect only_adds_chords(before[at].replace(" ", ""), line.replace(" ", ""))
+    } else {
+      expect only_adds_chords(before[at], line)
+    }
+
+    at += 1
+  }
+
+  expect at == before.size
+  expect if has_written_above {
+    before.any(line => is_chord_line(line))
+  } else {
+    only_adds_chords(source, text)
+  }
+}
+
 test "any sheet only gains chords, and a changed line has those of one that didn't change" (
   lines: List<Line>,
   ending: Bool,
 ) {
   source = lines.map(line => spell(line)).join("\n") + if ending { "\n" } else { "" }
-  text = complete(source).sheet.text()
-  expect only_adds_chords(source, text)
-  (before, after) = (split_lines(source), split_lines(text))
-  expect before.size == after.size
-  for at, line in after {
-    expect only_adds_chords(before[at], line)
-    if line == before[at] { continue }
-    expect before.any(other => after.has(other) and chord_letters(other) == chord_letters(line))
-  }
+  expect_only_gains_chords(source)
+}
+
+test "a sheet with chord lines only gains chords too" {
+  expect_only_gains_chords("[G]\nlove \n\nlove ")
+  expect_only_gains_chords("[G]  [C]\nlove river\n\n     [C]\nlove river")
 }
 
 // This is one line, so a carriage return can only be its last fragment.

@@ -1,0 +1,129 @@
+import ./song
+
+fn printed(source: Str) -> Text { in_own_form(song.complete(source).sheet, []).text() }
+
+fn report_on(source: Str) -> List<Text> {
+  outcome = song.complete(source)
+  in_own_form(outcome.sheet, outcome.notes).report().map(note => note.text())
+}
+
+test "any text is written back as it was read" (source: Text) {
+  expect in_own_form(Sheet(source), []).text() == source
+}
+
+const twinkle = "Twinkle, twinkle, little star\n"
+const wonder = "How I wonder what you are\n"
+const blazing = "When the blazing sun is gone\n"
+const shines = "When he nothing shines upon\n"
+
+const plain_wonder = "C     G      D        G\n{wonder}"
+const plain_shines = "C       G       D       G\n{shines}"
+
+test "a chord with no room moves right, and gets a note unless it's past the words" {
+  model = "Cadd9    G/B      F      C    G  C\n{twinkle}\n"
+  source = "{model}Up above the world so high\n"
+  expect printed(source) == "{model}Cadd9 G/B    F        C   G C\nUp above the world so high\n"
+  expect report_on(source) == [
+    "line 5: this stanza takes its chords from the stanza at line 2",
+    "line 5: listen: [G/B] had no room, so it's 2 columns too far right",
+  ]
+}
+
+test "a chord moves left if the writer's is in the way" {
+  model = "G                        C    D\n{twinkle}{plain_wonder}\n"
+  source = "{model}                        D\n{blazing}{shines}"
+  expect printed(source) == "{model}G                     C D\n{blazing}{plain_shines}"
+  expect report_on(source) == [
+    "line 7: this stanza takes its chords from the stanza at line 2",
+    "line 7: listen: [C] is squeezed against your [D], though the model has them apart",
+    "line 7: listen: [C] had no room, so it's 2 columns too far left",
+  ]
+}
+
+test "a chord that's pushed back from past the words onto them gets a note" {
+  expect report_on("G       C D\nla love\n[F]la\n\n       D\nla love\nla\n")
+    .has("line 6: listen: [C] had no room, so it's 2 columns too far left")
+}
+
+test "a line with no room either way is left as written, and only that's reported" {
+  model = "G        C               G\n{twinkle}{plain_wonder}\n"
+  source = "{model}C\n{blazing}{shines}"
+  expect printed(source) == "{model}C\n{blazing}{plain_shines}"
+  expect report_on(source) == [
+    "line 7: this stanza takes its chords from the stanza at line 2",
+    "line 7: left as written: your chord line has no room for all of [G] [C] [G]",
+  ]
+}
+
+test "numbers, tabs, line endings and lyrics that look like chords" {
+  model = "   G             C\n1. Row the boat along the shore\nDoo Doo Doo\n"
+    + "D                 G\nPull the oars and sing once more\nC     G\nGo Go Go\n\n"
+  bare =
+    "2. Raise the sail and catch the breeze\nDoo Doo Doo\n\tRide the waves of seven seas\nGo Go Go"
+  sung = "   G                  C\n2. Raise the sail and catch the breeze\nDoo Doo Doo\n"
+    + "        D                 G\n\tRide the waves of seven seas\nC     G\nGo Go Go"
+  last = each("\n", "")
+  ending = each("\r\n", "\n", "\r", "\r\r\n", "\u{2028}")
+  expect printed("{model}{bare}{last}".replace("\n", ending))
+    == "{model}{sung}{last}".replace("\n", ending)
+}
+
+test "a new chord line ends as its own lyrics do" {
+  expect printed("G\nla\n\nla\r\n") == "G\nla\n\nG\r\nla\r\n"
+}
+
+test "a bare line gets brackets above it if its model has them" {
+  model =
+    "| [G] | [D] | x2\n[G]               [C]    [G]\n{twinkle}[C]   [G]    [D]      [G]\n{wonder}\n"
+  expect printed("{model}{blazing}{shines}")
+    == "{model}[G]              [C]    [G]\n{blazing}[C]     [G]     [D]     [G]\n{shines}"
+}
+
+test "a turnaround in a sheet with its chords among the words passes through" {
+  model = "Intro: G C D\n\n[G]Twinkle, twinkle, [C]little [G]star\n[D] [G]\n"
+    + "[C]How I [G]wonder [D]what you [G]are\n\n"
+  expect printed("{model}{blazing}[D] [G]\n{shines}")
+    == "{model}[G]When the blazing [C]sun is [G]gone\n[D] [G]\n[C]When he [G]nothing [D]shines u[G]pon\n"
+}
+
+test "a line's own form comes before its model's" {
+  model = "[G]Twinkle, twinkle, [C]little [G]star\n{plain_wonder}\n"
+  expect printed("{model}G\n{blazing}[C]{shines}")
+    == "{model}G                C      G\n{blazing}[C]When he [G]nothing [D]shines u[G]pon\n"
+  expect printed("{model}{blazing}{shines}")
+    == "{model}[G]When the blazing [C]sun is [G]gone\n{plain_shines}"
+  expect printed("{plain_wonder}\n[C]\n{shines}")
+    == "{plain_wonder}\n[C]     [G]     [D]     [G]\n{shines}"
+}
+
+test "a name that would be a word keeps its brackets" {
+  expect printed("[G]la la [Sol7]love\n\nG\nla la love\n")
+    == "[G]la la [Sol7]love\n\nG     [Sol7]\nla la love\n"
+}
+
+test "a line that's the same as its model's gets the same columns" {
+  chords = "  G  C           D      Em\n"
+  words = "la\tlove me"
+  space = each("", "  ")
+  expect printed("{chords}{words}\n\n{words}{space}\n")
+    == "{chords}{words}\n\n{chords}{words}{space}\n"
+}
+
+test "a new chord line goes under a turnaround, and after a byte-order mark" {
+  expect printed("G\nla\n\n| D |\nla\n") == "G\nla\n\n| D |\nG\nla\n"
+  expect printed("\u{feff}la love\n\nG  C\nla love") == "\u{feff}G  C\nla love\n\nG  C\nla love"
+}
+
+test "every line that a note names is counted in the printed sheet" {
+  first = "Then you show your little light\nTwinkle, twinkle, all the night\n\n"
+  model = "G                 C      G\n{twinkle}{plain_wonder}\n"
+  report = report_on("{first}{model}F\n{blazing}{shines}\nHey\nHo\n")
+  expect report == [
+    "line 2: this stanza takes its chords from the stanza at line 7",
+    "line 12: listen: this stanza lacks some chords of the stanza at line 7, "
+      + "but has enough of its own to be left as written",
+    "line 15: left bare: this stanza resembles no marked section",
+  ]
+  expect report_on("{first}{model}F\n{blazing}{shines}{twinkle}{wonder}")
+    .has("line 12: left as written: its chords don't fit line 7, which has [G] [C] [G]")
+}
