@@ -1,4 +1,4 @@
-// chords [FILE]
+// chords [--inline] [FILE]
 import cli
 import io
 import ./notes { Note }
@@ -11,6 +11,7 @@ import ./song
 // Copies the chords of a song's marked sections onto its bare stanzas.
 data Options {
   file: cli.FileOrDash?,  // lyrics with chords [G]in or above them, or else standard input
+  inline: Bool,  // print the chords in brackets among the words, as ChordPro does
   syllables: Bool,  // only show how each line is heard: ^ stressed, + can take a beat, ~ swallowed
 }
 
@@ -40,7 +41,7 @@ fn print_report(notes: [Note]) -> u8 {
   if notes.any(note => note.finding.is_unfinished()) { exit_left_bare } else { 0 }
 }
 
-fn print_sheet(source: Str) -> u8 {
+fn print_sheet(source: Str, is_inline: Bool) -> u8 {
   // What's printed is the source's own sheet, with every piece of it in order.
   claim if succeeds {
     any song.complete(_) returned outcome {
@@ -57,24 +58,33 @@ fn print_sheet(source: Str) -> u8 {
   }
 
   outcome = song.complete(source)
-  page = printout.in_own_form(outcome.sheet, outcome.notes)
+  page = if is_inline {
+    printout.inline(outcome.sheet, outcome.notes)
+  } else {
+    printout.in_own_form(outcome.sheet, outcome.notes)
+  }
+
   io.with_stdout(add => add(page.text()))
   print_report(page.report())
 }
 
 fn main() -> u8 {
   // The sheet is just what was read, and its exit code is the program's.
-  claim before print_sheet(text) {
+  claim before print_sheet(text, _) {
     any read_input(_) returned bytes { text.bytes == bytes }
   }
 
-  claim every print_sheet(_) returned code { result == code }
+  claim every print_sheet(_, _) returned code { result == code }
   claim if print_sheet failed _ { result == 3 }
 
   options = cli.read<Options>("chords") catch e { return cli.report(e) }
   input = read_input(options.file) catch e { return io.report(exit_bad_input, "chords: {e}") }
   source = input.utf8() else return io.report(exit_bad_input, "chords: the sheet isn't UTF-8 text")
-  (if options.syllables { print_syllables(source) } else { print_sheet(source) }) catch e {
+  (if options.syllables {
+    print_syllables(source)
+  } else {
+    print_sheet(source, options.inline)
+  }) catch e {
     io.report(exit_output_lost, "chords: the output is incomplete: {e}")
   }
 }

@@ -122,6 +122,40 @@ test "a sheet with its chords above the words comes back complete, in that form"
   })
 }
 
+const grace_inline = """
+  Amazing Grace
+
+  [Intro]
+  G  C  G  D
+
+  [Verse 1]
+  A[G]mazing grace, how [C]sweet the [G]sound
+  That saved a wretch like [D]me
+  I [G]once was lost, but [C]now am [G]found
+  Was blind, but [D]now I [G]see
+
+  [Verse 2]
+  Twas [G]grace that taught my [C]heart to [G]fear
+  And grace my fears re[D]lieved
+  How [G]precious did that [C]grace ap[G]pear
+  The hour I [D]first be[G]lieved
+
+  [Verse 3]
+  Through [G]many dangers, [C]toils and [G]snares
+  I have already [D]come
+  Tis [G]grace hath brought me [C]safe thus [G]far
+  And grace will [D]lead me [G]home
+
+  """
+
+test "--inline puts the chords among the words" with scenarios {
+  with_tool(() => {
+    outcome = run_command("--inline", input: grace)
+    expect outcome.exit_code == 0 and outcome.stdout == grace_inline
+    expect outcome.stderr.contains("line 19: Verse 3 takes its chords from Verse 1 at line 7")
+  })
+}
+
 test "a line with no room for its chords makes the exit code 1, and a moved chord doesn't"
     with scenarios {
   with_tool(() => {

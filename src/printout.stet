@@ -15,6 +15,7 @@ pub type Row =
   | as_typed              // without the chords that came from other lines
   | under(List<Cell>)     // as typed, under this new chord line
   | extended(List<Cell>)  // a chord line of the writer's, with chords added
+  | folded                // a chord line that's left out, since the next line shows its chords
 
 // The notes name the lines that were read.
 pub data Printout { sheet: read Sheet, rows: List<Row>, notes: List<Note> }
@@ -137,6 +138,19 @@ pub fn in_own_form(sheet: Sheet, notes: [Note]) -> Printout {
   page
 }
 
+// Every line has its chords among its words, where there's always room.
+pub fn inline(sheet: Sheet, notes: [Note]) -> Printout {
+  from sheet
+
+  rows = List.filled_by(sheet.lines.size, line => if sheet.is_above_lyrics(line) {
+    Row.folded
+  } else {
+    Row.in_words
+  })
+
+  Printout { sheet, rows, notes: copy notes }
+}
+
 fn typed_text(line: [Piece]) -> Text {
   line.filter(piece => piece.kind is not :above | :added).map(piece => piece.text).join("")
 }
@@ -149,6 +163,7 @@ fn Row.text(self, line: [Piece], is_first: Bool) -> Text {
     :as_typed => typed_text(line)
     :under(cells) => typed_text(line[..mark]) + spacing.text(cells) + typed_text(line[mark..])
     :extended(cells) => spacing.text(cells)
+    :folded => typed_text(line[..mark])
   }
 }
 
@@ -164,7 +179,7 @@ pub fn Printout.report(self) -> List<Note> {
   for row in @rows {
     if row is :under(_) { next += 1 }
     numbers.push(next)
-    next += 1
+    if row is not :folded { next += 1 }
   }
 
   @notes.map(note => note.renumbered(numbers))

@@ -127,3 +127,20 @@ test "every line that a note names is counted in the printed sheet" {
   expect report_on("{first}{model}F\n{blazing}{shines}{twinkle}{wonder}")
     .has("line 12: left as written: its chords don't fit line 7, which has [G] [C] [G]")
 }
+
+fn inlined(source: Str) -> Text { inline(song.complete(source).sheet, []).text() }
+
+test "only the chord lines that belong to lyrics are folded" {
+  kept = "Intro: G C\r\n| G | x2\r\nD\r\n"
+  expect inlined("{kept}[G]   C\nla la la\r\nD") == "{kept}[G]la la [C]la\r\nD"
+  expect inlined("\u{feff}G\nla") == "\u{feff}[G]la"
+}
+
+test "no chord lacks room among the words" {
+  outcome =
+    song.complete("G        C               G\n{twinkle}{plain_wonder}\nC\n{blazing}{shines}")
+  page = inline(outcome.sheet, outcome.notes)
+  expect page.text().lines()[3].starts_with("[G][C]When")
+  expect page.report()[0].text() == "line 4: this stanza takes its chords from the stanza at line 1"
+  expect not page.report().any(note => note.finding.is_unfinished())
+}
