@@ -144,3 +144,188 @@ test "no chord lacks room among the words" {
   expect page.report()[0].text() == "line 4: this stanza takes its chords from the stanza at line 1"
   expect not page.report().any(note => note.finding.is_unfinished())
 }
+
+// The tests below read the printed text by the ticket's words, with none of the program's code.
+fn is_chord_line(line: Str) -> Bool {
+  known = "A A7 Am B7 Bm C Cmaj7 D D/F# D7 Dm E Em F G G7"
+  not line.is_blank()
+    and line.words().all(word => known.words().has(word.trim_chars(ascii_set("[]"))))
+}
+
+// Returns the column of each character, and then the line's width.
+fn plain_columns(line: Str) -> List<Size> {
+  var found: List<Size> = [0]
+  for at, c in line.char_list() {
+    found.push(match c {
+      '\t' => (found[at] / 8 + 1) * 8
+      '\u{301}' => found[at]
+      else => found[at] + 1
+    })
+  }
+
+  found
+}
+
+fn chords_by_column(line: Str) -> List<(Size, Text)> {
+  starts = plain_columns(line)
+  var found = List<(Size, Text)>()
+  for at, byte in line.bytes {
+    if not byte.is_space() and (at == 0 or line[at - 1].is_space()) {
+      found.push((starts[at], line[at..].cut_in(ascii_set(" \t")).0))
+    }
+  }
+
+  found
+}
+
+fn plain_fold(chord_line: Str, words: Str) -> Text {
+  (letters, starts) = (words.char_list(), plain_columns(words))
+  var line = ""
+  for at in 0..=letters.size {
+    for (column, name) in chords_by_column(chord_line) {
+      if starts[at] <= column and (at == letters.size or column < starts[at + 1]) {
+        line.add("[{name.trim_chars(ascii_set("[]"))}]")
+      }
+    }
+
+    if at < letters.size { line.push_char(letters[at]) }
+  }
+
+  line
+}
+
+// Returns each line that isn't a chord line, with its number and the chord line above it, if any.
+fn with_chord_lines(text: Str) -> List<(Int, Text, Text)> {
+  lines = text.lines()
+  var found = List<(Int, Text, Text)>()
+  for at, line in lines {
+    above = if at > 0 and is_chord_line(lines[at - 1]) { lines[at - 1] } else { "" }
+    if not is_chord_line(line) { found.push((at + 1, above, line)) }
+  }
+
+  found
+}
+
+fn all_folded(text: Str) -> Text {
+  with_chord_lines(text).map(((_, above, words)) => "{plain_fold(above, words)}\n").join("")
+}
+
+// Past the words, every column is as good as another.
+fn without_last_spaces(line: Str) -> Text {
+  parts = line.split('[').list()
+  last = parts.find_last_where(part => not (part.cut(']').1 else part).is_blank()) else 0
+  "{parts[..=last].join("[").trim_end()}{parts[last + 1..].map(part => "[{part.trim_end()}").join("")}"
+}
+
+fn expect_same_in_either_form(source: Str) {
+  bracketed = all_folded(source)
+  outcome = song.complete(source)
+  expect inlined(source) == printed(bracketed)
+  expect inline(outcome.sheet, outcome.notes).report() == song.complete(bracketed).notes
+
+  expected = printed(bracketed).lines().map(line => without_last_spaces(line))
+  (given, report) = (with_chord_lines(source), report_on(source))
+  finished = with_chord_lines(printed(source))
+  expect finished.size == given.size
+  for at, (number, above, words) in finished {
+    (_, own_above, own_words) = given[at]
+    expect words == own_words
+    for chord in chords_by_column(own_above) { expect chords_by_column(above).has(chord) }
+    expect above.count("\t") == own_above.count("\t")
+    if own_above.is_empty() { expect above == above.trim_end() }
+
+    if report.any(note => note.starts_with("line {number}: left as written")) {
+      expect above == own_above
+      continue
+    }
+
+    folded = without_last_spaces(plain_fold(above, words))
+    if report.any(note => note.starts_with("line {number}: listen") and note.contains("no room")) {
+      expect names_on(folded) == names_on(expected[at])
+    } else {
+      expect folded == expected[at]
+    }
+  }
+}
+
+fn names_on(line: Str) -> List<Text> {
+  line.split('[').list()[1..].map(part => Text(part.cut(']').0))
+}
+
+table Name | text: Str {
+  g        | "G"
+  minor    | "Am"
+  slash    | "D/F#"
+  long     | "Cmaj7"
+}
+
+table Gap | text: Str {
+  one     | " "
+  two     | "  "
+  five    | "     "
+  tab     | "\t"
+}
+
+table Words | text: Str {
+  river     | "Love the river"
+  candle    | "Hold a candle,  "
+  pickup    | "And hold a candle"
+  accented  | "Cafe\u{301} le\u{301}mon"
+  tabbed    | "\tSing a\tballad"
+}
+
+// The second verse may have any of the first's chords, with other gaps before them.
+data Drawn { name: Name, gap: Gap, own_gap: Gap? }
+
+data Pair { model: Words, words: Words, chords: List<Drawn>, is_indented: Bool }
+  where chords.size <= 4
+
+test "any sheet gets the same chords on the same letters in either form, or a note" (
+  pairs: [Pair; 2],
+  has_brackets: (Bool, Bool),
+) {
+  var first = "Verse 1\nG\nHome\n", second = "Verse 2\nNight\n"
+  for pair in pairs {
+    var chords = "", own = ""
+    for chord in pair.chords {
+      (plain, bracketed) = (chord.name.text, "[{chord.name.text}]")
+      chords.add(chord.gap.text + if has_brackets.0 { bracketed } else { plain })
+      if chord.own_gap is some(gap) {
+        own.add(gap.text + if has_brackets.1 { bracketed } else { plain })
+      }
+    }
+
+    if not chords.is_empty() {
+      first.add("{if pair.is_indented { chords } else { chords.trim() }}\n")
+    }
+
+    if not own.is_empty() { second.add("{own}\n") }
+    first.add("{pair.model.text}\n")
+    second.add("{pair.words.text}\n")
+  }
+
+  expect_same_in_either_form("{first}\n{second}")
+}
+
+const songs: [(Str, Str)] = embed "../test/songs/"
+
+test "traditional songs get the same chords in either form" {
+  for (_, sung) in songs {
+    var source = "", is_first_verse = true
+    for line in sung.lines() {
+      if line.is_empty() { is_first_verse = false }
+      var chords = "", words = Text(line.cut('[').0)
+      for part in line.split('[').list()[1..] {
+        (name, some(rest)) = part.cut(']') else panic("a chord is closed")
+        chords = chords.pad_end(words.char_count()) + "{name} "
+        words.add(rest)
+      }
+
+      if is_first_verse and not chords.is_empty() { source.add("{chords}\n") }
+      source.add("{words}\n")
+    }
+
+    expect printed(source) != source
+    expect_same_in_either_form(source)
+  }
+}

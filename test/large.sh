@@ -37,3 +37,33 @@ cmp expected out
 { printf '[G]'; repeat la 100000 ''; echo; } > in
 timeout 60 "$PROGRAM" in > out
 cmp in out
+
+# The same sizes with chords above the words, printed that way and with --inline.
+marked_chords=' G                 C         G     '
+marked_words='Amazing grace, how sweet the sound'
+filled_chords='    G                  C         G    '
+
+check_inline() {
+  timeout 60 "$PROGRAM" --inline in > out 2> err
+  { repeat "$marked" "$1" "$3"; printf '\n\n'; repeat "$filled" "$2" "$3"; printf '\n'; } | cmp - out
+}
+
+check_above() {
+  { repeat "$marked_chords\n$marked_words" "$1" "$3"; printf '\n\n'; } > models
+  { cat models; repeat "$bare" "$2" "$3"; printf '\n'; } > in
+  { cat models; repeat "${filled_chords%    }\n$bare" "$2" "$3"; printf '\n'; } > expected
+  timeout 60 "$PROGRAM" in > out 2> err
+  cmp expected out
+  check_inline "$@"
+}
+
+check_above 1 50000 '\n\n'  # many verses
+check_above 5000 5000 '\n'  # long stanzas
+
+# Long lines
+{ repeat "$marked_chords" 2000 ''; echo; repeat "$marked_words" 2000 ' '; printf '\n\n'; } > models
+{ cat models; repeat "$bare" 2000 ' '; echo; } > in
+{ cat models; repeat "$filled_chords" 2000 '' | sed 's/ *$//'; echo; repeat "$bare" 2000 ' '; echo; } > expected
+timeout 60 "$PROGRAM" in > out 2> err
+cmp expected out
+check_inline 2000 2000 ' '
