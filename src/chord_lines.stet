@@ -3,7 +3,7 @@ import ./chord_names
 import ./columns
 import ./labels { Markup }
 import ./phrase
-import ./pieces { Piece, spelled, text_of, typed }
+import ./pieces { Piece, chords_in, spelled, text_of, typed }
 import ./syllables
 import ./tabs
 
@@ -99,6 +99,7 @@ fn find_attached(lines: [List<Piece>]) -> List<Size> {
 fn fold(chord_line: [Piece], words: [Piece]) -> List<Piece> {
   from chord_line, words
   claim typed(result) == typed(words)
+  claim if words.all(piece => not piece.is_chord()) { chords_in(result) == chords_in(chord_line) }
 
   names = pieces.chords(chord_line)
   starts = columns.of_chords(chord_line)

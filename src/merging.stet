@@ -1,6 +1,6 @@
 // Adds a model's chords to a line, around any that the writer has placed. The guesswork elsewhere
 // only says where it would like each chord, so it can't break the rules that are claimed here.
-import ./pieces { Piece, chords_in, written }
+import ./pieces { Piece, chords_in, typed, written }
 
 // Says whether `some_chords` is `all_chords` with any number left out.
 pub spec fn is_part_of(some_chords: [Str], all_chords: [Str]) -> Bool {
@@ -36,6 +36,7 @@ pub fn merge(line: [Piece], wanted: [Str], columns: [Size]) -> List<Piece>? {
   claim (result is not none) == is_part_of(chords_in(line), wanted)
   claim if result is some(merged) { chords_in(merged) == wanted }
   claim if result is some(merged) { written(merged) == written(line) }
+  claim if result is some(merged) { typed(merged) == typed(line) }
 
   // No chord spills onto the next line.
   claim if result is some(merged) and has_ending(line) { merged.last() == line.last() }
@@ -51,6 +52,7 @@ pub fn merge(line: [Piece], wanted: [Str], columns: [Size]) -> List<Piece>? {
     invariant is_part_of(placed[next_placed..], wanted[next_wanted..])
     invariant chords_in(merged) == wanted[..next_wanted]
     invariant written(merged) == written(line[..done])
+    invariant typed(merged) == typed(line[..done])
     invariant if done == line.size and has_ending(line) {
       next_wanted == wanted.size and merged.last() == line.last()
     }

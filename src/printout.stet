@@ -54,9 +54,9 @@ fn wishes(sheet: Sheet, line: Size, form: Size) -> List<Slot> {
   var slots = List<Slot>(), own = 0
   for at, chord in words.filter(piece => piece.is_chord()) {
     if chord.kind == :added {
-      slots.push(Slot { text: spell(chord, is_bracketed), column: starts[at], is_own: false })
+      slots.push(Slot(spell(chord, is_bracketed), starts[at], is_own: false))
     } else {
-      slots.push(Slot { text: written[own].text, column: written_columns[own], is_own: true })
+      slots.push(Slot(written[own].text, written_columns[own], is_own: true))
       own += 1
     }
   }

@@ -3,9 +3,13 @@ import ./columns
 import ./pieces { Piece }
 
 // A chord as it's printed, and the column where it starts.
-pub data Slot { text: Text, column: Size, is_own: Bool }
+pub data Slot { text: Text, column: Size, width: Size, is_own: Bool }
 
-pub fn Slot.end(self) -> Size { columns.after(@column, @text) }
+pub fn Slot.new(text: Str, column: Size, is_own: Bool) -> Slot {
+  Slot { text, column, width: columns.after(column, text) - column, is_own }
+}
+
+pub fn Slot.end(self) -> Int { @column + @width }
 
 // The writer's tabs are kept, and each needs the last column before its stop.
 fn tab_columns(line: [Piece]) -> Set<Size> {
@@ -37,12 +41,20 @@ fn Slot.last_column(self, limit: Size, tabs: Set<Size>) -> Size? {
   moved.column
 }
 
-// Moves each added chord right as little as it must, or left if one of the writer's is in the way.
-// Returns none if there's no room either way. `line` is the chord line as the writer left it.
-pub fn arrange(line: [Piece], wished: [Slot]) -> List<Slot>? {
-  tabs = tab_columns(line)
+// Returns how far right each chord can go. After the writer's last, there's no limit.
+fn last_columns(wished: [Slot], tabs: Set<Size>) -> List<Size?>? {
+  claim if result is some(limits) {
+    limits.size == wished.size and every at, slot in wished {
+      if slot.is_own {
+        limits[at] == slot.column
+      } else if limits.get(at + 1) is some(some(next)) {
+        limits[at] is some(limit) and limit + slot.width < next
+      } else {
+        true
+      }
+    }
+  }
 
-  // This is how far right each chord can go. After the writer's last, there's no limit.
   var limits = wished.map(slot => if slot.is_own { some(slot.column) } else { none })
   for at in reverse 1..wished.size {
     if not wished[at - 1].is_own and limits[at] is some(limit) {
@@ -50,6 +62,27 @@ pub fn arrange(line: [Piece], wished: [Slot]) -> List<Slot>? {
     }
   }
 
+  limits
+}
+
+// Moves each added chord right as little as it must, or left if one of the writer's is in the way.
+// Returns none if there's no room either way. `line` is the chord line as the writer left it.
+pub fn arrange(line: [Piece], wished: [Slot]) -> List<Slot>? {
+  claim if result is some(slots) {
+    slots.size == wished.size and every at, slot in slots {
+      slot == Slot { ..wished[at], column: slot.column } and (not slot.is_own or slot == wished[at])
+    }
+  }
+
+  // An added chord has a space on each side, so it never covers another or runs into it.
+  claim if result is some(slots) {
+    every at in 1..slots.size {
+      slots[at - 1].is_own and slots[at].is_own or slots[at - 1].end() < slots[at].column
+    }
+  }
+
+  tabs = tab_columns(line)
+  limits = try last_columns(wished, tabs)
   var slots = List<Slot>()
   for at, wish in wished {
     var slot = wish
@@ -70,16 +103,41 @@ pub fn arrange(line: [Piece], wished: [Slot]) -> List<Slot>? {
 // A part of a printed chord line.
 pub type Cell = kept(Piece) | added(Text) | padding
 
-// Adds the chords that aren't the writer's, in the place of spaces or past the last piece. The line
-// has an ending, and the slots have been arranged.
+pub spec fn Cell.bytes(self) -> [u8] {
+  match self {
+    :kept(piece) => piece.text.bytes
+    :added(chord) => chord.bytes
+    :padding => [' ']
+  }
+}
+
+// Says whether the cells have every piece of the line in order, but for some of its spaces.
+pub spec fn keeps(cells: [Cell], line: [Piece]) -> Bool {
+  cells.filter(cell => cell is :kept(piece) and not piece.is_space())
+    == line.filter(piece => not piece.is_space()).map(piece => Cell.kept(piece))
+}
+
+pub spec fn added_in(cells: [Cell]) -> [Cell] { cells.filter(cell => cell is :added(_)) }
+
+// Adds the chords that aren't the writer's, in the place of spaces or past the last piece. The
+// slots have been arranged.
 pub fn overlay(line: [Piece], slots: [Slot]) -> List<Cell> {
   from line
+  require line.last()?.kind == :ending
+  claim keeps(result, line)
+  claim added_in(result) == slots.filter(slot => not slot.is_own).map(slot => Cell.added(slot.text))
 
   added = slots.filter(slot => not slot.is_own)
   var cells = List<Cell>(), next = 0, start = 0, printed = 0
-  for piece in line {
+  for at, piece in line {
+    invariant keeps(cells, line[..at])
+    invariant added_in(cells) == added[..next].map(slot => Cell.added(slot.text))
+
     end = columns.after(start, piece.text)
     while next < added.size and (piece.kind == :ending or added[next].column < end) {
+      invariant keeps(cells, line[..at])
+      invariant added_in(cells) == added[..next].map(slot => Cell.added(slot.text))
+
       cells.grow_by(added[next].column - printed, :padding)
       cells.push(:added(added[next].text))
       printed = added[next].end()
@@ -98,6 +156,8 @@ pub fn overlay(line: [Piece], slots: [Slot]) -> List<Cell> {
 }
 
 pub fn text(cells: [Cell]) -> Text {
+  claim result.bytes == cells.flat_map(cell => cell.bytes())
+
   var line = ""
   for cell in cells {
     match cell {

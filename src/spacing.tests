@@ -1,7 +1,7 @@
 import ./chord_lines
 
-fn own(text: Str, column: Size) -> Slot { Slot { text, column, is_own: true } }
-fn added(text: Str, column: Size) -> Slot { Slot { text, column, is_own: false } }
+fn own(text: Str, column: Size) -> Slot { Slot(text, column, true) }
+fn added(text: Str, column: Size) -> Slot { Slot(text, column, false) }
 
 fn spaced(written: Str, wished: [Slot]) -> Text? {
   source = "{written}\n"
@@ -82,7 +82,7 @@ test "chords are spaced whenever any places would do, and are printed at their c
   for at, column in places.sorted() {
     (name, wants_own) = chords[at]
     is_own = wants_own and (written.is_empty() or without_tabs(written).size < column)
-    wished.push(Slot { text: name.text, column, is_own })
+    wished.push(Slot(name.text, column, is_own))
     if not is_own { continue }
     while uses_tabs and without_tabs("{written}\t").size <= column {
       written.add("\t")
