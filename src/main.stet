@@ -2,7 +2,6 @@
 import cli
 import io
 import ./notes { Note }
-import ./pieces
 import ./printout
 import ./promises
 import ./scansion
@@ -42,28 +41,31 @@ fn print_report(notes: [Note]) -> u8 {
 }
 
 fn print_sheet(source: Str, is_inline: Bool) -> u8 {
-  // What's printed is the source's own sheet, with every piece of it in order.
+  // What's printed is the source's own sheet, in the form that was asked for.
   claim if succeeds {
     any song.complete(_) returned outcome {
-      outcome.sheet.source == source
-        and io.printed() == outcome.sheet.lines.flat_map(line => pieces.spelled(line))
+      any printout.of(sheet, notes, form) returned _ {
+        outcome.sheet.source == source
+          and sheet == outcome.sheet
+          and notes == outcome.notes
+          and form == is_inline
+      }
     }
   }
 
-  // All of that sheet's notes are reported, and they decide the exit code.
   claim if succeeds {
-    any song.complete(_) returned outcome {
-      any print_report(notes) returned code { notes == outcome.notes and result == code }
+    any printout.of(_, _, _) returned page { io.printed() == page.bytes() }
+  }
+
+  // All of that page's notes are reported, and they decide the exit code.
+  claim if succeeds {
+    any printout.of(_, _, _) returned page {
+      any print_report(notes) returned code { notes == page.report() and result == code }
     }
   }
 
   outcome = song.complete(source)
-  page = if is_inline {
-    printout.inline(outcome.sheet, outcome.notes)
-  } else {
-    printout.in_own_form(outcome.sheet, outcome.notes)
-  }
-
+  page = printout.of(outcome.sheet, outcome.notes, is_inline)
   io.with_stdout(add => add(page.text()))
   print_report(page.report())
 }

@@ -52,6 +52,10 @@ pub fn Finding.is_unfinished(self) -> Bool {
   }
 }
 
+pub fn Finding.is_about_a_place(self) -> Bool {
+  self is :doubt(_) | :displaced(_) | :squeezed(_, _)
+}
+
 fn describe(doubt: Doubt) -> Text {
   match doubt {
     :no_syllable(chord) => "{chord} has no syllable of its own in this line"

@@ -1,10 +1,13 @@
 // Lays out a finished sheet for printing, with each line's chords in its words or above them.
+part printout_rules
+
 import unicode
 import ./chord_lines
 import ./chord_names
 import ./columns
 import ./notes { Finding, Note }
-import ./pieces { Piece, has_kind }
+import ./pieces { Piece, has_kind, spelled, typed }
+import ./promises { has_left_bare }
 import ./sheet { Sheet }
 import ./spaces
 import ./spacing { Cell, Slot }
@@ -17,11 +20,17 @@ pub type Row =
   | extended(List<Cell>)  // a chord line of the writer's, with chords added
   | folded                // a chord line that's left out, since the next line shows its chords
 
-// The notes name the lines that were read.
-pub data Printout { sheet: read Sheet, rows: List<Row>, notes: List<Note> }
+pub data Printout {
+  sheet: read Sheet,
+  rows: List<Row>,
+  notes: List<Note>,           // these name the lines that were read
+  crowded: Set<Size> = Set(),  // the lines that had no room for their added chords
+}
 
 // Returns the chord line whose form the line's chords take, or none if they go among its words.
 fn form_of(sheet: Sheet, line: Size) -> Size? {
+  claim if result is some(form) { sheet.is_above_lyrics(form) }
+
   has_own = has_kind(sheet.lines[line], :chord) or has_kind(sheet.lines[line], :above)
   guide = if has_own { line } else { try sheet.models[line] }
   if has_kind(sheet.lines[guide], :above) { guide - 1 } else { none }
@@ -44,6 +53,9 @@ fn spell(chord: Piece, is_bracketed: Bool) -> Text {
 
 // Returns where each of the line's chords would be printed, if it had room.
 fn wishes(sheet: Sheet, line: Size, form: Size) -> List<Slot> {
+  claim spacing.to_add(result)
+    == added_cells(sheet.lines[line], chord_lines.is_bracketed(sheet.lines[form]))
+
   (words, chord_line) = (sheet.lines[line][..], sheet.lines[form][..])
   written = chord_line.filter(piece => piece.is_chord())
   written_columns = columns.of_chords(chord_line)
@@ -51,8 +63,12 @@ fn wishes(sheet: Sheet, line: Size, form: Size) -> List<Slot> {
   starts = columns.of_chords(if is_copy { chord_line } else { words })
   is_bracketed = chord_lines.is_bracketed(chord_line)
 
+  chords = words.filter(piece => piece.is_chord())
+  prove chords.filter(piece => piece.kind == :added) == words.filter(piece => piece.kind == :added)
   var slots = List<Slot>(), own = 0
-  for at, chord in words.filter(piece => piece.is_chord()) {
+  for at, chord in chords {
+    invariant spacing.to_add(slots) == added_cells(chords[..at], is_bracketed)
+
     if chord.kind == :added {
       slots.push(Slot(spell(chord, is_bracketed), starts[at], is_own: false))
     } else {
@@ -66,6 +82,8 @@ fn wishes(sheet: Sheet, line: Size, form: Size) -> List<Slot> {
 
 // Points out the chords that had no room, unless they're past the words anyway.
 fn shifts(words: [Piece], wished: [Slot], slots: [Slot]) -> List<Finding> {
+  claim every finding in result { finding is :shifted(_, _) }
+
   end = columns.after(0, words_of(words))
   var found = List<Finding>()
   for at, chord in words.filter(piece => piece.is_chord()) {
@@ -86,54 +104,72 @@ fn ending_near(sheet: Sheet, line: Size) -> Piece {
   sheet.lines[ended].last() else panic("no line is empty")
 }
 
-// Puts the line's added chords above it. Returns false if there's no room.
-fn Printout.put_above(edit self, line: Size, form: Size) -> Bool {
-  words = @sheet.lines[line][..]
-  is_new = not has_kind(words, :above)
-  chord_line = if is_new {
-    List.filled(1, ending_near(@sheet, line))
-  } else {
-    @sheet.lines[line - 1]
+// Returns the chord line with the line's added chords, and the notes on any that had to move.
+// Returns none if there's no room.
+fn chords_above(sheet: Sheet, line: Size, form: Size) -> (List<Cell>, List<Finding>)? {
+  from sheet
+  require line < sheet.lines.size, form < sheet.lines.size
+  claim if result is some((cells, moved)) {
+    (not has_kind(sheet.lines[line], :above) or spacing.keeps(cells, sheet.lines[line - 1]))
+      and spacing.added_in(cells)
+        == added_cells(sheet.lines[line], chord_lines.is_bracketed(sheet.lines[form]))
+      and every finding in moved { finding is :shifted(_, _) }
   }
 
-  wished = wishes(@sheet, line, form)
-  slots = spacing.arrange(chord_line, wished) else return false
-  cells = spacing.overlay(chord_line, slots)
-  if is_new { @rows[line] = :under(cells) } else { @rows[line - 1] = :extended(cells) }
-  @notes.append(shifts(words, wished, slots).map(finding => Note { line, finding }))
-  true
+  words = sheet.lines[line][..]
+  blank = [ending_near(sheet, line)]
+  chord_line = if has_kind(words, :above) { sheet.lines[line - 1][..] } else { blank[..] }
+  wished = wishes(sheet, line, form)
+  slots = try spacing.arrange(chord_line, wished)
+  (spacing.overlay(chord_line, slots), shifts(words, wished, slots))
+}
+
+// Prints the line's added chords, or else says that they have no room.
+fn Printout.add_chords(edit self, line: Size) {
+  // A chord line isn't sung, so it's never given chords of its own.
+  require not has_kind(@sheet.lines[line], :above) or not has_kind(@sheet.lines[line - 1], :added)
+  proved require @is_done_before(line) and has_kind(@sheet.lines[line], :added)
+  claim @sheet == old @sheet and @is_done_before(line + 1)
+
+  parts = @sheet.lines[line][..]
+  form = form_of(@sheet, line) else {
+    @rows[line] = :in_words
+    return
+  }
+
+  (cells, moved) = chords_above(@sheet, line, form) else {
+    wanted = parts.filter(piece => piece.is_chord()).map(chord => chord.in_brackets())
+    @notes.push(Note { line, finding: :no_room(wanted) })
+    @crowded.add(line)
+    return
+  }
+
+  if has_kind(parts, :above) {
+    @rows[line - 1] = :extended(cells)
+  } else {
+    @rows[line] = :under(cells)
+  }
+
+  @notes.append(moved.map(finding => Note { line, finding }))
 }
 
 // Each line gets its added chords in the form of its own, or else in that of its model's.
 pub fn in_own_form(sheet: Sheet, notes: [Note]) -> Printout {
   from sheet
+  claim result.is_in_own_form(sheet, notes)
+  claim has_left_bare(result.notes)
+    == (has_left_bare(notes) or any line: Size { result.crowded.has(line) })
 
-  var page = Printout {
-    sheet,
-    rows: List.filled(sheet.lines.size, Row.as_typed),
-    notes: copy notes,
-  }
-
-  var is_crowded = List.filled(sheet.lines.size, false)
+  var page = Printout { sheet, rows: List.filled(sheet.lines.size, Row.as_typed), notes: [] }
   for line, parts in sheet.lines {
-    if not has_kind(parts, :added) { continue }
-    form = form_of(sheet, line) else {
-      page.rows[line] = :in_words
-      continue
-    }
+    invariant page.sheet == sheet and page.is_done_before(line)
 
-    if not page.put_above(line, form) {
-      is_crowded[line] = true
-      wanted = parts.filter(piece => piece.is_chord()).map(chord => chord.in_brackets())
-      page.notes.push(Note { line, finding: :no_room(wanted) })
-    }
+    if has_kind(parts, :added) { page.add_chords(line) }
   }
 
   // There's nothing to listen to on a line that's left as written.
-  page.notes.retain(
-    note => not (is_crowded[note.line]
-      and note.finding is :doubt(_) | :displaced(_) | :squeezed(_, _))
-  )
+  kept = notes.filter(note => not (page.crowded.has(note.line) and note.finding.is_about_a_place()))
+  page.notes = kept + page.notes
   page.notes.sort_by(note => note.line)
   page
 }
@@ -141,6 +177,7 @@ pub fn in_own_form(sheet: Sheet, notes: [Note]) -> Printout {
 // Every line has its chords among its words, where there's always room.
 pub fn inline(sheet: Sheet, notes: [Note]) -> Printout {
   from sheet
+  claim result.is_inline(sheet, notes)
 
   rows = List.filled_by(sheet.lines.size, line => if sheet.is_above_lyrics(line) {
     Row.folded
@@ -151,11 +188,22 @@ pub fn inline(sheet: Sheet, notes: [Note]) -> Printout {
   Printout { sheet, rows, notes: copy notes }
 }
 
+pub fn of(sheet: Sheet, notes: [Note], is_inline: Bool) -> Printout {
+  from sheet
+  claim result.shows(sheet, notes, is_inline)
+
+  if is_inline { inline(sheet, notes) } else { in_own_form(sheet, notes) }
+}
+
 fn typed_text(line: [Piece]) -> Text {
+  claim result.bytes == spelled(typed(line))
+
   line.filter(piece => piece.kind is not :above | :added).map(piece => piece.text).join("")
 }
 
 fn Row.text(self, line: [Piece], is_first: Bool) -> Text {
+  claim result.bytes == @bytes(line, is_first)
+
   // A byte-order mark stays at the start of the sheet.
   mark = if is_first and line[0].is_byte_order_mark() { 1 } else { 0 }
   match self {
@@ -168,6 +216,8 @@ fn Row.text(self, line: [Piece], is_first: Bool) -> Text {
 }
 
 pub fn Printout.text(self) -> Text {
+  claim result.bytes == @bytes()
+
   var text = ""
   for line, row in @rows { text.add(row.text(@sheet.lines[line], line == 0)) }
   text
@@ -175,6 +225,8 @@ pub fn Printout.text(self) -> Text {
 
 // Returns the notes, with the line numbers of the printed sheet.
 pub fn Printout.report(self) -> List<Note> {
+  claim result.size == @notes.size and has_left_bare(result) == has_left_bare(@notes)
+
   var numbers = List<Size>(), next = 0
   for row in @rows {
     if row is :under(_) { next += 1 }

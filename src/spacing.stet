@@ -74,6 +74,8 @@ pub fn arrange(line: [Piece], wished: [Slot]) -> List<Slot>? {
     }
   }
 
+  claim if result is some(slots) { to_add(slots) == to_add(wished) }
+
   // An added chord has a space on each side, so it never covers another or runs into it.
   claim if result is some(slots) {
     every at in 1..slots.size {
@@ -85,6 +87,8 @@ pub fn arrange(line: [Piece], wished: [Slot]) -> List<Slot>? {
   limits = try last_columns(wished, tabs)
   var slots = List<Slot>()
   for at, wish in wished {
+    invariant to_add(slots) == to_add(wished[..at])
+
     var slot = wish
     if not slot.is_own {
       first = if slots.last() is some(previous) { previous.end() + 1 } else { 0 }
@@ -119,13 +123,17 @@ pub spec fn keeps(cells: [Cell], line: [Piece]) -> Bool {
 
 pub spec fn added_in(cells: [Cell]) -> [Cell] { cells.filter(cell => cell is :added(_)) }
 
+pub spec fn to_add(slots: [Slot]) -> [Cell] {
+  slots.filter(slot => not slot.is_own).map(slot => Cell.added(slot.text))
+}
+
 // Adds the chords that aren't the writer's, in the place of spaces or past the last piece. The
 // slots have been arranged.
 pub fn overlay(line: [Piece], slots: [Slot]) -> List<Cell> {
   from line
   require line.last()?.kind == :ending
   claim keeps(result, line)
-  claim added_in(result) == slots.filter(slot => not slot.is_own).map(slot => Cell.added(slot.text))
+  claim added_in(result) == to_add(slots)
 
   added = slots.filter(slot => not slot.is_own)
   var cells = List<Cell>(), next = 0, start = 0, printed = 0
