@@ -70,17 +70,20 @@ fn is_sung(index: Size, line: [Piece], markup: Markup) -> Bool {
   }
 }
 
-// Returns the chord lines that belong to the lyrics under them.
-fn find_attached(lines: [List<Piece>]) -> List<Size> {
-  var found = List<Size>()
-  for under in 1..lines.size {
-    if has_only_chords(lines[under - 1]) and not lines[under].any(piece => piece.is_chord()) {
-      found.push(under - 1)
-    }
-  }
+fn may_belong(lines: [List<Piece>], index: Size) -> Bool {
+  has_only_chords(lines[index])
+    and lines.get(index + 1) is some(under)
+    and under.all(piece => not piece.is_chord())
+}
 
-  // Most sheets with their chords among the words need no more work.
-  if found.is_empty() { return found }
+// Says of each line whether it's a chord line that belongs to the lyrics under it.
+fn find_attached(lines: [List<Piece>]) -> List<Bool> {
+  claim result.size == lines.size
+  claim every index in 0..lines.size { not result[index] or may_belong(lines, index) }
+
+  // Most sheets with their chords among the words need no more work than this.
+  possible = List.filled_by(lines.size, index => may_belong(lines, index))
+  if not possible.has(true) { return possible }
 
   markups = lines.map(line => labels.markup_of(line))
   is_in_tab = tabs.find(markups).is_inside
@@ -90,8 +93,11 @@ fn find_attached(lines: [List<Piece>]) -> List<Size> {
     if has_lyrics[index] and line.any(piece => piece.is_chord()) { has_chords_in_words = true }
   }
 
-  found.filter(
-    index => has_lyrics[index + 1] and not (has_chords_in_words and is_bracketed(lines[index]))
+  List.filled_by(
+    lines.size,
+    index => possible[index]
+      and has_lyrics[index + 1]
+      and not (has_chords_in_words and is_bracketed(lines[index])),
   )
 }
 
@@ -125,6 +131,21 @@ fn fold(chord_line: [Piece], words: [Piece]) -> List<Piece> {
 // Gives each line of lyrics the chords of the chord line that belongs to it, which stays as it is.
 pub fn attach(edit lines: List<List<Piece>>) {
   claim lines.map(line => typed(line)) == (old lines).map(line => typed(line))
+  claim every under in 1..lines.size {
+    lines[under] == (old lines)[under]
+      or chords_in(lines[under]) == chords_in((old lines)[under - 1])
+  }
 
-  for index in find_attached(lines) { lines[index + 1] = fold(lines[index], lines[index + 1]) }
+  attached = find_attached(lines)
+  for index, is_attached in attached {
+    invariant lines.size == (old lines).size and every line in 0..lines.size {
+      if 0 < line <= index and attached[line - 1] {
+        chords_in(lines[line]) == chords_in((old lines)[line - 1])
+      } else {
+        lines[line] == (old lines)[line]
+      }
+    }
+
+    if is_attached { lines[index + 1] = fold(lines[index], lines[index + 1]) }
+  }
 }
