@@ -82,8 +82,8 @@ None.
 - A line that's only a section's name is a heading, even with no brackets. One that stands alone to
   mean "sing the chorus again" isn't expanded. One that starts with "repeat" labels no stanza.
 - Outside a tab, a line that starts with `#` and a digit gets a note that says how it was taken. So
-  does a heading of two or more plain words directly under a line of lyrics or the title, even one
-  that starts with "repeat". That doesn't change the exit code.
+  does a heading of two or more plain words directly under a line of lyrics, the title or a line of
+  unbracketed chords alone, even one that starts with "repeat". That doesn't change the exit code.
 
 ### Chords above the words
 - A chord line has chords, and otherwise only spaces of any kind, tabs, bar signs and counts (`x2`,

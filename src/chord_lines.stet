@@ -57,7 +57,7 @@ pub fn is_bracketed(line: [Piece]) -> Bool {
 }
 
 // A line with a label, a bar sign or a count is played on its own.
-fn has_only_chords(line: [Piece]) -> Bool {
+pub fn has_only_chords(line: [Piece]) -> Bool {
   line.all(piece => piece.is_chord() or is_gap(piece) and piece.text != "|")
     and line.any(piece => piece.is_chord())
 }

@@ -162,8 +162,9 @@ pub table Reading | description: Str {
   cue             | "a cue to repeat a section"
 }
 
-// Words can't settle whether "#1 in my heart" is sung, or "One last chorus" under another lyric.
-pub fn doubtful_reading(line: Str, markup: Markup, is_under_lyrics: Bool) -> Reading? {
+// Words can't settle whether "#1 in my heart" is sung, or "One last chorus" under another lyric
+// or a chord line.
+pub fn doubtful_reading(line: Str, markup: Markup, expects_lyrics: Bool) -> Reading? {
   reading: Reading = match markup {
     :remark => :comment
     :heading(_) => :heading
@@ -175,5 +176,5 @@ pub fn doubtful_reading(line: Str, markup: Markup, is_under_lyrics: Bool) -> Rea
   text = spaced.trim_prefix("\u{feff}").trim()
   is_numbered = text.starts_with("#") and text.get(1) is some('0'..='9')
   is_plain_words = text.has(' ') and text.bytes.all(byte => byte.is_letter() or byte == ' ')
-  if is_numbered or is_plain_words and is_under_lyrics { reading } else { none }
+  if is_numbered or is_plain_words and expects_lyrics { reading } else { none }
 }

@@ -562,6 +562,12 @@ test "a lyric that's taken for a heading or a comment is reported" {
   }
 }
 
+test "so is one under a chord line, which may have been meant for it" {
+  expect_unchanged("G\nAmazing grace\nC   D\nOne last chorus\n", [
+    "line 4: check: this line is taken for a heading, so it gets no chords",
+  ])
+}
+
 test "ChordPro's other sections have their labels too" {
   expect_unchanged("{verse}\n\{start_of_outro}\n{without_chords(next_verse)}\{end_of_outro}\n", [
     "line 5: left bare: outro resembles no marked section",

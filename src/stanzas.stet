@@ -1,4 +1,5 @@
 // Groups the sung lines of a sheet into stanzas.
+import ./chord_lines
 import ./labels { Label, Markup, Reading, markup_of }
 import ./phrase { Phrase }
 import ./pieces { Piece, text_of }
@@ -182,16 +183,22 @@ fn find_lookalikes(
   is_in_tab: [Bool],
   all: [Stanza],
 ) -> List<(Size, Reading)> {
-  var is_under_lyrics = List.filled(markups.size + 1, false)
+  var expects_lyrics = List.filled(markups.size + 1, false)
   for stanza in all {
-    for sung in stanza.lines { is_under_lyrics[sung.line + 1] = true }
+    for sung in stanza.lines { expects_lyrics[sung.line + 1] = true }
+  }
+
+  for index, line in sheet.lines {
+    if chord_lines.has_only_chords(line) and not chord_lines.is_bracketed(line) {
+      expects_lyrics[index + 1] = true
+    }
   }
 
   var found = List<(Size, Reading)>()
   for index, line in sheet.lines {
     if is_in_tab[index] { continue }
     reading =
-      labels.doubtful_reading(text_of(line), markups[index], is_under_lyrics[index]) else continue
+      labels.doubtful_reading(text_of(line), markups[index], expects_lyrics[index]) else continue
     found.push((index, reading))
   }
 
