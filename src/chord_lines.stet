@@ -87,17 +87,22 @@ fn find_attached(lines: [List<Piece>]) -> List<Bool> {
 
   markups = lines.map(line => labels.markup_of(line))
   is_in_tab = tabs.find(markups).is_inside
-  var has_lyrics = List<Bool>(), has_chords_in_words = false
+  var has_chords_in_words = false
   for index, line in lines {
-    has_lyrics.push(not is_in_tab[index] and is_sung(index, line, markups[index]))
-    if has_lyrics[index] and line.any(piece => piece.is_chord()) { has_chords_in_words = true }
+    if pieces.has_kind(line, :chord)
+        and not is_in_tab[index]
+        and is_sung(index, line, markups[index]) {
+      has_chords_in_words = true
+      break
+    }
   }
 
   List.filled_by(
     lines.size,
     index => possible[index]
-      and has_lyrics[index + 1]
-      and not (has_chords_in_words and is_bracketed(lines[index])),
+      and not (has_chords_in_words and is_bracketed(lines[index]))
+      and not is_in_tab[index + 1]
+      and is_sung(index + 1, lines[index + 1], markups[index + 1]),
   )
 }
 

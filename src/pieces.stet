@@ -105,6 +105,8 @@ fn first_piece(text: Str) -> (Kind, Size) {
 }
 
 fn plain_chord_size(text: Str) -> Size? {
+  // Otherwise each chord of "[G][G][G]" would be scanned to the end of the run.
+  if text.starts_with("[") { return none }
   (word, _) = unicode.split_prefix_where(text, c => not c.is_space() and c != '|')
   if chord_names.is_plain_chord(word) { word.size } else { none }
 }

@@ -67,3 +67,7 @@ check_above 5000 5000 '\n'  # long stanzas
 timeout 60 "$PROGRAM" in > out 2> err
 cmp expected out
 check_inline 2000 2000 ' '
+
+{ repeat '[G]' 500000 ''; printf '\nla\n'; } > in
+timeout 60 "$PROGRAM" in > out
+cmp in out
