@@ -61,14 +61,14 @@ None.
 - A placement is a toss-up if another fits nearly as well, or if it's outside the span between where
   counting syllables from the line's start and from its end would put it.
 - A chord whose syllable has no counterpart goes in the gap, and chords pile up if they have to.
-- An added chord that's right against one of the writer's before a syllable stays there. It gets a
-  note, unless the model has the two right against each other too.
-- Letter names, solfège, Roman numerals, Nashville numbers and N.C. are chords. Other text in
-  brackets is kept, and is neither sung nor copied. It gets a note, even on a line of its own,
+- Among the words, an added chord that's right against one of the writer's before a syllable stays
+  there. In either form it gets a note, unless the model has the two right against each other too.
+- In brackets, letter names, solfège, Roman numerals, Nashville numbers and N.C. are chords. Other
+  text there is kept, and is neither sung nor copied. It gets a note, even on a line of its own,
   unless it's a label, a count such as `[x2]` or a remark such as `[*softly]`.
-- These pass through, and aren't matched or copied: lines of chords alone, `#` comments, ChordPro
-  directives and tabs, lines such as `Key: G` or `Capo: 2`, and a title (one bare line that opens
-  the sheet, above a longer stanza). The title is reported, in case it's sung.
+- These pass through, and aren't matched or copied: lines of chords that belong to no lyrics, `#`
+  comments, ChordPro directives and tabs, lines such as `Key: G` or `Capo: 2`, and a title (one bare
+  line that opens the sheet, above a longer stanza). The title is reported, in case it's sung.
 - A verse's number (`2.`, `2)`, `(2)` or `2:`) and a count such as `x2` aren't sung. Nor is an
   instruction in parentheses that ends a line, such as `(repeat)`, `(2 times)` or `(chorus)`.
 - At the start of a stanza's first line, a number from 1 to 20 and a space, or a capital Roman
@@ -86,32 +86,26 @@ None.
   unbracketed chords alone, even one that starts with "repeat". That doesn't change the exit code.
 
 ### Chords above the words
-- A chord line has chords, and otherwise only spaces of any kind, tabs, bar signs and counts (`x2`,
-  `2x` or `×2`, even in parentheses or brackets). `G` and `[G]` are the same chord.
-- Without brackets, a chord is `N.C.`, or a capital A to G with the usual endings. An ending that
-  could spell a word needs its number, so `Go7` is a chord and `Go` isn't. One that touches a
-  bracketed chord, as in `[G]A`, is a word.
-- A chord line belongs to the lyrics directly under it, unless it has a label, a bar sign or a
-  count, or they have bracketed chords. If all its chords are in brackets, it doesn't belong either
-  in a sheet that has a bracketed chord on any sung line. Any other chord line passes through.
-- Each chord counts as if it were bracketed before the character under its start, or at the line's
-  end if it's past that. So one over a verse's number makes that number sung. One that starts inside
-  other bracketed text, such as `[x2]`, counts as after it.
-- A character takes one column, a combining accent or a byte-order mark none, and a tab reaches the
-  next multiple of eight. A byte-order mark stays at the start of the output.
-- A line that has chords of mine gets the rest in the same form, and a bare line gets its model
-  line's. Chords above the words get brackets if all those on that chord line have them, or if they
-  couldn't be read without, as with `[Sol7]`.
-- A new chord line ends as its lyrics do, or as the line before does if they have no ending.
+- On a chord line, a space may be of any kind, and a count may be `x2`, `2x` or `×2`, even in
+  parentheses or brackets.
+- Without brackets, an ending that could spell a word needs its number, so `Go7` is a chord and `Go`
+  isn't. A name that touches a bracketed chord, as in `[G]A`, is a word.
+- A chord line only counts as bracketed if all its chords are. Only a chord on a sung line counts as
+  being among the words, and not one in a comment, a tab or `Intro: [G]`.
+- A chord past the end of its lyrics counts as at their end. One that starts inside other bracketed
+  text, such as `[x2]`, counts as after it.
+- A byte-order mark takes no column, and stays at the start of the output.
+- An added chord that couldn't be read without brackets, such as `[Sol7]`, keeps them on any chord
+  line.
+- A new chord line goes directly above its lyrics, and has only chords and spaces, with none
+  trailing. It ends as its lyrics do, or as the line before does if they have no ending. A line that
+  gets no chords gets no chord line.
 - An added chord starts over the character that it would have been bracketed before, or just past
   the line's end. A bare line that's the same as its model's, but for trailing space, gets the same
-  columns.
+  columns, as far as a space between its chords allows.
 - In a chord line of mine, added chords take the place of spaces, or extend it. A tab is kept, so a
   chord may go in the gap that it leaves, but not in that gap's last column.
-- Chords need a space between them. An added chord with no room moves right as little as it must, or
-  left if one of mine is in the way, and then it may push other added chords left too. It gets a
-  note, unless it was past the words and still is.
-- If there's no room either way, the line is left as written and reported, and the exit code is 1.
-  It then gets no notes on where its chords would have gone.
-- The report's line numbers are those of the printed sheet, and a note on a sung line names the
-  words' line. Those of `--syllables` are the input's. A note always shows a chord in brackets.
+- An added chord with no room moves as little as it must. If it moves left, it may push other added
+  chords left too. One that's pushed from past the words onto them gets a note.
+- A note on a sung line names the words' line, and always shows a chord in brackets. `--syllables`
+  skips chord lines, and gives the input's line numbers.

@@ -16,7 +16,7 @@ With no file it reads standard input. The sheet goes to standard output:
     It [D]rained all night the day I left, the weather it was [A]dry
     The [D]sun so hot I froze to death, Susanna, [A]don't you [D]cry
 
-and the report to standard error. Line numbers are the same in both sheets.
+and the report to standard error. Its line numbers are those of the printed sheet.
 
     line 9: this stanza takes its chords from Verse 1 at line 2
     line 12: this stanza takes its chords from Chorus at line 6
@@ -29,9 +29,42 @@ The exit code is 0 if every stanza got its chords, and 1 if a stanza or a line c
 them, as here, or a ChordPro tab is never closed. Either way the whole sheet is printed. It's 2 if
 the input can't be read, and 3 if the output can't be written.
 
+## Chords above the words
+
+A sheet with its chords on a line above the words comes back in that form. Here the second verse
+was bare:
+
+    $ tmp/main examples/twinkle.txt
+    G                 C      G
+    Twinkle, twinkle, little star
+    C     G      D        G
+    How I wonder what you are
+
+    G                C      G
+    When the blazing sun is gone
+    C       G       D       G
+    When he nothing shines upon
+
+`--inline` prints it with all its chords among the words, for ChordPro apps:
+
+    $ tmp/main --inline examples/twinkle.txt
+    [G]Twinkle, twinkle, [C]little [G]star
+    [C]How I [G]wonder [D]what you [G]are
+
+    [G]When the blazing [C]sun is [G]gone
+    [C]When he [G]nothing [D]shines u[G]pon
+
+A *chord line* has chords, and otherwise only spaces, tabs, bar signs and counts such as `x2`. `G`
+and `[G]` are the same chord. It belongs to the lyrics directly under it, and each chord counts as
+if it were bracketed before the character under its start. It passes through instead if it has a
+label (`Intro: G C D`), a bar sign or a count, or if those lyrics have bracketed chords.
+
+A line that has chords of yours gets the rest in the same form, and a bare line gets its model
+line's: in the words, above them, or above them in brackets.
+
 ## Steering it
 
-Put a blank line between stanzas, and each chord just before its syllable: `A[G]mazing`.
+Put a blank line between stanzas, and each chord over its syllable or just before it: `A[G]mazing`.
 
 | To | Write |
 |-|-|
@@ -70,8 +103,8 @@ Words that it mishears can be added to src/pronunciations.txt.
     heading above it are all sung. Write `21.` or `Verse 21:`, which are labels anywhere.
 - **Lyrics that look like markup.** `One last chorus` is taken for a heading, and `#1 in my heart`
   for a comment, so they get no chords. A note says so if the line starts with `#` and a digit, or
-  is two or more plain words directly under a line of lyrics. Any other gets none, such as
-  `One last chorus.` or a stanza's first line.
+  is two or more plain words directly under a line of lyrics or of unbracketed chords. Any other
+  gets none, such as `One last chorus.` or one after a blank line.
   - To have such a line sung, put it in quotation marks.
   - To quiet the note on real markup, write `Final chorus:` or `# 1`.
 - **A lone `Chorus` or `Bridge`** with a blank line after it is a heading until some stanza has that
@@ -80,14 +113,34 @@ Words that it mishears can be added to src/pronunciations.txt.
   above its words, and write a cue as `(Repeat chorus)`.
 - **Up to three bare lines in a marked section** may be a held chord, so they usually get no note,
   even if they're a verse with no blank line before it. Put a blank line between stanzas.
-- **Chords on a line above the words aren't read.** Such a stanza counts as bare, and may get
-  another section's chords as well. Put each chord in brackets, just before its syllable.
+- **A lyric that's only `A`**, or only words such as `Am`, is taken for a chord line. Put it in
+  quotation marks, or give it a comma.
+- **A turnaround directly above bare words** is taken for their chords. Give it a bar sign, as in
+  `| D G |`.
+- **A line with anything else on it isn't a chord line,** so `G C (2 times)` and `Riff: G C` are
+  sung. Write `x2`, and a label that it knows. Only `N.C.` and a capital A to G with the usual
+  endings are chords without brackets, so write `[Sol7]`, `[am]` or `[(D)]`.
+- **A chord line that's all in brackets** is taken for a turnaround if the sheet has bracketed
+  chords among its words anywhere. Take that line's brackets off.
+- **A chord over a verse's number or label** makes that sung, as `[G]1. Row` does, so the verse may
+  no longer match the others. Start the chord over the first word.
+- **Columns only line up in a fixed-width font.** A character takes one column, even a wide one, a
+  combining accent takes none, and a tab reaches the next multiple of eight. Check a pasted sheet in
+  such a font, with spaces for tabs, and use `--inline` for one that'll be read in any other.
+- **Chords need a space between them,** and the lyrics are never spaced out. So an added chord with
+  no room moves right, or left if one of yours is in the way, and gets a note unless it's only moved
+  about past the words. If there's no room either way, the line is left as written and reported.
+  Move your chord, or use `--inline`, where there's always room.
 
 ## What's proved, and what's only tested
 
 Proved, for every sheet that it finishes printing:
-- The output is the text that was read, byte for byte, with chords put in. So the lyrics never
-  change, and no chord of yours is moved, renamed or dropped.
+- Without `--inline`, the output is the text that was read, byte for byte, with chords and chord
+  lines put in. Only the spaces in a chord line of yours can differ. So the lyrics never change, no
+  chord of yours is renamed or dropped, and none among the words is moved.
+- With `--inline`, it's that text with chords put in, less each chord line that belongs to lyrics.
+  Those lyrics have all of its chords, in order.
+- Every added chord is printed, unless its line is left as written and reported for lack of room.
 - In the finished sheet, each line of a matched stanza has exactly the chords that you gave its
   partner in the model, in the same order. If it has no partner, or its own chords aren't among the
   partner's in that order, it's unchanged and reported. No other line changes, so no model does.
@@ -103,13 +156,18 @@ Proved, for every sheet that it finishes printing:
   then it's reported.
 - Every line that's recognized as lyrics is in a stanza, unless it's in a tab or is taken for the
   title. The title is reported, and so is every tab that's never closed.
-- The exit code is 1 if a stanza is unmatched, a line has no partner or doesn't fit it, or a tab is
-  never closed. Otherwise it's 0. Every note is sent to standard error.
+- The exit code is 1 if a stanza is unmatched, a line has no partner, doesn't fit it or lacks room,
+  or a tab is never closed. Otherwise it's 0. Every note is sent to standard error, except those on
+  where chords would have gone in a line that lacks room.
 
 Those proofs take these judgments as they come, and they're only tested:
 - Reading the input, finding where lines and stanzas end, telling chords from other brackets and
   lyrics from headings and remarks, and deciding which label a stanza has and that a line is the
   title.
+- What's a chord line, which lyrics it belongs to, and which form a line gets.
+- Everything about columns: which letter a chord is over, whether there's room, and that your chords
+  above the words stay on their letters. Generated sheets are read back by a separate, plain reader,
+  and must have the same chords on the same letters in either form, or else a note.
 - Whether two stanzas resemble each other and how much, and which lines are partners when the
   stanzas differ in length. Generated sheets mix three tunes, in any order and at several lengths.
 - Whether a stanza is a sketch, whether its chords fit a later section, and whether it repeats
@@ -118,8 +176,8 @@ Those proofs take these judgments as they come, and they're only tested:
   isn't completed at all, it's a section of its own, and its bare lines stay bare with exit code 0.
 - Syllables, stresses and where each chord lands. The alignment is compared with an exhaustive
   search, and generated rhythms are tried with up to three extra opening syllables on either line.
-- Which placements, slips and lyrics that look like markup are pointed out, the report's wording,
-  and that it never crashes.
+- Which placements, slips and lyrics that look like markup are pointed out, the report's wording
+  and line numbers, and that it never crashes.
 
 The tests also chord 34 traditional songs from their first verses, and compare each later line with
 a chording done by hand, from memory. The last row is the best guide to how a new song will do.
