@@ -136,14 +136,14 @@ Words that it mishears can be added to src/pronunciations.txt.
 
 Proved, for every sheet that it finishes printing:
 - Without `--inline`, the output is the text that was read, byte for byte, with chords and chord
-  lines put in. Only the spaces in a chord line of yours can differ. So the lyrics never change, no
-  chord of yours is renamed or dropped, and none among the words is moved.
+  lines put in. Only the white space in a chord line of yours can differ. So the lyrics never
+  change, no chord of yours is renamed or dropped, and none among the words is moved.
 - With `--inline`, it's that text with chords put in, less each chord line that belongs to lyrics.
   Those lyrics have all of its chords, in order.
+- Each line of a matched stanza gets exactly the chords that you gave its partner in the model, in
+  the same order. If it has no partner, or its own chords aren't among the partner's in that order,
+  it's unchanged and reported. No other line gets any, so no model does.
 - Every added chord is printed, unless its line is left as written and reported for lack of room.
-- In the finished sheet, each line of a matched stanza has exactly the chords that you gave its
-  partner in the model, in the same order. If it has no partner, or its own chords aren't among the
-  partner's in that order, it's unchanged and reported. No other line changes, so no model does.
 - A model is a stanza that you gave chords, and never one that was completed. A stanza with as many
   lines as its model follows it line for line.
 - No stanza that resembles both a sketch and its fuller section follows the sketch, unless it
@@ -165,9 +165,9 @@ Those proofs take these judgments as they come, and they're only tested:
   lyrics from headings and remarks, and deciding which label a stanza has and that a line is the
   title.
 - What's a chord line, which lyrics it belongs to, and which form a line gets.
-- Everything about columns: which letter a chord is over, whether there's room, and that your chords
-  above the words stay on their letters. Generated sheets are read back by a separate, plain reader,
-  and must have the same chords on the same letters in either form, or else a note.
+- How a chord line is laid out: which letter each chord is over, whether there's room, and that your
+  own chords and tabs there keep their columns. Generated sheets are read back by a separate, plain
+  reader, and must have the same chords on the same letters in either form, or else a note.
 - Whether two stanzas resemble each other and how much, and which lines are partners when the
   stanzas differ in length. Generated sheets mix three tunes, in any order and at several lengths.
 - Whether a stanza is a sketch, whether its chords fit a later section, and whether it repeats
