@@ -1,11 +1,14 @@
 # Notes
 
 ## Open questions
-None.
+- May `--above` move a chord of mine off its letter? Its ticket wants every sung line's chords above
+  the words, but in `[Am]I [G]know` my two can't both be over their letters with a space between
+  them. The ticket doesn't lift rule 2, so such a line is left as written, brackets and all, and
+  reported with exit code 1. The other way is to move the G right, with a "listen" note.
 
 ## Rules that must always hold
 1. My lyrics never change, and are never spaced out to make room. Without `--inline`, every line of
-   mine is printed byte for byte, but for its added chords.
+   mine is printed byte for byte, but for its added chords and those that `--above` takes out of it.
 2. A chord that I placed stays on its letter, under its name, and is never dropped.
 3. A matched line has exactly its model's chords, in the same order, or is left as written and
    reported.
@@ -18,6 +21,7 @@ None.
 9. A model is a stanza that I chorded. One that was completed is never a model.
 10. A song gets the same chords on the same letters in either form, except where a chord had no
     room, and then I'm told.
+11. `--above` is only about layout: every stanza follows the same model as without it.
 
 ## Other rules
 - A line ends at LF, CR, CR LF, CR CR LF, a vertical tab, or Unicode's NEL, LS or PS, and each of
@@ -98,14 +102,23 @@ None.
 - An added chord that couldn't be read without brackets, such as `[Sol7]`, keeps them on any chord
   line.
 - A new chord line goes directly above its lyrics, and has only chords and spaces, with none
-  trailing. It ends as its lyrics do, or as the line before does if they have no ending. A line that
-  gets no chords gets no chord line.
+  trailing. It ends as its lyrics do, or as the line before does if they have no ending, or with LF
+  if they're the whole sheet. A line that gets no chords gets no chord line.
 - An added chord starts over the character that it would have been bracketed before, or just past
-  the line's end. A bare line that's the same as its model's, but for trailing space, gets the same
-  columns, as far as a space between its chords allows.
+  the line's end. A bare line that's the same as its model's, but for trailing space, gets the
+  columns of any chord line that I wrote for that, as far as a space between its chords allows.
 - In a chord line of mine, added chords take the place of spaces, or extend it. A tab is kept, so a
   chord may go in the gap that it leaves, but not in that gap's last column.
 - An added chord with no room moves as little as it must. If it moves left, it may push other added
   chords left too. One that's pushed from past the words onto them gets a note.
 - A note on a sung line names the words' line, and always shows a chord in brackets. `--syllables`
   skips chord lines, and gives the input's line numbers.
+
+### `--above`
+- It takes the chords out of every sung line that would have them among its words, even one whose
+  stanza isn't completed or whose chords don't fit its model. Any other line is printed as usual.
+- A chord of mine that's on the words keeps its column, and added chords move around it. One that's
+  past the words may move right, with no note, since it's still at the line's end.
+- A line with no room for all its chords, mine or the added ones, is left as written: mine stay in
+  their brackets, and none is added. It's reported, and the exit code is 1.
+- It's refused with `--inline` before anything is read, even if there's `--syllables` too.
