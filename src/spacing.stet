@@ -163,6 +163,20 @@ pub fn overlay(line: [Piece], slots: [Slot]) -> List<Cell> {
   cells
 }
 
+// Makes a chord line from nothing, so the writer's chords have to be put on it too. They still
+// never move, so it returns none if two of them are too close, or an added one has no room.
+pub fn new_line(wished: [Slot], ending: Piece) -> (List<Slot>, List<Cell>)? {
+  from ending
+
+  slots = try arrange([ending], wished)
+  for at in 1..slots.size {
+    if slots[at - 1].end() >= slots[at].column { return none }
+  }
+
+  cells = overlay([ending], slots.map(slot => Slot { ..slot, is_own: false }))
+  (slots, cells)
+}
+
 pub fn text(cells: [Cell]) -> Text {
   claim result.bytes == cells.flat_map(cell => cell.bytes())
 

@@ -40,6 +40,21 @@ test "a chord may go in the gap that a tab leaves, but not in its last column" {
   expect spaced("\t      C", crowded) == "Am Dsus\tDsus  C"
 }
 
+fn from_nothing(wished: [Slot]) -> Text? {
+  (_, cells) = try new_line(wished, Piece { kind: :ending, text: "\n" })
+  text(cells)
+}
+
+test "a new chord line has the writer's chords at their columns, and the others around them" {
+  expect from_nothing([own("Am", 1), own("G", 4)]) == " Am G\n"
+  expect from_nothing([added("C", 3), own("Am", 3), added("G", 4)]) == " C Am G\n"
+}
+
+test "there's no new chord line if one of the writer's chords would have to move" {
+  expect from_nothing([own("Am", 0), own("G", each(0, 1, 2))]) is none
+  expect from_nothing([added("C", 0), own("G", 1)]) is none
+}
+
 type Column = Int where 0 <= it <= 17
 
 table Name | text: Str {
