@@ -18,12 +18,14 @@ pub fn after(start: Size, text: Str) -> Size {
   column
 }
 
-// Returns the column of each of the line's chords. One from another line takes up none.
-pub fn of_chords(line: [Piece]) -> List<Size> {
+// Returns the column of each of the line's chords. One from another line takes up none, and nor
+// does any if the line is lifted, which takes them all out of it.
+pub fn of_chords(line: [Piece], is_lifted: Bool = false) -> List<Size> {
   var found = List<Size>(), column = 0
   for piece in line {
     if piece.is_chord() { found.push(column) }
-    if piece.kind is not :above | :added { column = after(column, piece.text) }
+    is_elsewhere = if is_lifted { piece.is_chord() } else { piece.kind is :above | :added }
+    if not is_elsewhere { column = after(column, piece.text) }
   }
 
   found

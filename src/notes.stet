@@ -40,11 +40,13 @@ pub type Finding =
   | squeezed(added: Text, own: Text)
   | shifted(chord: Text, columns_right: Int)
   | no_room(chords: List<Text>)
+  | no_room_above(chords: List<Text>)
 
 // Says whether something was left without the chords that it may need.
 pub fn Finding.is_unfinished(self) -> Bool {
   match self {
-    :unmatched(_) | :spare_line(_) | :conflict(_, _) | :no_room(_) | :unclosed_tab => true
+    :unmatched(_) | :spare_line(_) | :conflict(_, _) | :unclosed_tab => true
+    :no_room(_) | :no_room_above(_) => true
     :copied(_, _) | :kept(_, _) | :doubt(_) | :displaced(_) | :squeezed(_, _) => false
     :loose_match | :close_call(_) | :line_counts(_, _) | :shifted(_, _) => false
     :title | :run_on | :bare_run(_) | :not_a_chord(_) | :stray_bracket => false
@@ -90,6 +92,8 @@ fn Finding.text(self) -> Text {
       "listen: {chord} had no room, so it's {right.abs().with_noun("column", "columns")} too far {side}"
     }
     :no_room(chords) => "left as written: your chord line has no room for all of {chords.join(" ")}"
+    :no_room_above(chords) =>
+      "left as written: there's no room above the words for all of {chords.join(" ")}"
     :copied(stanza, model) => "{stanza.as_subject()} takes its chords from {model.as_model()}"
     :unmatched(stanza) => "left bare: {stanza.as_subject()} resembles no marked section"
     :spare_line(model) => "left bare: {model.as_model()} has no line to match this one"

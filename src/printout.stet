@@ -17,6 +17,7 @@ pub type Row =
   | in_words              // with all its chords in brackets among its words
   | as_typed              // without the chords that came from other lines
   | under(List<Cell>)     // as typed, under this new chord line
+  | lifted(List<Cell>)    // without its chords, which are all on this new chord line
   | extended(List<Cell>)  // a chord line of the writer's, with chords added
   | folded                // a chord line that's left out, since the next line shows its chords
 
@@ -24,7 +25,7 @@ pub data Printout {
   sheet: read Sheet,
   rows: List<Row>,
   notes: List<Note>,           // these name the lines that were read
-  crowded: Set<Size> = Set(),  // the lines that had no room for their added chords
+  crowded: Set<Size> = Set(),  // the lines that had no room for their chords
 }
 
 // Returns the chord line whose form the line's chords take, or none if they go among its words.
@@ -96,11 +97,12 @@ fn shifts(words: [Piece], wished: [Slot], slots: [Slot]) -> List<Finding> {
   found
 }
 
-// The last line may have no ending, but then there's a line before it.
+// The last line may have no ending, and it may be the only one.
 fn ending_near(sheet: Sheet, line: Size) -> Piece {
   from sheet
 
   ended = if has_kind(sheet.lines[line], :ending) { line } else { line - 1 }
+  if ended < 0 { return Piece { kind: :ending, text: "\n" } }
   sheet.lines[ended].last() else panic("no line is empty")
 }
 
@@ -124,6 +126,10 @@ fn chords_above(sheet: Sheet, line: Size, form: Size) -> (List<Cell>, List<Findi
   (spacing.overlay(chord_line, slots), shifts(words, wished, slots))
 }
 
+fn in_brackets(line: [Piece]) -> List<Text> {
+  line.filter(piece => piece.is_chord()).map(chord => chord.in_brackets())
+}
+
 // Prints the line's added chords, or else says that they have no room.
 fn Printout.add_chords(edit self, line: Size) {
   // A chord line isn't sung, so it's never given chords of its own.
@@ -138,8 +144,7 @@ fn Printout.add_chords(edit self, line: Size) {
   }
 
   (cells, moved) = chords_above(@sheet, line, form) else {
-    wanted = parts.filter(piece => piece.is_chord()).map(chord => chord.in_brackets())
-    @notes.push(Note { line, finding: :no_room(wanted) })
+    @notes.push(Note { line, finding: :no_room(in_brackets(parts)) })
     @crowded.add(line)
     return
   }
@@ -151,6 +156,11 @@ fn Printout.add_chords(edit self, line: Size) {
   }
 
   @notes.append(moved.map(finding => Note { line, finding }))
+}
+
+// There's nothing to listen to on a line that's left as written.
+fn Printout.is_moot(self, note: Note) -> Bool {
+  @crowded.has(note.line) and note.finding.is_about_a_place()
 }
 
 // Each line gets its added chords in the form of its own, or else in that of its model's.
@@ -167,8 +177,7 @@ pub fn in_own_form(sheet: Sheet, notes: [Note]) -> Printout {
     if has_kind(parts, :added) { page.add_chords(line) }
   }
 
-  // There's nothing to listen to on a line that's left as written.
-  kept = notes.filter(note => not (page.crowded.has(note.line) and note.finding.is_about_a_place()))
+  kept = notes.filter(note => not page.is_moot(note))
   page.notes = kept + page.notes
   page.notes.sort_by(note => note.line)
   page
@@ -188,6 +197,51 @@ pub fn inline(sheet: Sheet, notes: [Note]) -> Printout {
   Printout { sheet, rows, notes: copy notes }
 }
 
+// Returns where each chord would start, once it's taken out of the words. One of the writer's is
+// fixed unless it's past them, where it's at the line's end however far right it goes.
+fn lifted_wishes(words: [Piece]) -> List<Slot> {
+  starts = columns.of_chords(words, is_lifted: true)
+  end = columns.after(0, words_of(words))
+  var slots = List<Slot>()
+  for at, chord in words.filter(piece => piece.is_chord()) {
+    is_fixed = chord.kind != :added and starts[at] < end
+    slots.push(Slot(spell(chord, is_bracketed: false), starts[at], is_own: is_fixed))
+  }
+
+  slots
+}
+
+// Moves all the line's chords to a new chord line, or else says that they have no room.
+fn Printout.lift(edit self, line: Size) {
+  words = @sheet.lines[line][..]
+  wished = lifted_wishes(words)
+  (slots, cells) = spacing.new_line(wished, ending_near(@sheet, line)) else {
+    @rows[line] = :as_typed
+    @notes.push(Note { line, finding: :no_room_above(in_brackets(words)) })
+    @crowded.add(line)
+    return
+  }
+
+  @rows[line] = :lifted(cells)
+  @notes.append(shifts(words, wished, slots).map(finding => Note { line, finding }))
+}
+
+// Every sung line has its chords above its words. Those that would anyway are left alone.
+pub fn above(sheet: Sheet, notes: [Note], sung: [Size]) -> Printout {
+  from sheet
+
+  var page = in_own_form(sheet, notes)
+  for line in sung {
+    if sheet.lines[line].any(piece => piece.is_chord()) and form_of(sheet, line) is none {
+      page.lift(line)
+    }
+  }
+
+  page.notes = page.notes.filter(note => not page.is_moot(note))
+  page.notes.sort_by(note => note.line)
+  page
+}
+
 pub fn of(sheet: Sheet, notes: [Note], is_inline: Bool) -> Printout {
   from sheet
   claim result.shows(sheet, notes, is_inline)
@@ -201,6 +255,10 @@ fn typed_text(line: [Piece]) -> Text {
   line.filter(piece => piece.kind is not :above | :added).map(piece => piece.text).join("")
 }
 
+fn bare_text(line: [Piece]) -> Text {
+  line.filter(piece => not piece.is_chord()).map(piece => piece.text).join("")
+}
+
 fn Row.text(self, line: [Piece], is_first: Bool) -> Text {
   claim result.bytes == @bytes(line, is_first)
 
@@ -210,6 +268,7 @@ fn Row.text(self, line: [Piece], is_first: Bool) -> Text {
     :in_words => pieces.inline_text(line)
     :as_typed => typed_text(line)
     :under(cells) => typed_text(line[..mark]) + spacing.text(cells) + typed_text(line[mark..])
+    :lifted(cells) => typed_text(line[..mark]) + spacing.text(cells) + bare_text(line[mark..])
     :extended(cells) => spacing.text(cells)
     :folded => typed_text(line[..mark])
   }
@@ -229,7 +288,7 @@ pub fn Printout.report(self) -> List<Note> {
 
   var numbers = List<Size>(), next = 0
   for row in @rows {
-    if row is :under(_) { next += 1 }
+    if row is :under(_) | :lifted(_) { next += 1 }
     numbers.push(next)
     if row is not :folded { next += 1 }
   }

@@ -145,6 +145,91 @@ test "no chord lacks room among the words" {
   expect not page.report().any(note => note.finding.is_unfinished())
 }
 
+// Returns the sheet and the report that --above gives.
+fn all_above(source: Str) -> (Text, List<Text>) {
+  outcome = song.complete(source)
+  page = above(outcome.sheet, outcome.notes, outcome.sung)
+  (page.text(), page.report().map(note => note.text()))
+}
+
+test "chords come out of the words, and the rest of the line stays" {
+  (text, report) = all_above("Tag:  [G]la [*softly] [Sol7]lovely [N.C.]day,  [G C][x2] \n")
+  expect report.is_empty()
+    and text.lines()
+      == ["      G            [Sol7] N.C.  [G C]", "Tag:  la [*softly] lovely day,  [x2] "]
+}
+
+test "a lifted chord's column counts tabs, and no accent or byte-order mark" {
+  expect all_above("\u{feff}[G]e\u{301}te\u{301} [C]la\t[D]la\n").0
+    == "\u{feff}G   C   D\ne\u{301}te\u{301} la\tla\n"
+}
+
+test "a lifted chord line has an ending, even if the sheet has none" {
+  expect all_above("[G]la").0 == "G\nla"
+  expect all_above("[G]la\r[C]love").0 == "G\rla\rC\rlove"
+}
+
+test "lines that aren't sung keep their brackets" {
+  kept = "\{c: Try [Em]}\n# or [G]this\nKey: [G]\nIntro: [G] [C]\n[D] [G] (2 times)\n"
+    + "\{sot}\n[G]e|--0--|\n\{eot}\n[D] [G]\n"
+  expect all_above("{kept}[G]la\n").0 == "{kept}G\nla\n"
+}
+
+test "lines whose chords go above the words anyway come out as usual" {
+  source = each(
+    "[G]               [C]    [G]\n{twinkle}{plain_wonder}\n{blazing}{shines}",
+    "G        C               G\n{twinkle}{plain_wonder}\nC\n{blazing}{shines}",
+    "  G  C           D      Em\nla\tlove me\n\nla\tlove me\n",
+  )
+  expect all_above(source) == (printed(source), report_on(source))
+}
+
+test "a line that doesn't fit its model has its chords lifted too" {
+  model = "G                 C      G\n{twinkle}{plain_wonder}\n"
+  (text, report) = all_above("{model}[F]{blazing}{shines}{twinkle}{wonder}")
+  expect text.starts_with("{model}F\n{blazing}{plain_shines}")
+  expect report.has("line 7: left as written: its chords don't fit line 2, which has [G] [C] [G]")
+}
+
+test "added chords move around a lifted chord of the writer's" {
+  model = "G                     Cmaj7 D\nTwinkle, twinkle, lit-tle   star\n{plain_wonder}\n"
+  source = "[G]Twinkle, twinkle, lit-[Cmaj7]tle   [D]star\n{plain_wonder}\n"
+    + "When the blazing sun is [D]gone\n{shines}"
+  expect all_above(source)
+    == (
+      "{model}G                 Cmaj7 D\n{blazing}{plain_shines}",
+      [
+        "line 7: this stanza takes its chords from the stanza at line 2",
+        "line 7: listen: [Cmaj7] had no room, so it's 3 columns too far left",
+      ],
+    )
+}
+
+test "the writer's chords past the words move right, with no note" {
+  expect all_above("la [Cadd9]me[G][C] [D]\n") == ("   Cadd9 G C D\nla me \n", [])
+}
+
+test "a line is left as written if a chord of the writer's would have to leave its letter" {
+  line = each("[Am]I [G]know\n", "[Am][G]I know\n", "I[Am] [G]know\n")
+  expect all_above("[C]la\n{line}")
+    == (
+      "C\nla\n{line}",
+      ["line 3: left as written: there's no room above the words for all of [Am] [G]"],
+    )
+}
+
+test "so is one where an added chord has no room either way, and only that's reported" {
+  source = "[G]Twinkle, [C]twinkle, little [G]star\n{plain_wonder}\n[C]{blazing}{shines}"
+  expect all_above(source)
+    == (
+      "G        C               G\n{twinkle}{plain_wonder}\n[C]{blazing}{plain_shines}",
+      [
+        "line 6: this stanza takes its chords from the stanza at line 2",
+        "line 6: left as written: there's no room above the words for all of [G] [C] [G]",
+      ],
+    )
+}
+
 // The tests below read the printed text by the ticket's words, with none of the program's code.
 fn is_chord_line(line: Str) -> Bool {
   known = "A A7 Am B7 Bm C Cmaj7 D D/F# D7 Dm E Em F G G7"

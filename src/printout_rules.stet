@@ -9,6 +9,9 @@ spec fn Row.bytes(self, line: [Piece], is_first: Bool) -> [u8] {
     :under(cells) => spelled(typed(line[..mark]))
       + cells.flat_map(cell => cell.bytes())
       + spelled(typed(line[mark..]))
+    :lifted(cells) => spelled(typed(line[..mark]))
+      + cells.flat_map(cell => cell.bytes())
+      + spelled(line[mark..].filter(piece => not piece.is_chord()))
     :extended(cells) => cells.flat_map(cell => cell.bytes())
     :folded => spelled(typed(line[..mark]))
   }
@@ -27,7 +30,7 @@ spec fn Printout.keeps_line(self, line: Int) -> Bool {
     :as_typed | :under(_) => true
     :in_words => not has_kind(@sheet.lines[line], :above)
     :extended(cells) => @sheet.is_above_lyrics(line) and spacing.keeps(cells, @sheet.lines[line])
-    :folded => false
+    :lifted(_) | :folded => false
   }
 }
 

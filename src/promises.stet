@@ -86,7 +86,8 @@ pub spec fn can_fill(given: Sheet, all: [Stanza], stanza: Stanza, choice: Choice
 }
 
 pub spec fn is_left_bare(finding: Finding) -> Bool {
-  finding is :unmatched(_) | :spare_line(_) | :conflict(_, _) | :no_room(_) | :unclosed_tab
+  finding is :unmatched(_) | :spare_line(_) | :conflict(_, _) | :unclosed_tab
+    or finding is :no_room(_) | :no_room_above(_)
 }
 
 pub spec fn has_left_bare(report: [Note]) -> Bool {

@@ -9,7 +9,11 @@ import ./promises { can_fill, can_fill_line, has_left_bare, is_done, is_line_don
 import ./sheet { Sheet }
 import ./stanzas { Layout, Stanza }
 
-pub data Outcome { sheet: Sheet, notes: List<Note> }
+pub data Outcome {
+  sheet: Sheet,
+  notes: List<Note>,
+  sung: List<Size> = [],  // the lines that are in a stanza
+}
 
 // Returns the reasons to doubt that the stanza is sung to the chosen model.
 fn match_doubts(all: [Stanza], stanza: Stanza, chosen: Candidate, rival: Size?) -> List<Finding> {
@@ -274,6 +278,7 @@ pub fn complete(source: Str) -> Outcome {
   var outcome = fill_all(sheet, layout.stanzas, plan)
   spec filled = outcome
   outcome.finish_report(layout, plan)
+  outcome.sung = layout.stanzas.flat_map(stanza => stanza.lines.map(phrase => phrase.line))
   prove every at, stanza in all {
     is_done(given, outcome.sheet, outcome.notes, all, stanza, plan[at])
   } by {
