@@ -1,8 +1,8 @@
-// chords [--inline] [FILE]
+// chords [--inline | --above] [FILE]
 import cli
 import io
 import ./notes { Note }
-import ./printout
+import ./printout { Form }
 import ./promises
 import ./scansion
 import ./song
@@ -11,10 +11,15 @@ import ./song
 data Options {
   file: cli.FileOrDash?,  // lyrics with chords [G]in or above them, or else standard input
   inline: Bool,  // print the chords in brackets among the words, as ChordPro does
+  above: Bool,  // print the chords of every sung line on a line above its words
   syllables: Bool,  // only show how each line is heard: ^ stressed, + can take a beat, ~ swallowed
-}
+} where not (above and inline), "--above and --inline can't be used together"
 
 Options is cli.Cli { file as "FILE" }
+
+fn Options.form(self) -> Form {
+  if @inline { :inline } else if @above { :above } else { :own }
+}
 
 const exit_left_bare: u8 = 1
 const exit_bad_input: u8 = 2
@@ -40,32 +45,33 @@ fn print_report(notes: [Note]) -> u8 {
   if notes.any(note => note.finding.is_unfinished()) { exit_left_bare } else { 0 }
 }
 
-fn print_sheet(source: Str, is_inline: Bool) -> u8 {
+fn print_sheet(source: Str, form: Form) -> u8 {
   // What's printed is the source's own sheet, in the form that was asked for.
   claim if succeeds {
     any song.complete(_) returned outcome {
-      any printout.of(sheet, notes, form) returned _ {
+      any printout.of(sheet, notes, sung, chosen) returned _ {
         outcome.sheet.source == source
           and sheet == outcome.sheet
           and notes == outcome.notes
-          and form == is_inline
+          and sung == outcome.sung
+          and chosen == form
       }
     }
   }
 
   claim if succeeds {
-    any printout.of(_, _, _) returned page { io.printed() == page.bytes() }
+    any printout.of(_, _, _, _) returned page { io.printed() == page.bytes() }
   }
 
   // All of that page's notes are reported, and they decide the exit code.
   claim if succeeds {
-    any printout.of(_, _, _) returned page {
+    any printout.of(_, _, _, _) returned page {
       any print_report(notes) returned code { notes == page.report() and result == code }
     }
   }
 
   outcome = song.complete(source)
-  page = printout.of(outcome.sheet, outcome.notes, is_inline)
+  page = printout.of(outcome.sheet, outcome.notes, outcome.sung, form)
   io.with_stdout(add => add(page.text()))
   print_report(page.report())
 }
@@ -85,7 +91,7 @@ fn main() -> u8 {
   (if options.syllables {
     print_syllables(source)
   } else {
-    print_sheet(source, options.inline)
+    print_sheet(source, options.form())
   }) catch e {
     io.report(exit_output_lost, "chords: the output is incomplete: {e}")
   }

@@ -167,6 +167,123 @@ test "a line with no room for its chords makes the exit code 1, and a moved chor
   })
 }
 
+test "--above puts every sung line's chords above its words" with scenarios {
+  input = """
+    Amazing Grace
+
+    [Verse 1]
+    A[G]mazing grace, how [C]sweet the [G]sound
+    That saved a wretch like [D]me
+    I [G]once was lost, but [C]now am [G]found
+    Was blind, but [D]now I [G]see
+
+    [Verse 2]
+    Twas grace that taught my heart to fear
+    And grace my fears relieved
+    How precious did that grace appear
+    The hour I first believed
+
+    """
+  expected = grace_above.replace("[Intro]\nG  C  G  D\n\n", "").cut_text("\n[Verse 3]").0
+  with_tool(() => {
+    outcome = run_command("--above", input: input)
+    expect outcome.exit_code == 0 and outcome.stdout == expected
+    expect outcome.stderr.contains("line 15: Verse 2 takes its chords from Verse 1 at line 5")
+  })
+}
+
+fn expect_above(input: Str, expected: Str, exit_code: Int = 0, report_has: Str = "") {
+  outcome = run_command("--above", input: input)
+  expect outcome.stdout == expected and outcome.exit_code == exit_code
+  expect outcome.stderr.contains(report_has)
+}
+
+test "--above keeps numbers, tabs and line endings" with scenarios {
+  input = "1. [G]Row the boat a[C]long the shore\r\nDoo Doo Doo\r\n"
+    + "[D]Pull the oars and [G]sing once more[D7]\r\n\r\n"
+    + "2. Raise the sail and [C]catch the breeze\r\nDoo Doo Doo\r\n\tRide the waves of seven seas"
+  expected = "   G             C\r\n1. Row the boat along the shore\r\nDoo Doo Doo\r\n"
+    + "D                 G             D7\r\nPull the oars and sing once more\r\n\r\n"
+    + "   G                  C\r\n2. Raise the sail and catch the breeze\r\nDoo Doo Doo\r\n"
+    + "        D                 G         D7\r\n\tRide the waves of seven seas"
+  with_tool(() => expect_above(input, expected))
+}
+
+const twinkle_above = "G                 C      G\nTwinkle, twinkle, little star\n"
+const wonder_above = "C     G      D        G\nHow I wonder what you are"
+const second_verse = "When the blazing sun is gone\nWhen he nothing shines upon\n"
+
+const second_above = "G                C      G\nWhen the blazing sun is gone\n"
+  + "C       G       D       G\nWhen he nothing shines upon\n"
+
+test "--above leaves alone what isn't sung" with scenarios {
+  top = "\{title: Twinkle}\n# Try [Em] in the last line\nIntro: [G] [C]\n\n"
+  input = "{top}[G]Twinkle, twinkle, [C]little [G]star\n[D] [G]\n"
+    + "[C]How I [G]wonder [D]what you [G]are [x2]\n\n{second_verse}"
+  expected = "{top}{twinkle_above}[D] [G]\n{wonder_above} [x2]\n\n{second_above}"
+  with_tool(() => expect_above(input, expected))
+}
+
+test "--above on a sheet that has both forms" with scenarios {
+  model = "{twinkle_above}{wonder_above}\n\n"
+  input = "{model}When the blazing [C]sun is gone\nWhen he nothing shines upon\n"
+  with_tool(() => expect_above(input, "{model}{second_above}"))
+}
+
+test "--above points out a chord that has to move" with scenarios {
+  input = "[Cadd9]Twinkle, [G/B]twinkle, [F]little [C]star\n\nUp above the world so high\n"
+  expected = "Cadd9    G/B      F      C\nTwinkle, twinkle, little star\n\n"
+    + "Cadd9 G/B    F        C\nUp above the world so high\n"
+  with_tool(() => expect_above(input, expected, report_has: "line 5: listen: [G/B] had no room"))
+}
+
+test "--above applies to a line that nothing was added to" with scenarios {
+  rest = "When he nothing shines upon\n\n"
+    + "Bridge:\nOh my darling\nOh my darling\nOh my darling Clementine\n"
+  input = "{first_verse}\nWhen the blazing [Em]sun is gone\n{rest}"
+  expected =
+    "{twinkle_above}{wonder_above}\n\n                 Em\nWhen the blazing sun is gone\n{rest}"
+  with_tool(() => expect_above(input, expected, exit_code: 1, report_has: "line 11: left bare"))
+}
+
+test "--above keeps the brackets of names that need them" with scenarios {
+  input = "[Do]Twinkle, twinkle, [Fa]little [Do]star\n"
+    + "[F]How I [C]wonder [Sol7]what you [C]are\n\n{second_verse}"
+  expected = """
+    [Do]              [Fa]   [Do]
+    Twinkle, twinkle, little star
+    F     C      [Sol7]   C
+    How I wonder what you are
+
+    [Do]             [Fa]   [Do]
+    When the blazing sun is gone
+    F       C       [Sol7]  C
+    When he nothing shines upon
+
+    """
+  with_tool(() => expect_above(input, expected))
+}
+
+test "--above makes the exit code 1 if a line has to stay in brackets" with scenarios {
+  input = "[Am]I [G]know\n"
+  with_tool(() => expect_above(input, input, exit_code: 1, report_has: "line 1: left as written"))
+}
+
+test "--above is refused with --inline" with scenarios {
+  with_tool(() => {
+    options = each("--above --inline", "--inline --above", "--syllables --above --inline")
+    outcome = run_command(options, input: "{first_verse}\n{second_verse}")
+    expect outcome.exit_code == 2 and outcome.stdout == ""
+    expect outcome.stderr.contains("--above and --inline can't be used together")
+  })
+}
+
+test "--syllables ignores --above" with scenarios {
+  with_tool(() => {
+    expect run_command("--syllables --above song") == run_command("--syllables song")
+  })
+}
+
 test "--syllables shows how each line is heard" with scenarios {
   with_tool(() => {
     expect run_command("--syllables", input: "A[G]mazing, every day\n\nAnd ^you, my love\n")

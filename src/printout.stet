@@ -12,6 +12,12 @@ import ./sheet { Sheet }
 import ./spaces
 import ./spacing { Cell, Slot }
 
+// Where the sheet's chords are printed.
+pub type Form =
+  | own     // as the writer has them
+  | inline  // among the words
+  | above   // above the words
+
 // How one line of the sheet is printed.
 pub type Row =
   | in_words              // with all its chords in brackets among its words
@@ -242,11 +248,15 @@ pub fn above(sheet: Sheet, notes: [Note], sung: [Size]) -> Printout {
   page
 }
 
-pub fn of(sheet: Sheet, notes: [Note], is_inline: Bool) -> Printout {
+pub fn of(sheet: Sheet, notes: [Note], sung: [Size], form: Form) -> Printout {
   from sheet
-  claim result.shows(sheet, notes, is_inline)
+  claim result.shows(sheet, notes, form)
 
-  if is_inline { inline(sheet, notes) } else { in_own_form(sheet, notes) }
+  match form {
+    :own => in_own_form(sheet, notes)
+    :inline => inline(sheet, notes)
+    :above => above(sheet, notes, sung)
+  }
 }
 
 fn typed_text(line: [Piece]) -> Text {

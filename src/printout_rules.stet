@@ -110,8 +110,12 @@ spec fn Printout.is_inline(self, sheet: Sheet, report: [Note]) -> Bool {
     }
 }
 
-pub spec fn Printout.shows(self, sheet: Sheet, report: [Note], is_inline: Bool) -> Bool {
+pub spec fn Printout.shows(self, sheet: Sheet, report: [Note], form: Form) -> Bool {
   opaque
 
-  if is_inline { @is_inline(sheet, report) } else { @is_in_own_form(sheet, report) }
+  match form {
+    :own => @is_in_own_form(sheet, report)
+    :inline => @is_inline(sheet, report)
+    :above => @sheet == sheet
+  }
 }
