@@ -414,3 +414,118 @@ test "traditional songs get the same chords in either form" {
     expect_same_in_either_form(source)
   }
 }
+
+fn without_chords(line: Str) -> Text {
+  line.split('[').map(part => part.cut(']').1 else part).join("")
+}
+
+// Returns each bracketed chord's name, and its column once they're all out of the line.
+fn bracketed_columns(line: Str) -> List<(Size, Text)> {
+  var found = List<(Size, Text)>(), words = Text(line.cut('[').0)
+  for part in line.split('[').list()[1..] {
+    (name, some(rest)) = part.cut(']') else panic("a chord is closed")
+    found.push((plain_columns(words)[words.char_count()], name))
+    words.add(rest)
+  }
+
+  found
+}
+
+// Says whether the chords fit from column `first` on, if all but those in `fixed` go far left.
+fn has_room(chords: [(Size, Text)], fixed: [(Size, Text)], first: Size) -> Bool {
+  [(column, name), ..] = chords else return fixed.is_empty()
+  if fixed.first() == chords[0]
+      and column >= first
+      and has_room(chords[1..], fixed[1..], column + name.size + 1) {
+    return true
+  }
+
+  has_room(chords[1..], fixed, first + name.size + 1)
+}
+
+// The source has all its chords among its words, and every line that has any is sung.
+fn expect_only_layout_differs(source: Str) {
+  (given, usual) = (source.lines(), printed(source))
+  (text, report) = all_above(source)
+  finished = with_chord_lines(text)
+  expect finished.size == given.size
+
+  for at, (number, above, words) in finished {
+    bare = without_chords(given[at])
+    end = plain_columns(bare)[bare.trim_end().char_count()]
+    fixed = bracketed_columns(given[at]).filter(((column, _)) => column < end)
+    wanted = bracketed_columns(usual.lines()[at])
+    notes = report.filter(note => note.starts_with("line {number}: "))
+    is_left = notes.any(note => note.contains("left as written: there's no room above"))
+    expect is_left == not has_room(wanted, fixed, 0)
+    if is_left {
+      expect words == given[at] and above.is_empty()
+      continue
+    }
+
+    found = chords_by_column(above)
+    expect words == bare and above == above.trim_end() and found.size == wanted.size
+    for chord in fixed { expect found.has(chord) }
+
+    var moved = List<Text>()
+    for index, (column, name) in found {
+      expect name == wanted[index].1
+      if min(column, end) != min(wanted[index].0, end) { moved.push(name) }
+    }
+
+    expect notes.filter(note => note.contains("had no room")).flat_map(names_on) == moved
+  }
+
+  // Each stanza has the same model, by its line in the printed sheet.
+  for note in song.complete(source).notes {
+    :copied(_, model) = note.finding else continue
+    expect report.any(
+      line => line.starts_with("line {finished[note.line].0}: ")
+        and line.contains("takes its chords from")
+        and line.ends_with("at line {finished[model.line].0}")
+    )
+  }
+}
+
+type Place = Int where 0 <= it <= 18
+
+// The second verse may have any of the first's chords, in other places.
+data Bracketed { name: Name, place: Place, own_place: Place? }
+
+data BracketedPair { model: Words, words: Words, chords: List<Bracketed> } where chords.size <= 4
+
+fn with_brackets(words: Str, names: [Str], places: [Place]) -> Text {
+  var parts = words.char_list().map(c => "{c}")
+  last = parts.size
+  for at, place in reverse places.sorted() { parts.insert(min(place, last), "[{names[at]}]") }
+  parts.join("")
+}
+
+test "--above keeps any sheet's chords on their letters, and says when it can't" (
+  pairs: [BracketedPair; 2],
+) {
+  var first = "Verse 1\n[G]Home\n", second = "Verse 2\nNight\n"
+  for pair in pairs {
+    own = pair.chords.filter(chord => chord.own_place is not none)
+    (names, own_names) =
+      (pair.chords.map(chord => chord.name.text), own.map(chord => chord.name.text))
+    first.add(with_brackets(pair.model.text, names, pair.chords.map(chord => chord.place)) + "\n")
+    second.add(
+      with_brackets(pair.words.text, own_names, own.filter_map(chord => chord.own_place)) + "\n"
+    )
+  }
+
+  expect_only_layout_differs("{first}\n{second}")
+}
+
+test "--above only changes the layout of traditional songs" {
+  for (_, sung) in songs {
+    (first, some(rest)) = sung.cut_text("\n\n") else panic("a song has two verses")
+    expect_only_layout_differs(sung)
+    expect_only_layout_differs("{first}\n\n{without_chords(rest)}")
+  }
+}
+
+test "--above prints any text" (first: Text, second: Text) {
+  expect all_above("[G]la {first}\n\nla {second}").0.contains("la ")
+}

@@ -71,3 +71,24 @@ check_inline 2000 2000 ' '
 { repeat '[G]' 500000 ''; printf '\nla\n'; } > in
 timeout 60 "$PROGRAM" in > out
 cmp in out
+
+# The same sizes with chords among the words, printed with --above.
+check_lifted() {
+  { repeat "$marked" "$1" "$3"; printf '\n\n'; repeat "$bare" "$2" "$3"; printf '\n'; } > in
+  timeout 60 "$PROGRAM" --above in > out 2> err
+  {
+    repeat "${marked_chords%     }\n$marked_words" "$1" "$3"; printf '\n\n'
+    repeat "${filled_chords%    }\n$bare" "$2" "$3"; printf '\n'
+  } | cmp - out
+}
+
+check_lifted 1 50000 '\n\n'  # many verses
+check_lifted 5000 5000 '\n'  # long stanzas
+
+# A long line, and then one with many chords past its words
+{ repeat "$marked" 20000 ' '; printf '\nla'; repeat '[G]' 200000 ''; echo; } > in
+timeout 60 "$PROGRAM" --above in > out
+{
+  repeat "$marked_chords" 19999 ''; echo "${marked_chords%     }"; repeat "$marked_words" 20000 ' '
+  printf '\n '; repeat ' G' 200000 ''; printf '\nla\n'
+} | cmp - out
