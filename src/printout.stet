@@ -206,6 +206,8 @@ pub fn inline(sheet: Sheet, notes: [Note]) -> Printout {
 // Returns where each chord would start, once it's taken out of the words. One of the writer's is
 // fixed unless it's past them, where it's at the line's end however far right it goes.
 fn lifted_wishes(words: [Piece]) -> List<Slot> {
+  claim result.map(slot => Cell.added(slot.text)) == lifted_cells(words)
+
   starts = columns.of_chords(words, is_lifted: true)
   end = columns.after(0, words_of(words))
   var slots = List<Slot>()
@@ -217,8 +219,31 @@ fn lifted_wishes(words: [Piece]) -> List<Slot> {
   slots
 }
 
+// Says whether the line has chords, and they'd usually be printed among its words.
+fn has_chords_in_words(sheet: Sheet, line: Size) -> Bool {
+  sheet.lines[line].any(piece => piece.is_chord()) and form_of(sheet, line) is none
+}
+
 // Moves all the line's chords to a new chord line, or else says that they have no room.
 fn Printout.lift(edit self, line: Size) {
+  proved require line < @rows.size and @rows.size == @sheet.lines.size and not @crowded.has(line)
+  claim @sheet == old @sheet and @rows.size == (old @rows).size and @has_lifted(line)
+  claim every other in 0..@rows.size { other == line or @rows[other] == (old @rows)[other] }
+  claim every other: Size {
+    other == line or @crowded.has(other) == (old @crowded).has(other)
+  }
+
+  claim every note in old @notes { @notes.has(note) }
+  claim every note in @notes {
+    (old @notes).has(note)
+      or note.finding is :shifted(_, _)
+      or note.finding is :no_room_above(_) and @crowded.has(note.line)
+  }
+
+  claim if @crowded.has(line) {
+    any note in @notes { note.line == line and note.finding is :no_room_above(_) }
+  }
+
   words = @sheet.lines[line][..]
   wished = lifted_wishes(words)
   (slots, cells) = spacing.new_line(wished, ending_near(@sheet, line)) else {
@@ -235,12 +260,18 @@ fn Printout.lift(edit self, line: Size) {
 // Every sung line has its chords above its words. Those that would anyway are left alone.
 pub fn above(sheet: Sheet, notes: [Note], sung: [Size]) -> Printout {
   from sheet
+  spec usual = in_own_form(sheet, notes)
+  claim result.is_lifted_from(usual, sung)
+  claim has_left_bare(result.notes)
+    == (has_left_bare(notes) or any line: Size { result.crowded.has(line) })
 
+  sung_lines = Set.of(sung)
   var page = in_own_form(sheet, notes)
-  for line in sung {
-    if sheet.lines[line].any(piece => piece.is_chord()) and form_of(sheet, line) is none {
-      page.lift(line)
-    }
+  for line in 0..sheet.lines.size {
+    invariant page.has_lifted_before(usual, sung, line)
+    invariant every note in usual.notes { page.notes.has(note) }
+
+    if sung_lines.has(line) and has_chords_in_words(sheet, line) { page.lift(line) }
   }
 
   page.notes = page.notes.filter(note => not page.is_moot(note))
@@ -250,7 +281,11 @@ pub fn above(sheet: Sheet, notes: [Note], sung: [Size]) -> Printout {
 
 pub fn of(sheet: Sheet, notes: [Note], sung: [Size], form: Form) -> Printout {
   from sheet
-  claim result.shows(sheet, notes, form)
+  claim if form == :above {
+    result.is_lifted_from(in_own_form(sheet, notes), sung)
+  } else {
+    result.shows(sheet, notes, form == :inline)
+  }
 
   match form {
     :own => in_own_form(sheet, notes)
@@ -266,6 +301,8 @@ fn typed_text(line: [Piece]) -> Text {
 }
 
 fn bare_text(line: [Piece]) -> Text {
+  claim result.bytes == spelled(line.filter(piece => not piece.is_chord()))
+
   line.filter(piece => not piece.is_chord()).map(piece => piece.text).join("")
 }
 

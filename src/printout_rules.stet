@@ -110,12 +110,53 @@ spec fn Printout.is_inline(self, sheet: Sheet, report: [Note]) -> Bool {
     }
 }
 
-pub spec fn Printout.shows(self, sheet: Sheet, report: [Note], form: Form) -> Bool {
+pub spec fn Printout.shows(self, sheet: Sheet, report: [Note], is_inline: Bool) -> Bool {
   opaque
 
-  match form {
-    :own => @is_in_own_form(sheet, report)
-    :inline => @is_inline(sheet, report)
-    :above => @sheet == sheet
+  if is_inline { @is_inline(sheet, report) } else { @is_in_own_form(sheet, report) }
+}
+
+// All of the line's chords, as a new chord line shows them.
+spec fn lifted_cells(line: [Piece]) -> [Cell] {
+  line.filter(piece => piece.is_chord()).map(chord => Cell.added(spell(chord, false)))
+}
+
+// The line's chords are all printed above it, or else it's left as written.
+spec fn Printout.has_lifted(self, line: Size) -> Bool {
+  if @crowded.has(line) { return @rows[line] is :as_typed }
+  @rows[line] is :lifted(cells) and spacing.added_in(cells) == lifted_cells(@sheet.lines[line])
+}
+
+// Of the lines before `end`, each sung one with chords among its words has had them lifted, or has
+// a note that says why not. Every other line is as usual.
+spec fn Printout.has_lifted_before(self, usual: Printout, sung: [Size], end: Int) -> Bool {
+  @sheet == usual.sheet
+    and @rows.size == @sheet.lines.size
+    and usual.rows.size == @rows.size
+    and (every line in 0..@rows.size {
+      if line < end and sung.has(line) and has_chords_in_words(@sheet, line) {
+        @has_lifted(line)
+      } else {
+        @rows[line] == usual.rows[line] and @crowded.has(line) == usual.crowded.has(line)
+      }
+    })
+    and (every line in @crowded {
+      usual.crowded.has(line)
+        or any note in @notes { note.line == line and note.finding is :no_room_above(_) }
+    })
+    and every note in @notes {
+      usual.notes.has(note)
+        or note.finding is :shifted(_, _)
+        or note.finding is :no_room_above(_) and @crowded.has(note.line)
+    }
+}
+
+// The report only gains notes about room, and only loses those about chords that had none.
+pub spec fn Printout.is_lifted_from(self, usual: Printout, sung: [Size]) -> Bool {
+  opaque
+
+  @has_lifted_before(usual, sung, @rows.size) and every note in usual.notes {
+    @notes.has(note)
+      or @crowded.has(note.line) and note.finding is :doubt(_) | :displaced(_) | :squeezed(_, _)
   }
 }

@@ -254,6 +254,10 @@ pub fn complete(source: Str) -> Outcome {
     (any stanza in all { stanza.has_line(line) }) or result.sheet.lines[line] == given.lines[line]
   }
 
+  claim every line: Size {
+    result.sung.has(line) == any stanza in all { stanza.has_line(line) }
+  }
+
   // Lyrics that may have been left out of the stanzas are reported.
   claim if found.title is some(line) { result.notes.has(Note { line, finding: :title }) }
   claim every line in found.unclosed_tabs {

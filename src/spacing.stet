@@ -167,6 +167,15 @@ pub fn overlay(line: [Piece], slots: [Slot]) -> List<Cell> {
 // never move, so it returns none if two of them are too close, or an added one has no room.
 pub fn new_line(wished: [Slot], ending: Piece) -> (List<Slot>, List<Cell>)? {
   from ending
+  claim if result is some((_, cells)) {
+    added_in(cells) == wished.map(slot => Cell.added(slot.text))
+  }
+
+  claim if result is some((slots, _)) {
+    slots.size == wished.size
+      and (every at, slot in wished { not slot.is_own or slots[at] == slot })
+      and every at in 1..slots.size { slots[at - 1].end() < slots[at].column }
+  }
 
   slots = try arrange([ending], wished)
   for at in 1..slots.size {
