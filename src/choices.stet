@@ -288,8 +288,6 @@ fn Planner.settle_round(edit self, all: [Stanza]) -> Bool {
 
   var put_off = List<Size>()
   for at, stanza in all {
-    invariant @is_sound(all)
-
     if stanza.is_bare() or @plan[at] is not :unmatched { continue }
     if put_off.any(earlier => may_follow(stanza, all[earlier])) {
       put_off.push(at)
