@@ -26,8 +26,9 @@ and the report to standard error. Its line numbers are those of the printed shee
     line 18: left bare: this stanza resembles no marked section
 
 The exit code is 0 if every stanza got its chords, and 1 if a stanza or a line couldn't be given
-them, as here, or a ChordPro tab is never closed. Either way the whole sheet is printed. It's 2 if
-the input can't be read, and 3 if the output can't be written.
+them, as here, or a line had no room for them, or a ChordPro tab is never closed. Either way the
+whole sheet is printed. It's 2 if the options are wrong or the input can't be read, and 3 if the
+output can't be written.
 
 ## Chords above the words
 
@@ -54,13 +55,30 @@ was bare:
     [G]When the blazing [C]sun is [G]gone
     [C]When he [G]nothing [D]shines u[G]pon
 
+`--above` is the opposite, for a beginner's handout, and the two can't be used together. It takes
+the bracketed chords out of every sung line, and prints them with any added ones above the words:
+
+    $ tmp/main --above examples/grace.txt
+     G                 C         G
+    Amazing grace, how sweet the sound
+                             D
+    That saved a wretch like me
+
+         G                    C        G
+    Twas grace that taught my heart to fear
+                         D
+    And grace my fears relieved
+
+Names such as `[Sol7]` keep their brackets. Lines that aren't sung, such as `Intro: [G] [C]`, stay
+as they are, and those whose chords go above the words anyway come out as they do without it.
+
 A *chord line* has chords, and otherwise only spaces, tabs, bar signs and counts such as `x2`. `G`
 and `[G]` are the same chord. It belongs to the lyrics directly under it, and each chord counts as
 if it were bracketed before the character under its start. It passes through instead if it has a
 label (`Intro: G C D`), a bar sign or a count, or if those lyrics have bracketed chords.
 
-A line that has chords of yours gets the rest in the same form, and a bare line gets its model
-line's: in the words, above them, or above them in brackets.
+With neither option, a line that has chords of yours gets the rest in the same form, and a bare line
+gets its model line's: in the words, above them, or above them in brackets.
 
 ## Steering it
 
@@ -131,15 +149,25 @@ Words that it mishears can be added to src/pronunciations.txt.
   no room moves right, or left if one of yours is in the way, and gets a note unless it's only moved
   about past the words. If there's no room either way, the line is left as written and reported.
   Move your chord, or use `--inline`, where there's always room.
+- **`--above` never moves a chord of yours off its letter.** So a line such as `[Am]I [G]know`, where
+  two of yours would touch, is left as written, brackets and all, and reported with exit code 1. So
+  is one where an added chord has no room beside yours. Put another space in the words, as in
+  `[Am]I  [G]know`, or move your chord.
+- **A sheet from `--above` may be read differently** if you run it again, because of these limits:
+  a turnaround above bare words becomes their chords, for one. Keep your sheet with the brackets.
 
 ## What's proved, and what's only tested
 
 Proved, for every sheet that it finishes printing:
-- Without `--inline`, the output is the text that was read, byte for byte, with chords and chord
+- With neither option, the output is the text that was read, byte for byte, with chords and chord
   lines put in. Only the white space in a chord line of yours can differ. So the lyrics never
   change, no chord of yours is renamed or dropped, and none among the words is moved.
 - With `--inline`, it's that text with chords put in, less each chord line that belongs to lyrics.
   Those lyrics have all of its chords, in order.
+- With `--above`, each sung line that would have chords among its words is printed without them,
+  and otherwise byte for byte, under a line that has them all, in order. Or else it's left as written
+  and reported for lack of room. Every other line is printed as with neither option. The models and
+  chords are chosen in the same way whatever the options.
 - Each line of a matched stanza gets exactly the chords that you gave its partner in the model, in
   the same order. If it has no partner, or its own chords aren't among the partner's in that order,
   it's unchanged and reported. No other line gets any, so no model does.
@@ -168,6 +196,9 @@ Those proofs take these judgments as they come, and they're only tested:
 - How a chord line is laid out: which letter each chord is over, whether there's room, and that your
   own chords and tabs there keep their columns. Generated sheets are read back by a separate, plain
   reader, and must have the same chords on the same letters in either form, or else a note.
+- That `--above` keeps your chords on their letters and under their names, takes off just the
+  brackets that aren't needed, and only leaves a line as written if it has no room. Also that each
+  option selects its form.
 - Whether two stanzas resemble each other and how much, and which lines are partners when the
   stanzas differ in length. Generated sheets mix three tunes, in any order and at several lengths.
 - Whether a stanza is a sketch, whether its chords fit a later section, and whether it repeats
