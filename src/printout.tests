@@ -431,21 +431,27 @@ fn bracketed_columns(line: Str) -> List<(Size, Text)> {
   found
 }
 
-// Says whether the chords fit from column `first` on, if all but those in `fixed` go far left.
-fn has_room(chords: [(Size, Text)], fixed: [(Size, Text)], first: Size) -> Bool {
-  [(column, name), ..] = chords else return fixed.is_empty()
-  if fixed.first() == chords[0]
-      and column >= first
-      and has_room(chords[1..], fixed[1..], column + name.size + 1) {
-    return true
+// Says whether the writer's chords before column `end` can stay put, if all others go far left. The
+// text can't show which of [G][G] is the writer's, so that comes from the finished line.
+fn has_room(chords: [(Size, Text)], line: [Piece], end: Size) -> Bool {
+  kinds = line.filter(piece => piece.is_chord()).map(chord => chord.kind)
+  var first = 0
+  for at, (column, name) in chords {
+    if kinds[at] == :chord and column < end {
+      if column < first { return false }
+      first = column
+    }
+
+    first += name.size + 1
   }
 
-  has_room(chords[1..], fixed, first + name.size + 1)
+  true
 }
 
 // The source has all its chords among its words, and every line that has any is sung.
 fn expect_only_layout_differs(source: Str) {
   (given, usual) = (source.lines(), printed(source))
+  outcome = song.complete(source)
   (text, report) = all_above(source)
   finished = with_chord_lines(text)
   expect finished.size == given.size
@@ -457,7 +463,7 @@ fn expect_only_layout_differs(source: Str) {
     wanted = bracketed_columns(usual.lines()[at])
     notes = report.filter(note => note.starts_with("line {number}: "))
     is_left = notes.any(note => note.contains("left as written: there's no room above"))
-    expect is_left == not has_room(wanted, fixed, 0)
+    expect is_left == not has_room(wanted, outcome.sheet.lines[at], end)
     if is_left {
       expect words == given[at] and above.is_empty()
       continue
@@ -477,7 +483,7 @@ fn expect_only_layout_differs(source: Str) {
   }
 
   // Each stanza has the same model, by its line in the printed sheet.
-  for note in song.complete(source).notes {
+  for note in outcome.notes {
     :copied(_, model) = note.finding else continue
     expect report.any(
       line => line.starts_with("line {finished[note.line].0}: ")
@@ -516,6 +522,13 @@ test "--above keeps any sheet's chords on their letters, and says when it can't"
   }
 
   expect_only_layout_differs("{first}\n{second}")
+}
+
+test "an added chord doesn't jump over the writer's of the same name to find room" {
+  line = "\t[Cmaj7]Sing a[D/F#]\tballad\n"
+  source = "Verse 1\n[G]Home\n[Cmaj7][Cmaj7][D/F#]Cafe lemon\n\nVerse 2\nNight\n{line}"
+  expect all_above(source).0.ends_with("G\nNight\n{line}")
+  expect_only_layout_differs(source)
 }
 
 test "--above only changes the layout of traditional songs" {
