@@ -158,57 +158,63 @@ Words that it mishears can be added to src/pronunciations.txt.
 
 ## What's proved, and what's only tested
 
+A *marked section* is a stanza that keeps just the chords that you gave it. A stanza's *model* is
+the marked section that it follows, and a line's *partner* is the model's line that it's sung to.
+
 Proved, for every sheet that it finishes printing:
 - With neither option, the output is the text that was read, byte for byte, with chords and chord
   lines put in. Only the white space in a chord line of yours can differ. So the lyrics never
   change, no chord of yours is renamed or dropped, and none among the words is moved.
-- With `--inline`, it's that text with chords put in, less each chord line that belongs to lyrics.
-  Those lyrics have all of its chords, in order.
+- With `--inline`, it's that text with chords put in, less each line that's taken for the chords of
+  the lyrics under it. Those lyrics get all of its chords, in order. So a lyric that's mistaken for
+  a chord line, such as `A B C D E F G`, is lost as words.
 - With `--above`, each sung line that would have chords among its words is printed without them,
   and otherwise byte for byte, under a line that has them all, in order. Or else it's left as written
-  and reported for lack of room. Every other line is printed as with neither option. The models and
-  chords are chosen in the same way whatever the options.
-- Each line of a matched stanza gets exactly the chords that you gave its partner in the model, in
-  the same order. If it has no partner, or its own chords aren't among the partner's in that order,
-  it's unchanged and reported. No other line gets any, so no model does.
+  and reported for lack of room. Every other line is printed as with neither option.
+- The models and chords are chosen in the same way whatever the options.
+- In a stanza that has a model, each line gets exactly the chords that you gave its partner, in the
+  same order. If it has no partner, or its own chords aren't among the partner's in that order, it's
+  unchanged and reported. No other line gets any chords.
 - Every added chord is printed, unless its line is left as written and reported for lack of room.
 - A model is a stanza that you gave chords, and never one that was completed. A stanza with as many
   lines as its model follows it line for line.
 - No stanza that resembles both a sketch and its fuller section follows the sketch, unless it
   repeats the sketch's words or only the sketch has its kind of label.
-- A bare stanza follows a marked section with its own kind of label, if it resembles one. Within
-  those two rules it follows the section that it resembles most, or the earlier in a tie. If it
-  resembles none, before it or after, it's unchanged and reported.
-- A chorded stanza only follows a later section that it's a sketch of and that its chords fit, and
-  then the closest that it may follow. A sketch only stays a marked section if there's none, and
-  then it's reported.
+- A bare stanza follows a marked section with its own kind of label, if it resembles one. Subject to
+  that and to the rule on sketches, it follows the section that it resembles most, or the earlier in
+  a tie. If it resembles none, before it or after, it's unchanged and reported.
+- A stanza with some chords can follow a later section only if it's a sketch of that section and its
+  chords fit. It then takes the closest that it may follow. A sketch stays a marked section only if
+  there's no such section, and then it's reported.
 - Every line that's recognized as lyrics is in a stanza, unless it's in a tab or is taken for the
   title. The title is reported, and so is every tab that's never closed.
-- The exit code is 1 if a stanza is unmatched, a line has no partner, doesn't fit it or lacks room,
-  or a tab is never closed. Otherwise it's 0. Every note is sent to standard error, except those on
-  where chords would have gone in a line that lacks room.
+- The exit code is 1 if a bare stanza has no model, if a line has no partner, doesn't fit it or
+  lacks room, or if a tab is never closed. Otherwise it's 0, even if some lines are still bare.
+- Every note is sent to standard error, except those on where chords would have gone in a line that
+  lacks room. If standard error can't be written, they're lost, and the exit code doesn't show it.
 
-Those proofs take these judgments as they come, and they're only tested:
+Those rules rest on the following, which are only tested:
 - Reading the input, finding where lines and stanzas end, telling chords from other brackets and
   lyrics from headings and remarks, and deciding which label a stanza has and that a line is the
   title.
-- What's a chord line, which lyrics it belongs to, and which form a line gets.
-- How a chord line is laid out: which letter each chord is over, whether there's room, and that your
-  own chords and tabs there keep their columns. Generated sheets are read back by a separate, plain
-  reader, and must have the same chords on the same letters in either form, or else a note.
-- That `--above` keeps your chords on their letters and under their names, takes off just the
-  brackets that aren't needed, and only leaves a line as written if it has no room. Also that each
-  option selects its form.
+- What's a chord line, which lyrics it belongs to, and which form a line gets. Also that each option
+  selects its form.
+- How chords are written on a chord line, with or without `--above`: that each keeps its name, which
+  have brackets, and that a new line has only chords, spaces and a line ending.
+- Where they go on it: which letter each is over, that your own chords and tabs keep their places,
+  and that a line is only left as written if it really has no room. Generated sheets are read back
+  by a separate, plain reader, and must have the same chords on the same letters in either form, or
+  else a note.
 - Whether two stanzas resemble each other and how much, and which lines are partners when the
   stanzas differ in length. Generated sheets mix three tunes, in any order and at several lengths.
 - Whether a stanza is a sketch, whether its chords fit a later section, and whether it repeats
   another's words. Generated sheets put full, bare and sketched verses in any order.
 - Whether a stanza with a few chords is completed from an earlier section, and from which. If it
-  isn't completed at all, it's a section of its own, and its bare lines stay bare with exit code 0.
+  isn't completed at all, it's a marked section, and its bare lines stay bare with exit code 0.
 - Syllables, stresses and where each chord lands. The alignment is compared with an exhaustive
   search, and generated rhythms are tried with up to three extra opening syllables on either line.
-- Which placements, slips and lyrics that look like markup are pointed out, the report's wording
-  and line numbers, and that it never crashes.
+- Which placements, slips and lyrics that look like markup are pointed out, what each note says and
+  which line it names, and that the program never crashes.
 
 The tests also chord 34 traditional songs from their first verses, and compare each later line with
 a chording done by hand, from memory. The last row is the best guide to how a new song will do.
