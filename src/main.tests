@@ -300,6 +300,18 @@ test "--syllables skips chord lines" with scenarios {
   })
 }
 
+test "a bare verse under [Solo] is reported, and keeps its heading" with scenarios {
+  rest = "\n[Solo]\n{second_verse}"
+  with_tool(() => {
+    expect run_command("--inline", input: "{twinkle_above}{wonder_above}\n{rest}")
+      == CommandResult {
+        exit_code: 1,
+        stdout: "{first_verse}{rest}",
+        stderr: "line 5: left bare: Solo resembles no marked section\n",
+      }
+  })
+}
+
 test "input that can't be read" with scenarios {
   with_tool(() => {
     expect run_command("x")
