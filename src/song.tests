@@ -95,6 +95,47 @@ test "the verse after a cue to repeat the chorus isn't taken for the chorus" {
   expect_completed("{verse}\n{chorus}\n(Repeat chorus)\n", next_verse)
 }
 
+// README.md lists these.
+const section_names: List<Text> = "Verse Stanza Chorus Refrain Hook Pre-Chorus Bridge Intro Outro Coda Ending Tag Interlude Instrumental Solo".words()
+  .map(word => Text(word))
+
+test "a section's name in brackets is never a chord, and is never copied" {
+  name = each(section_names)
+  spelled = each(name, name.lower_ascii(), name.upper_ascii())
+  form = each("@", "@ 2", "@2", "@ II", "@ #2", "@(2)", "(@)", "@*", "2 @", "@-2", "@ G", "G/@")
+  label = "[{form.replace("@", spelled)}]"
+  expect not Sheet(label).lines[0].any(piece => piece.is_chord())
+
+  text = complete("{label} {verse}\n{without_chords(verse)}").sheet.text()
+  expect text == "{label} {verse}\n{verse}"
+}
+
+// Each @ is a section's name.
+table SheetLine | text: Str {
+  blank         | ""
+  heading       | "[@]"
+  numbered      | "[@ 2]"
+  with_chords   | "[@] G C"
+  before_marked | "[@] A[G]mazing grace, how [C]sweet the [G]sound"
+  before_bare   | "[@ 2] Through many dangers, toils and snares"
+  after_marked  | "A[G]mazing grace, how [C]sweet the [G]sound [@]"
+  marked        | "A[G]mazing grace, how [C]sweet the [G]sound"
+  bare          | "Through many dangers, toils and snares"
+  chord_line    | "G C"
+}
+
+type SheetLines = List<SheetLine> where it.size <= 10
+
+test "the names of one kind of section act alike, wherever they stand" (lines: SheetLines) {
+  (name, synonym) = each(("Interlude", "Solo"), ("Chorus", "Hook"), ("Outro", "Coda"))
+  source = lines.map(line => "{line.text}\n").join("")
+  (ours, theirs) = (complete(source.replace("@", name)), complete(source.replace("@", synonym)))
+  expect theirs.notes.map(note => note.text().replace(synonym, name))
+    == ours.notes.map(note => note.text())
+  expect theirs.sheet.lines.map(line => line.filter(piece => piece.is_chord()))
+    == ours.sheet.lines.map(line => line.filter(piece => piece.is_chord()))
+}
+
 test "a stanza with another rhythm is left bare" {
   expect_unchanged("{verse}\n{without_chords(chorus)}", [
     "line 4: left bare: this stanza resembles no marked section",
