@@ -22,6 +22,7 @@
 10. A song gets the same chords on the same letters in either form, except where a chord had no
     room, and then I'm told.
 11. `--above` is only about layout: every stanza follows the same model as without it.
+12. A section's label is never taken for a chord, or copied to another line.
 
 ## Other rules
 - A line ends at LF, CR, CR LF, CR CR LF, a vertical tab, or Unicode's NEL, LS or PS, and each of

@@ -1,4 +1,5 @@
 // Tells a chord from anything else that people put in brackets, such as [Chorus] or [x2].
+import ./labels
 import ./spaces
 
 // In each list, a spelling comes before any shorter one that it starts with.
@@ -31,8 +32,17 @@ fn is_quality(text: Str) -> Bool {
   true
 }
 
+const letters = ascii_set_where(c => c.is_letter())
+
+// Solo would spell a diminished Sol. Only Solo7 is likelier to be that than a section.
+fn names_section(name: Str) -> Bool {
+  size = name.bytes.skip(0, letters)
+  labels.role_named(name[..size].lower_ascii()) is not none and name.get(size) != '7'
+}
+
 // Every root is tried, since Fadd9 starts with Fa as well as with F.
 fn is_rooted(name: Str) -> Bool {
+  if names_section(name) { return false }
   roots.any(root => name.strip_prefix(root) is some(rest) and is_quality(rest))
     or strip_any(name.trim_start_chars(ascii_set("#b")), degrees) is some(rest) and is_quality(rest)
 }
@@ -101,6 +111,11 @@ test "chords in the usual notations" {
   expect is_chord(
     each("am", "Sol7", "Rem", "bVII", "ii7", "4", "N.C.", "G C", "G\u{a0}C", "G-D/F#")
   )
+}
+
+test "Solo is a section, and Sol still takes its endings" {
+  expect not is_chord(each("Solo", "Solo 2", "Solo 7"))
+  expect is_chord(each("Sol", "Solm", "Sol°", "Solo7", "Solomit3"))
 }
 
 test "other things in brackets" {

@@ -20,7 +20,7 @@ pub type Markup =
   | numbered(Label, Size)  // the same if it opens a stanza, but anywhere else it's all sung
   | plain                  // lyrics, unless it turns out to have only chords
 
-table role_named(word: Str) -> Role? {
+pub table role_named(word: Str) -> Role? {
   "verse" or "stanza"                     => :verse
   "chorus" or "refrain" or "hook"         => :chorus
   "prechorus"                             => :pre_chorus
