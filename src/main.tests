@@ -312,6 +312,20 @@ test "a bare verse under [Solo] is reported, and keeps its heading" with scenari
   })
 }
 
+test "a singer's name in brackets is kept and noted, and isn't copied" with scenarios {
+  marked = "[Bob] [G]Twinkle, twinkle, [C]little [G]star\n"
+    + "[Cmi]How I [Go]wonder [am]what you [Sol7]are\n\n"
+  with_tool(() => {
+    expect run_command("", input: "{marked}[Emma] {second_verse}") == CommandResult {
+      stdout: "{marked}[Emma] [G]When the blazing [C]sun is [G]gone\n"
+        + "[Cmi]When he [Go]nothing [am]shines u[Sol7]pon\n",
+      stderr: "line 1: check: [Bob] doesn't look like a chord, so it isn't copied\n"
+        + "line 4: this stanza takes its chords from the stanza at line 1\n"
+        + "line 4: check: [Emma] doesn't look like a chord, so it isn't copied\n",
+    }
+  })
+}
+
 test "input that can't be read" with scenarios {
   with_tool(() => {
     expect run_command("x")
