@@ -123,3 +123,19 @@ test "other things in brackets" {
     each("", " ", "Chorus", "Bridge", "Coda", "End", "x2", "2x", "*A", "A bit slower")
   )
 }
+
+// These are built as a musician would, without looking at the lists above.
+test "a real spelling is a chord" {
+  note = each("C", "B", "E", "H", "a", "b", "Do", "Mi", "La", "Si", "vi", "4")
+  accidental = each("", "#", "b", "bb", "♭")
+  triad = each("", "m", "mi", "min", "minor", "-", "M", "ma", "maj", "o", "°", "dim", "aug", "+")
+  extension = each("", "6", "7", "7b5", "b5", "M7", "ma7", "maj", "(ma)", "sus", "sus4", "no3")
+  expect is_chord("{note}{accidental}{triad}{extension}")
+}
+
+test "a word that's only a jumble of notes and endings isn't a chord" {
+  words = "Bob Emma Bobo Bono Como Remo Simo Mimmo Boo Boom Bomb Combo Doom Goo Hobo Hmm Lamb Ammo "
+    + "Amino Domino Imma bob emma boo"
+  word = each(words.words().list())
+  expect not is_chord(each("@", "(@)", "@,", "@*", "@ 2", "@ @", "G @", "@/G").replace("@", word))
+}
