@@ -125,6 +125,10 @@ Words that it mishears can be added to src/pronunciations.txt.
   gets none, such as `One last chorus.` or one after a blank line.
   - To have such a line sung, put it in quotation marks.
   - To quiet the note on real markup, write `Final chorus:` or `# 1`.
+- **A word in brackets that's also a chord is one,** such as `[Do]`, `[Go]`, `[Dom]` or each word of
+  `[Ho ho ho]`. Write a remark as `[*Go]`. In a name with no number, the endings `b`, `m`, `ma`, `mi`,
+  `no` and `o` can't come straight after another ending's letters, so `[Bob]` and `[Emma]` aren't
+  chords, though `[Bbm]` and `[Emma7]` are. `[Solo]` is a label, so write that chord as `[Sol°]`.
 - **A lone `Chorus` or `Bridge`** with a blank line after it is a heading until some stanza has that
   label, and a cue to sing it again after that. So a second bridge with new words may get a verse's
   chords, and a cue after an unlabeled chorus may leave the next verse bare. Put a heading directly

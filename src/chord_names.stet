@@ -19,13 +19,21 @@ fn strip_any(text: Str, prefixes: [Text]) -> Str? {
   text[prefix.size..]
 }
 
+// In a name with no number, these can't follow another ending's letters, or Bob and Emma would be
+// chords.
+fn is_short_ending(ending: Str) -> Bool { ending is "b" | "m" | "ma" | "mi" | "no" | "o" }
+
 fn is_quality(text: Str) -> Bool {
-  var rest = text
+  has_number = text.bytes.any(byte => byte.is_digit())
+  var rest = text.trim_start_chars("b"), is_after_letter = false  // A flat is part of the note.
   while not rest.is_empty() {
     if rest[0].is_digit() {
       rest = rest[1..]
     } else {
-      rest = strip_any(rest, qualities) else return false
+      ending = qualities.first_where(quality => rest.starts_with(quality)) else return false
+      if is_after_letter and not has_number and is_short_ending(ending) { return false }
+      is_after_letter = rest[0].is_letter()
+      rest = rest[ending.size..]
     }
   }
 
@@ -61,7 +69,7 @@ pub fn is_chord(name: Str) -> Bool {
 const plain_endings: List<Text> =
   "major minor maj Maj min dim aug sus add alt M ° º ø Δ + - * ( )".words().map(word => Text(word))
 
-// Without a number, these would make chords of Go, Emma and Ebb.
+// Without a number, these would make chords of Go, Ami and Ebb.
 const numbered_endings: List<Text> =
   "omit dom ma mi no o # b ♯ ♭ ^ ,# ,b , /# /b /".words().map(word => Text(word))
 
