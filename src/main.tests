@@ -326,6 +326,33 @@ test "a singer's name in brackets is kept and noted, and isn't copied" with scen
   })
 }
 
+const filled_second_verse =
+  "[G]When the blazing [C]sun is [G]gone\n[C]When he [G]nothing [D]shines u[G]pon\n"
+
+test "the verse after an instrumental chorus is still a verse" with scenarios {
+  top = "{first_verse}\n[Chorus]\n| Em | Am | B7 |\n\n"
+  chorus = "\n[Chorus]\n[Em]Up above the [Am]world so [Em]high\n[Am]Like a [Em]diamond [B7]in the [Em]sky\n"
+  with_tool(() => {
+    expect run_command("", input: "{top}{second_verse}{chorus}") == CommandResult {
+      stdout: "{top}{filled_second_verse}{chorus}",
+      stderr: "line 7: this stanza takes its chords from the stanza at line 1\n",
+    }
+  })
+}
+
+test "a label with chords on its own line doesn't reach past a blank line" with scenarios {
+  top = "Verse: G C D\nChorus: Em Am B7\n\n{first_verse}\nBridge: [Em] [C] [D]\n\n"
+  third_verse = "\nVerse 3:\nThen you show your little light\nTwinkle, twinkle, all the night\n"
+  with_tool(() => {
+    expect run_command("", input: "{top}{second_verse}{third_verse}") == CommandResult {
+      stdout: "{top}{filled_second_verse}\nVerse 3:\n[G]Then you show your [C]little [G]light\n"
+        + "[C]Twinkle, [G]twinkle, [D]all the [G]night\n",
+      stderr: "line 9: this stanza takes its chords from the stanza at line 4\n"
+        + "line 13: Verse 3 takes its chords from the stanza at line 4\n",
+    }
+  })
+}
+
 test "input that can't be read" with scenarios {
   with_tool(() => {
     expect run_command("x")
