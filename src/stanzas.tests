@@ -1,3 +1,5 @@
+import ./labels { Role }
+
 // Gives each stanza's role and the numbers of its lines.
 fn outline(text: Str) -> Text {
   of_sheet(Sheet(text)).stanzas
@@ -131,6 +133,64 @@ test "a cue to repeat a section parts stanzas as a blank line does, and labels n
   before = "{first.opening}[G]la\n{first.closing}{gap}"
   after = "\n{gap}{second.opening}la\n{second.closing}"
   expect outline("{before}{cue}{after}") == outline("{before}{after}")
+}
+
+// Gives each stanza's role alone.
+fn roles(text: Str) -> List<Role?> {
+  of_sheet(Sheet(text)).stanzas.map(stanza => stanza.label?.role)
+}
+
+fn heading_of(role: Role) -> Text { role.name.replace("_", "-") }
+
+// Each @ is a section's name.
+table Instrumental | text: Str {
+  after_colon      | "@: G C D"
+  after_brackets   | "[@] [G] [Sol7]"
+  in_numerals      | "@: [I] [IV] [V]"
+  in_numbers       | "[@] [1 4 5]"
+  numbered         | "2. | G | C |"
+  below            | "[@]\nG C"
+  in_bars          | "@ 2\n| Em | Am | x2\n[G] [C]"
+  set_off          | "[@]\n\n[G] [C]"
+  among_remarks    | "\{c: @}\n# softly\nG C\n[Ann]\nKey: G"
+  in_a_grid        | "[@]\n\{sog}\n| G | C |\n\n\{eog}"
+  in_open_block    | "\{start_of_part: @}\nG C"
+}
+
+type Sections = List<((Role, Instrumental)?, Role?)> where it.size <= 5
+
+test "an instrumental section that a blank line ends changes no stanza's label" (
+  sections: Sections,
+) {
+  var text = ""
+  for (played, role) in sections {
+    if played is some((kind, form)) { text.add("{form.text.replace("@", heading_of(kind))}\n\n") }
+    if role is some(kind) { text.add("[{heading_of(kind)}]\n") }
+    text.add("[G]la\nla\n\n")
+  }
+
+  expect roles(text) == sections.map(section => section.1)
+}
+
+test "a label still names the words that come straight after its chords" {
+  role = each(Role.verse, :chorus, :pre_chorus, :bridge, :outro, :tag)
+  form = each(Instrumental.all.filter(form => form != :numbered and form != :set_off))
+  expect roles("{form.text.replace("@", heading_of(role))}\nla\n\nla") == [some(role), none]
+}
+
+test "a heading waits for its words if it has had no chords of its own" {
+  heading = each(
+    "Verse [2]",
+    "Verse\n[Ann]",
+    "Verse\n# try [G]",
+    "Verse\n\{sot}\ne|-0-|\n\{eot}",
+    "Tag: G\nVerse",
+  )
+  expect roles("{heading}\n\nla") == [some(Role.verse)]
+}
+
+test "a closed block names all its words, even after its chords and a blank line" {
+  expect outline("\{soc}\nG C\n\nla\n\{eoc}") == "chorus:4"
 }
 
 table Sample | text: Str {
