@@ -95,6 +95,10 @@ Put a blank line between stanzas, and each chord over its syllable or just befor
 The labels that it knows are verse or stanza, chorus, refrain or hook, pre-chorus, bridge, intro,
 outro, coda or ending, tag, and interlude, instrumental or solo.
 
+A label that has had chords and no words, on its own line or below, is an instrumental section. The
+next blank line ends it, so the stanza after that doesn't take the label. Only a ChordPro block that's
+closed lasts past it.
+
 To see how it hears each line, where `^` is stressed, `+` can take a beat and `~` may be swallowed:
 
     $ echo 'Amazing grace, every day' | tmp/main --syllables

@@ -335,7 +335,8 @@ test "the verse after an instrumental chorus is still a verse" with scenarios {
   with_tool(() => {
     expect run_command("", input: "{top}{second_verse}{chorus}") == CommandResult {
       stdout: "{top}{filled_second_verse}{chorus}",
-      stderr: "line 7: this stanza takes its chords from the stanza at line 1\n",
+      stderr: "line 7: this stanza takes its chords from the stanza at line 1\n"
+        + "line 7: listen: it's about as like Chorus at line 11, which has other chords\n",
     }
   })
 }

@@ -72,13 +72,16 @@ type Reader {
   stanzas: List<Stanza> = [],
   lines: List<Phrase> = [],  // of the stanza that's being read
   heading: Label? = none,
+  has_played: Bool = false,  // there have been chords with no words since the heading
   block: Label? = none,
   unsung: List<Size> = [],
 }
 
 // A heading may be set off from its lyrics by a blank line. But one that stands alone can also mean
-// "sing the chorus again" or "play a solo", and then it doesn't name what follows.
+// "sing the chorus again" or "play a solo", and then it doesn't name what follows. Nor does one
+// that has had its chords.
 fn Reader.is_awaiting_lyrics(self, heading: Label) -> Bool {
+  if @has_played { return false }
   match heading.role {
     :verse => not @stanzas.any(stanza => stanza.label == heading)
     :chorus | :pre_chorus | :bridge =>
@@ -116,6 +119,19 @@ fn Reader.end_stanza(edit self) {
 fn Reader.begin(edit self, heading: Label?) {
   @end_stanza()
   @heading = heading
+  @has_played = false
+}
+
+// Takes account of a line, or the end of one, that has no words to sing.
+fn Reader.play(edit self, unsung: [Piece]) {
+  if pieces.has_kind(unsung, :chord) { @has_played = true }
+}
+
+// Even a heading may have chords, as "Bridge: [I] [IV]" does. The 2 of "Verse [2]" isn't one.
+fn after_label(heading: [Piece]) -> [Piece] {
+  heading[
+    heading.find_where(piece => piece.kind == :aside or piece.text == ":") else heading.size..
+  ]
 }
 
 fn Reader.add(edit self, sheet: Sheet, index: Size, from: Size) {
@@ -135,6 +151,7 @@ fn Reader.add(edit self, sheet: Sheet, index: Size, from: Size) {
   }
 
   @unsung.push(index)
+  @play(line)
   if @lines.is_empty()
       and line.any(piece => piece.is_chord())
       and not sheet.is_above_lyrics(index)
@@ -232,11 +249,18 @@ pub fn of_sheet(sheet: Sheet) -> Layout {
         == (has_lyrics(done, sheet.lines[done], markups[done]) and not found.is_inside[done])
     }
 
-    if found.is_inside[index] { continue }
+    if found.is_inside[index] {
+      reader.play(sheet.lines[index])
+      continue
+    }
+
     match markup {
       :blank => reader.end_stanza()
       :remark | :opens_tab => {}
-      :heading(label) => reader.begin(label)
+      :heading(label) => {
+        reader.begin(label)
+        reader.play(after_label(sheet.lines[index]))
+      }
       :cue => reader.begin(none)
       :opens(label) => {
         // A block that's never closed is only a heading.
