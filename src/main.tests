@@ -354,6 +354,19 @@ test "a label with chords on its own line doesn't reach past a blank line" with 
   })
 }
 
+test "an outro keeps its label across a blank line, and an intro doesn't" with scenarios {
+  top = "[Intro]\n\n{first_verse}\n[Verse 2]\n\n"
+  outro = "\n[Outro]\n\nThen you show your little light\nTwinkle, twinkle, all the night\n"
+  with_tool(() => {
+    expect run_command("", input: "{top}{second_verse}{outro}") == CommandResult {
+      exit_code: 1,
+      stdout: "{top}{filled_second_verse}{outro}",
+      stderr: "line 8: Verse 2 takes its chords from the stanza at line 3\n"
+        + "line 13: left bare: Outro resembles no marked section\n",
+    }
+  })
+}
+
 test "input that can't be read" with scenarios {
   with_tool(() => {
     expect run_command("x")
