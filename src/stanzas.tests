@@ -142,6 +142,28 @@ fn roles(text: Str) -> List<Role?> {
 
 fn heading_of(role: Role) -> Text { role.name.replace("_", "-") }
 
+// A stanza under a heading of this kind, which a blank line may set off from it.
+type Headed = List<(Role, Bool)> where it.size <= 8
+
+test "a lone heading names the next stanza, unless it means to sing again or to play" (
+  sections: Headed,
+) {
+  var text = "", expected = List<Role?>()
+  for at, (role, is_set_off) in sections {
+    text.add("[{heading_of(role)} {at + 1}]\n{if is_set_off { "\n" } else { "" }}la\nla\n\n")
+    is_played = role is :intro | :interlude
+    is_sung_again = role != :verse and expected.has(some(role))
+    expected.push(if is_set_off and (is_played or is_sung_again) { none } else { some(role) })
+  }
+
+  expect roles(text) == expected
+}
+
+test "an outro, a coda and an ending are one kind of lone heading" {
+  (first, second) = (each("Outro", "Coda", "Ending"), each("Outro", "Coda", "Ending"))
+  expect outline("{first}\n\nla\n\n{second}\n\nla\n\nTag\n\nla") == "outro:3 7 tag:11"
+}
+
 // Each @ is a section's name.
 table Instrumental | text: Str {
   after_colon      | "@: G C D"
