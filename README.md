@@ -133,10 +133,13 @@ Words that it mishears can be added to src/pronunciations.txt.
   `[Ho ho ho]`. Write a remark as `[*Go]`. In a name with no number, the endings `b`, `m`, `ma`, `mi`,
   `no` and `o` can't come straight after another ending's letters, so `[Bob]` and `[Emma]` aren't
   chords, though `[Bbm]` and `[Emma7]` are. `[Solo]` is a label, so write that chord as `[Sol°]`.
-- **A lone `Chorus` or `Bridge`** with a blank line after it is a heading until some stanza has that
-  label, and a cue to sing it again after that. So a second bridge with new words may get a verse's
-  chords, and a cue after an unlabeled chorus may leave the next verse bare. Put a heading directly
-  above its words, and write a cue as `(Repeat chorus)`.
+- **A lone `Chorus`, `Bridge`, `Outro`, `Coda`, `Ending` or `Tag`** with a blank line after it is a
+  heading until some stanza has that kind of label, and a cue to sing it again after that. So a
+  second bridge with new words may get a verse's chords, and a cue after an unlabeled chorus may
+  leave the next verse bare. Put a heading directly above its words, and write a cue as
+  `(Repeat chorus)`.
+- **A lone `Intro`, `Interlude`, `Instrumental` or `Solo`** usually means "play here", so it labels
+  nothing across a blank line. If it has words, put it directly above them.
 - **Up to three bare lines in a marked section** may be a held chord, so they usually get no note,
   even if they're a verse with no blank line before it. Put a blank line between stanzas.
 - **A lyric that's only `A`**, or only words such as `Am`, is taken for a chord line. Put it in

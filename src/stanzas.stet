@@ -84,9 +84,9 @@ fn Reader.is_awaiting_lyrics(self, heading: Label) -> Bool {
   if @has_played { return false }
   match heading.role {
     :verse => not @stanzas.any(stanza => stanza.label == heading)
-    :chorus | :pre_chorus | :bridge =>
+    :chorus | :pre_chorus | :bridge | :outro | :tag =>
       not @stanzas.any(stanza => stanza.label?.role == heading.role)
-    :intro | :outro | :tag | :interlude => false
+    :intro | :interlude => false
   }
 }
 
