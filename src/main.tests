@@ -367,6 +367,17 @@ test "an outro keeps its label across a blank line, and an intro doesn't" with s
   })
 }
 
+test "Emadd9 on a chord line is copied" with scenarios {
+  marked = "G                 C      Emadd9\nTwinkle, twinkle, little star\n{wonder_above}\n\n"
+  with_tool(() => {
+    expect run_command("", input: "{marked}{second_verse}") == CommandResult {
+      stdout: "{marked}G                C      Emadd9\nWhen the blazing sun is gone\n"
+        + "C       G       D       G\nWhen he nothing shines upon\n",
+      stderr: "line 7: this stanza takes its chords from the stanza at line 2\n",
+    }
+  })
+}
+
 test "input that can't be read" with scenarios {
   with_tool(() => {
     expect run_command("x")
