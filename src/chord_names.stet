@@ -147,3 +147,16 @@ test "a word that's only a jumble of notes and endings isn't a chord" {
   word = each(words.words().list())
   expect not is_chord(each("@", "(@)", "@,", "@*", "@ 2", "@ @", "G @", "@/G").replace("@", word))
 }
+
+test "a minor chord with an added note is a chord wherever its major is" {
+  note = each("A", "E", "F#", "Bb", "E♭", "H", "a", "Do", "Fa", "Ré", "Sol", "vi", "6")
+  added = each("add9", "add2", "add11", "add#11", "addb9", "add(9)", "(add9)", "7add13", "add9add4")
+  bass = each("", "/A", "/F#", "/Sol")
+  (major, minor) = ("{note}{added}{bass}", "{note}{each("m", "mi", "min", "-")}{added}{bass}")
+  expect is_chord(major) and is_chord(minor)
+  expect is_plain_chord(minor) == is_plain_chord(major)
+}
+
+test "no ending hides the start of the next one" {
+  expect is_chord("C7{each(qualities)}{each(qualities)}9")
+}
