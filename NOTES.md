@@ -100,7 +100,8 @@
 - On a chord line, a space may be of any kind, and a count may be `x2`, `2x` or `×2`, even in
   parentheses or brackets.
 - Without brackets, an ending that could spell a word needs its number, so `Go7` is a chord and `Go`
-  isn't. A name that touches a bracketed chord, as in `[G]A`, is a word.
+  isn't. A minor chord with an added note, such as `Emadd9` or `Emiadd9`, is a chord wherever its
+  major is. A name that touches a bracketed chord, as in `[G]A`, is a word.
 - A chord line only counts as bracketed if all its chords are. Only a chord on a sung line counts as
   being among the words, and not one in a comment, a tab or `Intro: [G]`.
 - A chord past the end of its lyrics counts as at their end. One that starts inside other bracketed

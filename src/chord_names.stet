@@ -9,7 +9,8 @@ const roots: List<Text> =
 const degrees: List<Text> =
   "VII III VI IV II V I vii iii vi iv ii v i 1 2 3 4 5 6 7".words().map(word => Text(word))
 
-const qualities: List<Text> = "major minor omit maj Maj min dim dom aug sus add alt ma mi no m M o # b ♯ ♭ ° º ø Δ ^ + - * ( ) , /".words()
+// Without madd, maug and malt, the m of a minor chord would be read as ma.
+const qualities: List<Text> = "major minor madd maug malt omit maj Maj min dim dom aug sus add alt ma mi no m M o # b ♯ ♭ ° º ø Δ ^ + - * ( ) , /".words()
   .map(word => Text(word))
 
 const silences: List<Text> = ["N.C.", "N.C", "NC", "N/C", "n.c.", "%"]
@@ -67,7 +68,8 @@ pub fn is_chord(name: Str) -> Bool {
 
 // These are stricter than `qualities`, since a name with no brackets mustn't be a word.
 const plain_endings: List<Text> =
-  "major minor maj Maj min dim aug sus add alt M ° º ø Δ + - * ( )".words().map(word => Text(word))
+  "major minor miadd mi(add maj Maj min dim aug sus add alt M ° º ø Δ + - * ( )".words()
+    .map(word => Text(word))
 
 // Without a number, these would make chords of Go, Ami and Ebb.
 const numbered_endings: List<Text> =
@@ -154,7 +156,9 @@ test "a minor chord with an added note is a chord wherever its major is" {
   bass = each("", "/A", "/F#", "/Sol")
   (major, minor) = ("{note}{added}{bass}", "{note}{each("m", "mi", "min", "-")}{added}{bass}")
   expect is_chord(major) and is_chord(minor)
-  expect is_plain_chord(minor) == is_plain_chord(major)
+
+  // With no brackets, Do7 is a diminished D, and not the major of Dom7.
+  expect is_plain_chord(minor) == (is_plain_chord(major) and note != "Do")
 }
 
 test "no ending hides the start of the next one" {
