@@ -378,6 +378,16 @@ test "Emadd9 on a chord line is copied" with scenarios {
   })
 }
 
+test "Capo 2 directly above the first verse isn't sung" with scenarios {
+  top = "Capo 2\n{first_verse}\n"
+  with_tool(() => {
+    expect run_command("", input: "{top}{second_verse}") == CommandResult {
+      stdout: "{top}{filled_second_verse}",
+      stderr: "line 5: this stanza takes its chords from the stanza at line 2\n",
+    }
+  })
+}
+
 test "input that can't be read" with scenarios {
   with_tool(() => {
     expect run_command("x")
