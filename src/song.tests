@@ -136,6 +136,39 @@ test "the names of one kind of section act alike, wherever they stand" (lines: S
     == ours.sheet.lines.map(line => line.filter(piece => piece.is_chord()))
 }
 
+test "a capo line passes through as Capo: 2 does, wherever it stands" (
+  before: SheetLines,
+  after: SheetLines,
+) {
+  capo = each(
+    "Capo 2",
+    "CAPO on 3rd fret",
+    " capo\u{a0}4 (play [G])",
+    "Capo, fret 2",
+    "Capo-2",
+    "(Capo 2)",
+  )
+  top = before.map(line => "{line.text.replace("@", "Chorus")}\n").join("")
+  rest = after.map(line => "\n{line.text.replace("@", "Chorus")}").join("")
+  (ours, theirs) = (complete("{top}Capo: 2{rest}"), complete("{top}{capo}{rest}"))
+  expect theirs.sheet.text() == ours.sheet.text().replace("Capo: 2", capo)
+  expect theirs.notes == ours.notes
+}
+
+test "any other line with a capo in it is sung" {
+  line = each(
+    "Capo di tutti",
+    "Capone had 2 guns",
+    "Capo's 2 men",
+    "Da capo 2",
+    "\"Capo 2\"",
+    "[G]Capo 2",
+    "Capo di [G7]tutti",
+    "        G7\nCapo di tutti",
+  )
+  expect complete(line).sung == [line.count("\n")]
+}
+
 test "a stanza with another rhythm is left bare" {
   expect_unchanged("{verse}\n{without_chords(chorus)}", [
     "line 4: left bare: this stanza resembles no marked section",
