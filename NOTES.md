@@ -78,6 +78,9 @@
 - These pass through, and aren't matched or copied: lines of chords that belong to no lyrics, `#`
   comments, ChordPro directives and tabs, lines such as `Key: G` or `Capo: 2`, and a title (one bare
   line that opens the sheet, above a longer stanza). The title is reported, in case it's sung.
+- A line whose first word is `Capo`, in any case, passes through if it has a digit, even as
+  `(Capo 2)`. A digit in a chord's name doesn't count, because of rule 10, so `Capo di [G7]tutti` is
+  sung.
 - A verse's number (`2.`, `2)`, `(2)` or `2:`) and a count such as `x2` aren't sung. Nor is an
   instruction in parentheses that ends a line, such as `(repeat)`, `(2 times)` or `(chorus)`.
 - At the start of a stanza's first line, a number from 1 to 20 and a space, or a capital Roman

@@ -129,6 +129,8 @@ Words that it mishears can be added to src/pronunciations.txt.
   gets none, such as `One last chorus.` or one after a blank line.
   - To have such a line sung, put it in quotation marks.
   - To quiet the note on real markup, write `Final chorus:` or `# 1`.
+- **A line that starts with the word `Capo` and has a digit** outside its chords isn't sung, and gets
+  no note. `Capo II` and `Capo two` are sung, so give them a colon, as in `Capo: II`.
 - **A word in brackets that's also a chord is one,** such as `[Do]`, `[Go]`, `[Dom]` or each word of
   `[Ho ho ho]`. Write a remark as `[*Go]`. In a name with no number, the endings `b`, `m`, `ma`, `mi`,
   `no` and `o` can't come straight after another ending's letters, so `[Bob]` and `[Emma]` aren't

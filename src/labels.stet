@@ -129,6 +129,16 @@ pub fn read_bracketed(text: Str) -> Label? {
   read_label(inside.cut(':').0)
 }
 
+const word_gaps = ascii_set(" ()*_,.:;=#-")
+
+// The 7 of [G7] doesn't count, or a lyric would be read differently with its chords above it.
+fn is_capo(text: Str) -> Bool {
+  (first, _) = text.trim_start_chars(word_gaps).cut_in(word_gaps)
+  first.equals_no_case_ascii("capo")
+    and pieces.cut(text)
+      .any(piece => not piece.is_chord() and piece.text.bytes.any(byte => byte.is_digit()))
+}
+
 pub fn classify(line: Str) -> Markup {
   spaced = spaces.plain(line)
   unended = spaced.trim_end()
@@ -140,7 +150,7 @@ pub fn classify(line: Str) -> Markup {
 
   if read_label(text) is some(label) { return heading_or_cue(label) }
   if read_bracketed(text) is some(label) { return :labeled(label, 0) }
-  if text.starts_with("#") { return :remark }
+  if text.starts_with("#") or is_capo(text) { return :remark }
   if text.cut(':') is (head, some(_)) and metadata.any(key => key == head.lower_ascii()) {
     return :remark
   }
