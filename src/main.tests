@@ -388,6 +388,39 @@ test "Capo 2 directly above the first verse isn't sung" with scenarios {
   })
 }
 
+const grace_verse = "A[G]mazing grace, how [C]sweet the [G]sound\nThat saved a wretch like [D]me\n"
+  + "I [G]once was lost, but [C]now am [G]found\nWas blind, but [D]now I [G]see\n"
+
+test "a title and its author aren't a bare stanza" with scenarios {
+  top = "Amazing Grace\nJohn Newton\n\nCapo 2\n{grace_verse}\n"
+  bare = "Twas grace that taught my heart to fear\nAnd grace my fears relieved\n"
+    + "How precious did that grace appear\nThe hour I first believed\n"
+  with_tool(() => {
+    expect run_command("", input: "{top}{bare}") == CommandResult {
+      stdout: "{top}Twas [G]grace that taught my [C]heart to [G]fear\nAnd grace my fears re[D]lieved\n"
+        + "How [G]precious did that [C]grace ap[G]pear\nThe hour I [D]first be[G]lieved\n",
+      stderr: "line 1: this line is taken for the title, so it gets no chords\n"
+        + "line 2: this line is taken for the title, so it gets no chords\n"
+        + "line 10: this stanza takes its chords from the stanza at line 5\n",
+    }
+
+    expect run_command("--syllables", input: top).stdout.starts_with("line 5: ")
+  })
+}
+
+test "two opening lines that resemble a marked section get its chords" with scenarios {
+  chorus =
+    "[Emadd9]Up above the [Am]world so [Em]high\n[F#madd11]Like a [Em]diamond [B7]in the [Em]sky\n"
+  rest = "\n{grace_verse}\n[Chorus]\n{chorus}"
+  with_tool(() => {
+    expect run_command("", input: "Up above the world so high\nLike a diamond in the sky\n{rest}")
+      == CommandResult {
+        stdout: "{chorus}{rest}",
+        stderr: "line 1: this stanza takes its chords from Chorus at line 10\n",
+      }
+  })
+}
+
 test "input that can't be read" with scenarios {
   with_tool(() => {
     expect run_command("x")
