@@ -77,19 +77,26 @@ fn without_chords(text: Str) -> Text {
   text.split('[').map(part => part.cut(']').1 else part).join("")
 }
 
+fn opens_like_a_title(parts: [Part]) -> Bool {
+  [first, second, ..] = parts else return false
+  sung_lines(first.tune, first.shape).size == 2 and sung_lines(second.tune, second.shape).size > 2
+}
+
 // The marked sections may be anywhere, or be missing.
 test "a stanza gets its own tune's chords, or is left bare and reported if that's never marked" (
   parts: Parts,
   has_labels: Bool,
 ) {
-  var source = "", expected = "", left_bare = List<Text>()
-  for part in parts {
+  var source = "", expected = "", left_bare = List<Text>(), title = List<Size>()
+  for at, part in parts {
     opening = part.filler.text + if has_labels { "{label(part.tune)}\n" } else { "" }
     source.add(opening)
     expected.add(opening)
 
     has_model = parts.any(other => other.tune == part.tune and other.shape == :marked)
-    if not has_model {
+    if not has_model and at == 0 and not has_labels and opens_like_a_title(parts) {
+      title = [source.count("\n"), source.count("\n") + 1]
+    } else if not has_model {
       name = if has_labels { label(part.tune) } else { "this stanza" }
       left_bare.push("line {source.count("\n") + 1}: left bare: {name} resembles no marked section")
     }
@@ -103,6 +110,7 @@ test "a stanza gets its own tune's chords, or is left bare and reported if that'
   expect outcome.sheet.text() == expected
   expect outcome.notes.filter(note => note.finding.is_unfinished()).map(note => note.text())
     == left_bare
+  expect outcome.notes.filter(note => note.finding is :title).map(note => note.line) == title
 }
 
 // A third verse of the hymn. These chords aren't the tune's, so it can't be completed.
