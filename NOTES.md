@@ -76,8 +76,10 @@
   text there is kept, and is neither sung nor copied. It gets a note, even on a line of its own,
   unless it's a label, a count such as `[x2]` or a remark such as `[*softly]`.
 - These pass through, and aren't matched or copied: lines of chords that belong to no lyrics, `#`
-  comments, ChordPro directives and tabs, lines such as `Key: G` or `Capo: 2`, and a title (one bare
-  line that opens the sheet, above a longer stanza). The title is reported, in case it's sung.
+  comments, ChordPro directives and tabs, lines such as `Key: G` or `Capo: 2`, and a title.
+- A title is one bare, unlabeled line that opens the sheet above a longer stanza, or two such lines
+  with no blank line between them, if they resemble no marked section. Each is reported, in case it's
+  sung, but doesn't change the exit code. `--syllables` skips them.
 - A line whose first word is `Capo`, in any case, passes through if it has a digit, even as
   `(Capo 2)`. A digit in a chord's name doesn't count, because of rule 10, so `Capo di [G7]tutti` is
   sung.
@@ -85,7 +87,7 @@
   instruction in parentheses that ends a line, such as `(repeat)`, `(2 times)` or `(chorus)`.
 - At the start of a stanza's first line, a number from 1 to 20 and a space, or a capital Roman
   numeral from I to XX, a dot and a space, is a verse's label. Like `2.`, it overrules a heading
-  above it. It isn't one in a title, after a chord, or with no words after it.
+  above it. It isn't one in a title of one line, after a chord, or with no words after it.
 - A number that's sung is heard as one syllable.
 - A tab that's never closed runs until another block opens or closes, or the sheet ends. It's
   reported, and the exit code is 1.

@@ -123,6 +123,10 @@ Words that it mishears can be added to src/pronunciations.txt.
   - So the 10 of `10 green bottles` isn't sung. Spell it out, or put its chord before it.
   - A larger number, a small Roman one, one that's alone on its line, and one with no blank line or
     heading above it are all sung. Write `21.` or `Verse 21:`, which are labels anywhere.
+- **Two bare, unlabeled lines that open the sheet** above a longer stanza are a title, with a note on
+  each, if they resemble no marked section. If they do resemble one, they get its chords, even if
+  they're a title and its author. Two that start with a hymnal number, as `3 Blind Mice` does, are a
+  verse. Write `Title:` and `By:` before them, or give a label to two lines that are sung.
 - **Lyrics that look like markup.** `One last chorus` is taken for a heading, and `#1 in my heart`
   for a comment, so they get no chords. A note says so if the line starts with `#` and a digit, or
   is two or more plain words directly under a line of lyrics or of unbracketed chords. Any other

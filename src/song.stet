@@ -8,6 +8,7 @@ import ./placement { Placement }
 import ./promises { can_fill, can_fill_line, has_left_bare, is_done, is_line_done, partner }
 import ./sheet { Sheet }
 import ./stanzas { Layout, Stanza }
+import ./titles
 
 pub data Outcome {
   sheet: Sheet,
@@ -226,11 +227,11 @@ fn fill_all(take given: Sheet, all: [Stanza], plan: [Choice]) -> Outcome {
 // Adds the notes that aren't about copying, and puts them all in the order of the sheet.
 fn Outcome.finish_report(edit self, layout: Layout, plan: [Choice]) {
   claim @sheet == old @sheet and @continues(old self)
-  claim if layout.title is some(line) { @notes.has(Note { line, finding: :title }) }
+  claim every line in layout.title { @notes.has(Note { line, finding: :title }) }
   claim every line in layout.unclosed_tabs { @notes.has(Note { line, finding: :unclosed_tab }) }
   claim has_left_bare(@notes) == (has_left_bare(old @notes) or layout.unclosed_tabs.size > 0)
 
-  if layout.title is some(line) { @note(line, :title) }
+  @notes.append(layout.title.map(line => Note { line, finding: :title }))
   @notes.append(layout.unclosed_tabs.map(line => Note { line, finding: :unclosed_tab }))
   @notes.append(mistakes.find(@sheet, layout, plan))
   @notes.sort_by(note => note.line)
@@ -241,7 +242,7 @@ pub fn complete(source: Str) -> Outcome {
   claim result.sheet.source == source
 
   spec given = Sheet(source)
-  spec found = stanzas.of_sheet(given)
+  spec found = titles.layout_of(given)
   spec all = found.stanzas
   spec chosen = choices.make(all)
 
@@ -259,7 +260,7 @@ pub fn complete(source: Str) -> Outcome {
   }
 
   // Lyrics that may have been left out of the stanzas are reported.
-  claim if found.title is some(line) { result.notes.has(Note { line, finding: :title }) }
+  claim every line in found.title { result.notes.has(Note { line, finding: :title }) }
   claim every line in found.unclosed_tabs {
     result.notes.has(Note { line, finding: :unclosed_tab })
   }
@@ -277,7 +278,7 @@ pub fn complete(source: Str) -> Outcome {
   }
 
   sheet = Sheet(source)
-  layout = stanzas.of_sheet(sheet)
+  layout = titles.layout_of(sheet)
   plan = choices.make(layout.stanzas)
   var outcome = fill_all(sheet, layout.stanzas, plan)
   spec filled = outcome

@@ -21,7 +21,7 @@ pub fn Stanza.chord_count(self) -> Int { @lines.sum(line => line.chords.size) }
 // A sheet's stanzas, and the lines where it may have been misread.
 pub data Layout {
   stanzas: List<Stanza>,
-  title: Size?,
+  title: List<Size>,  // its lines
   unclosed_tabs: List<Size>,
   unclosed_blocks: List<Size>,
   unknown_blocks: List<Size>,
@@ -160,9 +160,10 @@ fn Reader.add(edit self, sheet: Sheet, index: Size, from: Size) {
   }
 }
 
-fn starts_with_title(stanzas: [Stanza]) -> Bool {
+// Says whether the first stanza is just this many bare, unlabeled lines, above a longer one.
+pub fn opens_like_title(stanzas: [Stanza], size: Size) -> Bool {
   [first, second, ..] = stanzas else return false
-  first.label is none and first.is_bare() and first.lines.size == 1 and second.lines.size > 1
+  first.label is none and first.is_bare() and first.lines.size == size and second.lines.size > size
 }
 
 // A hymnal's number is a verse's label if it opens the stanza, and there are words after it.
@@ -222,10 +223,11 @@ fn find_lookalikes(
   found
 }
 
+// This only finds a title of one line. titles.stet finds one of two.
 pub fn of_sheet(sheet: Sheet) -> Layout {
   // Each line with lyrics is in a stanza, unless it's the title or in a tab, and no other line is.
   claim every index, line in sheet.lines {
-    (result.title == index or any stanza in result.stanzas { stanza.has_line(index) })
+    (result.title.has(index) or any stanza in result.stanzas { stanza.has_line(index) })
       == (has_lyrics(index, line, markup_of(line))
         and not tabs.is_in_tab(sheet.lines.map(each => markup_of(each)), index))
   }
@@ -284,8 +286,8 @@ pub fn of_sheet(sheet: Sheet) -> Layout {
 
   reader.end_stanza()
   lookalikes = find_lookalikes(sheet, markups, found.is_inside, reader.stanzas)
-  var title: Size? = none
-  if starts_with_title(reader.stanzas) { title = reader.stanzas.remove(0).lines[0].line }
+  var title = List<Size>()
+  if opens_like_title(reader.stanzas, 1) { title.push(reader.stanzas.remove(0).lines[0].line) }
 
   // This comes after the title is found, since "3 Blind Mice" may be one.
   read_numbers(edit reader.stanzas, sheet, markups)
