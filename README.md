@@ -204,7 +204,8 @@ Proved, for every sheet that it finishes printing:
   chords fit. It then takes the closest that it may follow. A sketch stays a marked section only if
   there's no such section, and then it's reported.
 - Every line that's recognized as lyrics is in a stanza, unless it's in a tab or is taken for the
-  title. The title is reported, and so is every tab that's never closed.
+  title. Each line of the title is reported, and so is every tab that's never closed.
+- Two lines are only taken for the title if they're bare and unlabeled, and resemble no marked section.
 - The exit code is 1 if a bare stanza has no model, if a line has no partner, doesn't fit it or
   lacks room, or if a tab is never closed. Otherwise it's 0, even if some lines are still bare.
 - Every note is sent to standard error, except those on where chords would have gone in a line that
@@ -212,8 +213,9 @@ Proved, for every sheet that it finishes printing:
 
 Those rules rest on the following, which are only tested:
 - Reading the input, finding where lines and stanzas end, telling chords from other brackets and
-  lyrics from headings and remarks, and deciding which label a stanza has and that a line is the
-  title.
+  lyrics from headings and remarks, and deciding which label a stanza has and that lines stand where
+  a title would. Every section's name is tried in brackets, and generated sheets put instrumental
+  sections, lone headings and capo lines anywhere.
 - What's a chord line, which lyrics it belongs to, and which form a line gets. Also that each option
   selects its form.
 - How chords are written on a chord line, with or without `--above`: that each keeps its name, which

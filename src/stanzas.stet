@@ -53,7 +53,7 @@ pub spec fn is_rising(lines: [Phrase], end: Int) -> Bool {
 }
 
 // Says whether each of these lines has as many chords as the sheet shows on it.
-spec fn counts_chords(lines: [Phrase], sheet: Sheet) -> Bool {
+pub spec fn counts_chords(lines: [Phrase], sheet: Sheet) -> Bool {
   every sung in lines {
     sung.line < sheet.lines.size
       and sung.chords.size == pieces.chords_in(sheet.lines[sung.line]).size
