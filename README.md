@@ -205,7 +205,8 @@ Proved, for every sheet that it finishes printing:
   there's no such section, and then it's reported.
 - Every line that's recognized as lyrics is in a stanza, unless it's in a tab or is taken for the
   title. Each line of the title is reported, and so is every tab that's never closed.
-- Two lines are only taken for the title if they're bare and unlabeled, and resemble no marked section.
+- Two lines are only taken for the title if they're bare and unlabeled, and resemble no marked
+  section.
 - The exit code is 1 if a bare stanza has no model, if a line has no partner, doesn't fit it or
   lacks room, or if a tab is never closed. Otherwise it's 0, even if some lines are still bare.
 - Every note is sent to standard error, except those on where chords would have gone in a line that

@@ -237,6 +237,7 @@ pub fn of_sheet(sheet: Sheet) -> Layout {
       == tabs.is_unclosed(sheet.lines.map(line => markup_of(line)), index)
   }
 
+  claim result.title.size <= 1
   claim are_in_order(result.stanzas, sheet.lines.size)
   claim every stanza in result.stanzas { counts_chords(stanza.lines, sheet) }
 

@@ -34,7 +34,7 @@ pub fn layout_of(sheet: Sheet) -> Layout {
 
   // The title never takes a stanza that has chords or a label, or that could have been given
   // chords.
-  claim result.stanzas == found.stanzas
+  claim result.stanzas == found.stanzas and result.title == found.title
     or result.stanzas == found.stanzas[1..]
       and found.stanzas[0].is_bare()
       and found.stanzas[0].label is none
