@@ -73,9 +73,9 @@
   unless it's a label, a count such as `[x2]` or a remark such as `[*softly]`.
 - These pass through, and aren't matched or copied: lines of chords that belong to no lyrics, `#`
   comments, ChordPro directives and tabs, lines such as `Key: G` or `Capo: 2`, and a title.
-- A title is one bare, unlabeled line that opens the sheet above a longer stanza, or two such lines
-  with no blank line between them, if they resemble no marked section. Each is reported, in case it's
-  sung, but doesn't change the exit code. `--syllables` skips them.
+- A title is a bare, unlabeled stanza that opens the sheet above a longer one. It has one line, or has
+  two and resembles no marked section. Each line is reported, in case it's sung, but doesn't change
+  the exit code. `--syllables` skips them.
 - A line whose first word is `Capo`, in any case, passes through if it has a digit, even as
   `(Capo 2)`. A digit in a chord's name doesn't count, because of rule 10, so `Capo di [G7]tutti` is
   sung.

@@ -129,9 +129,8 @@ fn Reader.play(edit self, unsung: [Piece]) {
 
 // Even a heading may have chords, as "Bridge: [I] [IV]" does. The 2 of "Verse [2]" isn't one.
 fn after_label(heading: [Piece]) -> [Piece] {
-  heading[
-    heading.find_where(piece => piece.kind == :aside or piece.text == ":") else heading.size..
-  ]
+  end = heading.find_where(piece => piece.kind == :aside or piece.text == ":") else heading.size
+  heading[end..]
 }
 
 fn Reader.add(edit self, sheet: Sheet, index: Size, from: Size) {
