@@ -1,10 +1,5 @@
 # Notes
 
-## Open questions
-- Does a blank line end a closed ChordPro block that has had only chords so far? I took it that it
-  doesn't, since the block says where it ends: in `{soc}`, `G C`, a blank line, words and `{eoc}`, the
-  words are still a chorus. The other way is to leave them unlabeled.
-
 ## Rules that must always hold
 1. My lyrics never change, and are never spaced out to make room. Without `--inline`, every line of
    mine is printed byte for byte, but for its added chords and those that `--above` takes out of it.
@@ -22,7 +17,8 @@
     room, and then I'm told.
 11. `--above` is only about layout: every stanza follows the same model as without it.
 12. A section's label is never taken for a chord, or copied to another line.
-13. A stanza never takes its label from an instrumental section that a blank line has ended.
+13. A stanza never takes its label from an instrumental section that a blank line has ended. A blank
+    line doesn't end a closed ChordPro block.
 
 ## Other rules
 - A line ends at LF, CR, CR LF, CR CR LF, a vertical tab, or Unicode's NEL, LS or PS, and each of
@@ -90,7 +86,8 @@
 - Any other ChordPro block that's never closed labels only its first stanza, and gets a note.
   One of an unknown kind, such as `{start_of_abc}`, is read as unlabeled lyrics, and gets a note.
 - A line that's only a section's name is a heading, even with no brackets. One that stands alone to
-  mean "sing the chorus again" isn't expanded. One that starts with "repeat" labels no stanza.
+  mean "sing the chorus again" isn't expanded. One that starts with "repeat" labels no stanza,
+  unless more than a count follows its brackets or its colon, as in `[Repeat chorus] (twice)`.
 - Chords in a tab or a grid count toward making a section instrumental, but those in a comment
   don't, and nor does a tab with only fret numbers.
 - Outside a tab, a line that starts with `#` and a digit gets a note that says how it was taken. So
