@@ -26,18 +26,6 @@ fn is_chord_line(line: [Piece]) -> Bool {
   words.all(word => is_chords(word) or is_count(word)) and words.any(is_chords)
 }
 
-// Returns how many pieces the line's label takes up, with its punctuation.
-fn label_size(line: [Piece]) -> Size {
-  :labeled(_, prefix) = labels.markup_of(line) else return 0
-  var size = prefix
-  if size == 0 and line.find_where(piece => piece.text.ends_with("]")) is some(last) {
-    size = last + 1
-  }
-
-  while line.get(size)?.text is some(":" | "*" | "_") { size += 1 }
-  size
-}
-
 // Cuts any line into pieces. If it's a chord line, or is one after its label, then its chords need
 // no brackets.
 pub fn cut(text: Str) -> List<Piece> {
@@ -45,8 +33,11 @@ pub fn cut(text: Str) -> List<Piece> {
   claim typed(result) == result
 
   line = pieces.cut(text)
-  size = label_size(line)
-  if not is_chord_line(line[size..]) { return line }
+  markup = labels.markup_of(line)
+  size = labels.label_size(line, markup)
+
+  // A heading's only chords are numerals in brackets, so it's already cut.
+  if markup is :heading(_) or not is_chord_line(line[size..]) { return line }
   start = line[..size].sum(piece => piece.text.size)
   pieces.cut(text[..start]) + pieces.cut(text[start..], is_chord_line: true)
 }
@@ -64,7 +55,7 @@ pub fn has_only_chords(line: [Piece]) -> Bool {
 
 fn is_sung(index: Size, line: [Piece], markup: Markup) -> Bool {
   match markup {
-    :plain | :numbered(_, _) => phrase.read(index, line) is not none
+    :plain | :bracketed(_) | :numbered(_, _) => phrase.read(index, line) is not none
     :labeled(_, size) => phrase.read(index, line, size) is not none
     else => false
   }

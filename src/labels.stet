@@ -16,6 +16,7 @@ pub type Markup =
   | opens_tab       // nothing is sung until it's closed
   | closes
   | closes_tab
+  | bracketed(Label)       // a heading in brackets, with any lyrics after it
   | labeled(Label, Size)   // a heading, with any lyrics from this column on
   | numbered(Label, Size)  // the same if it opens a stanza, but anywhere else it's all sung
   | plain                  // lyrics, unless it turns out to have only chords
@@ -149,7 +150,7 @@ pub fn classify(line: Str) -> Markup {
   }
 
   if read_label(text) is some(label) { return heading_or_cue(label) }
-  if read_bracketed(text) is some(label) { return :labeled(label, 0) }
+  if read_bracketed(text) is some(label) { return :bracketed(label) }
   if text.starts_with("#") or is_capo(text) { return :remark }
   if text.cut(':') is (head, some(_)) and metadata.any(key => key == head.lower_ascii()) {
     return :remark
@@ -164,6 +165,21 @@ pub fn classify(line: Str) -> Markup {
 }
 
 pub fn markup_of(line: [Piece]) -> Markup { classify(pieces.text_of(line)) }
+
+// Returns how many of the line's pieces its label takes up, with its punctuation. Any chords after
+// that are the section's, as in "Bridge: [I] [IV]", but the 2 of "Verse [2]" is part of the label.
+pub fn label_size(line: [Piece], markup: Markup) -> Size {
+  last = match markup {
+    :labeled(_, size) => some(size - 1)
+    :bracketed(_) => line.find_where(piece => piece.text.ends_with("]"))
+    :heading(_) => line.find_where(piece => piece.kind == :aside or piece.text == ":")
+    else => return 0
+  }
+
+  var size = (last else return line.size) + 1
+  while line.get(size)?.text is some(":" | "*" | "_") { size += 1 }
+  size
+}
 
 // How a line was taken, if it may be a lyric after all.
 pub table Reading | description: Str {

@@ -62,7 +62,7 @@ pub spec fn counts_chords(lines: [Phrase], sheet: Sheet) -> Bool {
 
 spec fn has_lyrics(index: Size, line: [Piece], markup: Markup) -> Bool {
   match markup {
-    :plain | :numbered(_, _) => phrase.read(index, line, 0) is not none
+    :plain | :bracketed(_) | :numbered(_, _) => phrase.read(index, line, 0) is not none
     :labeled(_, size) => phrase.read(index, line, size) is not none
     else => false
   }
@@ -125,12 +125,6 @@ fn Reader.begin(edit self, heading: Label?) {
 // Takes account of a line, or the end of one, that has no words to sing.
 fn Reader.play(edit self, unsung: [Piece]) {
   if pieces.has_kind(unsung, :chord) { @has_played = true }
-}
-
-// Even a heading may have chords, as "Bridge: [I] [IV]" does. The 2 of "Verse [2]" isn't one.
-fn after_label(heading: [Piece]) -> [Piece] {
-  end = heading.find_where(piece => piece.kind == :aside or piece.text == ":") else heading.size
-  heading[end..]
 }
 
 fn Reader.add(edit self, sheet: Sheet, index: Size, from: Size) {
@@ -261,7 +255,8 @@ pub fn of_sheet(sheet: Sheet) -> Layout {
       :remark | :opens_tab => {}
       :heading(label) => {
         reader.begin(label)
-        reader.play(after_label(sheet.lines[index]))
+        line = sheet.lines[index]
+        reader.play(line[labels.label_size(line, markup)..])
       }
       :cue => reader.begin(none)
       :opens(label) => {
@@ -275,6 +270,10 @@ pub fn of_sheet(sheet: Sheet) -> Layout {
       :closes | :closes_tab => {
         reader.begin(none)
         reader.block = none
+      }
+      :bracketed(label) => {
+        reader.begin(label)
+        reader.add(sheet, index, 0)
       }
       :labeled(label, size) => {
         reader.begin(label)
