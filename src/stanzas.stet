@@ -1,5 +1,6 @@
 // Groups the sung lines of a sheet into stanzas.
 import ./chord_lines
+import ./headings { Heading, Played }
 import ./labels { Label, Markup, Reading, markup_of }
 import ./phrase { Phrase }
 import ./pieces { Piece, text_of }
@@ -71,23 +72,9 @@ spec fn has_lyrics(index: Size, line: [Piece], markup: Markup) -> Bool {
 type Reader {
   stanzas: List<Stanza> = [],
   lines: List<Phrase> = [],  // of the stanza that's being read
-  heading: Label? = none,
-  has_played: Bool = false,  // there have been chords with no words since the heading
+  heading: Heading? = none,
   block: Label? = none,
   unsung: List<Size> = [],
-}
-
-// A heading may be set off from its lyrics by a blank line. But one that stands alone can also mean
-// "sing the chorus again" or "play a solo", and then it doesn't name what follows. Nor does one
-// that has had its chords.
-fn Reader.is_awaiting_lyrics(self, heading: Label) -> Bool {
-  if @has_played { return false }
-  match heading.role {
-    :verse => not @stanzas.any(stanza => stanza.label == heading)
-    :chorus | :pre_chorus | :bridge | :outro | :tag =>
-      not @stanzas.any(stanza => stanza.label?.role == heading.role)
-    :intro | :interlude => false
-  }
 }
 
 spec fn Reader.has_line(self, line: Int) -> Bool {
@@ -110,21 +97,27 @@ fn Reader.end_stanza(edit self) {
   }
 
   if not @lines.is_empty() {
-    @stanzas.push(Stanza { label: @heading.take() else @block, lines: replace(edit @lines, []) })
-  } else if @heading is some(heading) and not @is_awaiting_lyrics(heading) {
+    label = if @heading.take() is some(heading) and heading.names_words() {
+      some(heading.label)
+    } else {
+      @block
+    }
+
+    @stanzas.push(Stanza { label, lines: replace(edit @lines, []) })
+  } else if @heading is some(heading) and not heading.outlasts_blank_line(@stanzas) {
     @heading = none
   }
 }
 
-fn Reader.begin(edit self, heading: Label?) {
+fn Reader.begin(edit self, label: Label?) {
   @end_stanza()
-  @heading = heading
-  @has_played = false
+  @heading = label.map(each => Heading { label: each })
 }
 
 // Takes account of a line, or the end of one, that has no words to sing.
-fn Reader.play(edit self, unsung: [Piece]) {
-  if pieces.has_kind(unsung, :chord) { @has_played = true }
+fn Reader.play(edit self, unsung: [Piece], played: Played) {
+  if not @lines.is_empty() or not pieces.has_kind(unsung, :chord) { return }
+  if edit @heading is some(heading) { heading.play(played) }
 }
 
 fn Reader.add(edit self, sheet: Sheet, index: Size, from: Size) {
@@ -144,13 +137,7 @@ fn Reader.add(edit self, sheet: Sheet, index: Size, from: Size) {
   }
 
   @unsung.push(index)
-  @play(line)
-  if @lines.is_empty()
-      and line.any(piece => piece.is_chord())
-      and not sheet.is_above_lyrics(index)
-      and @heading?.role is some(:intro | :interlude) {
-    @heading = none  // These chords were all that it named.
-  }
+  @play(line, if sheet.is_above_lyrics(index) { :lead_in } else { :passage })
 }
 
 // Says whether the first stanza is just this many bare, unlabeled lines, above a longer one.
@@ -246,7 +233,7 @@ pub fn of_sheet(sheet: Sheet) -> Layout {
     }
 
     if found.is_inside[index] {
-      reader.play(sheet.lines[index])
+      reader.play(sheet.lines[index], :lead_in)
       continue
     }
 
@@ -256,7 +243,7 @@ pub fn of_sheet(sheet: Sheet) -> Layout {
       :heading(label) => {
         reader.begin(label)
         line = sheet.lines[index]
-        reader.play(line[labels.label_size(line, markup)..])
+        reader.play(line[labels.label_size(line, markup)..], :lead_in)
       }
       :cue => reader.begin(none)
       :opens(label) => {

@@ -257,3 +257,10 @@ test "an intro's chords name the lyrics that they belong to" {
   expect outline("Intro\nG C\nla\nla") == "intro:3,4"
   expect outline("Intro\n| G C |\nla\nla") == "3,4"
 }
+
+test "only a passage keeps an intro from naming the words under it" {
+  lead_in = each("Intro\n\{sog}\n| G | C |\n\{eog}", "Intro: [I] [IV]", "Intro\nG C")
+  expect roles("{lead_in}\nla") == [some(Role.intro)]
+  expect roles("Intro\n| D |\nG C\nla") == [none]
+  expect roles("Intro\nla\n| D |\nla") == [some(Role.intro)]
+}
