@@ -180,27 +180,3 @@ pub fn label_size(line: [Piece], markup: Markup) -> Size {
   while line.get(size)?.text is some(":" | "*" | "_") { size += 1 }
   size
 }
-
-// How a line was taken, if it may be a lyric after all.
-pub table Reading | description: Str {
-  comment         | "a comment"
-  heading         | "a heading"
-  cue             | "a cue to repeat a section"
-}
-
-// Words can't settle whether "#1 in my heart" is sung, or "One last chorus" under another lyric
-// or a chord line.
-pub fn doubtful_reading(line: Str, markup: Markup, expects_lyrics: Bool) -> Reading? {
-  reading: Reading = match markup {
-    :remark => :comment
-    :heading(_) => :heading
-    :cue => :cue
-    else => return none
-  }
-
-  spaced = spaces.plain(line)
-  text = spaced.trim_prefix("\u{feff}").trim()
-  is_numbered = text.starts_with("#") and text.get(1) is some('0'..='9')
-  is_plain_words = text.has(' ') and text.bytes.all(byte => byte.is_letter() or byte == ' ')
-  if is_numbered or is_plain_words and expects_lyrics { reading } else { none }
-}

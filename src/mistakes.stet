@@ -53,8 +53,8 @@ fn odd_asides(line: [Piece]) -> List<Str> {
 pub fn find(sheet: Sheet, layout: Layout, plan: [Choice]) -> List<Note> {
   claim not promises.has_left_bare(result)
 
-  var found = layout.unclosed_blocks.map(line => Note { line, finding: :unclosed_block })
-    + layout.unknown_blocks.map(line => Note { line, finding: :unknown_block })
+  var found = layout.blocks.unclosed.map(line => Note { line, finding: :unclosed_block })
+    + layout.blocks.unknown.map(line => Note { line, finding: :unknown_block })
     + layout.lookalikes.map(((line, reading)) => Note { line, finding: :lookalike(reading) })
   for line in layout.unsung {
     for text in odd_asides(sheet.lines[line]) {

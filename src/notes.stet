@@ -1,5 +1,5 @@
 // What the command tells its user, besides the sheet.
-import ./labels { Reading }
+import ./lookalikes { Reading }
 import ./placement { Doubt }
 import ./stanzas { Stanza }
 

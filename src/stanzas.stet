@@ -1,9 +1,11 @@
 // Groups the sung lines of a sheet into stanzas.
-import ./chord_lines
+import ./blocks
 import ./headings { Heading, Played }
-import ./labels { Label, Markup, Reading, markup_of }
+import ./hymnals
+import ./labels { Label, Markup, markup_of }
+import ./lookalikes { Reading }
 import ./phrase { Phrase }
-import ./pieces { Piece, text_of }
+import ./pieces { Piece }
 import ./sheet { Sheet }
 import ./tabs
 
@@ -24,8 +26,7 @@ pub data Layout {
   stanzas: List<Stanza>,
   title: List<Size>,  // its lines
   unclosed_tabs: List<Size>,
-  unclosed_blocks: List<Size>,
-  unknown_blocks: List<Size>,
+  blocks: blocks.Slips,
   unsung: List<Size>,  // these could have had lyrics, but have only chords, asides or the like
   lookalikes: List<(Size, Reading)>,  // these were taken for markup, but may be lyrics
 }
@@ -146,63 +147,6 @@ pub fn opens_like_title(stanzas: [Stanza], size: Size) -> Bool {
   first.label is none and first.is_bare() and first.lines.size == size and second.lines.size > size
 }
 
-// A hymnal's number is a verse's label if it opens the stanza, and there are words after it.
-fn Stanza.read_number(edit self, sheet: Sheet, markups: [Markup]) {
-  claim @lines.size == (old @lines).size
-  claim every at, sung in @lines { sung.line == (old @lines)[at].line }
-  claim if counts_chords(old @lines, sheet) { counts_chords(@lines, sheet) }
-
-  index = @lines[0].line
-  :numbered(label, size) = markups[index] else return
-  @lines[0] = phrase.read(index, sheet.lines[index], size) else return
-  @label = label
-}
-
-fn read_numbers(edit all: List<Stanza>, sheet: Sheet, markups: [Markup]) {
-  proved require are_in_order(all, sheet.lines.size)
-  proved require every stanza in all { counts_chords(stanza.lines, sheet) }
-  claim are_in_order(all, sheet.lines.size)
-  claim every stanza in all { counts_chords(stanza.lines, sheet) }
-  claim every line: Size {
-    (any stanza in all { stanza.has_line(line) }) == any stanza in old all { stanza.has_line(line) }
-  }
-
-  for edit stanza in all { stanza.read_number(sheet, markups) }
-}
-
-// Says whether the block that opens at line `first` is closed before another one opens.
-fn is_closed(markups: [Markup], first: Size) -> Bool {
-  markups[first + 1..].first_where(markup => markup is :opens(_) | :closes) is some(:closes)
-}
-
-fn find_lookalikes(
-  sheet: Sheet,
-  markups: [Markup],
-  is_in_tab: [Bool],
-  all: [Stanza],
-) -> List<(Size, Reading)> {
-  var expects_lyrics = List.filled(markups.size + 1, false)
-  for stanza in all {
-    for sung in stanza.lines { expects_lyrics[sung.line + 1] = true }
-  }
-
-  for index, line in sheet.lines {
-    if chord_lines.has_only_chords(line) and not chord_lines.is_bracketed(line) {
-      expects_lyrics[index + 1] = true
-    }
-  }
-
-  var found = List<(Size, Reading)>()
-  for index, line in sheet.lines {
-    if is_in_tab[index] { continue }
-    reading =
-      labels.doubtful_reading(text_of(line), markups[index], expects_lyrics[index]) else continue
-    found.push((index, reading))
-  }
-
-  found
-}
-
 // This only finds a title of one line. titles.stet finds one of two.
 pub fn of_sheet(sheet: Sheet) -> Layout {
   // Each line with lyrics is in a stanza, unless it's the title or in a tab, and no other line is.
@@ -223,7 +167,7 @@ pub fn of_sheet(sheet: Sheet) -> Layout {
 
   markups = sheet.lines.map(line => markup_of(line))
   found = tabs.find(markups)
-  var reader = Reader {}, unclosed_blocks = List<Size>(), unknown_blocks = List<Size>()
+  var reader = Reader {}
   for index, markup in markups {
     invariant reader.is_before(index)
     invariant reader.counts_chords(sheet)
@@ -248,11 +192,9 @@ pub fn of_sheet(sheet: Sheet) -> Layout {
       :cue => reader.begin(none)
       :opens(label) => {
         // A block that's never closed is only a heading.
-        has_end = is_closed(markups, index)
+        has_end = blocks.is_closed(markups, index)
         reader.begin(if has_end { none } else { label })
         reader.block = if has_end { label } else { none }
-        if not has_end { unclosed_blocks.push(index) }
-        if label is none { unknown_blocks.push(index) }
       }
       :closes | :closes_tab => {
         reader.begin(none)
@@ -271,18 +213,17 @@ pub fn of_sheet(sheet: Sheet) -> Layout {
   }
 
   reader.end_stanza()
-  lookalikes = find_lookalikes(sheet, markups, found.is_inside, reader.stanzas)
+  lookalikes = lookalikes.find(sheet, markups, found.is_inside, reader.stanzas)
   var title = List<Size>()
   if opens_like_title(reader.stanzas, 1) { title.push(reader.stanzas.remove(0).lines[0].line) }
 
   // This comes after the title is found, since "3 Blind Mice" may be one.
-  read_numbers(edit reader.stanzas, sheet, markups)
+  hymnals.read_numbers(edit reader.stanzas, sheet, markups)
   Layout {
     stanzas: reader.stanzas,
     title,
     unclosed_tabs: found.unclosed,
-    unclosed_blocks,
-    unknown_blocks,
+    blocks: blocks.find_slips(markups),
     unsung: reader.unsung,
     lookalikes,
   }
