@@ -1,9 +1,9 @@
 // Builds sheets from three tunes that nobody would confuse, so that the right answer is known
 // without asking the code what resembles what.
+import ./layouts
 import ./printout
 import ./sheet { Sheet }
 import ./song
-import ./stanzas
 
 // Gives the sheet as the command prints it.
 fn Sheet.text(self) -> Text { printout.in_own_form(self, []).text() }
@@ -249,7 +249,7 @@ test "plain words under a lyric are sung, or else a note says how they were take
   text = words.map(word => word.name).join(each(" ", "\u{a0}"))
   opening = each("", "  ", "#1 ", " #20 ")
   source = "Verse\n[G]love the river\n{opening}{text}\n{each("", "\n")}[C]home\n"
-  is_sung = stanzas.of_sheet(Sheet(source)).stanzas[0].lines.any(sung => sung.line == 2)
+  is_sung = layouts.of_sheet(Sheet(source)).stanzas[0].lines.any(sung => sung.line == 2)
   notes = song.complete(source).notes
   expect notes.count(note => note.text().starts_with("line 3: check: this line is taken for"))
     == if is_sung { 0 } else { 1 }

@@ -1,12 +1,13 @@
 // Finds slips in a sheet that would otherwise lose chords without a word.
 import ./choices { Choice }
 import ./labels
+import ./layouts { Layout }
 import ./notes { Note }
 import ./pieces { Piece }
 import ./promises
 import ./sheet { Sheet }
 import ./spaces
-import ./stanzas { Layout, Stanza }
+import ./stanzas { Stanza }
 import ./syllables
 
 // Returns the line where a section's chords stop, if what's left could be a verse of its own.

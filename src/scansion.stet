@@ -1,8 +1,8 @@
 // Shows how each line is heard, so that the writer can see where a stress mark would help.
+import ./layouts
 import ./phrase { Phrase }
 import ./sheet { Sheet }
 import ./syllables
-import ./titles
 
 fn scan(line: Phrase) -> Text {
   var text = "line {line.line + 1}:"
@@ -21,5 +21,5 @@ fn scan(line: Phrase) -> Text {
 }
 
 pub fn of_song(source: Str) -> Text {
-  titles.layout_of(Sheet(source)).stanzas.map(stanza => stanza.lines.map(scan).join("")).join("\n")
+  layouts.of_sheet(Sheet(source)).stanzas.map(stanza => stanza.lines.map(scan).join("")).join("\n")
 }

@@ -1,5 +1,6 @@
 // Completes a whole sheet: chooses each stanza's model, and copies the chords line by line.
 import ./choices { Candidate, Choice }
+import ./layouts { Layout }
 import ./mistakes
 import ./notes { Finding, Note, Section }
 import ./phrase { Phrase }
@@ -7,8 +8,7 @@ import ./pieces { Piece }
 import ./placement { Placement }
 import ./promises { can_fill, can_fill_line, has_left_bare, is_done, is_line_done, partner }
 import ./sheet { Sheet }
-import ./stanzas { Layout, Stanza }
-import ./titles
+import ./stanzas { Stanza }
 
 pub data Outcome {
   sheet: Sheet,
@@ -227,11 +227,11 @@ fn fill_all(take given: Sheet, all: [Stanza], plan: [Choice]) -> Outcome {
 // Adds the notes that aren't about copying, and puts them all in the order of the sheet.
 fn Outcome.finish_report(edit self, layout: Layout, plan: [Choice]) {
   claim @sheet == old @sheet and @continues(old self)
-  claim every line in layout.title { @notes.has(Note { line, finding: :title }) }
+  claim every line in layout.title_lines() { @notes.has(Note { line, finding: :title }) }
   claim every line in layout.unclosed_tabs { @notes.has(Note { line, finding: :unclosed_tab }) }
   claim has_left_bare(@notes) == (has_left_bare(old @notes) or layout.unclosed_tabs.size > 0)
 
-  @notes.append(layout.title.map(line => Note { line, finding: :title }))
+  @notes.append(layout.title_lines().map(line => Note { line, finding: :title }))
   @notes.append(layout.unclosed_tabs.map(line => Note { line, finding: :unclosed_tab }))
   @notes.append(mistakes.find(@sheet, layout, plan))
   @notes.sort_by(note => note.line)
@@ -242,7 +242,7 @@ pub fn complete(source: Str) -> Outcome {
   claim result.sheet.source == source
 
   spec given = Sheet(source)
-  spec found = titles.layout_of(given)
+  spec found = layouts.of_sheet(given)
   spec all = found.stanzas
   spec chosen = choices.make(all)
 
@@ -260,7 +260,7 @@ pub fn complete(source: Str) -> Outcome {
   }
 
   // Lyrics that may have been left out of the stanzas are reported.
-  claim every line in found.title { result.notes.has(Note { line, finding: :title }) }
+  claim every line in found.title_lines() { result.notes.has(Note { line, finding: :title }) }
   claim every line in found.unclosed_tabs {
     result.notes.has(Note { line, finding: :unclosed_tab })
   }
@@ -278,12 +278,12 @@ pub fn complete(source: Str) -> Outcome {
   }
 
   sheet = Sheet(source)
-  layout = titles.layout_of(sheet)
+  layout = layouts.of_sheet(sheet)
   plan = choices.make(layout.stanzas)
   var outcome = fill_all(sheet, layout.stanzas, plan)
   spec filled = outcome
   outcome.finish_report(layout, plan)
-  outcome.sung = layout.stanzas.flat_map(stanza => stanza.lines.map(phrase => phrase.line))
+  outcome.sung = layout.sung_lines()
   prove every at, stanza in all {
     is_done(given, outcome.sheet, outcome.notes, all, stanza, plan[at])
   } by {

@@ -1,13 +1,10 @@
-// Groups the sung lines of a sheet into stanzas.
+// Groups the sung lines of a sheet into stanzas. To read a whole sheet, call layouts.of_sheet.
 import ./blocks
 import ./headings { Heading, Played }
-import ./hymnals
-import ./labels { Label, Markup, markup_of }
-import ./lookalikes { Reading }
+import ./labels { Label, Markup }
 import ./phrase { Phrase }
 import ./pieces { Piece }
 import ./sheet { Sheet }
-import ./tabs
 
 pub type Lines = List<Phrase> where it.size > 0
 
@@ -20,16 +17,6 @@ pub fn Stanza.is_bare(self) -> Bool {
 }
 
 pub fn Stanza.chord_count(self) -> Int { @lines.sum(line => line.chords.size) }
-
-// A sheet's stanzas, and the lines where it may have been misread.
-pub data Layout {
-  stanzas: List<Stanza>,
-  title: List<Size>,  // its lines
-  unclosed_tabs: List<Size>,
-  blocks: blocks.Slips,
-  unsung: List<Size>,  // these could have had lyrics, but have only chords, asides or the like
-  lookalikes: List<(Size, Reading)>,  // these were taken for markup, but may be lyrics
-}
 
 pub spec fn Stanza.shares_label(self, other: Stanza) -> Bool {
   @label is some(ours) and other.label is some(theirs) and ours.role == theirs.role
@@ -62,7 +49,7 @@ pub spec fn counts_chords(lines: [Phrase], sheet: Sheet) -> Bool {
   }
 }
 
-spec fn has_lyrics(index: Size, line: [Piece], markup: Markup) -> Bool {
+pub spec fn has_lyrics(index: Size, line: [Piece], markup: Markup) -> Bool {
   match markup {
     :plain | :bracketed(_) | :numbered(_, _) => phrase.read(index, line, 0) is not none
     :labeled(_, size) => phrase.read(index, line, size) is not none
@@ -141,90 +128,70 @@ fn Reader.add(edit self, sheet: Sheet, index: Size, from: Size) {
   @play(line, if sheet.is_above_lyrics(index) { :lead_in } else { :passage })
 }
 
-// Says whether the first stanza is just this many bare, unlabeled lines, above a longer one.
-pub fn opens_like_title(stanzas: [Stanza], size: Size) -> Bool {
-  [first, second, ..] = stanzas else return false
-  first.label is none and first.is_bare() and first.lines.size == size and second.lines.size > size
+// Takes account of a line that isn't in a tab.
+fn Reader.read(edit self, sheet: Sheet, markups: [Markup], index: Size) {
+  proved require index < sheet.lines.size and @is_before(index) and @counts_chords(sheet)
+  claim @is_before(index + 1) and @counts_chords(sheet)
+  claim every other: Size {
+    @has_line(other)
+      == ((old self).has_line(other)
+        or other == index and has_lyrics(index, sheet.lines[index], markups[index]))
+  }
+
+  match markups[index] {
+    :blank => @end_stanza()
+    :remark | :opens_tab => {}
+    :heading(label) => {
+      @begin(label)
+      line = sheet.lines[index]
+      @play(line[labels.label_size(line, markups[index])..], :lead_in)
+    }
+    :cue => @begin(none)
+    :opens(label) => {
+      // A block that's never closed is only a heading.
+      has_end = blocks.is_closed(markups, index)
+      @begin(if has_end { none } else { label })
+      @block = if has_end { label } else { none }
+    }
+    :closes | :closes_tab => {
+      @begin(none)
+      @block = none
+    }
+    :bracketed(label) => {
+      @begin(label)
+      @add(sheet, index, 0)
+    }
+    :labeled(label, size) => {
+      @begin(label)
+      @add(sheet, index, size)
+    }
+    :plain | :numbered(_, _) => @add(sheet, index, 0)
+  }
 }
 
-// This only finds a title of one line. titles.stet finds one of two.
-pub fn of_sheet(sheet: Sheet) -> Layout {
-  // Each line with lyrics is in a stanza, unless it's the title or in a tab, and no other line is.
+// Returns the stanzas, with any title among them, and the lines that had nothing to sing.
+pub fn group(sheet: Sheet, markups: [Markup], is_in_tab: [Bool]) -> (List<Stanza>, List<Size>) {
+  require markups.size == sheet.lines.size, is_in_tab.size == markups.size
   claim every index, line in sheet.lines {
-    (result.title.has(index) or any stanza in result.stanzas { stanza.has_line(index) })
-      == (has_lyrics(index, line, markup_of(line))
-        and not tabs.is_in_tab(sheet.lines.map(each => markup_of(each)), index))
+    (any stanza in result.0 { stanza.has_line(index) })
+      == (has_lyrics(index, line, markups[index]) and not is_in_tab[index])
   }
 
-  claim every index in 0..sheet.lines.size {
-    result.unclosed_tabs.has(index)
-      == tabs.is_unclosed(sheet.lines.map(line => markup_of(line)), index)
-  }
+  claim are_in_order(result.0, sheet.lines.size)
+  claim every stanza in result.0 { counts_chords(stanza.lines, sheet) }
 
-  claim result.title.size <= 1
-  claim are_in_order(result.stanzas, sheet.lines.size)
-  claim every stanza in result.stanzas { counts_chords(stanza.lines, sheet) }
-
-  markups = sheet.lines.map(line => markup_of(line))
-  found = tabs.find(markups)
   var reader = Reader {}
-  for index, markup in markups {
+  for index, line in sheet.lines {
     invariant reader.is_before(index)
     invariant reader.counts_chords(sheet)
     invariant every done in 0..index {
       reader.has_line(done)
-        == (has_lyrics(done, sheet.lines[done], markups[done]) and not found.is_inside[done])
+        == (has_lyrics(done, sheet.lines[done], markups[done]) and not is_in_tab[done])
     }
 
-    if found.is_inside[index] {
-      reader.play(sheet.lines[index], :lead_in)
-      continue
-    }
-
-    match markup {
-      :blank => reader.end_stanza()
-      :remark | :opens_tab => {}
-      :heading(label) => {
-        reader.begin(label)
-        line = sheet.lines[index]
-        reader.play(line[labels.label_size(line, markup)..], :lead_in)
-      }
-      :cue => reader.begin(none)
-      :opens(label) => {
-        // A block that's never closed is only a heading.
-        has_end = blocks.is_closed(markups, index)
-        reader.begin(if has_end { none } else { label })
-        reader.block = if has_end { label } else { none }
-      }
-      :closes | :closes_tab => {
-        reader.begin(none)
-        reader.block = none
-      }
-      :bracketed(label) => {
-        reader.begin(label)
-        reader.add(sheet, index, 0)
-      }
-      :labeled(label, size) => {
-        reader.begin(label)
-        reader.add(sheet, index, size)
-      }
-      :plain | :numbered(_, _) => reader.add(sheet, index, 0)
-    }
+    if is_in_tab[index] { reader.play(line, :lead_in) } else { reader.read(sheet, markups, index) }
   }
 
   reader.end_stanza()
-  lookalikes = lookalikes.find(sheet, markups, found.is_inside, reader.stanzas)
-  var title = List<Size>()
-  if opens_like_title(reader.stanzas, 1) { title.push(reader.stanzas.remove(0).lines[0].line) }
-
-  // This comes after the title is found, since "3 Blind Mice" may be one.
-  hymnals.read_numbers(edit reader.stanzas, sheet, markups)
-  Layout {
-    stanzas: reader.stanzas,
-    title,
-    unclosed_tabs: found.unclosed,
-    blocks: blocks.find_slips(markups),
-    unsung: reader.unsung,
-    lookalikes,
-  }
+  (reader.stanzas, reader.unsung)
 }

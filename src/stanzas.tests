@@ -1,4 +1,5 @@
 import ./labels { Role }
+import ./layouts { of_sheet }
 
 // Gives each stanza's role and the numbers of its lines.
 fn outline(text: Str) -> Text {
@@ -86,7 +87,7 @@ test "a hymnal number is sung inside a stanza or with no words after it, and may
   number = each("2 ", "II. ")
   expect as_sung("la\n{number}la\n") == [(none, [1, 2])]
   expect as_sung("{number}\nla\n") == [(none, [1, 1])]
-  expect of_sheet(Sheet("{number}Blind Mice\n\n[G]la\nla\n")).title == [0]
+  expect of_sheet(Sheet("{number}Blind Mice\n\n[G]la\nla\n")).title_lines() == [0]
 }
 
 test "a heading that stands alone" {
