@@ -1,12 +1,9 @@
 // Builds sheets from three tunes that nobody would confuse, so that the right answer is known
 // without asking the code what resembles what.
+import ./helpers { printed, sheet_text, without_chords }
 import ./layouts
-import ./printout
 import ./sheet { Sheet }
 import ./song
-
-// Gives the sheet as the command prints it.
-fn Sheet.text(self) -> Text { printout.in_own_form(self, []).text() }
 
 type Tune = hymn | march | chant
 
@@ -73,10 +70,6 @@ table Filler | text: Str {
 data Part { filler: Filler, tune: Tune, shape: Shape }
 type Parts = List<Part> where it.size <= 7
 
-fn without_chords(text: Str) -> Text {
-  text.split('[').map(part => part.cut(']').1 else part).join("")
-}
-
 fn opens_like_a_title(parts: [Part]) -> Bool {
   [first, second, ..] = parts else return false
   sung_lines(first.tune, first.shape).size == 2 and sung_lines(second.tune, second.shape).size > 2
@@ -107,7 +100,7 @@ test "a stanza gets its own tune's chords, or is left bare and reported if that'
   }
 
   outcome = song.complete(source)
-  expect outcome.sheet.text() == expected
+  expect sheet_text(outcome) == expected
   expect outcome.notes.filter(note => note.finding.is_unfinished()).map(note => note.text())
     == left_bare
   expect outcome.notes.filter(note => note.finding is :title).map(note => note.line) == title
@@ -161,7 +154,7 @@ test "wherever the full verse stands, every verse that can take its chords gets 
   }
 
   outcome = song.complete(source)
-  expect outcome.sheet.text() == expected
+  expect sheet_text(outcome) == expected
   expect outcome.notes.filter(note => note.finding is :kept(_, _)).map(note => note.line) == kept
   expect not outcome.notes.any(note => note.finding.is_unfinished())
 }
@@ -175,7 +168,7 @@ test "however often each line is sung in a row, it gets the chords of its place 
   marked = "Verse 1\n{first_words(tune).join("\n")}\n\nVerse 2\n"
   var sung = ""
   for at, line in later_words(tune) { sung.add("{line}\n".repeat(times[at])) }
-  expect song.complete(marked + without_chords(sung)).sheet.text() == marked + sung
+  expect printed(marked + without_chords(sung)) == marked + sung
 }
 
 table Number      | text: Str {
@@ -216,7 +209,7 @@ test "what isn't sung neither takes a chord nor moves one, in the model or in th
   }
 
   outcome = song.complete("{sung[0]}\n{without_chords(sung[1])}")
-  expect outcome.sheet.text() == sung.join("\n")
+  expect sheet_text(outcome) == sung.join("\n")
 }
 
 table Disguise | before: Str   | after: Str {

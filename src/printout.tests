@@ -1,6 +1,6 @@
+import ./helpers { printed, without_chords }
+import ./samples/traditional { first_verse_only, songs }
 import ./song
-
-fn printed(source: Str) -> Text { in_own_form(song.complete(source).sheet, []).text() }
 
 fn report_on(source: Str) -> List<Text> {
   outcome = song.complete(source)
@@ -230,7 +230,7 @@ test "so is one where an added chord has no room either way, and only that's rep
     )
 }
 
-// The tests below read the printed text by the ticket's words, with none of the program's code.
+// The tests below read the printed text by README.md's rules, with none of the program's code.
 fn is_chord_line(line: Str) -> Bool {
   known = "A A7 Am B7 Bm C Cmaj7 D D/F# D7 Dm E Em F G G7"
   not line.is_blank()
@@ -392,13 +392,10 @@ test "any sheet gets the same chords on the same letters in either form, or a no
   expect_same_in_either_form("{first}\n{second}")
 }
 
-const songs: [(Str, Str)] = embed "../test/songs/"
-
 test "traditional songs get the same chords in either form" {
   for (_, sung) in songs {
-    var source = "", is_first_verse = true
-    for line in sung.lines() {
-      if line.is_empty() { is_first_verse = false }
+    var source = ""
+    for line in first_verse_only(sung).lines() {
       var chords = "", words = Text(line.cut('[').0)
       for part in line.split('[').list()[1..] {
         (name, some(rest)) = part.cut(']') else panic("a chord is closed")
@@ -406,17 +403,13 @@ test "traditional songs get the same chords in either form" {
         words.add(rest)
       }
 
-      if is_first_verse and not chords.is_empty() { source.add("{chords}\n") }
+      if not chords.is_empty() { source.add("{chords}\n") }
       source.add("{words}\n")
     }
 
     expect printed(source) != source
     expect_same_in_either_form(source)
   }
-}
-
-fn without_chords(line: Str) -> Text {
-  line.split('[').map(part => part.cut(']').1 else part).join("")
 }
 
 // Returns each bracketed chord's name, and its column once they're all out of the line.
@@ -533,9 +526,8 @@ test "an added chord doesn't jump over the writer's of the same name to find roo
 
 test "--above only changes the layout of traditional songs" {
   for (_, sung) in songs {
-    (first, some(rest)) = sung.cut_text("\n\n") else panic("a song has two verses")
     expect_only_layout_differs(sung)
-    expect_only_layout_differs("{first}\n\n{without_chords(rest)}")
+    expect_only_layout_differs(first_verse_only(sung))
   }
 }
 

@@ -1,23 +1,11 @@
-import ./printout
-
-// Traditional songs, with every verse chorded by hand as it's sung.
-const songs: [(Str, Str)] = embed "../test/songs/"
-const more_songs: [(Str, Str)] = embed "../test/more_songs/"
-
-// Don't tune the rules on these, or nothing will show how they do on a new song.
-const unseen_songs: [(Str, Str)] = embed "../test/unseen_songs/"
-
-// Gives the sheet as the command prints it.
-fn Sheet.text(self) -> Text { printout.in_own_form(self, []).text() }
-
-fn without_chords(text: Str) -> Text {
-  text.split('[').map(part => part.cut(']').1 else part).join("")
+import ./helpers {
+  expect_completed, expect_unchanged, notes_on, printed, sheet_text, without_chords,
 }
+import ./samples/traditional { first_verse_only, more_songs, songs, unseen_songs }
 
 // Returns the lines that come out differently when only the first verse is marked.
 fn differences(sung: Str) -> List<Text> {
-  (first, some(rest)) = sung.cut_text("\n\n") else panic("a song has two verses")
-  text = complete("{first}\n\n{without_chords(rest)}").sheet.text()
+  text = printed(first_verse_only(sung))
   expected = sung.lines()
   var found = List<Text>()
   for at, line in text.lines() {
@@ -50,16 +38,6 @@ const chorus =
 // This has the verse's rhythm, and other chords.
 const like_verse = "The [Em]river runs be[Am]neath the hill\nAnd [B7]carries me away\n"
 
-fn expect_completed(marked: Str, sung: Str) {
-  expect complete("{marked}\n{without_chords(sung)}").sheet.text() == "{marked}\n{sung}"
-}
-
-fn expect_unchanged(source: Str, notes: [Text]) {
-  outcome = complete(source)
-  expect outcome.sheet.text() == source
-  expect outcome.notes.map(note => note.text()) == notes
-}
-
 test "each stanza follows the section that it resembles" {
   expect_completed("{verse}\n{chorus}", "{next_verse}\n{chorus}")
   expect_completed("{chorus}\n{verse}", "{next_verse}\n{chorus}")
@@ -70,7 +48,7 @@ test "lines of the same lengths match, whatever their stresses" {
 }
 
 test "a model may come later" {
-  expect complete("{without_chords(next_verse)}\n{verse}").sheet.text() == "{next_verse}\n{verse}"
+  expect printed("{without_chords(next_verse)}\n{verse}") == "{next_verse}\n{verse}"
 }
 
 test "words and labels choose between sections with one rhythm" {
@@ -106,7 +84,7 @@ test "a section's name in brackets is never a chord, and is never copied" {
   label = "[{form.replace("@", spelled)}]"
   expect not Sheet(label).lines[0].any(piece => piece.is_chord())
 
-  text = complete("{label} {verse}\n{without_chords(verse)}").sheet.text()
+  text = printed("{label} {verse}\n{without_chords(verse)}")
   expect text == "{label} {verse}\n{verse}"
 }
 
@@ -151,7 +129,7 @@ test "a capo line passes through as Capo: 2 does, wherever it stands" (
   top = before.map(line => "{line.text.replace("@", "Chorus")}\n").join("")
   rest = after.map(line => "\n{line.text.replace("@", "Chorus")}").join("")
   (ours, theirs) = (complete("{top}Capo: 2{rest}"), complete("{top}{capo}{rest}"))
-  expect theirs.sheet.text() == ours.sheet.text().replace("Capo: 2", capo)
+  expect sheet_text(theirs) == sheet_text(ours).replace("Capo: 2", capo)
   expect theirs.notes == ours.notes
 }
 
@@ -261,7 +239,7 @@ test "a stanza with a few chords gets the rest, and isn't a model" {
     "Through [G]many dangers, toils and snares\nI have already [D]come\n",
   )
   outcome = complete("{verse}\n{draft}\n{without_chords(next_verse)}")
-  expect outcome.sheet.text() == "{verse}\n{next_verse}\n{next_verse}"
+  expect sheet_text(outcome) == "{verse}\n{next_verse}\n{next_verse}"
   expect outcome.notes
     .map(note => note.text())
     .has("line 7: this stanza takes its chords from the stanza at line 1")
@@ -271,7 +249,7 @@ test "a line with a chord that its model lacks is left as written" {
   own = "Through many dangers, [Am]toils and snares\n"
   rest = "I have already [D]come\n{third_line}{fourth_line}"
   outcome = complete("{long_verse}\n{own}{without_chords(rest)}")
-  expect outcome.sheet.text() == "{long_verse}\n{own}{rest}"
+  expect sheet_text(outcome) == "{long_verse}\n{own}{rest}"
   expect outcome.notes
     .map(note => note.text())
     .has("line 6: left as written: its chords don't fit line 1, which has [G] [C] [G]")
@@ -315,7 +293,7 @@ test "a sketch is completed from a later verse that its chords fit" {
   completed = "Twas [G]grace that taught my [C]heart to [G]fear\nAnd grace my fears re[D]lieved\n"
     + "How [G]precious did that [C]grace ap[G]pear\nThe hour I [D]first be[G]lieved\n"
   outcome = complete("{fitting_sketch}\n{full_verse}\n{without_chords(last_verse)}")
-  expect outcome.sheet.text() == "{completed}\n{full_verse}\n{last_verse}"
+  expect sheet_text(outcome) == "{completed}\n{full_verse}\n{last_verse}"
   expect not outcome.notes.any(note => note.finding.is_unfinished())
 }
 
@@ -404,15 +382,15 @@ test "a line on which the model holds its chord stays bare" {
 }
 
 test "a chord after a space at the end of a repeated line stays on its line" {
-  expect complete("[G]la la [D]\n\nla la\n").sheet.text() == "[G]la la [D]\n\n[G]la la[D]\n"
+  expect printed("[G]la la [D]\n\nla la\n") == "[G]la la [D]\n\n[G]la la[D]\n"
 }
 
 test "every kind of line ending gives the same chords and the same report" {
   ending = each("\r", "\r\n", "\r\r\n", "\u{b}", "\u{85}", "\u{2028}", "\u{2029}")
   source = "\{sov}\n{verse}\{eov}\n\nVerse 2\n{without_chords(next_verse)}\nHey\n"
   (expected, outcome) = (complete(source), complete(source.replace("\n", ending)))
-  expect outcome.sheet.text() == expected.sheet.text().replace("\n", ending)
-  expect outcome.sheet.text().contains(next_verse.replace("\n", ending))
+  expect sheet_text(outcome) == sheet_text(expected).replace("\n", ending)
+  expect sheet_text(outcome).contains(next_verse.replace("\n", ending))
   expect outcome.notes == expected.notes
 }
 
@@ -424,7 +402,7 @@ test "a heading with a no-break space is still a heading" {
 
 test "line endings may be mixed" {
   expect complete("la\r[G]la\n").sheet.lines.size == 2
-  expect complete("[G]la la [D]\r\rla la\n").sheet.text() == "[G]la la [D]\r\r[G]la la[D]\n"
+  expect printed("[G]la la [D]\r\rla la\n") == "[G]la la [D]\r\r[G]la la[D]\n"
 }
 
 fn doubts(model: Str, target: Str) -> List<Text> {
@@ -457,7 +435,7 @@ test "placements that deserve a listen" {
 test "a chord that's squeezed against the writer's deserves a listen" {
   model = "[G]Twinkle, twinkle, little [C]star [D]\n\n"
   source = "{model}When the blazing sun is [D]gone\n"
-  expect complete(source).sheet.text() == "{model}[G]When the blazing sun is [C][D]gone\n"
+  expect printed(source) == "{model}[G]When the blazing sun is [C][D]gone\n"
   expect notes_on(source) == [
     "line 3: this stanza takes its chords from the stanza at line 1",
     "line 3: listen: [C] is squeezed against your [D], though the model has them apart",
@@ -493,7 +471,7 @@ test "a squeeze is pointed out just where the printed line has one, wherever the
   model = with_chords(["Love ", "the ", "ri", "ver", ""], wanted)
   draft = with_chords(["Hold ", "a ", "can", "dle", ""], written)
   outcome = complete("Verse 1\n{model}\n[Em]Home\n\nVerse 2\n{draft}\nNight\n")
-  text = outcome.sheet.text()
+  text = sheet_text(outcome)
   line = text.lines()[5]
   expect names.all(name => line.contains(name))
 
@@ -525,9 +503,8 @@ test "a chord that's out of step with a count of the syllables deserves a listen
 test "in the traditional songs, each line with a chord on the wrong word is pointed out" {
   var pointed_out = 0
   for (_, sung) in songs {
-    (first, some(rest)) = sung.cut_text("\n\n") else panic("a song has two verses")
-    outcome = complete("{first}\n\n{without_chords(rest)}")
-    text = outcome.sheet.text()
+    outcome = complete(first_verse_only(sung))
+    text = sheet_text(outcome)
     for at, line in text.lines() {
       is_doubted = outcome.notes.any(note => note.line == at and note.finding is :doubt(_))
       if is_doubted { pointed_out += 1 }
@@ -551,13 +528,13 @@ data Score {
 fn score(collection: [(Str, Str)]) -> Score {
   var total = Score {}
   for (_, sung) in collection {
-    (first, some(rest)) = sung.cut_text("\n\n") else panic("a song has two verses")
-    outcome = complete("{first}\n\n{without_chords(rest)}")
-    text = outcome.sheet.text()
+    outcome = complete(first_verse_only(sung))
+    text = sheet_text(outcome)
+    first_verse_size = sung.cut_text("\n\n").0.lines().size
     var is_unmatched = false
     for at, line in text.lines() {
       if line.is_empty() { is_unmatched = false }
-      if line.is_empty() or at < first.lines().size { continue }
+      if line.is_empty() or at < first_verse_size { continue }
       findings = outcome.notes.filter(note => note.line == at).map(note => note.finding)
       if findings.any(finding => finding is :unmatched(_)) { is_unmatched = true }
       is_doubted = findings.any(finding => finding is :doubt(_) | :displaced(_))
@@ -590,8 +567,6 @@ test "a stress mark settles its own chord's toss-up, and the verse still matches
   expect doubts("I [C]walk a[G]lone", "And ^you and I go home")
     == ["[G] is on \"home\", but could go on \"go\""]
 }
-
-fn notes_on(source: Str) -> List<Text> { complete(source).notes.map(note => note.text()) }
 
 test "matches that deserve a listen" {
   bare = without_chords(next_verse)
@@ -628,7 +603,7 @@ test "a lyric that's taken for a heading or a comment is reported" {
   three_lines = "{next_verse}{third_line}"
   for (lyric, reading) in [("One last chorus", "a heading"), ("#1 in my heart", "a comment")] {
     outcome = complete("{long_verse}\n{without_chords(three_lines)}{lyric}\n")
-    expect outcome.sheet.text() == "{long_verse}\n{three_lines}{lyric}\n"
+    expect sheet_text(outcome) == "{long_verse}\n{three_lines}{lyric}\n"
     expect outcome.notes
       .map(note => note.text())
       .has("line 9: check: this line is taken for {reading}, so it gets no chords")
@@ -777,7 +752,7 @@ fn is_chord_line(line: Str) -> Bool {
 }
 
 fn expect_only_gains_chords(source: Str) {
-  text = complete(source).sheet.text()
+  text = printed(source)
   (before, after) = (split_lines(source), split_lines(text))
   var at = 0, has_written_above = false
   for line in after {
@@ -831,7 +806,7 @@ test "a second verse gets the first's chords line for line, or is unchanged and 
   first = pairs.map(pair => "[G]love the river {spell(pair.0)}")
   second = pairs.map(pair => "love the river {spell(pair.1)}")
   outcome = complete("Verse 1\n{first.join("\n")}\n\nVerse 2\n{second.join("\n")}")
-  text = outcome.sheet.text()
+  text = sheet_text(outcome)
   after = text.split('\n').list()
   is_matched = outcome.notes.any(note => note.line == 6 and note.finding is :copied(_, _))
   for at in 0..3 {
@@ -851,12 +826,9 @@ test "a second verse gets the first's chords line for line, or is unchanged and 
 
 test "any text can be a verse" (first: Text, second: Text) {
   source = "[G]la {first}\n\nla {second}"
-  expect complete(source).sheet.text().size >= source.size
+  expect printed(source).size >= source.size
 }
 
 test "a completed song is left as it is" {
-  for (_, sung) in songs {
-    (first, some(rest)) = sung.cut_text("\n\n") else panic("a song has two verses")
-    expect_unchanged(complete("{first}\n\n{without_chords(rest)}").sheet.text(), [])
-  }
+  for (_, sung) in songs { expect_unchanged(printed(first_verse_only(sung)), []) }
 }

@@ -1,3 +1,6 @@
+import ./helpers { without_chords }
+import ./samples/traditional { more_songs, songs }
+
 fn heard(text: Str) -> Text {
   line = text.char_list()
   of_line(line)
@@ -68,12 +71,9 @@ test "syllables are in order, and never part a letter from its accent" (
 
 test "an accent on a stress mark isn't the previous letter's" { expect_in_order("é^\u{301}ï") }
 
-const songs: [(Str, Str)] = embed "../test/songs/"
-const more_songs: [(Str, Str)] = embed "../test/more_songs/"
-
 fn sample_words() -> Set<Text> {
   sheets = songs.map(((_, sheet)) => Text(sheet)) + more_songs.map(((_, sheet)) => Text(sheet))
-  lyrics = sheets.join(" ").split('[').map(part => part.cut(']').1 else part).join("")
+  lyrics = without_chords(sheets.join(" "))
   others = "rain again begin coin join vein ruin skin cabin in lovin' goin' bein' didn't 'twas o'"
   Set.of("{lyrics} {others}".words().map(word => Text(word)))
 }

@@ -1,0 +1,28 @@
+// What the tests of many modules use.
+import ./printout
+import ./song { Outcome, complete }
+
+// This is a plain reader, so it mustn't call the program's code. It drops anything in brackets.
+pub fn without_chords(text: Str) -> Text {
+  text.split('[').map(part => part.cut(']').1 else part).join("")
+}
+
+// Gives the sheet as the command prints it.
+pub fn sheet_text(outcome: Outcome) -> Text { printout.in_own_form(outcome.sheet, []).text() }
+
+// Gives what the command prints for this source, with no options.
+pub fn printed(source: Str) -> Text { sheet_text(complete(source)) }
+
+// The line numbers are the source's.
+pub fn notes_on(source: Str) -> List<Text> { complete(source).notes.map(note => note.text()) }
+
+// Expects that `sung` gets its chords back, when it's written bare under the marked stanzas.
+pub fn expect_completed(marked: Str, sung: Str) {
+  expect printed("{marked}\n{without_chords(sung)}") == "{marked}\n{sung}"
+}
+
+pub fn expect_unchanged(source: Str, notes: [Text]) {
+  outcome = complete(source)
+  expect sheet_text(outcome) == source
+  expect outcome.notes.map(note => note.text()) == notes
+}
