@@ -1,35 +1,30 @@
 // These tests run the real main on a simulated machine.
 import server/scenarios { CommandResult, run_command, start_command, write_file }
-
-const first_verse =
-  "[G]Twinkle, twinkle, [C]little [G]star\n[C]How I [G]wonder [D]what you [G]are\n"
+import ./samples/twinkle { blazing, shines, star, shines_above, star_above, wonder_above }
 
 fn with_tool(scene: fn()) {
-  scenarios.run(main, autostart: false, files: [("song", first_verse)], scene)
+  scenarios.run(main, autostart: false, files: [("song", twinkle.verse_1)], scene)
 }
 
 test "reads a file or standard input" with scenarios {
   with_tool(() => {
-    expect run_command("song") == CommandResult { stdout: first_verse }
-    expect run_command(each("", "-"), input: first_verse) == CommandResult { stdout: first_verse }
+    expect run_command("song") == CommandResult { stdout: twinkle.verse_1 }
+    expect run_command(each("", "-"), input: twinkle.verse_1)
+      == CommandResult { stdout: twinkle.verse_1 }
   })
 }
 
 test "writes the sheet, and says where the chords came from" with scenarios {
   with_tool(() => {
-    expect run_command(
-      "",
-      input: "{first_verse}\nWhen the blazing sun is gone\nWhen he nothing shines upon\n",
-    )
-      == CommandResult {
-        stdout: "{first_verse}\n[G]When the blazing [C]sun is [G]gone\n[C]When he [G]nothing [D]shines u[G]pon\n",
-        stderr: "line 4: this stanza takes its chords from the stanza at line 1\n",
-      }
+    expect run_command("", input: "{twinkle.verse_1}\n{twinkle.bare_2}") == CommandResult {
+      stdout: "{twinkle.verse_1}\n{twinkle.verse_2}",
+      stderr: "line 4: this stanza takes its chords from the stanza at line 1\n",
+    }
   })
 }
 
 test "a stanza that's left bare is reported, and the exit code is 1" with scenarios {
-  input = "{first_verse}\nHey\nHo\n"
+  input = "{twinkle.verse_1}\nHey\nHo\n"
   with_tool(() => {
     expect run_command("", input: input) == CommandResult {
       exit_code: 1,
@@ -41,8 +36,8 @@ test "a stanza that's left bare is reported, and the exit code is 1" with scenar
 
 test "a tab that's never closed makes the exit code 1, and a title doesn't" with scenarios {
   with_tool(() => {
-    expect run_command("", input: "{first_verse}\n\{sot}\n\nla la\n").exit_code == 1
-    expect run_command("", input: "The Star\n\n{first_verse}").exit_code == 0
+    expect run_command("", input: "{twinkle.verse_1}\n\{sot}\n\nla la\n").exit_code == 1
+    expect run_command("", input: "The Star\n\n{twinkle.verse_1}").exit_code == 0
   })
 }
 
@@ -159,10 +154,7 @@ test "--inline puts the chords among the words" with scenarios {
 test "a line with no room for its chords makes the exit code 1, and a moved chord doesn't"
     with scenarios {
   with_tool(() => {
-    expect run_command(
-      "",
-      input: "{first_verse}\nC\nWhen the blazing sun is gone\nWhen he nothing shines upon\n",
-    ).exit_code == 1
+    expect run_command("", input: "{twinkle.verse_1}\nC\n{twinkle.bare_2}").exit_code == 1
     expect run_command("", input: "Cadd9    G/B\nTwinkle, twinkle\n\nUp above it\n").exit_code == 0
   })
 }
@@ -209,46 +201,37 @@ test "--above keeps numbers, tabs and line endings" with scenarios {
   with_tool(() => expect_above(input, expected))
 }
 
-const twinkle_above = "G                 C      G\nTwinkle, twinkle, little star\n"
-const wonder_above = "C     G      D        G\nHow I wonder what you are"
-const second_verse = "When the blazing sun is gone\nWhen he nothing shines upon\n"
-
-const second_above = "G                C      G\nWhen the blazing sun is gone\n"
-  + "C       G       D       G\nWhen he nothing shines upon\n"
-
 test "--above leaves alone what isn't sung" with scenarios {
   top = "\{title: Twinkle}\n# Try [Em] in the last line\nIntro: [G] [C]\n\n"
   input = "{top}[G]Twinkle, twinkle, [C]little [G]star\n[D] [G]\n"
-    + "[C]How I [G]wonder [D]what you [G]are [x2]\n\n{second_verse}"
-  expected = "{top}{twinkle_above}[D] [G]\n{wonder_above} [x2]\n\n{second_above}"
+    + "[C]How I [G]wonder [D]what you [G]are [x2]\n\n{twinkle.bare_2}"
+  expected = "{top}{star_above}[D] [G]\n{wonder_above.trim_end()} [x2]\n\n{twinkle.above_2}"
   with_tool(() => expect_above(input, expected))
 }
 
 test "--above on a sheet that has both forms" with scenarios {
-  model = "{twinkle_above}{wonder_above}\n\n"
-  input = "{model}When the blazing [C]sun is gone\nWhen he nothing shines upon\n"
-  with_tool(() => expect_above(input, "{model}{second_above}"))
+  model = "{twinkle.above_1}\n"
+  input = "{model}When the blazing [C]sun is gone\n{shines}"
+  with_tool(() => expect_above(input, "{model}{twinkle.above_2}"))
 }
 
 test "--above points out a chord that has to move" with scenarios {
   input = "[Cadd9]Twinkle, [G/B]twinkle, [F]little [C]star\n\nUp above the world so high\n"
-  expected = "Cadd9    G/B      F      C\nTwinkle, twinkle, little star\n\n"
-    + "Cadd9 G/B    F        C\nUp above the world so high\n"
+  expected =
+    "Cadd9    G/B      F      C\n{star}\n" + "Cadd9 G/B    F        C\nUp above the world so high\n"
   with_tool(() => expect_above(input, expected, report_has: "line 5: listen: [G/B] had no room"))
 }
 
 test "--above applies to a line that nothing was added to" with scenarios {
-  rest = "When he nothing shines upon\n\n"
-    + "Bridge:\nOh my darling\nOh my darling\nOh my darling Clementine\n"
-  input = "{first_verse}\nWhen the blazing [Em]sun is gone\n{rest}"
-  expected =
-    "{twinkle_above}{wonder_above}\n\n                 Em\nWhen the blazing sun is gone\n{rest}"
+  rest = "{shines}\n" + "Bridge:\nOh my darling\nOh my darling\nOh my darling Clementine\n"
+  input = "{twinkle.verse_1}\nWhen the blazing [Em]sun is gone\n{rest}"
+  expected = "{twinkle.above_1}\n                 Em\n{blazing}{rest}"
   with_tool(() => expect_above(input, expected, exit_code: 1, report_has: "line 11: left bare"))
 }
 
 test "--above keeps the brackets of names that need them" with scenarios {
   input = "[Do]Twinkle, twinkle, [Fa]little [Do]star\n"
-    + "[F]How I [C]wonder [Sol7]what you [C]are\n\n{second_verse}"
+    + "[F]How I [C]wonder [Sol7]what you [C]are\n\n{twinkle.bare_2}"
   expected = """
     [Do]              [Fa]   [Do]
     Twinkle, twinkle, little star
@@ -272,7 +255,7 @@ test "--above makes the exit code 1 if a line has to stay in brackets" with scen
 test "--above is refused with --inline" with scenarios {
   with_tool(() => {
     options = each("--above --inline", "--inline --above", "--syllables --above --inline")
-    outcome = run_command(options, input: "{first_verse}\n{second_verse}")
+    outcome = run_command(options, input: "{twinkle.verse_1}\n{twinkle.bare_2}")
     expect outcome.exit_code == 2 and outcome.stdout == ""
     expect outcome.stderr.contains("--above and --inline can't be used together")
   })
@@ -301,14 +284,13 @@ test "--syllables skips chord lines" with scenarios {
 }
 
 test "a bare verse under [Solo] is reported, and keeps its heading" with scenarios {
-  rest = "\n[Solo]\n{second_verse}"
+  rest = "\n[Solo]\n{twinkle.bare_2}"
   with_tool(() => {
-    expect run_command("--inline", input: "{twinkle_above}{wonder_above}\n{rest}")
-      == CommandResult {
-        exit_code: 1,
-        stdout: "{first_verse}{rest}",
-        stderr: "line 5: left bare: Solo resembles no marked section\n",
-      }
+    expect run_command("--inline", input: "{twinkle.above_1}{rest}") == CommandResult {
+      exit_code: 1,
+      stdout: "{twinkle.verse_1}{rest}",
+      stderr: "line 5: left bare: Solo resembles no marked section\n",
+    }
   })
 }
 
@@ -316,7 +298,7 @@ test "a singer's name in brackets is kept and noted, and isn't copied" with scen
   marked = "[Bob] [G]Twinkle, twinkle, [C]little [G]star\n"
     + "[Cmi]How I [Go]wonder [am]what you [Sol7]are\n\n"
   with_tool(() => {
-    expect run_command("", input: "{marked}[Emma] {second_verse}") == CommandResult {
+    expect run_command("", input: "{marked}[Emma] {twinkle.bare_2}") == CommandResult {
       stdout: "{marked}[Emma] [G]When the blazing [C]sun is [G]gone\n"
         + "[Cmi]When he [Go]nothing [am]shines u[Sol7]pon\n",
       stderr: "line 1: check: [Bob] doesn't look like a chord, so it isn't copied\n"
@@ -326,15 +308,12 @@ test "a singer's name in brackets is kept and noted, and isn't copied" with scen
   })
 }
 
-const filled_second_verse =
-  "[G]When the blazing [C]sun is [G]gone\n[C]When he [G]nothing [D]shines u[G]pon\n"
-
 test "the verse after an instrumental chorus is still a verse" with scenarios {
-  top = "{first_verse}\n[Chorus]\n| Em | Am | B7 |\n\n"
+  top = "{twinkle.verse_1}\n[Chorus]\n| Em | Am | B7 |\n\n"
   chorus = "\n[Chorus]\n[Em]Up above the [Am]world so [Em]high\n[Am]Like a [Em]diamond [B7]in the [Em]sky\n"
   with_tool(() => {
-    expect run_command("", input: "{top}{second_verse}{chorus}") == CommandResult {
-      stdout: "{top}{filled_second_verse}{chorus}",
+    expect run_command("", input: "{top}{twinkle.bare_2}{chorus}") == CommandResult {
+      stdout: "{top}{twinkle.verse_2}{chorus}",
       stderr: "line 7: this stanza takes its chords from the stanza at line 1\n"
         + "line 7: listen: it's about as like Chorus at line 11, which has other chords\n",
     }
@@ -342,24 +321,24 @@ test "the verse after an instrumental chorus is still a verse" with scenarios {
 }
 
 test "a label with chords on its own line doesn't reach past a blank line" with scenarios {
-  top = "Verse: G C D\nChorus: Em Am B7\n\n{first_verse}\nBridge: [Em] [C] [D]\n\n"
+  top = "Verse: G C D\nChorus: Em Am B7\n\n{twinkle.verse_1}\nBridge: [Em] [C] [D]\n\n"
   with_tool(() => {
-    expect run_command("", input: "{top}{second_verse}\nVerse 3:\n{third_verse}") == CommandResult {
-      stdout: "{top}{filled_second_verse}\nVerse 3:\n[G]Then you show your [C]little [G]light\n"
-        + "[C]Twinkle, [G]twinkle, [D]all the [G]night\n",
-      stderr: "line 9: this stanza takes its chords from the stanza at line 4\n"
-        + "line 13: Verse 3 takes its chords from the stanza at line 4\n",
-    }
+    expect run_command("", input: "{top}{twinkle.bare_2}\nVerse 3:\n{twinkle.bare_3}")
+      == CommandResult {
+        stdout: "{top}{twinkle.verse_2}\nVerse 3:\n{twinkle.verse_3}",
+        stderr: "line 9: this stanza takes its chords from the stanza at line 4\n"
+          + "line 13: Verse 3 takes its chords from the stanza at line 4\n",
+      }
   })
 }
 
 test "an outro keeps its label across a blank line, and an intro doesn't" with scenarios {
-  top = "[Intro]\n\n{first_verse}\n[Verse 2]\n\n"
-  outro = "\n[Outro]\n\nThen you show your little light\nTwinkle, twinkle, all the night\n"
+  top = "[Intro]\n\n{twinkle.verse_1}\n[Verse 2]\n\n"
+  outro = "\n[Outro]\n\n{twinkle.bare_3}"
   with_tool(() => {
-    expect run_command("", input: "{top}{second_verse}{outro}") == CommandResult {
+    expect run_command("", input: "{top}{twinkle.bare_2}{outro}") == CommandResult {
       exit_code: 1,
-      stdout: "{top}{filled_second_verse}{outro}",
+      stdout: "{top}{twinkle.verse_2}{outro}",
       stderr: "line 8: Verse 2 takes its chords from the stanza at line 3\n"
         + "line 13: left bare: Outro resembles no marked section\n",
     }
@@ -367,21 +346,20 @@ test "an outro keeps its label across a blank line, and an intro doesn't" with s
 }
 
 test "Emadd9 on a chord line is copied" with scenarios {
-  marked = "G                 C      Emadd9\nTwinkle, twinkle, little star\n{wonder_above}\n\n"
+  marked = "G                 C      Emadd9\n{star}{wonder_above}\n"
   with_tool(() => {
-    expect run_command("", input: "{marked}{second_verse}") == CommandResult {
-      stdout: "{marked}G                C      Emadd9\nWhen the blazing sun is gone\n"
-        + "C       G       D       G\nWhen he nothing shines upon\n",
+    expect run_command("", input: "{marked}{twinkle.bare_2}") == CommandResult {
+      stdout: "{marked}G                C      Emadd9\n{blazing}{shines_above}",
       stderr: "line 7: this stanza takes its chords from the stanza at line 2\n",
     }
   })
 }
 
 test "Capo 2 directly above the first verse isn't sung" with scenarios {
-  top = "Capo 2\n{first_verse}\n"
+  top = "Capo 2\n{twinkle.verse_1}\n"
   with_tool(() => {
-    expect run_command("", input: "{top}{second_verse}") == CommandResult {
-      stdout: "{top}{filled_second_verse}",
+    expect run_command("", input: "{top}{twinkle.bare_2}") == CommandResult {
+      stdout: "{top}{twinkle.verse_2}",
       stderr: "line 5: this stanza takes its chords from the stanza at line 2\n",
     }
   })
@@ -420,18 +398,13 @@ test "two opening lines that resemble a marked section get its chords" with scen
   })
 }
 
-const third_verse = "Then you show your little light\nTwinkle, twinkle, all the night\n"
-
-const filled_third_verse =
-  "[G]Then you show your [C]little [G]light\n[C]Twinkle, [G]twinkle, [D]all the [G]night\n"
-
 test "an intro's chords are all that it names, and a bridge's aren't" with scenarios {
-  top = "{first_verse}\nIntro: [G] [C]\n"
-  bridge = "\nBridge: [Em] [C]\n{third_verse}"
+  top = "{twinkle.verse_1}\nIntro: [G] [C]\n"
+  bridge = "\nBridge: [Em] [C]\n{twinkle.bare_3}"
   with_tool(() => {
-    expect run_command("", input: "{top}{second_verse}{bridge}") == CommandResult {
+    expect run_command("", input: "{top}{twinkle.bare_2}{bridge}") == CommandResult {
       exit_code: 1,
-      stdout: "{top}{filled_second_verse}{bridge}",
+      stdout: "{top}{twinkle.verse_2}{bridge}",
       stderr: "line 5: this stanza takes its chords from the stanza at line 1\n"
         + "line 9: left bare: Bridge resembles no marked section\n",
     }
@@ -439,11 +412,11 @@ test "an intro's chords are all that it names, and a bridge's aren't" with scena
 }
 
 test "a blank line doesn't end a closed ChordPro block" with scenarios {
-  top = "{first_verse}\n\{soc}\nEm Am\n\n{second_verse}\{eoc}\n\n"
+  top = "{twinkle.verse_1}\n\{soc}\nEm Am\n\n{twinkle.bare_2}\{eoc}\n\n"
   with_tool(() => {
-    expect run_command("", input: "{top}{third_verse}") == CommandResult {
+    expect run_command("", input: "{top}{twinkle.bare_3}") == CommandResult {
       exit_code: 1,
-      stdout: "{top}{filled_third_verse}",
+      stdout: "{top}{twinkle.verse_3}",
       stderr: "line 7: left bare: chorus resembles no marked section\n"
         + "line 11: this stanza takes its chords from the stanza at line 1\n",
     }
@@ -451,11 +424,11 @@ test "a blank line doesn't end a closed ChordPro block" with scenarios {
 }
 
 test "a title of one line may start with a hymnal's number" with scenarios {
-  top = "3 Little Stars\n\n{first_verse}\n"
+  top = "3 Little Stars\n\n{twinkle.verse_1}\n"
   with_tool(() => {
-    write_file("song.txt", "{top}{second_verse}{third_verse}")
+    write_file("song.txt", "{top}{twinkle.bare_2}{twinkle.bare_3}")
     expect run_command("song.txt") == CommandResult {
-      stdout: "{top}{filled_second_verse}{filled_third_verse}",
+      stdout: "{top}{twinkle.verse_2}{twinkle.verse_3}",
       stderr: "line 1: this line is taken for the title, so it gets no chords\n"
         + "line 6: this stanza takes its chords from the stanza at line 3\n"
         + "line 6: listen: it has 4 lines, and its model has 2\n",
@@ -464,7 +437,7 @@ test "a title of one line may start with a hymnal's number" with scenarios {
 }
 
 test "two opening lines that start with a hymnal's number are a verse" with scenarios {
-  input = "3 Blind Mice\nTrad.\n\n{first_verse}{filled_second_verse}"
+  input = "3 Blind Mice\nTrad.\n\n{twinkle.verse_1}{twinkle.verse_2}"
   with_tool(() => {
     expect run_command("", input: input) == CommandResult {
       exit_code: 1,
@@ -475,11 +448,11 @@ test "two opening lines that start with a hymnal's number are a verse" with scen
 }
 
 test "unusual chords are copied in either form, and a word like one isn't" with scenarios {
-  marked = "Emiadd9           Go7    Cmaug\nTwinkle, twinkle, little star\n"
+  marked = "Emiadd9           Go7    Cmaug\n{star}"
     + "[Solo7]How I [Dom]wonder [Bbm]what you [Bobo]are\n\n"
   with_tool(() => {
-    expect run_command("", input: "{marked}{second_verse}") == CommandResult {
-      stdout: "{marked}Emiadd9          Go7    Cmaug\nWhen the blazing sun is gone\n"
+    expect run_command("", input: "{marked}{twinkle.bare_2}") == CommandResult {
+      stdout: "{marked}Emiadd9          Go7    Cmaug\n{blazing}"
         + "[Solo7]When he [Dom]nothing [Bbm]shines upon\n",
       stderr: "line 3: check: [Bobo] doesn't look like a chord, so it isn't copied\n"
         + "line 6: this stanza takes its chords from the stanza at line 2\n",
@@ -490,7 +463,7 @@ test "unusual chords are copied in either form, and a word like one isn't" with 
 test "--above makes room for chords past the words, and not for those on them" with scenarios {
   crowded = "[Am]I [G]wonder what you are\n"
   input = "[G]Twinkle, twinkle, [C]little [G]star[C][D]\n{crowded}"
-  expected = "G                 C      G   C D\nTwinkle, twinkle, little star\n{crowded}"
+  expected = "G                 C      G   C D\n{star}{crowded}"
   report = "line 3: left as written: there's no room above"
   with_tool(() => expect_above(input, expected, exit_code: 1, report_has: report))
 }
@@ -507,12 +480,12 @@ test "--syllables skips a title, a comment, a count and a verse's number" with s
 }
 
 test "the verse under a cue gets its chords, and one in an unclosed tab doesn't" with scenarios {
-  top = "{first_verse}\n(Repeat chorus)\n"
-  tab = "\n\{sot}\ne|--3--0--|\n\n{third_verse}"
+  top = "{twinkle.verse_1}\n(Repeat chorus)\n"
+  tab = "\n\{sot}\ne|--3--0--|\n\n{twinkle.bare_3}"
   with_tool(() => {
-    expect run_command("", input: "{top}{second_verse}{tab}") == CommandResult {
+    expect run_command("", input: "{top}{twinkle.bare_2}{tab}") == CommandResult {
       exit_code: 1,
-      stdout: "{top}{filled_second_verse}{tab}",
+      stdout: "{top}{twinkle.verse_2}{tab}",
       stderr: "line 5: this stanza takes its chords from the stanza at line 1\n"
         + "line 8: left bare: this tab is never closed, so any lyrics after it were taken for part of it\n",
     }

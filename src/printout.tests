@@ -1,5 +1,8 @@
 import ./helpers { printed, without_chords }
 import ./samples/traditional { first_verse_only, songs }
+import ./samples/twinkle {
+  blazing, blazing_above, shines, shines_above, star, wonder, wonder_above,
+}
 import ./song
 
 fn report_on(source: Str) -> List<Text> {
@@ -11,16 +14,8 @@ test "any text is written back as it was read" (source: Text) {
   expect in_own_form(Sheet(source), []).text() == source
 }
 
-const twinkle = "Twinkle, twinkle, little star\n"
-const wonder = "How I wonder what you are\n"
-const blazing = "When the blazing sun is gone\n"
-const shines = "When he nothing shines upon\n"
-
-const plain_wonder = "C     G      D        G\n{wonder}"
-const plain_shines = "C       G       D       G\n{shines}"
-
 test "a chord with no room moves right, and gets a note unless it's past the words" {
-  model = "Cadd9    G/B      F      C    G  C\n{twinkle}\n"
+  model = "Cadd9    G/B      F      C    G  C\n{star}\n"
   source = "{model}Up above the world so high\n"
   expect printed(source) == "{model}Cadd9 G/B    F        C   G C\nUp above the world so high\n"
   expect report_on(source) == [
@@ -30,9 +25,9 @@ test "a chord with no room moves right, and gets a note unless it's past the wor
 }
 
 test "a chord moves left if the writer's is in the way" {
-  model = "G                        C    D\n{twinkle}{plain_wonder}\n"
+  model = "G                        C    D\n{star}{wonder_above}\n"
   source = "{model}                        D\n{blazing}{shines}"
-  expect printed(source) == "{model}G                     C D\n{blazing}{plain_shines}"
+  expect printed(source) == "{model}G                     C D\n{blazing}{shines_above}"
   expect report_on(source) == [
     "line 7: this stanza takes its chords from the stanza at line 2",
     "line 7: listen: [C] is squeezed against your [D], though the model has them apart",
@@ -46,9 +41,9 @@ test "a chord that's pushed back from past the words onto them gets a note" {
 }
 
 test "a line with no room either way is left as written, and only that's reported" {
-  model = "G        C               G\n{twinkle}{plain_wonder}\n"
+  model = "G        C               G\n{star}{wonder_above}\n"
   source = "{model}C\n{blazing}{shines}"
-  expect printed(source) == "{model}C\n{blazing}{plain_shines}"
+  expect printed(source) == "{model}C\n{blazing}{shines_above}"
   expect report_on(source) == [
     "line 7: this stanza takes its chords from the stanza at line 2",
     "line 7: left as written: your chord line has no room for all of [G] [C] [G]",
@@ -74,7 +69,7 @@ test "a new chord line ends as its own lyrics do" {
 
 test "a bare line gets brackets above it if its model has them" {
   model =
-    "| [G] | [D] | x2\n[G]               [C]    [G]\n{twinkle}[C]   [G]    [D]      [G]\n{wonder}\n"
+    "| [G] | [D] | x2\n[G]               [C]    [G]\n{star}[C]   [G]    [D]      [G]\n{wonder}\n"
   expect printed("{model}{blazing}{shines}")
     == "{model}[G]              [C]    [G]\n{blazing}[C]     [G]     [D]     [G]\n{shines}"
 }
@@ -87,13 +82,13 @@ test "a turnaround in a sheet with its chords among the words passes through" {
 }
 
 test "a line's own form comes before its model's" {
-  model = "[G]Twinkle, twinkle, [C]little [G]star\n{plain_wonder}\n"
+  model = "[G]Twinkle, twinkle, [C]little [G]star\n{wonder_above}\n"
   expect printed("{model}G\n{blazing}[C]{shines}")
-    == "{model}G                C      G\n{blazing}[C]When he [G]nothing [D]shines u[G]pon\n"
+    == "{model}{blazing_above}[C]When he [G]nothing [D]shines u[G]pon\n"
   expect printed("{model}{blazing}{shines}")
-    == "{model}[G]When the blazing [C]sun is [G]gone\n{plain_shines}"
-  expect printed("{plain_wonder}\n[C]\n{shines}")
-    == "{plain_wonder}\n[C]     [G]     [D]     [G]\n{shines}"
+    == "{model}[G]When the blazing [C]sun is [G]gone\n{shines_above}"
+  expect printed("{wonder_above}\n[C]\n{shines}")
+    == "{wonder_above}\n[C]     [G]     [D]     [G]\n{shines}"
 }
 
 test "a name that would be a word keeps its brackets" {
@@ -115,8 +110,8 @@ test "a new chord line goes under a turnaround, and after a byte-order mark" {
 }
 
 test "every line that a note names is counted in the printed sheet" {
-  first = "Then you show your little light\nTwinkle, twinkle, all the night\n\n"
-  model = "G                 C      G\n{twinkle}{plain_wonder}\n"
+  first = "{twinkle.bare_3}\n"
+  model = "{twinkle.above_1}\n"
   report = report_on("{first}{model}F\n{blazing}{shines}\nHey\nHo\n")
   expect report == [
     "line 2: this stanza takes its chords from the stanza at line 7",
@@ -124,7 +119,7 @@ test "every line that a note names is counted in the printed sheet" {
       + "but has enough of its own to be left as written",
     "line 15: left bare: this stanza resembles no marked section",
   ]
-  expect report_on("{first}{model}F\n{blazing}{shines}{twinkle}{wonder}")
+  expect report_on("{first}{model}F\n{blazing}{shines}{star}{wonder}")
     .has("line 12: left as written: its chords don't fit line 7, which has [G] [C] [G]")
 }
 
@@ -137,8 +132,7 @@ test "only the chord lines that belong to lyrics are folded" {
 }
 
 test "no chord lacks room among the words" {
-  outcome =
-    song.complete("G        C               G\n{twinkle}{plain_wonder}\nC\n{blazing}{shines}")
+  outcome = song.complete("G        C               G\n{star}{wonder_above}\nC\n{blazing}{shines}")
   page = inline(outcome.sheet, outcome.notes)
   expect page.text().lines()[3].starts_with("[G][C]When")
   expect page.report()[0].text() == "line 4: this stanza takes its chords from the stanza at line 1"
@@ -177,27 +171,27 @@ test "lines that aren't sung keep their brackets" {
 
 test "lines whose chords go above the words anyway come out as usual" {
   source = each(
-    "[G]               [C]    [G]\n{twinkle}{plain_wonder}\n{blazing}{shines}",
-    "G        C               G\n{twinkle}{plain_wonder}\nC\n{blazing}{shines}",
+    "[G]               [C]    [G]\n{star}{wonder_above}\n{blazing}{shines}",
+    "G        C               G\n{star}{wonder_above}\nC\n{blazing}{shines}",
     "  G  C           D      Em\nla\tlove me\n\nla\tlove me\n",
   )
   expect all_above(source) == (printed(source), report_on(source))
 }
 
 test "a line that doesn't fit its model has its chords lifted too" {
-  model = "G                 C      G\n{twinkle}{plain_wonder}\n"
-  (text, report) = all_above("{model}[F]{blazing}{shines}{twinkle}{wonder}")
-  expect text.starts_with("{model}F\n{blazing}{plain_shines}")
+  model = "{twinkle.above_1}\n"
+  (text, report) = all_above("{model}[F]{blazing}{shines}{star}{wonder}")
+  expect text.starts_with("{model}F\n{blazing}{shines_above}")
   expect report.has("line 7: left as written: its chords don't fit line 2, which has [G] [C] [G]")
 }
 
 test "added chords move around a lifted chord of the writer's" {
-  model = "G                     Cmaj7 D\nTwinkle, twinkle, lit-tle   star\n{plain_wonder}\n"
-  source = "[G]Twinkle, twinkle, lit-[Cmaj7]tle   [D]star\n{plain_wonder}\n"
+  model = "G                     Cmaj7 D\nTwinkle, twinkle, lit-tle   star\n{wonder_above}\n"
+  source = "[G]Twinkle, twinkle, lit-[Cmaj7]tle   [D]star\n{wonder_above}\n"
     + "When the blazing sun is [D]gone\n{shines}"
   expect all_above(source)
     == (
-      "{model}G                 Cmaj7 D\n{blazing}{plain_shines}",
+      "{model}G                 Cmaj7 D\n{blazing}{shines_above}",
       [
         "line 7: this stanza takes its chords from the stanza at line 2",
         "line 7: listen: [Cmaj7] had no room, so it's 3 columns too far left",
@@ -219,10 +213,10 @@ test "a line is left as written if a chord of the writer's would have to leave i
 }
 
 test "so is one where an added chord has no room either way, and only that's reported" {
-  source = "[G]Twinkle, [C]twinkle, little [G]star\n{plain_wonder}\n[C]{blazing}{shines}"
+  source = "[G]Twinkle, [C]twinkle, little [G]star\n{wonder_above}\n[C]{blazing}{shines}"
   expect all_above(source)
     == (
-      "G        C               G\n{twinkle}{plain_wonder}\n[C]{blazing}{plain_shines}",
+      "G        C               G\n{star}{wonder_above}\n[C]{blazing}{shines_above}",
       [
         "line 6: this stanza takes its chords from the stanza at line 2",
         "line 6: left as written: there's no room above the words for all of [G] [C] [G]",

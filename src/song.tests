@@ -2,6 +2,7 @@ import ./helpers {
   expect_completed, expect_unchanged, notes_on, printed, sheet_text, without_chords,
 }
 import ./samples/traditional { first_verse_only, more_songs, songs, unseen_songs }
+import ./samples/twinkle
 
 // Returns the lines that come out differently when only the first verse is marked.
 fn differences(sung: Str) -> List<Text> {
@@ -202,11 +203,7 @@ test "a verse's number and an instruction to repeat don't take chords" {
 }
 
 test "a hymnal's verse number doesn't take a chord" {
-  expect_completed(
-    "[G]Twinkle, twinkle, [C]little [G]star\n[C]How I [G]wonder [D]what you [G]are\n",
-    "2 [G]When the blazing [C]sun is [G]gone\n[C]When he [G]nothing [D]shines u[G]pon\n\n"
-      + "III. [G]Then you show your [C]little [G]light\n[C]Twinkle, [G]twinkle, [D]all the [G]night\n",
-  )
+  expect_completed(twinkle.verse_1, "2 {twinkle.verse_2}\nIII. {twinkle.verse_3}")
 }
 
 test "a larger number is sung" {
