@@ -2,6 +2,7 @@
 // without asking the code what resembles what.
 import ./helpers { printed, sheet_text, without_chords }
 import ./layouts
+import ./samples/grace
 import ./sheet { Sheet }
 import ./song
 
@@ -15,12 +16,7 @@ table label(tune: Tune) -> Str {
 
 fn first_words(tune: Tune) -> List<Text> {
   match tune {
-    :hymn => [
-      "A[G]mazing grace, how [C]sweet the [G]sound",
-      "That saved a wretch like [D]me",
-      "I [G]once was lost, but [Em]now am [G]found",
-      "Was blind, but [D]now I [G]see",
-    ]
+    :hymn => grace.em_verse_1.lines().map(line => Text(line))
     :march => [
       "Mine [A]eyes have seen the glory of the coming of the Lord",
       "He is [F]trampling out the vintage where the [E]grapes of wrath are stored",
@@ -31,12 +27,7 @@ fn first_words(tune: Tune) -> List<Text> {
 
 fn later_words(tune: Tune) -> List<Text> {
   match tune {
-    :hymn => [
-      "Through [G]many dangers, [C]toils and [G]snares",
-      "I have already [D]come",
-      "'Tis [G]grace hath brought me [Em]safe thus [G]far",
-      "And grace will [D]lead me [G]home",
-    ]
+    :hymn => grace.em_verse_3.lines().map(line => Text(line))
     :march => [
       "I have [A]seen him in the watch-fires of a hundred circling camps",
       "They have [F]builded him an altar in the [E]evening dews and damps",

@@ -26,3 +26,8 @@ pub fn expect_unchanged(source: Str, notes: [Text]) {
   expect sheet_text(outcome) == source
   expect outcome.notes.map(note => note.text()) == notes
 }
+
+// Returns these lines of the stanza, which are numbered from 1.
+pub fn lines_of(stanza: Str, numbers: [Int]) -> Text {
+  numbers.map(number => "{stanza.lines()[number - 1]}\n").join("")
+}

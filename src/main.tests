@@ -1,5 +1,6 @@
 // These tests run the real main on a simulated machine.
 import server/scenarios { CommandResult, run_command, start_command, write_file }
+import ./samples/grace
 import ./samples/twinkle { blazing, shines, star, shines_above, star_above, wonder_above }
 
 fn with_tool(scene: fn()) {
@@ -41,7 +42,7 @@ test "a tab that's never closed makes the exit code 1, and a title doesn't" with
   })
 }
 
-const grace = """
+const grace_sheet = """
   Amazing Grace
 
   [Intro]
@@ -111,41 +112,18 @@ const grace_above = """
 
 test "a sheet with its chords above the words comes back complete, in that form" with scenarios {
   with_tool(() => {
-    outcome = run_command("", input: grace)
+    outcome = run_command("", input: grace_sheet)
     expect outcome.exit_code == 0 and outcome.stdout == grace_above
     expect outcome.stderr.contains("line 28: Verse 3 takes its chords from Verse 1 at line 8")
   })
 }
 
-const grace_inline = """
-  Amazing Grace
-
-  [Intro]
-  G  C  G  D
-
-  [Verse 1]
-  A[G]mazing grace, how [C]sweet the [G]sound
-  That saved a wretch like [D]me
-  I [G]once was lost, but [C]now am [G]found
-  Was blind, but [D]now I [G]see
-
-  [Verse 2]
-  Twas [G]grace that taught my [C]heart to [G]fear
-  And grace my fears re[D]lieved
-  How [G]precious did that [C]grace ap[G]pear
-  The hour I [D]first be[G]lieved
-
-  [Verse 3]
-  Through [G]many dangers, [C]toils and [G]snares
-  I have already [D]come
-  Tis [G]grace hath brought me [C]safe thus [G]far
-  And grace will [D]lead me [G]home
-
-  """
+const grace_inline = "Amazing Grace\n\n[Intro]\nG  C  G  D\n\n"
+  + "[Verse 1]\n{grace.verse_1}\n[Verse 2]\n{grace.verse_2}\n[Verse 3]\n{grace.verse_3}"
 
 test "--inline puts the chords among the words" with scenarios {
   with_tool(() => {
-    outcome = run_command("--inline", input: grace)
+    outcome = run_command("--inline", input: grace_sheet)
     expect outcome.exit_code == 0 and outcome.stdout == grace_inline
     expect outcome.stderr.contains("line 19: Verse 3 takes its chords from Verse 1 at line 7")
   })
@@ -160,22 +138,7 @@ test "a line with no room for its chords makes the exit code 1, and a moved chor
 }
 
 test "--above puts every sung line's chords above its words" with scenarios {
-  input = """
-    Amazing Grace
-
-    [Verse 1]
-    A[G]mazing grace, how [C]sweet the [G]sound
-    That saved a wretch like [D]me
-    I [G]once was lost, but [C]now am [G]found
-    Was blind, but [D]now I [G]see
-
-    [Verse 2]
-    Twas grace that taught my heart to fear
-    And grace my fears relieved
-    How precious did that grace appear
-    The hour I first believed
-
-    """
+  input = "Amazing Grace\n\n[Verse 1]\n{grace.verse_1}\n[Verse 2]\n{grace.bare_2}"
   expected = grace_above.replace("[Intro]\nG  C  G  D\n\n", "").cut_text("\n[Verse 3]").0
   with_tool(() => {
     outcome = run_command("--above", input: input)
@@ -365,17 +328,11 @@ test "Capo 2 directly above the first verse isn't sung" with scenarios {
   })
 }
 
-const grace_verse = "A[G]mazing grace, how [C]sweet the [G]sound\nThat saved a wretch like [D]me\n"
-  + "I [G]once was lost, but [C]now am [G]found\nWas blind, but [D]now I [G]see\n"
-
 test "a title and its author aren't a bare stanza" with scenarios {
-  top = "Amazing Grace\nJohn Newton\n\nCapo 2\n{grace_verse}\n"
-  bare = "Twas grace that taught my heart to fear\nAnd grace my fears relieved\n"
-    + "How precious did that grace appear\nThe hour I first believed\n"
+  top = "Amazing Grace\nJohn Newton\n\nCapo 2\n{grace.verse_1}\n"
   with_tool(() => {
-    expect run_command("", input: "{top}{bare}") == CommandResult {
-      stdout: "{top}Twas [G]grace that taught my [C]heart to [G]fear\nAnd grace my fears re[D]lieved\n"
-        + "How [G]precious did that [C]grace ap[G]pear\nThe hour I [D]first be[G]lieved\n",
+    expect run_command("", input: "{top}{grace.bare_2}") == CommandResult {
+      stdout: "{top}{grace.verse_2}",
       stderr: "line 1: this line is taken for the title, so it gets no chords\n"
         + "line 2: this line is taken for the title, so it gets no chords\n"
         + "line 10: this stanza takes its chords from the stanza at line 5\n",
@@ -388,7 +345,7 @@ test "a title and its author aren't a bare stanza" with scenarios {
 test "two opening lines that resemble a marked section get its chords" with scenarios {
   chorus =
     "[Emadd9]Up above the [Am]world so [Em]high\n[F#madd11]Like a [Em]diamond [B7]in the [Em]sky\n"
-  rest = "\n{grace_verse}\n[Chorus]\n{chorus}"
+  rest = "\n{grace.verse_1}\n[Chorus]\n{chorus}"
   with_tool(() => {
     expect run_command("", input: "Up above the world so high\nLike a diamond in the sky\n{rest}")
       == CommandResult {

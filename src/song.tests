@@ -1,6 +1,7 @@
 import ./helpers {
-  expect_completed, expect_unchanged, notes_on, printed, sheet_text, without_chords,
+  expect_completed, expect_unchanged, lines_of, notes_on, printed, sheet_text, without_chords,
 }
+import ./samples/grace
 import ./samples/traditional { first_verse_only, more_songs, songs, unseen_songs }
 import ./samples/twinkle
 
@@ -30,18 +31,9 @@ test "traditional songs come out as they're sung, but for these lines" {
   ]
 }
 
-const verse = "A[G]mazing grace, how [C]sweet the [G]sound\nThat saved a wretch like [D]me\n"
-const next_verse = "Through [G]many dangers, [C]toils and [G]snares\nI have already [D]come\n"
-
-const chorus =
-  "[F]Roll along, roll along, [Am]roll along the river\n[F]Carry me away to the [E]deep blue sea\n"
-
-// This has the verse's rhythm, and other chords.
-const like_verse = "The [Em]river runs be[Am]neath the hill\nAnd [B7]carries me away\n"
-
 test "each stanza follows the section that it resembles" {
-  expect_completed("{verse}\n{chorus}", "{next_verse}\n{chorus}")
-  expect_completed("{chorus}\n{verse}", "{next_verse}\n{chorus}")
+  expect_completed("{grace.half_1}\n{grace.other_rhythm}", "{grace.half_3}\n{grace.other_rhythm}")
+  expect_completed("{grace.other_rhythm}\n{grace.half_1}", "{grace.half_3}\n{grace.other_rhythm}")
 }
 
 test "lines of the same lengths match, whatever their stresses" {
@@ -49,29 +41,30 @@ test "lines of the same lengths match, whatever their stresses" {
 }
 
 test "a model may come later" {
-  expect printed("{without_chords(next_verse)}\n{verse}") == "{next_verse}\n{verse}"
+  expect printed("{without_chords(grace.half_3)}\n{grace.half_1}")
+    == "{grace.half_3}\n{grace.half_1}"
 }
 
 test "words and labels choose between sections with one rhythm" {
-  expect_completed("{verse}\n{like_verse}", like_verse)
-  expect_completed("Chorus\n{like_verse}\n{verse}", next_verse)
-  expect_completed("Bridge\n{like_verse}\nChorus\n{verse}", "Chorus\n{next_verse}")
+  expect_completed("{grace.half_1}\n{grace.same_rhythm}", grace.same_rhythm)
+  expect_completed("Chorus\n{grace.same_rhythm}\n{grace.half_1}", grace.half_3)
+  expect_completed("Bridge\n{grace.same_rhythm}\nChorus\n{grace.half_1}", "Chorus\n{grace.half_3}")
 }
 
 test "a labeled verse follows the labeled verse, though another section's words are closer" {
   sung = "The [G]river runs a[C]long the [G]hill\nAnd bears me far a[D]way\n"
-  expect_completed("Verse 1\n{verse}\n{like_verse}", "Verse 2\n{sung}")
+  expect_completed("Verse 1\n{grace.half_1}\n{grace.same_rhythm}", "Verse 2\n{sung}")
 }
 
 test "a stanza with another label only follows a section whose words it repeats" {
-  expect_completed("Chorus\n{chorus}", "Outro\n{chorus}")
-  expect_unchanged("Verse\n{verse}\nBridge\n{without_chords(next_verse)}", [
+  expect_completed("Chorus\n{grace.other_rhythm}", "Outro\n{grace.other_rhythm}")
+  expect_unchanged("Verse\n{grace.half_1}\nBridge\n{without_chords(grace.half_3)}", [
     "line 6: left bare: Bridge resembles no marked section",
   ])
 }
 
 test "the verse after a cue to repeat the chorus isn't taken for the chorus" {
-  expect_completed("{verse}\n{chorus}\n(Repeat chorus)\n", next_verse)
+  expect_completed("{grace.half_1}\n{grace.other_rhythm}\n(Repeat chorus)\n", grace.half_3)
 }
 
 // README.md lists these.
@@ -85,8 +78,8 @@ test "a section's name in brackets is never a chord, and is never copied" {
   label = "[{form.replace("@", spelled)}]"
   expect not Sheet(label).lines[0].any(piece => piece.is_chord())
 
-  text = printed("{label} {verse}\n{without_chords(verse)}")
-  expect text == "{label} {verse}\n{verse}"
+  text = printed("{label} {grace.half_1}\n{without_chords(grace.half_1)}")
+  expect text == "{label} {grace.half_1}\n{grace.half_1}"
 }
 
 // Each @ is a section's name.
@@ -149,10 +142,10 @@ test "any other line with a capo in it is sung" {
 }
 
 test "a stanza with another rhythm is left bare" {
-  expect_unchanged("{verse}\n{without_chords(chorus)}", [
+  expect_unchanged("{grace.half_1}\n{without_chords(grace.other_rhythm)}", [
     "line 4: left bare: this stanza resembles no marked section",
   ])
-  expect_unchanged("Verse 1\n{verse}\nVerse 2\nHey\nHo", [
+  expect_unchanged("Verse 1\n{grace.half_1}\nVerse 2\nHey\nHo", [
     "line 6: left bare: Verse 2 resembles no marked section",
   ])
 }
@@ -162,19 +155,13 @@ test "a sheet with no chords, and one with no lyrics" {
   expect_unchanged(each("", "\n", "[G] [C]"), [])
 }
 
-const long_verse =
-  "{verse}I [G]once was lost, but [Em]now am [G]found\nWas blind, but [D]now I [G]see\n"
-
-const third_line = "'Tis [G]grace hath brought me [Em]safe thus [G]far\n"
-const fourth_line = "And grace will [D]lead me [G]home\n"
-
 test "a stanza of twice the length goes through the tune twice" {
-  expect_completed(verse, "{next_verse}{next_verse}")
+  expect_completed(grace.half_1, "{grace.half_3}{grace.half_3}")
 }
 
 test "a stanza that lacks a line, or repeats its last" {
-  expect_completed(long_verse, "{next_verse}{third_line}")
-  expect_completed(long_verse, "{next_verse}{third_line}{fourth_line}{fourth_line}")
+  expect_completed(grace.em_verse_1, lines_of(grace.em_verse_3, [1, 2, 3]))
+  expect_completed(grace.em_verse_1, lines_of(grace.em_verse_3, [1, 2, 3, 4, 4]))
 }
 
 test "a line that's sung twice doesn't shift the chords of the others" {
@@ -195,7 +182,7 @@ test "a tune with repeated lines of its own can be sung twice over" {
 }
 
 test "a verse's number and an instruction to repeat don't take chords" {
-  expect_completed(verse, next_verse.replace("come", "come (repeat)"))
+  expect_completed(grace.half_1, grace.half_3.replace("come", "come (repeat)"))
   expect_completed(
     "[G]Twinkle, twinkle, [C]little [G]star\n",
     "(2) [G]When the blazing [C]sun is [G]gone\n",
@@ -214,18 +201,18 @@ test "a larger number is sung" {
 }
 
 test "half a stanza needs a label or repeated words" {
-  expect_completed("Verse 1\n{long_verse}", "Verse 2\n{next_verse}")
-  expect_completed(long_verse, long_verse.trim_prefix(verse))
-  expect_unchanged("{long_verse}\n{without_chords(next_verse)}\nGrace\n", [
+  expect_completed("Verse 1\n{grace.em_verse_1}", "Verse 2\n{grace.half_3}")
+  expect_completed(grace.em_verse_1, grace.em_verse_1.trim_prefix(grace.half_1))
+  expect_unchanged("{grace.em_verse_1}\n{without_chords(grace.half_3)}\nGrace\n", [
     "line 6: left bare: this stanza resembles no marked section",
     "line 9: left bare: this stanza resembles no marked section",
   ])
 }
 
 test "a line that the model has no place for is left bare" {
-  sung = "{next_verse}Hey\n{third_line}{fourth_line}"
-  expect_completed(long_verse, sung)
-  expect complete("{long_verse}\n{without_chords(sung)}").notes
+  sung = "{grace.half_3}Hey\n{lines_of(grace.em_verse_3, [3, 4])}"
+  expect_completed(grace.em_verse_1, sung)
+  expect complete("{grace.em_verse_1}\n{without_chords(sung)}").notes
     .map(note => note.text())
     .has("line 8: left bare: the stanza at line 1 has no line to match this one")
 }
@@ -235,8 +222,8 @@ test "a stanza with a few chords gets the rest, and isn't a model" {
     "Through many dangers, [C]toils and snares\nI have already come\n",
     "Through [G]many dangers, toils and snares\nI have already [D]come\n",
   )
-  outcome = complete("{verse}\n{draft}\n{without_chords(next_verse)}")
-  expect sheet_text(outcome) == "{verse}\n{next_verse}\n{next_verse}"
+  outcome = complete("{grace.half_1}\n{draft}\n{without_chords(grace.half_3)}")
+  expect sheet_text(outcome) == "{grace.half_1}\n{grace.half_3}\n{grace.half_3}"
   expect outcome.notes
     .map(note => note.text())
     .has("line 7: this stanza takes its chords from the stanza at line 1")
@@ -244,35 +231,29 @@ test "a stanza with a few chords gets the rest, and isn't a model" {
 
 test "a line with a chord that its model lacks is left as written" {
   own = "Through many dangers, [Am]toils and snares\n"
-  rest = "I have already [D]come\n{third_line}{fourth_line}"
-  outcome = complete("{long_verse}\n{own}{without_chords(rest)}")
-  expect sheet_text(outcome) == "{long_verse}\n{own}{rest}"
+  rest = lines_of(grace.em_verse_3, [2, 3, 4])
+  outcome = complete("{grace.em_verse_1}\n{own}{without_chords(rest)}")
+  expect sheet_text(outcome) == "{grace.em_verse_1}\n{own}{rest}"
   expect outcome.notes
     .map(note => note.text())
     .has("line 6: left as written: its chords don't fit line 1, which has [G] [C] [G]")
 }
 
 test "a finished section is left alone, even if it resembles another" {
-  expect_unchanged("{verse}\n{each(next_verse, like_verse)}", [])
+  expect_unchanged("{grace.half_1}\n{each(grace.half_3, grace.same_rhythm)}", [])
   own = each(
-    next_verse.replace("[C]", ""),
+    grace.half_3.replace("[C]", ""),
     "The [Em]river runs beneath the hill\nAnd carries me away\n",
   )
-  expect_unchanged("{verse}\n{own}", [
+  expect_unchanged("{grace.half_1}\n{own}", [
     "line 4: listen: this stanza lacks some chords of the stanza at line 1, "
       + "but has enough of its own to be left as written",
   ])
 }
 
-const bare_verse = "Twas grace that taught my heart to fear\nAnd grace my fears relieved\n"
-  + "How precious did that grace appear\nThe hour I first believed\n"
-
 // The first of these has a chord that fits the full verse, and the second has two that don't.
-const fitting_sketch = bare_verse.replace("Twas ", "Twas [G]")
-const clashing_sketch = bare_verse.replace("Twas ", "Twas [Em]").replace("I first", "I [D7]first")
-
-const full_verse = long_verse.replace("[Em]", "[C]")
-const last_verse = "{next_verse}Tis [G]grace hath brought me [C]safe thus [G]far\n{fourth_line}"
+const fitting_sketch = grace.bare_2.replace("Twas ", "Twas [G]")
+const clashing_sketch = grace.bare_2.replace("Twas ", "Twas [Em]").replace("I first", "I [D7]first")
 
 fn lacks(line: Int, model_line: Int) -> Text {
   "line {line}: listen: this stanza lacks some chords of the stanza at line {model_line}, "
@@ -280,28 +261,26 @@ fn lacks(line: Int, model_line: Int) -> Text {
 }
 
 test "a verse follows the full verse, and not one with a chord or two penciled in" {
-  marked = "{full_verse}\n{clashing_sketch}"
-  expect_completed(marked, last_verse)
-  expect notes_on("{marked}\n{without_chords(last_verse)}")
+  marked = "{grace.verse_1}\n{clashing_sketch}"
+  expect_completed(marked, grace.verse_3)
+  expect notes_on("{marked}\n{without_chords(grace.verse_3)}")
     == [lacks(6, 1), "line 11: this stanza takes its chords from the stanza at line 1"]
 }
 
 test "a sketch is completed from a later verse that its chords fit" {
-  completed = "Twas [G]grace that taught my [C]heart to [G]fear\nAnd grace my fears re[D]lieved\n"
-    + "How [G]precious did that [C]grace ap[G]pear\nThe hour I [D]first be[G]lieved\n"
-  outcome = complete("{fitting_sketch}\n{full_verse}\n{without_chords(last_verse)}")
-  expect sheet_text(outcome) == "{completed}\n{full_verse}\n{last_verse}"
+  outcome = complete("{fitting_sketch}\n{grace.verse_1}\n{without_chords(grace.verse_3)}")
+  expect sheet_text(outcome) == "{grace.verse_2}\n{grace.verse_1}\n{grace.verse_3}"
   expect not outcome.notes.any(note => note.finding.is_unfinished())
 }
 
 test "a sketch that doesn't fit a later verse is reported, and only its own words follow it" {
-  marked = "{clashing_sketch}\n{full_verse}"
-  expect_completed(marked, "{last_verse}\n{clashing_sketch}")
+  marked = "{clashing_sketch}\n{grace.verse_1}"
+  expect_completed(marked, "{grace.verse_3}\n{clashing_sketch}")
   expect_unchanged(marked, [lacks(1, 6)])
 }
 
 test "a verse that holds one chord for a line isn't completed from a later one" {
-  expect_unchanged("{full_verse.replace("like [D]me", "like me")}\n{last_verse}", [])
+  expect_unchanged("{grace.verse_1.replace("like [D]me", "like me")}\n{grace.verse_3}", [])
 }
 
 fn model_line(source: Str, line: Int) -> Int? {
@@ -313,10 +292,10 @@ fn model_line(source: Str, line: Int) -> Int? {
 }
 
 test "a verse with a chord of its own doesn't follow a sketch either" {
-  draft = without_chords(last_verse).replace("Through ", "Through [Em]")
-  expect model_line("{clashing_sketch}\n{full_verse}\n{draft}", 11) == 6
-  expect model_line("{clashing_sketch}\n{draft}\n{full_verse}", 6) is none
-  expect notes_on("{clashing_sketch}\n{draft}\n{full_verse}") == [
+  draft = without_chords(grace.verse_3).replace("Through ", "Through [Em]")
+  expect model_line("{clashing_sketch}\n{grace.verse_1}\n{draft}", 11) == 6
+  expect model_line("{clashing_sketch}\n{draft}\n{grace.verse_1}", 6) is none
+  expect notes_on("{clashing_sketch}\n{draft}\n{grace.verse_1}") == [
     lacks(1, 11),
     lacks(6, 11),
     "line 7: check: the chords stop here, so if this is a new stanza, put a blank line before it",
@@ -324,15 +303,15 @@ test "a verse with a chord of its own doesn't follow a sketch either" {
 }
 
 test "a verse that repeats a sketch's words is completed from it, wherever the full verse is" {
-  draft = bare_verse.replace("Twas ", "Twas [Em]")
-  expect model_line("{clashing_sketch}\n{draft}\n{full_verse}", 6) == 1
-  expect model_line("{clashing_sketch}\n{full_verse}\n{draft}", 11) == 1
+  draft = grace.bare_2.replace("Twas ", "Twas [Em]")
+  expect model_line("{clashing_sketch}\n{draft}\n{grace.verse_1}", 6) == 1
+  expect model_line("{clashing_sketch}\n{grace.verse_1}\n{draft}", 11) == 1
 }
 
 test "a label points to a sketch only if the full verse lacks it" {
-  rest = "Verse 2\n{clashing_sketch}\nVerse 3\n{without_chords(last_verse)}"
-  expect model_line("# No label\n{full_verse}\n{rest}", 14) == 8
-  expect model_line("Verse 1\n{full_verse}\n{rest}", 14) == 2
+  rest = "Verse 2\n{clashing_sketch}\nVerse 3\n{without_chords(grace.verse_3)}"
+  expect model_line("# No label\n{grace.verse_1}\n{rest}", 14) == 8
+  expect model_line("Verse 1\n{grace.verse_1}\n{rest}", 14) == 2
 }
 
 test "a sketch looks back first, and then to the closest later verse that it fits" {
@@ -340,42 +319,42 @@ test "a sketch looks back first, and then to the closest later verse that it fit
     .replace("relieved", "re[A7]lieved")
     .replace("How ", "How [G]")
     .replace("I first", "I [D]first")
-  expect model_line("{full_verse}\n{fitting_sketch}\n{same_words}", 6) == 1
-  expect model_line("{fitting_sketch}\n{full_verse}\n{same_words}", 1) == 11
-  expect model_line("{fitting_sketch}\n{full_verse}\n{same_words.replace("[G]", "[F]")}", 1) == 6
+  expect model_line("{grace.verse_1}\n{fitting_sketch}\n{same_words}", 6) == 1
+  expect model_line("{fitting_sketch}\n{grace.verse_1}\n{same_words}", 1) == 11
+  expect model_line("{fitting_sketch}\n{grace.verse_1}\n{same_words.replace("[G]", "[F]")}", 1) == 6
 
   // The clash keeps it from the earlier verse, but not from the later.
-  fuller = last_verse.replace("[G]many", "[Em]many").replace("[D]lead", "[D7]lead")
-  expect model_line("{full_verse}\n{clashing_sketch}\n{fuller}", 6) == 11
+  fuller = grace.verse_3.replace("[G]many", "[Em]many").replace("[D]lead", "[D7]lead")
+  expect model_line("{grace.verse_1}\n{clashing_sketch}\n{fuller}", 6) == 11
 }
 
 test "a chord on a line that the later verse has no place for doesn't fit it" {
-  lines = bare_verse.lines()
+  lines = grace.bare_2.lines()
   sketch = "{lines[..2].join("\n")}\n[G]Hey\n{lines[2..].join("\n")}\n"
-  expect model_line("{sketch}\n{full_verse}", 1) is none
-  expect notes_on("{sketch}\n{full_verse}").has(lacks(1, 7))
+  expect model_line("{sketch}\n{grace.verse_1}", 1) is none
+  expect notes_on("{sketch}\n{grace.verse_1}").has(lacks(1, 7))
 }
 
 test "a stanza is no sketch unless it has fewer chords, on lines that the other has too" {
-  crowded = bare_verse.replace("Twas ", "Twas {"[F]".repeat(9)}")
-  expect not notes_on("{crowded}\n{full_verse}").has(lacks(1, 6))
-  expect notes_on("{crowded.replace("Twas [F]", "Twas ")}\n{full_verse}").has(lacks(1, 6))
+  crowded = grace.bare_2.replace("Twas ", "Twas {"[F]".repeat(9)}")
+  expect not notes_on("{crowded}\n{grace.verse_1}").has(lacks(1, 6))
+  expect notes_on("{crowded.replace("Twas [F]", "Twas ")}\n{grace.verse_1}").has(lacks(1, 6))
 
-  held = full_verse.replace("like [D]me", "like me").replace("[D]now I [G]see", "now I see")
+  held = grace.verse_1.replace("like [D]me", "like me").replace("[D]now I [G]see", "now I see")
   expect_unchanged("{fitting_sketch.replace("How ", "How [G]")}\n{held}", [])
 }
 
 test "different labels keep a sparse section from being taken for a sketch" {
   expect_unchanged(
-    "Verse\n{fitting_sketch.replace("I first", "I [D]first")}\nChorus\n{full_verse}",
+    "Verse\n{fitting_sketch.replace("I first", "I [D]first")}\nChorus\n{grace.verse_1}",
     [],
   )
 }
 
 test "a line on which the model holds its chord stays bare" {
-  held = verse.replace("[D]", "")
-  expect_completed(held, next_verse.replace("[D]", ""))
-  expect_unchanged("{held}\n{next_verse.replace("[D]", "")}", [])
+  held = grace.half_1.replace("[D]", "")
+  expect_completed(held, grace.half_3.replace("[D]", ""))
+  expect_unchanged("{held}\n{grace.half_3.replace("[D]", "")}", [])
 }
 
 test "a chord after a space at the end of a repeated line stays on its line" {
@@ -384,15 +363,15 @@ test "a chord after a space at the end of a repeated line stays on its line" {
 
 test "every kind of line ending gives the same chords and the same report" {
   ending = each("\r", "\r\n", "\r\r\n", "\u{b}", "\u{85}", "\u{2028}", "\u{2029}")
-  source = "\{sov}\n{verse}\{eov}\n\nVerse 2\n{without_chords(next_verse)}\nHey\n"
+  source = "\{sov}\n{grace.half_1}\{eov}\n\nVerse 2\n{without_chords(grace.half_3)}\nHey\n"
   (expected, outcome) = (complete(source), complete(source.replace("\n", ending)))
   expect sheet_text(outcome) == sheet_text(expected).replace("\n", ending)
-  expect sheet_text(outcome).contains(next_verse.replace("\n", ending))
+  expect sheet_text(outcome).contains(grace.half_3.replace("\n", ending))
   expect outcome.notes == expected.notes
 }
 
 test "a heading with a no-break space is still a heading" {
-  expect_unchanged("{verse}\nBridge\u{a0}\n{without_chords(next_verse)}", [
+  expect_unchanged("{grace.half_1}\nBridge\u{a0}\n{without_chords(grace.half_3)}", [
     "line 5: left bare: Bridge resembles no marked section",
   ])
 }
@@ -566,19 +545,19 @@ test "a stress mark settles its own chord's toss-up, and the verse still matches
 }
 
 test "matches that deserve a listen" {
-  bare = without_chords(next_verse)
-  expect notes_on("{verse}\n{verse}\n{bare}").size == 1
-  expect notes_on("{verse}\n{verse.replace("[D]", "[B7]")}\n{bare}")[1]
+  bare = without_chords(grace.half_3)
+  expect notes_on("{grace.half_1}\n{grace.half_1}\n{bare}").size == 1
+  expect notes_on("{grace.half_1}\n{grace.half_1.replace("[D]", "[B7]")}\n{bare}")[1]
     == "line 7: listen: it's about as like the stanza at line 4, which has other chords"
-  expect notes_on("{verse}\n{bare}{bare}")[1]
+  expect notes_on("{grace.half_1}\n{bare}{bare}")[1]
     == "line 4: listen: it has 4 lines, and its model has 2"
   expect notes_on(
-    "{verse}\nNow the only thing a gambler needs\nIs a suitcase and a big old trunk"
+    "{grace.half_1}\nNow the only thing a gambler needs\nIs a suitcase and a big old trunk"
   )[1] == "line 4: listen: the rhythm is only roughly alike, so this may be another tune"
 }
 
 test "slips in the sheet" {
-  expect_unchanged("{verse}{without_chords(next_verse)}", [
+  expect_unchanged("{grace.half_1}{without_chords(grace.half_3)}", [
     "line 3: check: the chords stop here, so if this is a new stanza, put a blank line before it",
   ])
   expect_unchanged("[Verse] [G]la [Gq]la [x2] [*softly]\n[C la", [
@@ -589,18 +568,18 @@ test "slips in the sheet" {
 
 test "a line in brackets that's neither a chord nor a known heading is reported" {
   advice = "isn't a chord or a known heading, so it's passed over"
-  expect_unchanged("{verse}\n[I have already come]\n", [
+  expect_unchanged("{grace.half_1}\n[I have already come]\n", [
     "line 4: check: [I have already come] {advice}",
   ])
-  expect notes_on("{verse}\n[Spoken]\n{without_chords(next_verse)}")
+  expect notes_on("{grace.half_1}\n[Spoken]\n{without_chords(grace.half_3)}")
     .has("line 4: check: [Spoken] {advice}")
 }
 
 test "a lyric that's taken for a heading or a comment is reported" {
-  three_lines = "{next_verse}{third_line}"
+  three_lines = lines_of(grace.em_verse_3, [1, 2, 3])
   for (lyric, reading) in [("One last chorus", "a heading"), ("#1 in my heart", "a comment")] {
-    outcome = complete("{long_verse}\n{without_chords(three_lines)}{lyric}\n")
-    expect sheet_text(outcome) == "{long_verse}\n{three_lines}{lyric}\n"
+    outcome = complete("{grace.em_verse_1}\n{without_chords(three_lines)}{lyric}\n")
+    expect sheet_text(outcome) == "{grace.em_verse_1}\n{three_lines}{lyric}\n"
     expect outcome.notes
       .map(note => note.text())
       .has("line 9: check: this line is taken for {reading}, so it gets no chords")
@@ -615,19 +594,23 @@ test "so is one under a chord line, which may have been meant for it" {
 }
 
 test "ChordPro's other sections have their labels too" {
-  expect_unchanged("{verse}\n\{start_of_outro}\n{without_chords(next_verse)}\{end_of_outro}\n", [
-    "line 5: left bare: outro resembles no marked section",
-  ])
+  expect_unchanged(
+    "{grace.half_1}\n\{start_of_outro}\n{without_chords(grace.half_3)}\{end_of_outro}\n",
+    ["line 5: left bare: outro resembles no marked section"],
+  )
 }
 
 test "a bare verse with no blank lines around it is reported, wherever it is in a section" {
-  bare = without_chords(long_verse)
+  bare = without_chords(grace.em_verse_1)
   advice =
     "check: 4 lines in a row have no chords, so if they're a stanza, set them off with blank lines"
-  expect_unchanged("{bare}{verse}", ["line 1: {advice}"])
-  expect_unchanged("{verse}{bare}{chorus}", ["line 3: {advice}"])
-  expect_unchanged("{long_verse}{chorus}{bare}", ["line 7: {advice}"])
-  expect_unchanged("{verse}{without_chords(next_verse + third_line)}{chorus}", [])
+  expect_unchanged("{bare}{grace.half_1}", ["line 1: {advice}"])
+  expect_unchanged("{grace.half_1}{bare}{grace.other_rhythm}", ["line 3: {advice}"])
+  expect_unchanged("{grace.em_verse_1}{grace.other_rhythm}{bare}", ["line 7: {advice}"])
+  expect_unchanged(
+    "{grace.half_1}{without_chords(lines_of(grace.em_verse_3, [1, 2, 3]))}{grace.other_rhythm}",
+    [],
+  )
 }
 
 const unclosed_tab =
@@ -635,8 +618,8 @@ const unclosed_tab =
 
 test "a tab that's never closed is reported, even if something else is closed later" {
   opening = each("\{sot}", "\{start_of_tab: Intro}", "\{sog}")
-  later = each("", "\{sot}\ne|-2-|\n\{eot}\n", "\{soc}\n{chorus}\{eoc}\n", "\{eov}\n")
-  expect_unchanged("{verse}\n{opening}\ne|-0-|\n\n{without_chords(next_verse)}\n{later}", [
+  later = each("", "\{sot}\ne|-2-|\n\{eot}\n", "\{soc}\n{grace.other_rhythm}\{eoc}\n", "\{eov}\n")
+  expect_unchanged("{grace.half_1}\n{opening}\ne|-0-|\n\n{without_chords(grace.half_3)}\n{later}", [
     unclosed_tab,
   ])
 }
@@ -647,19 +630,19 @@ test "verses get their chords after a tab is closed, or cut off by another block
     "\{start_of_grid}\nla\n\{end_of_grid}",
     "\{sot}\ne|-0-|\n\{sov}",
   )
-  expect_completed("{verse}\n{tab}", next_verse)
-  expect notes_on("{verse}\n{tab}").has(unclosed_tab) == tab.ends_with("\{sov}")
+  expect_completed("{grace.half_1}\n{tab}", grace.half_3)
+  expect notes_on("{grace.half_1}\n{tab}").has(unclosed_tab) == tab.ends_with("\{sov}")
 }
 
 test "a chorus that's never closed doesn't take in the verses after it" {
-  marked = "{verse}\n\{soc}\n{like_verse}"
-  expect_completed(marked, next_verse)
+  marked = "{grace.half_1}\n\{soc}\n{grace.same_rhythm}"
+  expect_completed(marked, grace.half_3)
   expect notes_on(marked)
     == ["line 4: check: this block is never closed, so only its first stanza takes its label"]
 }
 
 test "a line that's taken for the title is reported, since it may be sung" {
-  expect_unchanged("Through many dangers, toils and snares\n\n{verse}", [
+  expect_unchanged("Through many dangers, toils and snares\n\n{grace.half_1}", [
     "line 1: this line is taken for the title, so it gets no chords",
   ])
 }
@@ -675,21 +658,22 @@ test "only one or two bare, unlabeled lines that open the sheet above a longer s
   source = "{opening}{"Hey\n".repeat(size)}\n{next}"
   is_title = opening == "" and size <= 2 and next_size > size
   expect title_lines(source) == if is_title { List.filled_by(size, at => at + 1) } else { [] }
-  expect title_lines("{verse}\n{source}") == []
+  expect title_lines("{grace.half_1}\n{source}") == []
 }
 
 test "two lines under a title, or with a hymnal's number, are a stanza" {
-  expect title_lines("Grace\n\nHey\nHo\n\n{long_verse}") == [1]
-  expect_unchanged("1 Hey\nHo\n\n{long_verse}", [
+  expect title_lines("Grace\n\nHey\nHo\n\n{grace.em_verse_1}") == [1]
+  expect_unchanged("1 Hey\nHo\n\n{grace.em_verse_1}", [
     "line 1: left bare: verse 1 resembles no marked section",
   ])
 }
 
 test "two lines are a title if they only resemble a stanza that isn't a marked section" {
   draft = "Verse 2\nThrough [G]many dangers, toils and snares\nI have already come\n"
-  top = "Through many dangers, toils and snares\nI have already come\n\nVerse 1\n{long_verse}\n"
+  top =
+    "Through many dangers, toils and snares\nI have already come\n\nVerse 1\n{grace.em_verse_1}\n"
   expect title_lines("{top}{draft}") == [1, 2]
-  expect title_lines("{top}Chorus\n{next_verse}") == []
+  expect title_lines("{top}Chorus\n{grace.half_3}") == []
 }
 
 // The tests below judge the printed text by the rules in NOTES.md, on generated sheets.
