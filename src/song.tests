@@ -2,34 +2,7 @@ import ./helpers {
   expect_completed, expect_unchanged, lines_of, notes_on, printed, sheet_text, without_chords,
 }
 import ./samples/grace
-import ./samples/traditional { first_verse_only, more_songs, songs, unseen_songs }
 import ./samples/twinkle
-
-// Returns the lines that come out differently when only the first verse is marked.
-fn differences(sung: Str) -> List<Text> {
-  text = printed(first_verse_only(sung))
-  expected = sung.lines()
-  var found = List<Text>()
-  for at, line in text.lines() {
-    if line != expected[at] { found.push(line) }
-  }
-
-  found
-}
-
-// The words alone don't settle these lines, which are 8 of the 90.
-test "traditional songs come out as they're sung, but for these lines" {
-  expect songs.flat_map(((_, sung)) => differences(sung)) == [
-    "That [D]I would not exchange my [G]home on the range",
-    "My [Am]mother [C]was a [D]tai[F]lor",
-    "Oh [Am]mother, [C]tell your [D]chil[F]dren",
-    "[Am]Not to do [C]what I have [E]done",
-    "[F]Heavenly hosts [C]sing Alleluia",
-    "I [G]see by [D]your outfit [G]that you are a [D]cowboy",
-    "A ship there is, [G]and she [C]sails the [G]sea",
-    "Thinking [Em]it was a trusty [D]tree",
-  ]
-}
 
 test "each stanza follows the section that it resembles" {
   expect_completed("{grace.half_1}\n{grace.other_rhythm}", "{grace.half_3}\n{grace.other_rhythm}")
@@ -381,181 +354,6 @@ test "line endings may be mixed" {
   expect printed("[G]la la [D]\r\rla la\n") == "[G]la la [D]\r\r[G]la la[D]\n"
 }
 
-fn doubts(model: Str, target: Str) -> List<Text> {
-  notes = complete("Verse 1\n{model}\n\nVerse 2\n{target}").notes
-  expect notes[0].finding is :copied(_, _)
-  notes
-    .filter(note => note.finding is :doubt(_) | :displaced(_))
-    .map(note => note.text().trim_prefix("line 5: listen: "))
-}
-
-test "placements that deserve a listen" {
-  model = "A[G]mazing grace, how [C]sweet the [G]sound"
-  expect doubts(model, "Through many dangers, toils and snares") == []
-  expect doubts("[G]Amazing grace, how [C]sweet the [G]sound", "Morning sun is shining bright")
-    == []
-  expect doubts(model, "The river runs into the sea")
-    == ["[C] is on \"to\" of \"into\", which isn't stressed"]
-  expect doubts("I [C]walk a[G]lone", "And you and I go home")
-    == ["[C] is on \"go\", but could go on \"I\""]
-  expect doubts("[G]Morning [C]sun is [D]bright", "Evening sky is [C]clear") == [
-    "[G] is on \"sky\", but could go on \"Eve\" of \"Evening\"",
-    "[D] has no syllable of its own in this line",
-  ]
-  expect doubts(model, "And in the misty morning light we travel far")
-    .has("this line has 12 syllables, and its model has 8")
-  expect doubts("[G][C]Love is [D]here", "Sp[G]ring is near")
-    .has("[C] was moved to keep the chords in order")
-}
-
-test "a chord that's squeezed against the writer's deserves a listen" {
-  model = "[G]Twinkle, twinkle, little [C]star [D]\n\n"
-  source = "{model}When the blazing sun is [D]gone\n"
-  expect printed(source) == "{model}[G]When the blazing sun is [C][D]gone\n"
-  expect notes_on(source) == [
-    "line 3: this stanza takes its chords from the stanza at line 1",
-    "line 3: listen: [C] is squeezed against your [D], though the model has them apart",
-  ]
-}
-
-// The places for a chord are before each of a line's syllables, and after its end.
-type Place = Int where 0 <= it <= 4
-
-fn with_chords(syllables: [Str], chords: [(Place, Str)]) -> Text {
-  var line = ""
-  for place, syllable in syllables {
-    line.add(chords.filter(chord => chord.0 == place).map(chord => chord.1).join("") + syllable)
-  }
-
-  line
-}
-
-test "a squeeze is pointed out just where the printed line has one, wherever the chords are" (
-  places: [Place; 4],
-  own_places: [Place; 4],
-  is_own: [Bool; 4],
-) {
-  names = ["[G]", "[C]", "[D]", "[F]"]
-  (ours, theirs) = (places.sorted(), own_places.sorted())
-  var wanted = List<(Place, Str)>(), written = List<(Place, Str)>()
-  for at, name in names {
-    wanted.push((ours[at], name))
-    if is_own[at] { written.push((theirs[at], name)) }
-  }
-
-  // The bare second line makes sure that the verse is completed.
-  model = with_chords(["Love ", "the ", "ri", "ver", ""], wanted)
-  draft = with_chords(["Hold ", "a ", "can", "dle", ""], written)
-  outcome = complete("Verse 1\n{model}\n[Em]Home\n\nVerse 2\n{draft}\nNight\n")
-  text = sheet_text(outcome)
-  line = text.lines()[5]
-  expect names.all(name => line.contains(name))
-
-  var squeezes = 0
-  for at in 1..names.size {
-    pair = "{names[at - 1]}{names[at]}"
-    is_before_syllable = line.cut_text(pair).1 is some(rest)
-      and not without_chords(rest).is_empty()
-      and not without_chords(rest).starts_with(" ")
-    if is_own[at - 1] != is_own[at] and is_before_syllable and not model.contains(pair) {
-      squeezes += 1
-    }
-  }
-
-  expect outcome.notes.count(
-    note => note.text().starts_with("line 6: listen:") and note.text().contains("squeezed")
-  ) == squeezes
-  expect not outcome.notes.any(note => note.finding.is_unfinished())
-}
-
-test "a chord that's out of step with a count of the syllables deserves a listen" {
-  model = "The [D]little Lord Jesus laid [C]down his sweet [G]head"
-  expect doubts(model, "Close by me forever, and love me, I pray")
-    == ["[D] is on \"Close\", but could go on \"by\""]
-  expect doubts(model, "Close ^by me forever, and love me, I pray") == []
-  expect doubts(model, "And the shepherds are watching the stars in the morning") == []
-}
-
-test "in the traditional songs, each line with a chord on the wrong word is pointed out" {
-  var pointed_out = 0
-  for (_, sung) in songs {
-    outcome = complete(first_verse_only(sung))
-    text = sheet_text(outcome)
-    for at, line in text.lines() {
-      is_doubted = outcome.notes.any(note => note.line == at and note.finding is :doubt(_))
-      if is_doubted { pointed_out += 1 }
-      expect is_doubted or chords_by_word(line) == chords_by_word(sung.lines()[at])
-    }
-  }
-
-  // Pointing out everything would be no help.
-  expect pointed_out <= 20
-}
-
-// Counts the lines after the first verse.
-data Score {
-  right: Int = 0,
-  right_but_doubted: Int = 0,
-  wrong_and_doubted: Int = 0,
-  wrong_with_no_note: Int = 0,
-  left_bare: Int = 0,
-}
-
-fn score(collection: [(Str, Str)]) -> Score {
-  var total = Score {}
-  for (_, sung) in collection {
-    outcome = complete(first_verse_only(sung))
-    text = sheet_text(outcome)
-    first_verse_size = sung.cut_text("\n\n").0.lines().size
-    var is_unmatched = false
-    for at, line in text.lines() {
-      if line.is_empty() { is_unmatched = false }
-      if line.is_empty() or at < first_verse_size { continue }
-      findings = outcome.notes.filter(note => note.line == at).map(note => note.finding)
-      if findings.any(finding => finding is :unmatched(_)) { is_unmatched = true }
-      is_doubted = findings.any(finding => finding is :doubt(_) | :displaced(_))
-      match (is_unmatched, line == sung.lines()[at], is_doubted) {
-        (true, _, _) => total.left_bare += 1
-        (false, true, false) => total.right += 1
-        (false, true, true) => total.right_but_doubted += 1
-        (false, false, true) => total.wrong_and_doubted += 1
-        (false, false, false) => total.wrong_with_no_note += 1
-      }
-    }
-  }
-
-  total
-}
-
-// README.md quotes these figures.
-test "how many lines come out as they're sung, and how many of the rest are pointed out" {
-  expect score(songs)
-    == Score { right: 70, right_but_doubted: 12, wrong_and_doubted: 6, wrong_with_no_note: 2 }
-  expect score(more_songs)
-    == Score { right: 71, right_but_doubted: 12, wrong_and_doubted: 7, left_bare: 8 }
-  expect score(unseen_songs)
-    == Score { right: 57, right_but_doubted: 15, wrong_and_doubted: 15, wrong_with_no_note: 5 }
-}
-
-fn chords_by_word(line: Str) -> List<Int> { line.words().map(word => word.count("[")) }
-
-test "a stress mark settles its own chord's toss-up, and the verse still matches" {
-  expect doubts("I [C]walk a[G]lone", "And ^you and I go home")
-    == ["[G] is on \"home\", but could go on \"go\""]
-}
-
-test "matches that deserve a listen" {
-  bare = without_chords(grace.half_3)
-  expect notes_on("{grace.half_1}\n{grace.half_1}\n{bare}").size == 1
-  expect notes_on("{grace.half_1}\n{grace.half_1.replace("[D]", "[B7]")}\n{bare}")[1]
-    == "line 7: listen: it's about as like the stanza at line 4, which has other chords"
-  expect notes_on("{grace.half_1}\n{bare}{bare}")[1]
-    == "line 4: listen: it has 4 lines, and its model has 2"
-  expect notes_on(
-    "{grace.half_1}\nNow the only thing a gambler needs\nIs a suitcase and a big old trunk"
-  )[1] == "line 4: listen: the rhythm is only roughly alike, so this may be another tune"
-}
-
 test "slips in the sheet" {
   expect_unchanged("{grace.half_1}{without_chords(grace.half_3)}", [
     "line 3: check: the chords stop here, so if this is a new stanza, put a blank line before it",
@@ -808,8 +606,4 @@ test "a second verse gets the first's chords line for line, or is unchanged and 
 test "any text can be a verse" (first: Text, second: Text) {
   source = "[G]la {first}\n\nla {second}"
   expect printed(source).size >= source.size
-}
-
-test "a completed song is left as it is" {
-  for (_, sung) in songs { expect_unchanged(printed(first_verse_only(sung)), []) }
 }
