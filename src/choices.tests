@@ -1,11 +1,27 @@
-// Builds sheets from three tunes that nobody would confuse, so that the right answer is known
-// without asking the code what resembles what.
-import ./helpers { printed, sheet_text, without_chords }
-import ./layouts
+import ./helpers { expect_completed, printed, sheet_text, without_chords }
+import ./layouts { of_sheet }
 import ./samples/grace
 import ./sheet { Sheet }
-import ./song
+import ./song { complete }
 
+test "a model may come later" {
+  expect printed("{without_chords(grace.half_3)}\n{grace.half_1}")
+    == "{grace.half_3}\n{grace.half_1}"
+}
+
+test "words and labels choose between sections with one rhythm" {
+  expect_completed("{grace.half_1}\n{grace.same_rhythm}", grace.same_rhythm)
+  expect_completed("Chorus\n{grace.same_rhythm}\n{grace.half_1}", grace.half_3)
+  expect_completed("Bridge\n{grace.same_rhythm}\nChorus\n{grace.half_1}", "Chorus\n{grace.half_3}")
+}
+
+test "a labeled verse follows the labeled verse, though another section's words are closer" {
+  sung = "The [G]river runs a[C]long the [G]hill\nAnd bears me far a[D]way\n"
+  expect_completed("Verse 1\n{grace.half_1}\n{grace.same_rhythm}", "Verse 2\n{sung}")
+}
+
+// The tests below build sheets from three tunes that nobody would confuse, so that the right answer
+// is known without asking the code what resembles what.
 type Tune = hymn | march | chant
 
 table label(tune: Tune) -> Str {
@@ -90,7 +106,7 @@ test "a stanza gets its own tune's chords, or is left bare and reported if that'
     expected.add(if has_model { sung } else { without_chords(sung) })
   }
 
-  outcome = song.complete(source)
+  outcome = complete(source)
   expect sheet_text(outcome) == expected
   expect outcome.notes.filter(note => note.finding.is_unfinished()).map(note => note.text())
     == left_bare
@@ -144,7 +160,7 @@ test "wherever the full verse stands, every verse that can take its chords gets 
     expected.add("\n")
   }
 
-  outcome = song.complete(source)
+  outcome = complete(source)
   expect sheet_text(outcome) == expected
   expect outcome.notes.filter(note => note.finding is :kept(_, _)).map(note => note.line) == kept
   expect not outcome.notes.any(note => note.finding.is_unfinished())
@@ -199,7 +215,7 @@ test "what isn't sung neither takes a chord nor moves one, in the model or in th
     sung.push(stanza)
   }
 
-  outcome = song.complete("{sung[0]}\n{without_chords(sung[1])}")
+  outcome = complete("{sung[0]}\n{without_chords(sung[1])}")
   expect sheet_text(outcome) == sung.join("\n")
 }
 
@@ -222,7 +238,7 @@ test "words that are neither sung nor understood are reported, wherever they are
   words = each("Spoken", "Post-Chorus", "Middle 8", "I have already come")
   source = "{place.before}{disguise.before}{words}{disguise.after}{place.after}"
   line = place.before.count("\n") + 1
-  expect song.complete(source).notes.any(note => note.text().starts_with("line {line}: check:"))
+  expect complete(source).notes.any(note => note.text().starts_with("line {line}: check:"))
 }
 
 // Any of these may be in a lyric, and most may be in a heading too.
@@ -233,8 +249,8 @@ test "plain words under a lyric are sung, or else a note says how they were take
   text = words.map(word => word.name).join(each(" ", "\u{a0}"))
   opening = each("", "  ", "#1 ", " #20 ")
   source = "Verse\n[G]love the river\n{opening}{text}\n{each("", "\n")}[C]home\n"
-  is_sung = layouts.of_sheet(Sheet(source)).stanzas[0].lines.any(sung => sung.line == 2)
-  notes = song.complete(source).notes
+  is_sung = of_sheet(Sheet(source)).stanzas[0].lines.any(sung => sung.line == 2)
+  notes = complete(source).notes
   expect notes.count(note => note.text().starts_with("line 3: check: this line is taken for"))
     == if is_sung { 0 } else { 1 }
 }
@@ -254,5 +270,5 @@ test "markup that can't be taken for a lyric gets no note" {
     "# slowly\nFinal chorus",
     "\{sot}\n#1 string\nFinal chorus\n\{eot}",
   )
-  expect song.complete("[G]love the river\n{markup}\n").notes == []
+  expect complete("[G]love the river\n{markup}\n").notes == []
 }

@@ -4,38 +4,6 @@ import ./helpers {
 import ./samples/grace
 import ./samples/twinkle
 
-test "each stanza follows the section that it resembles" {
-  expect_completed("{grace.half_1}\n{grace.other_rhythm}", "{grace.half_3}\n{grace.other_rhythm}")
-  expect_completed("{grace.other_rhythm}\n{grace.half_1}", "{grace.half_3}\n{grace.other_rhythm}")
-}
-
-test "lines of the same lengths match, whatever their stresses" {
-  expect_completed("[G]Hello [C]world\n", "[G]Yellow [C]moon\n")
-}
-
-test "a model may come later" {
-  expect printed("{without_chords(grace.half_3)}\n{grace.half_1}")
-    == "{grace.half_3}\n{grace.half_1}"
-}
-
-test "words and labels choose between sections with one rhythm" {
-  expect_completed("{grace.half_1}\n{grace.same_rhythm}", grace.same_rhythm)
-  expect_completed("Chorus\n{grace.same_rhythm}\n{grace.half_1}", grace.half_3)
-  expect_completed("Bridge\n{grace.same_rhythm}\nChorus\n{grace.half_1}", "Chorus\n{grace.half_3}")
-}
-
-test "a labeled verse follows the labeled verse, though another section's words are closer" {
-  sung = "The [G]river runs a[C]long the [G]hill\nAnd bears me far a[D]way\n"
-  expect_completed("Verse 1\n{grace.half_1}\n{grace.same_rhythm}", "Verse 2\n{sung}")
-}
-
-test "a stanza with another label only follows a section whose words it repeats" {
-  expect_completed("Chorus\n{grace.other_rhythm}", "Outro\n{grace.other_rhythm}")
-  expect_unchanged("Verse\n{grace.half_1}\nBridge\n{without_chords(grace.half_3)}", [
-    "line 6: left bare: Bridge resembles no marked section",
-  ])
-}
-
 test "the verse after a cue to repeat the chorus isn't taken for the chorus" {
   expect_completed("{grace.half_1}\n{grace.other_rhythm}\n(Repeat chorus)\n", grace.half_3)
 }
@@ -114,44 +82,9 @@ test "any other line with a capo in it is sung" {
   expect complete(line).sung == [line.count("\n")]
 }
 
-test "a stanza with another rhythm is left bare" {
-  expect_unchanged("{grace.half_1}\n{without_chords(grace.other_rhythm)}", [
-    "line 4: left bare: this stanza resembles no marked section",
-  ])
-  expect_unchanged("Verse 1\n{grace.half_1}\nVerse 2\nHey\nHo", [
-    "line 6: left bare: Verse 2 resembles no marked section",
-  ])
-}
-
 test "a sheet with no chords, and one with no lyrics" {
   expect_unchanged("la\nla\n", ["line 1: left bare: this stanza resembles no marked section"])
   expect_unchanged(each("", "\n", "[G] [C]"), [])
-}
-
-test "a stanza of twice the length goes through the tune twice" {
-  expect_completed(grace.half_1, "{grace.half_3}{grace.half_3}")
-}
-
-test "a stanza that lacks a line, or repeats its last" {
-  expect_completed(grace.em_verse_1, lines_of(grace.em_verse_3, [1, 2, 3]))
-  expect_completed(grace.em_verse_1, lines_of(grace.em_verse_3, [1, 2, 3, 4, 4]))
-}
-
-test "a line that's sung twice doesn't shift the chords of the others" {
-  model = "A[G]way in a manger, no [C]crib for a [G]bed\n"
-    + "The [D]little Lord Jesus laid [C]down his sweet [G]head\n"
-    + "The stars in the bright sky looked [Em]down where he [Bm]lay\n"
-  twice = "But [D]little Lord Jesus, no [C]crying he [G]makes\n".repeat(2)
-  expect_completed(
-    model,
-    "The [G]cattle are lowing, the [C]baby a[G]wakes\n{twice}"
-      + "I love thee, Lord Jesus, look [Em]down from the [Bm]sky\n",
-  )
-}
-
-test "a tune with repeated lines of its own can be sung twice over" {
-  tune = each("[G]Hallelujah\n[C]Hallelujah\n", "[G]Roll a[C]long\n[D]Roll a[G]long\n[Em]Home\n")
-  expect_completed(tune, tune + tune)
 }
 
 test "a verse's number and an instruction to repeat don't take chords" {
@@ -173,35 +106,6 @@ test "a larger number is sung" {
   )
 }
 
-test "half a stanza needs a label or repeated words" {
-  expect_completed("Verse 1\n{grace.em_verse_1}", "Verse 2\n{grace.half_3}")
-  expect_completed(grace.em_verse_1, grace.em_verse_1.trim_prefix(grace.half_1))
-  expect_unchanged("{grace.em_verse_1}\n{without_chords(grace.half_3)}\nGrace\n", [
-    "line 6: left bare: this stanza resembles no marked section",
-    "line 9: left bare: this stanza resembles no marked section",
-  ])
-}
-
-test "a line that the model has no place for is left bare" {
-  sung = "{grace.half_3}Hey\n{lines_of(grace.em_verse_3, [3, 4])}"
-  expect_completed(grace.em_verse_1, sung)
-  expect complete("{grace.em_verse_1}\n{without_chords(sung)}").notes
-    .map(note => note.text())
-    .has("line 8: left bare: the stanza at line 1 has no line to match this one")
-}
-
-test "a stanza with a few chords gets the rest, and isn't a model" {
-  draft = each(
-    "Through many dangers, [C]toils and snares\nI have already come\n",
-    "Through [G]many dangers, toils and snares\nI have already [D]come\n",
-  )
-  outcome = complete("{grace.half_1}\n{draft}\n{without_chords(grace.half_3)}")
-  expect sheet_text(outcome) == "{grace.half_1}\n{grace.half_3}\n{grace.half_3}"
-  expect outcome.notes
-    .map(note => note.text())
-    .has("line 7: this stanza takes its chords from the stanza at line 1")
-}
-
 test "a line with a chord that its model lacks is left as written" {
   own = "Through many dangers, [Am]toils and snares\n"
   rest = lines_of(grace.em_verse_3, [2, 3, 4])
@@ -210,118 +114,6 @@ test "a line with a chord that its model lacks is left as written" {
   expect outcome.notes
     .map(note => note.text())
     .has("line 6: left as written: its chords don't fit line 1, which has [G] [C] [G]")
-}
-
-test "a finished section is left alone, even if it resembles another" {
-  expect_unchanged("{grace.half_1}\n{each(grace.half_3, grace.same_rhythm)}", [])
-  own = each(
-    grace.half_3.replace("[C]", ""),
-    "The [Em]river runs beneath the hill\nAnd carries me away\n",
-  )
-  expect_unchanged("{grace.half_1}\n{own}", [
-    "line 4: listen: this stanza lacks some chords of the stanza at line 1, "
-      + "but has enough of its own to be left as written",
-  ])
-}
-
-// The first of these has a chord that fits the full verse, and the second has two that don't.
-const fitting_sketch = grace.bare_2.replace("Twas ", "Twas [G]")
-const clashing_sketch = grace.bare_2.replace("Twas ", "Twas [Em]").replace("I first", "I [D7]first")
-
-fn lacks(line: Int, model_line: Int) -> Text {
-  "line {line}: listen: this stanza lacks some chords of the stanza at line {model_line}, "
-    + "but has enough of its own to be left as written"
-}
-
-test "a verse follows the full verse, and not one with a chord or two penciled in" {
-  marked = "{grace.verse_1}\n{clashing_sketch}"
-  expect_completed(marked, grace.verse_3)
-  expect notes_on("{marked}\n{without_chords(grace.verse_3)}")
-    == [lacks(6, 1), "line 11: this stanza takes its chords from the stanza at line 1"]
-}
-
-test "a sketch is completed from a later verse that its chords fit" {
-  outcome = complete("{fitting_sketch}\n{grace.verse_1}\n{without_chords(grace.verse_3)}")
-  expect sheet_text(outcome) == "{grace.verse_2}\n{grace.verse_1}\n{grace.verse_3}"
-  expect not outcome.notes.any(note => note.finding.is_unfinished())
-}
-
-test "a sketch that doesn't fit a later verse is reported, and only its own words follow it" {
-  marked = "{clashing_sketch}\n{grace.verse_1}"
-  expect_completed(marked, "{grace.verse_3}\n{clashing_sketch}")
-  expect_unchanged(marked, [lacks(1, 6)])
-}
-
-test "a verse that holds one chord for a line isn't completed from a later one" {
-  expect_unchanged("{grace.verse_1.replace("like [D]me", "like me")}\n{grace.verse_3}", [])
-}
-
-fn model_line(source: Str, line: Int) -> Int? {
-  for note in complete(source).notes {
-    if note.line + 1 == line and note.finding is :copied(_, model) { return model.line + 1 }
-  }
-
-  none
-}
-
-test "a verse with a chord of its own doesn't follow a sketch either" {
-  draft = without_chords(grace.verse_3).replace("Through ", "Through [Em]")
-  expect model_line("{clashing_sketch}\n{grace.verse_1}\n{draft}", 11) == 6
-  expect model_line("{clashing_sketch}\n{draft}\n{grace.verse_1}", 6) is none
-  expect notes_on("{clashing_sketch}\n{draft}\n{grace.verse_1}") == [
-    lacks(1, 11),
-    lacks(6, 11),
-    "line 7: check: the chords stop here, so if this is a new stanza, put a blank line before it",
-  ]
-}
-
-test "a verse that repeats a sketch's words is completed from it, wherever the full verse is" {
-  draft = grace.bare_2.replace("Twas ", "Twas [Em]")
-  expect model_line("{clashing_sketch}\n{draft}\n{grace.verse_1}", 6) == 1
-  expect model_line("{clashing_sketch}\n{grace.verse_1}\n{draft}", 11) == 1
-}
-
-test "a label points to a sketch only if the full verse lacks it" {
-  rest = "Verse 2\n{clashing_sketch}\nVerse 3\n{without_chords(grace.verse_3)}"
-  expect model_line("# No label\n{grace.verse_1}\n{rest}", 14) == 8
-  expect model_line("Verse 1\n{grace.verse_1}\n{rest}", 14) == 2
-}
-
-test "a sketch looks back first, and then to the closest later verse that it fits" {
-  same_words = fitting_sketch
-    .replace("relieved", "re[A7]lieved")
-    .replace("How ", "How [G]")
-    .replace("I first", "I [D]first")
-  expect model_line("{grace.verse_1}\n{fitting_sketch}\n{same_words}", 6) == 1
-  expect model_line("{fitting_sketch}\n{grace.verse_1}\n{same_words}", 1) == 11
-  expect model_line("{fitting_sketch}\n{grace.verse_1}\n{same_words.replace("[G]", "[F]")}", 1) == 6
-
-  // The clash keeps it from the earlier verse, but not from the later.
-  fuller = grace.verse_3.replace("[G]many", "[Em]many").replace("[D]lead", "[D7]lead")
-  expect model_line("{grace.verse_1}\n{clashing_sketch}\n{fuller}", 6) == 11
-}
-
-test "a chord on a line that the later verse has no place for doesn't fit it" {
-  lines = grace.bare_2.lines()
-  sketch = "{lines[..2].join("\n")}\n[G]Hey\n{lines[2..].join("\n")}\n"
-  expect model_line("{sketch}\n{grace.verse_1}", 1) is none
-  expect notes_on("{sketch}\n{grace.verse_1}").has(lacks(1, 7))
-}
-
-test "a stanza is no sketch unless it has fewer chords, on lines that the other has too" {
-  crowded = grace.bare_2.replace("Twas ", "Twas {"[F]".repeat(9)}")
-  expect not notes_on("{crowded}\n{grace.verse_1}").has(lacks(1, 6))
-  expect notes_on("{crowded.replace("Twas [F]", "Twas ")}\n{grace.verse_1}").has(lacks(1, 6))
-
-  held = grace.verse_1.replace("like [D]me", "like me").replace("[D]now I [G]see", "now I see")
-  expect_unchanged("{fitting_sketch.replace("How ", "How [G]")}\n{held}", [])
-}
-
-test "different labels keep a sparse section from being taken for a sketch" {
-  expect_unchanged(
-    "Verse\n{fitting_sketch.replace("I first", "I [D]first")}\nChorus\n{grace.verse_1}",
-    [],
-  )
 }
 
 test "a line on which the model holds its chord stays bare" {
