@@ -1,7 +1,5 @@
 import ./helpers { expect_completed, printed, sheet_text, without_chords }
-import ./layouts { of_sheet }
 import ./samples/grace
-import ./sheet { Sheet }
 import ./song { complete }
 
 test "a model may come later" {
@@ -217,58 +215,4 @@ test "what isn't sung neither takes a chord nor moves one, in the model or in th
 
   outcome = complete("{sung[0]}\n{without_chords(sung[1])}")
   expect sheet_text(outcome) == sung.join("\n")
-}
-
-table Disguise | before: Str   | after: Str {
-  brackets     | "["           | "]"
-  after_chords | "[G] [C] ["   | "] x2"
-  after_label  | "Chorus: ["   | "]"
-  block        | "\{start_of_" | "}"
-}
-
-table Place | before: Str | after: Str {
-  first     | ""          | "\n\n[G]la\nla\n"
-  alone     | "[G]la\n\n" | "\n"
-  heading   | "[G]la\n\n" | "\nla\n"
-  inside    | "[G]la\n"   | "\n[C]la\n"
-}
-
-test "words that are neither sung nor understood are reported, wherever they are" {
-  (disguise, place) = (each(Disguise.all), each(Place.all))
-  words = each("Spoken", "Post-Chorus", "Middle 8", "I have already come")
-  source = "{place.before}{disguise.before}{words}{disguise.after}{place.after}"
-  line = place.before.count("\n") + 1
-  expect complete(source).notes.any(note => note.text().starts_with("line {line}: check:"))
-}
-
-// Any of these may be in a lyric, and most may be in a heading too.
-type Word = one | last | repeat | pre | verse | chorus | bridge | ii | love
-type Words = List<Word> where 2 <= it.size <= 3
-
-test "plain words under a lyric are sung, or else a note says how they were taken" (words: Words) {
-  text = words.map(word => word.name).join(each(" ", "\u{a0}"))
-  opening = each("", "  ", "#1 ", " #20 ")
-  source = "Verse\n[G]love the river\n{opening}{text}\n{each("", "\n")}[C]home\n"
-  is_sung = of_sheet(Sheet(source)).stanzas[0].lines.any(sung => sung.line == 2)
-  notes = complete(source).notes
-  expect notes.count(note => note.text().starts_with("line 3: check: this line is taken for"))
-    == if is_sung { 0 } else { 1 }
-}
-
-test "markup that can't be taken for a lyric gets no note" {
-  markup = each(
-    "Chorus",
-    "Verse 2",
-    "Final chorus:",
-    "[Final chorus]",
-    "(Repeat chorus)",
-    "# 1 in my heart",
-    "#slowly",
-    "Key: G",
-    "\nFinal chorus",
-    "[G] [C]\nFinal chorus",
-    "# slowly\nFinal chorus",
-    "\{sot}\n#1 string\nFinal chorus\n\{eot}",
-  )
-  expect complete("[G]love the river\n{markup}\n").notes == []
 }

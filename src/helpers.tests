@@ -1,5 +1,7 @@
 // What the tests of many modules use.
+import ./layouts
 import ./printout
+import ./sheet { Sheet }
 import ./song { Outcome, complete }
 
 // This is a plain reader, so it mustn't call the program's code. It drops anything in brackets.
@@ -30,4 +32,14 @@ pub fn expect_unchanged(source: Str, notes: [Text]) {
 // Returns these lines of the stanza, which are numbered from 1.
 pub fn lines_of(stanza: Str, numbers: [Int]) -> Text {
   numbers.map(number => "{stanza.lines()[number - 1]}\n").join("")
+}
+
+// Gives each stanza's role and the numbers of its lines.
+pub fn outline(text: Str) -> Text {
+  layouts.of_sheet(Sheet(text)).stanzas
+    .map(stanza => {
+      numbers = stanza.lines.map(line => "{line.line + 1}").join(",")
+      if stanza.label is some(label) { "{label.role.name}:{numbers}" } else { numbers }
+    })
+    .join(" ")
 }

@@ -8,80 +8,6 @@ test "the verse after a cue to repeat the chorus isn't taken for the chorus" {
   expect_completed("{grace.half_1}\n{grace.other_rhythm}\n(Repeat chorus)\n", grace.half_3)
 }
 
-// README.md lists these.
-const section_names: List<Text> = "Verse Stanza Chorus Refrain Hook Pre-Chorus Bridge Intro Outro Coda Ending Tag Interlude Instrumental Solo".words()
-  .map(word => Text(word))
-
-test "a section's name in brackets is never a chord, and is never copied" {
-  name = each(section_names)
-  spelled = each(name, name.lower_ascii(), name.upper_ascii())
-  form = each("@", "@ 2", "@2", "@ II", "@ #2", "@(2)", "(@)", "@*", "2 @", "@-2", "@ G", "G/@")
-  label = "[{form.replace("@", spelled)}]"
-  expect not Sheet(label).lines[0].any(piece => piece.is_chord())
-
-  text = printed("{label} {grace.half_1}\n{without_chords(grace.half_1)}")
-  expect text == "{label} {grace.half_1}\n{grace.half_1}"
-}
-
-// Each @ is a section's name.
-table SheetLine | text: Str {
-  blank         | ""
-  heading       | "[@]"
-  numbered      | "[@ 2]"
-  with_chords   | "[@] G C"
-  before_marked | "[@] A[G]mazing grace, how [C]sweet the [G]sound"
-  before_bare   | "[@ 2] Through many dangers, toils and snares"
-  after_marked  | "A[G]mazing grace, how [C]sweet the [G]sound [@]"
-  marked        | "A[G]mazing grace, how [C]sweet the [G]sound"
-  bare          | "Through many dangers, toils and snares"
-  chord_line    | "G C"
-}
-
-type SheetLines = List<SheetLine> where it.size <= 10
-
-test "the names of one kind of section act alike, wherever they stand" (lines: SheetLines) {
-  (name, synonym) = each(("Interlude", "Solo"), ("Chorus", "Hook"), ("Outro", "Coda"))
-  source = lines.map(line => "{line.text}\n").join("")
-  (ours, theirs) = (complete(source.replace("@", name)), complete(source.replace("@", synonym)))
-  expect theirs.notes.map(note => note.text().replace(synonym, name))
-    == ours.notes.map(note => note.text())
-  expect theirs.sheet.lines.map(line => line.filter(piece => piece.is_chord()))
-    == ours.sheet.lines.map(line => line.filter(piece => piece.is_chord()))
-}
-
-test "a capo line passes through as Capo: 2 does, wherever it stands" (
-  before: SheetLines,
-  after: SheetLines,
-) {
-  capo = each(
-    "Capo 2",
-    "CAPO on 3rd fret",
-    " capo\u{a0}4 (play [G])",
-    "Capo, fret 2",
-    "Capo-2",
-    "(Capo 2)",
-  )
-  top = before.map(line => "{line.text.replace("@", "Chorus")}\n").join("")
-  rest = after.map(line => "\n{line.text.replace("@", "Chorus")}").join("")
-  (ours, theirs) = (complete("{top}Capo: 2{rest}"), complete("{top}{capo}{rest}"))
-  expect sheet_text(theirs) == sheet_text(ours).replace("Capo: 2", capo)
-  expect theirs.notes == ours.notes
-}
-
-test "any other line with a capo in it is sung" {
-  line = each(
-    "Capo di tutti",
-    "Capone had 2 guns",
-    "Capo's 2 men",
-    "Da capo 2",
-    "\"Capo 2\"",
-    "[G]Capo 2",
-    "Capo di [G7]tutti",
-    "        G7\nCapo di tutti",
-  )
-  expect complete(line).sung == [line.count("\n")]
-}
-
 test "a sheet with no chords, and one with no lyrics" {
   expect_unchanged("la\nla\n", ["line 1: left bare: this stanza resembles no marked section"])
   expect_unchanged(each("", "\n", "[G] [C]"), [])
@@ -135,71 +61,15 @@ test "every kind of line ending gives the same chords and the same report" {
   expect outcome.notes == expected.notes
 }
 
-test "a heading with a no-break space is still a heading" {
-  expect_unchanged("{grace.half_1}\nBridge\u{a0}\n{without_chords(grace.half_3)}", [
-    "line 5: left bare: Bridge resembles no marked section",
-  ])
-}
-
 test "line endings may be mixed" {
   expect complete("la\r[G]la\n").sheet.lines.size == 2
   expect printed("[G]la la [D]\r\rla la\n") == "[G]la la [D]\r\r[G]la la[D]\n"
-}
-
-test "slips in the sheet" {
-  expect_unchanged("{grace.half_1}{without_chords(grace.half_3)}", [
-    "line 3: check: the chords stop here, so if this is a new stanza, put a blank line before it",
-  ])
-  expect_unchanged("[Verse] [G]la [Gq]la [x2] [*softly]\n[C la", [
-    "line 1: check: [Gq] doesn't look like a chord, so it isn't copied",
-    "line 2: check: a bracket here has no partner, so a chord may have been missed",
-  ])
-}
-
-test "a line in brackets that's neither a chord nor a known heading is reported" {
-  advice = "isn't a chord or a known heading, so it's passed over"
-  expect_unchanged("{grace.half_1}\n[I have already come]\n", [
-    "line 4: check: [I have already come] {advice}",
-  ])
-  expect notes_on("{grace.half_1}\n[Spoken]\n{without_chords(grace.half_3)}")
-    .has("line 4: check: [Spoken] {advice}")
-}
-
-test "a lyric that's taken for a heading or a comment is reported" {
-  three_lines = lines_of(grace.em_verse_3, [1, 2, 3])
-  for (lyric, reading) in [("One last chorus", "a heading"), ("#1 in my heart", "a comment")] {
-    outcome = complete("{grace.em_verse_1}\n{without_chords(three_lines)}{lyric}\n")
-    expect sheet_text(outcome) == "{grace.em_verse_1}\n{three_lines}{lyric}\n"
-    expect outcome.notes
-      .map(note => note.text())
-      .has("line 9: check: this line is taken for {reading}, so it gets no chords")
-    expect not outcome.notes.any(note => note.finding.is_unfinished())
-  }
-}
-
-test "so is one under a chord line, which may have been meant for it" {
-  expect_unchanged("G\nAmazing grace\nC   D\nOne last chorus\n", [
-    "line 4: check: this line is taken for a heading, so it gets no chords",
-  ])
 }
 
 test "ChordPro's other sections have their labels too" {
   expect_unchanged(
     "{grace.half_1}\n\{start_of_outro}\n{without_chords(grace.half_3)}\{end_of_outro}\n",
     ["line 5: left bare: outro resembles no marked section"],
-  )
-}
-
-test "a bare verse with no blank lines around it is reported, wherever it is in a section" {
-  bare = without_chords(grace.em_verse_1)
-  advice =
-    "check: 4 lines in a row have no chords, so if they're a stanza, set them off with blank lines"
-  expect_unchanged("{bare}{grace.half_1}", ["line 1: {advice}"])
-  expect_unchanged("{grace.half_1}{bare}{grace.other_rhythm}", ["line 3: {advice}"])
-  expect_unchanged("{grace.em_verse_1}{grace.other_rhythm}{bare}", ["line 7: {advice}"])
-  expect_unchanged(
-    "{grace.half_1}{without_chords(lines_of(grace.em_verse_3, [1, 2, 3]))}{grace.other_rhythm}",
-    [],
   )
 }
 

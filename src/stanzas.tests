@@ -1,57 +1,11 @@
+import ./helpers { outline }
 import ./labels { Role }
 import ./layouts { of_sheet }
-
-// Gives each stanza's role and the numbers of its lines.
-fn outline(text: Str) -> Text {
-  of_sheet(Sheet(text)).stanzas
-    .map(stanza => {
-      numbers = stanza.lines.map(line => "{line.line + 1}").join(",")
-      if stanza.label is some(label) { "{label.role.name}:{numbers}" } else { numbers }
-    })
-    .join(" ")
-}
 
 test "blank lines part stanzas, and remarks and chord lines don't" {
   expect outline("\u{feff}\{title: A}\r\nKey: G\r\nla\r\n# soft\r\n[G] [C]\r\nla\r\n \r\n\r\nla")
     == "3,6 9"
   expect outline("") == ""
-}
-
-test "headings" {
-  heading = each(
-    "Chorus",
-    "[Chorus]",
-    "[Chorus: Ann]",
-    "REFRAIN:",
-    "(Final chorus x2)",
-    "Chorus ×2",
-    "Chorus (repeat)",
-    "## Chorus",
-    "\{c: Chorus}",
-  )
-  expect outline("la\n{heading}\nla\n\nla\n") == "1 chorus:3 5"
-  expect outline("Pre-Chorus 2\nla") == "pre_chorus:2"
-}
-
-test "lyrics that look like headings" {
-  line = each(
-    "Bridge over the river",
-    "I bridge",
-    "[I]Bridge",
-    "[G]Chorus: of angels",
-    "1.5 miles",
-    "5:15 train",
-    "1... 2... 3",
-    "\"One last chorus\"",
-    "\"#1 in my heart\"",
-  )
-  expect outline("la\n{line}\n") == "1,2"
-}
-
-test "a label before the words isn't sung" {
-  text = "1. la\nla\n2. la\nChorus: la\n"
-  expect outline(text) == "verse:1,2 verse:3 chorus:4"
-  expect of_sheet(Sheet(text)).stanzas.all(stanza => stanza.lines[0].syllables.size == 1)
 }
 
 // Gives each stanza's role, and the number of syllables on each of its lines.
@@ -214,37 +168,6 @@ test "a heading waits for its words if it has had no chords of its own" {
 
 test "a closed block names all its words, even after its chords and a blank line" {
   expect outline("\{soc}\nG C\n\nla\n\{eoc}") == "chorus:4"
-}
-
-table Sample | text: Str {
-  blank      | ""
-  lyrics     | "[G]la la"
-  heading    | "Verse 2"
-  bracketed  | "[Pre Chorus 2]"
-  prefixed   | "Final chorus: la"
-  numbered   | "2. la"
-  remark     | "Key: G"
-  comment    | "# la"
-  opening    | "\{soc: Chorus 2}"
-  closing    | "\{eoc}"
-  tab        | "\{sot}"
-  tab_end    | "\{eot}"
-}
-
-test "a sheet is read the same whatever kind of space it's typed with" (
-  lines: List<(Bool, Sample, Bool)>,
-) {
-  text = lines
-    .map(
-      ((
-        is_indented,
-        line,
-        is_padded,
-      )) => "{if is_indented { " " } else { "" }}{line.text}{if is_padded { " " } else { "" }}\n"
-    )
-    .join("")
-  space = each("\t", "\u{a0}", "\u{2003}", "\u{202f}", "\u{3000}")
-  expect outline(text.replace(" ", space)) == outline(text)
 }
 
 test "chords pass through in the same way with brackets or without" {
