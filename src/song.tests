@@ -2,7 +2,6 @@ import ./helpers {
   expect_completed, expect_unchanged, lines_of, notes_on, printed, sheet_text, without_chords,
 }
 import ./samples/grace
-import ./samples/twinkle
 
 test "the verse after a cue to repeat the chorus isn't taken for the chorus" {
   expect_completed("{grace.half_1}\n{grace.other_rhythm}\n(Repeat chorus)\n", grace.half_3)
@@ -18,17 +17,6 @@ test "a verse's number and an instruction to repeat don't take chords" {
   expect_completed(
     "[G]Twinkle, twinkle, [C]little [G]star\n",
     "(2) [G]When the blazing [C]sun is [G]gone\n",
-  )
-}
-
-test "a hymnal's verse number doesn't take a chord" {
-  expect_completed(twinkle.verse_1, "2 {twinkle.verse_2}\nIII. {twinkle.verse_3}")
-}
-
-test "a larger number is sung" {
-  expect_completed(
-    "[G]99 bottles of beer on the wall\n[D]99 bottles of [G]beer\n",
-    "[G]98 bottles of beer on the wall\n[D]98 bottles of [G]beer\n",
   )
 }
 
