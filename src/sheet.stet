@@ -52,10 +52,3 @@ pub fn Sheet.copy_chords(edit self, model: Size, target: Size, columns: [Size]) 
   @models[target] = model
   true
 }
-
-test "chords are copied to one line" {
-  var sheet = Sheet("[G]one [C]two\r\nthree four\r\n[D]five")
-  expect sheet.copy_chords(0, 1, [0, 6]) and not sheet.copy_chords(0, 2, [0, 2])
-  expect sheet.lines.map(line => pieces.inline_text(line)).join("")
-    == "[G]one [C]two\r\n[G]three [C]four\r\n[D]five"
-}

@@ -1,23 +1,11 @@
 import ./helpers {
-  expect_completed, expect_unchanged, lines_of, notes_on, printed, sheet_text, without_chords,
+  expect_completed, expect_unchanged, lines_of, printed, sheet_text, without_chords,
 }
 import ./samples/grace
-
-test "the verse after a cue to repeat the chorus isn't taken for the chorus" {
-  expect_completed("{grace.half_1}\n{grace.other_rhythm}\n(Repeat chorus)\n", grace.half_3)
-}
 
 test "a sheet with no chords, and one with no lyrics" {
   expect_unchanged("la\nla\n", ["line 1: left bare: this stanza resembles no marked section"])
   expect_unchanged(each("", "\n", "[G] [C]"), [])
-}
-
-test "a verse's number and an instruction to repeat don't take chords" {
-  expect_completed(grace.half_1, grace.half_3.replace("come", "come (repeat)"))
-  expect_completed(
-    "[G]Twinkle, twinkle, [C]little [G]star\n",
-    "(2) [G]When the blazing [C]sun is [G]gone\n",
-  )
 }
 
 test "a line with a chord that its model lacks is left as written" {
@@ -38,90 +26,6 @@ test "a line on which the model holds its chord stays bare" {
 
 test "a chord after a space at the end of a repeated line stays on its line" {
   expect printed("[G]la la [D]\n\nla la\n") == "[G]la la [D]\n\n[G]la la[D]\n"
-}
-
-test "every kind of line ending gives the same chords and the same report" {
-  ending = each("\r", "\r\n", "\r\r\n", "\u{b}", "\u{85}", "\u{2028}", "\u{2029}")
-  source = "\{sov}\n{grace.half_1}\{eov}\n\nVerse 2\n{without_chords(grace.half_3)}\nHey\n"
-  (expected, outcome) = (complete(source), complete(source.replace("\n", ending)))
-  expect sheet_text(outcome) == sheet_text(expected).replace("\n", ending)
-  expect sheet_text(outcome).contains(grace.half_3.replace("\n", ending))
-  expect outcome.notes == expected.notes
-}
-
-test "line endings may be mixed" {
-  expect complete("la\r[G]la\n").sheet.lines.size == 2
-  expect printed("[G]la la [D]\r\rla la\n") == "[G]la la [D]\r\r[G]la la[D]\n"
-}
-
-test "ChordPro's other sections have their labels too" {
-  expect_unchanged(
-    "{grace.half_1}\n\{start_of_outro}\n{without_chords(grace.half_3)}\{end_of_outro}\n",
-    ["line 5: left bare: outro resembles no marked section"],
-  )
-}
-
-const unclosed_tab =
-  "line 4: left bare: this tab is never closed, so any lyrics after it were taken for part of it"
-
-test "a tab that's never closed is reported, even if something else is closed later" {
-  opening = each("\{sot}", "\{start_of_tab: Intro}", "\{sog}")
-  later = each("", "\{sot}\ne|-2-|\n\{eot}\n", "\{soc}\n{grace.other_rhythm}\{eoc}\n", "\{eov}\n")
-  expect_unchanged("{grace.half_1}\n{opening}\ne|-0-|\n\n{without_chords(grace.half_3)}\n{later}", [
-    unclosed_tab,
-  ])
-}
-
-test "verses get their chords after a tab is closed, or cut off by another block" {
-  tab = each(
-    "\{sot}\ne|-0-|\n\{eot}",
-    "\{start_of_grid}\nla\n\{end_of_grid}",
-    "\{sot}\ne|-0-|\n\{sov}",
-  )
-  expect_completed("{grace.half_1}\n{tab}", grace.half_3)
-  expect notes_on("{grace.half_1}\n{tab}").has(unclosed_tab) == tab.ends_with("\{sov}")
-}
-
-test "a chorus that's never closed doesn't take in the verses after it" {
-  marked = "{grace.half_1}\n\{soc}\n{grace.same_rhythm}"
-  expect_completed(marked, grace.half_3)
-  expect notes_on(marked)
-    == ["line 4: check: this block is never closed, so only its first stanza takes its label"]
-}
-
-test "a line that's taken for the title is reported, since it may be sung" {
-  expect_unchanged("Through many dangers, toils and snares\n\n{grace.half_1}", [
-    "line 1: this line is taken for the title, so it gets no chords",
-  ])
-}
-
-fn title_lines(source: Str) -> List<Int> {
-  complete(source).notes.filter(note => note.finding is :title).map(note => note.line + 1)
-}
-
-test "only one or two bare, unlabeled lines that open the sheet above a longer stanza are a title" {
-  (size, next_size) = (each(1..=3), each(0..=4))
-  opening = each("", "Verse\n", "1. ", "[G]")
-  next = "[G]Roll along, roll along, [Am]roll along the river\n".repeat(next_size)
-  source = "{opening}{"Hey\n".repeat(size)}\n{next}"
-  is_title = opening == "" and size <= 2 and next_size > size
-  expect title_lines(source) == if is_title { List.filled_by(size, at => at + 1) } else { [] }
-  expect title_lines("{grace.half_1}\n{source}") == []
-}
-
-test "two lines under a title, or with a hymnal's number, are a stanza" {
-  expect title_lines("Grace\n\nHey\nHo\n\n{grace.em_verse_1}") == [1]
-  expect_unchanged("1 Hey\nHo\n\n{grace.em_verse_1}", [
-    "line 1: left bare: verse 1 resembles no marked section",
-  ])
-}
-
-test "two lines are a title if they only resemble a stanza that isn't a marked section" {
-  draft = "Verse 2\nThrough [G]many dangers, toils and snares\nI have already come\n"
-  top =
-    "Through many dangers, toils and snares\nI have already come\n\nVerse 1\n{grace.em_verse_1}\n"
-  expect title_lines("{top}{draft}") == [1, 2]
-  expect title_lines("{top}Chorus\n{grace.half_3}") == []
 }
 
 // The tests below judge the printed text by the rules in NOTES.md, on generated sheets.

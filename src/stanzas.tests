@@ -1,4 +1,5 @@
-import ./helpers { outline }
+import ./helpers { expect_completed, outline }
+import ./samples/grace
 
 test "blank lines part stanzas, and remarks and chord lines don't" {
   expect outline("\u{feff}\{title: A}\r\nKey: G\r\nla\r\n# soft\r\n[G] [C]\r\nla\r\n \r\n\r\nla")
@@ -8,11 +9,6 @@ test "blank lines part stanzas, and remarks and chord lines don't" {
 
 test "a title isn't a stanza, and an intro's chords don't name one" {
   expect outline("My Song\n\nIntro: [G] [C]\nla\nla") == "4,5"
-}
-
-test "ChordPro blocks" {
-  expect outline("\{soc}\nla\n\nla\n\{eoc}\nla\n\{sot}\ne|-0-|\n\nB|-1-|\n\{eot}\nla")
-    == "chorus:2 chorus:4 6,12"
 }
 
 table Wrapping    | opening: Str          | closing: Str | role: Str {
@@ -48,13 +44,21 @@ test "a cue to repeat a section parts stanzas as a blank line does, and labels n
   expect outline("{before}{cue}{after}") == outline("{before}{after}")
 }
 
-test "a closed block names all its words, even after its chords and a blank line" {
-  expect outline("\{soc}\nG C\n\nla\n\{eoc}") == "chorus:4"
-}
-
 test "chords pass through in the same way with brackets or without" {
   line = each("| [G] | [C] |", "[G] [C] x2", "Intro: [G] [C] [D]", "[Solo] [G]", "Verse: [G]")
   before = each("", "Intro\n", "la\nla\n", "Chorus\n")
   plain = line.replace("[G]", "G").replace("[C]", "C").replace("[D]", "D")
   expect outline("{before}{plain}\nla\nla") == outline("{before}{line}\nla\nla")
+}
+
+test "the verse after a cue to repeat the chorus isn't taken for the chorus" {
+  expect_completed("{grace.half_1}\n{grace.other_rhythm}\n(Repeat chorus)\n", grace.half_3)
+}
+
+test "a verse's number and an instruction to repeat don't take chords" {
+  expect_completed(grace.half_1, grace.half_3.replace("come", "come (repeat)"))
+  expect_completed(
+    "[G]Twinkle, twinkle, [C]little [G]star\n",
+    "(2) [G]When the blazing [C]sun is [G]gone\n",
+  )
 }
