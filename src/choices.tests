@@ -1,5 +1,6 @@
 import ./helpers { expect_completed, printed, sheet_text, without_chords }
 import ./samples/grace
+import ./samples/tunes { Tune, first_words, later_words }
 import ./song { complete }
 
 test "a model may come later" {
@@ -18,36 +19,10 @@ test "a labeled verse follows the labeled verse, though another section's words 
   expect_completed("Verse 1\n{grace.half_1}\n{grace.same_rhythm}", "Verse 2\n{sung}")
 }
 
-// The tests below build sheets from three tunes that nobody would confuse, so that the right answer
-// is known without asking the code what resembles what.
-type Tune = hymn | march | chant
-
 table label(tune: Tune) -> Str {
   :hymn  => "Verse"
   :march => "Chorus"
   :chant => "Bridge"
-}
-
-fn first_words(tune: Tune) -> List<Text> {
-  match tune {
-    :hymn => grace.em_verse_1.lines().map(line => Text(line))
-    :march => [
-      "Mine [A]eyes have seen the glory of the coming of the Lord",
-      "He is [F]trampling out the vintage where the [E]grapes of wrath are stored",
-    ]
-    :chant => ["[Bm]Rain [B7]down", "[Dm]Cold [Gm]ground", "[Cm]Slow [Fm]sound"]
-  }
-}
-
-fn later_words(tune: Tune) -> List<Text> {
-  match tune {
-    :hymn => grace.em_verse_3.lines().map(line => Text(line))
-    :march => [
-      "I have [A]seen him in the watch-fires of a hundred circling camps",
-      "They have [F]builded him an altar in the [E]evening dews and damps",
-    ]
-    :chant => ["[Bm]Wind [B7]blow", "[Dm]White [Gm]snow", "[Cm]Fires [Fm]glow"]
-  }
 }
 
 type Shape = marked | repeated | new_words | twice | a_line_short
@@ -162,57 +137,4 @@ test "wherever the full verse stands, every verse that can take its chords gets 
   expect sheet_text(outcome) == expected
   expect outcome.notes.filter(note => note.finding is :kept(_, _)).map(note => note.line) == kept
   expect not outcome.notes.any(note => note.finding.is_unfinished())
-}
-
-type Times = Int where 1 <= it <= 3
-
-test "however often each line is sung in a row, it gets the chords of its place in the tune" (
-  tune: Tune,
-  times: [Times; 4],
-) {
-  marked = "Verse 1\n{first_words(tune).join("\n")}\n\nVerse 2\n"
-  var sung = ""
-  for at, line in later_words(tune) { sung.add("{line}\n".repeat(times[at])) }
-  expect printed(marked + without_chords(sung)) == marked + sung
-}
-
-table Number      | text: Str {
-  unnumbered      | ""
-  period          | "2. "
-  tight_period    | "2."
-  parenthesis     | "12) "
-  two_parentheses | "(2) "
-  colon           | "3: "
-  hymnal          | "4 "
-  roman           | "XIV. "
-}
-
-table Instruction | text: Str {
-  no_instruction  | ""
-  count           | " x2"
-  times_sign      | " ×2"
-  spaced          | " (x 2)"
-  no_break        | " (x\u{a0}2)"
-  sign_after      | " (3×)"
-  repeat          | " (repeat)"
-  repeat_count    | " (Repeat 2x)"
-  twice           | " (twice)"
-  times           | " (2 times)"
-  chorus          | " (Chorus)"
-}
-
-test "what isn't sung neither takes a chord nor moves one, in the model or in the verse" (
-  tune: Tune,
-  numbers: [Number; 2],
-  instructions: [[Instruction; 4]; 2],
-) {
-  var sung = List<Text>()
-  for index, lines in [first_words(tune), later_words(tune)] {
-    var stanza = Text(numbers[index].text)
-    for at, line in lines { stanza.add("{line}{instructions[index][at].text}\n") }
-    sung.push(stanza)
-  }
-
-  outcome = complete("{sung[0]}\n{without_chords(sung[1])}")
-  expect sheet_text(outcome) == sung.join("\n")
 }

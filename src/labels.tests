@@ -1,6 +1,10 @@
-import ./helpers { expect_unchanged, outline, sheet_text, without_chords }
+import ./helpers {
+  expect_completed, expect_unchanged, lines_of, outline, sheet_text, without_chords,
+}
 import ./layouts { of_sheet }
 import ./samples/grace
+import ./samples/tunes { Tune, first_words, later_words }
+import ./samples/twinkle
 import ./sheet { Sheet }
 import ./song { complete }
 
@@ -151,4 +155,50 @@ test "any other line with a capo in it is sung" {
     "        G7\nCapo di tutti",
   )
   expect complete(line).sung == [line.count("\n")]
+}
+
+test "a verse's number and an instruction to repeat don't take chords" {
+  expect_completed(grace.half_1, grace.half_3.replace("come", "come (repeat)"))
+  expect_completed(lines_of(twinkle.verse_1, [1]), "(2) {lines_of(twinkle.verse_2, [1])}")
+}
+
+table Number      | text: Str {
+  unnumbered      | ""
+  period          | "2. "
+  tight_period    | "2."
+  parenthesis     | "12) "
+  two_parentheses | "(2) "
+  colon           | "3: "
+  hymnal          | "4 "
+  roman           | "XIV. "
+}
+
+table Instruction | text: Str {
+  no_instruction  | ""
+  count           | " x2"
+  times_sign      | " ×2"
+  spaced          | " (x 2)"
+  no_break        | " (x\u{a0}2)"
+  sign_after      | " (3×)"
+  repeat          | " (repeat)"
+  repeat_count    | " (Repeat 2x)"
+  twice           | " (twice)"
+  times           | " (2 times)"
+  chorus          | " (Chorus)"
+}
+
+test "what isn't sung neither takes a chord nor moves one, in the model or in the verse" (
+  tune: Tune,
+  numbers: [Number; 2],
+  instructions: [[Instruction; 4]; 2],
+) {
+  var sung = List<Text>()
+  for index, lines in [first_words(tune), later_words(tune)] {
+    var stanza = Text(numbers[index].text)
+    for at, line in lines { stanza.add("{line}{instructions[index][at].text}\n") }
+    sung.push(stanza)
+  }
+
+  outcome = complete("{sung[0]}\n{without_chords(sung[1])}")
+  expect sheet_text(outcome) == sung.join("\n")
 }

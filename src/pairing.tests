@@ -1,5 +1,6 @@
-import ./helpers { expect_completed, lines_of, without_chords }
+import ./helpers { expect_completed, lines_of, printed, without_chords }
 import ./samples/grace
+import ./samples/tunes { Tune, first_words, later_words }
 import ./song { complete }
 
 test "a stanza of twice the length goes through the tune twice" {
@@ -34,4 +35,16 @@ test "a line that the model has no place for is left bare" {
   expect complete("{grace.em_verse_1}\n{without_chords(sung)}").notes
     .map(note => note.text())
     .has("line 8: left bare: the stanza at line 1 has no line to match this one")
+}
+
+type Times = Int where 1 <= it <= 3
+
+test "however often each line is sung in a row, it gets the chords of its place in the tune" (
+  tune: Tune,
+  times: [Times; 4],
+) {
+  marked = "Verse 1\n{first_words(tune).join("\n")}\n\nVerse 2\n"
+  var sung = ""
+  for at, line in later_words(tune) { sung.add("{line}\n".repeat(times[at])) }
+  expect printed(marked + without_chords(sung)) == marked + sung
 }

@@ -54,11 +54,3 @@ test "chords pass through in the same way with brackets or without" {
 test "the verse after a cue to repeat the chorus isn't taken for the chorus" {
   expect_completed("{grace.half_1}\n{grace.other_rhythm}\n(Repeat chorus)\n", grace.half_3)
 }
-
-test "a verse's number and an instruction to repeat don't take chords" {
-  expect_completed(grace.half_1, grace.half_3.replace("come", "come (repeat)"))
-  expect_completed(
-    "[G]Twinkle, twinkle, [C]little [G]star\n",
-    "(2) [G]When the blazing [C]sun is [G]gone\n",
-  )
-}
