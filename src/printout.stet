@@ -60,7 +60,7 @@ fn spell(chord: Piece, is_bracketed: Bool) -> Text {
 
 // Returns where each of the line's chords would be printed, if it had room.
 fn wishes(sheet: Sheet, line: Size, form: Size) -> List<Slot> {
-  claim spacing.to_add(result)
+  claim spacing.to_insert(result)
     == added_cells(sheet.lines[line], chord_lines.is_bracketed(sheet.lines[form]))
 
   (words, chord_line) = (sheet.lines[line][..], sheet.lines[form][..])
@@ -74,12 +74,12 @@ fn wishes(sheet: Sheet, line: Size, form: Size) -> List<Slot> {
   prove chords.filter(piece => piece.kind == :added) == words.filter(piece => piece.kind == :added)
   var slots = List<Slot>(), own = 0
   for at, chord in chords {
-    invariant spacing.to_add(slots) == added_cells(chords[..at], is_bracketed)
+    invariant spacing.to_insert(slots) == added_cells(chords[..at], is_bracketed)
 
     if chord.kind == :added {
-      slots.push(Slot(spell(chord, is_bracketed), starts[at], is_own: false))
+      slots.push(Slot(spell(chord, is_bracketed), starts[at], :movable))
     } else {
-      slots.push(Slot(written[own].text, written_columns[own], is_own: true))
+      slots.push(Slot(written[own].text, written_columns[own], :typed))
       own += 1
     }
   }
@@ -119,7 +119,7 @@ fn chords_above(sheet: Sheet, line: Size, form: Size) -> (List<Cell>, List<Findi
   require line < sheet.lines.size, form < sheet.lines.size
   claim if result is some((cells, moved)) {
     (not has_kind(sheet.lines[line], :above) or spacing.keeps(cells, sheet.lines[line - 1]))
-      and spacing.added_in(cells)
+      and spacing.inserted_in(cells)
         == added_cells(sheet.lines[line], chord_lines.is_bracketed(sheet.lines[form]))
       and every finding in moved { finding is :shifted(_, _) }
   }
@@ -206,14 +206,16 @@ pub fn inline(sheet: Sheet, notes: [Note]) -> Printout {
 // Returns where each chord would start, once it's taken out of the words. One of the writer's is
 // fixed unless it's past them, where it's at the line's end however far right it goes.
 fn lifted_wishes(words: [Piece]) -> List<Slot> {
-  claim result.map(slot => Cell.added(slot.text)) == lifted_cells(words)
+  claim spacing.to_insert(result) == lifted_cells(words)
 
   starts = columns.of_chords(words, is_lifted: true)
   end = columns.after(0, words_of(words))
   var slots = List<Slot>()
   for at, chord in words.filter(piece => piece.is_chord()) {
     is_fixed = chord.kind != :added and starts[at] < end
-    slots.push(Slot(spell(chord, is_bracketed: false), starts[at], is_own: is_fixed))
+    slots.push(
+      Slot(spell(chord, is_bracketed: false), starts[at], if is_fixed { :fixed } else { :movable })
+    )
   }
 
   slots
@@ -246,14 +248,15 @@ fn Printout.lift(edit self, line: Size) {
 
   words = @sheet.lines[line][..]
   wished = lifted_wishes(words)
-  (slots, cells) = spacing.new_line(wished, ending_near(@sheet, line)) else {
+  blank = [ending_near(@sheet, line)]
+  slots = spacing.arrange(blank, wished) else {
     @rows[line] = :as_typed
     @notes.push(Note { line, finding: :no_room_above(in_brackets(words)) })
     @crowded.add(line)
     return
   }
 
-  @rows[line] = :lifted(cells)
+  @rows[line] = :lifted(spacing.overlay(blank, slots))
   @notes.append(shifts(words, wished, slots).map(finding => Note { line, finding }))
 }
 

@@ -36,7 +36,7 @@ spec fn Printout.keeps_line(self, line: Int) -> Bool {
 
 // The chords that were added to the line, as a chord line shows them.
 spec fn added_cells(line: [Piece], is_bracketed: Bool) -> [Cell] {
-  line.filter(piece => piece.kind == :added).map(chord => Cell.added(spell(chord, is_bracketed)))
+  line.filter(piece => piece.kind == :added).map(chord => Cell.inserted(spell(chord, is_bracketed)))
 }
 
 // The line's added chords are all printed. If they have no room above it, it's left as written.
@@ -46,14 +46,14 @@ spec fn Printout.shows_chords(self, line: Size) -> Bool {
   added = added_cells(words, chord_lines.is_bracketed(@sheet.lines[form]))
   if not has_kind(words, :above) {
     if @crowded.has(line) { return @rows[line] is :as_typed }
-    return @rows[line] is :under(cells) and spacing.added_in(cells) == added
+    return @rows[line] is :under(cells) and spacing.inserted_in(cells) == added
   }
 
   @rows[line] is :as_typed
     and if @crowded.has(line) {
       @rows[line - 1] is :as_typed
     } else {
-      @rows[line - 1] is :extended(cells) and spacing.added_in(cells) == added
+      @rows[line - 1] is :extended(cells) and spacing.inserted_in(cells) == added
     }
 }
 
@@ -118,13 +118,13 @@ pub spec fn Printout.shows(self, sheet: Sheet, report: [Note], is_inline: Bool) 
 
 // All of the line's chords, as a new chord line shows them.
 spec fn lifted_cells(line: [Piece]) -> [Cell] {
-  line.filter(piece => piece.is_chord()).map(chord => Cell.added(spell(chord, false)))
+  line.filter(piece => piece.is_chord()).map(chord => Cell.inserted(spell(chord, false)))
 }
 
 // The line's chords are all printed above it, or else it's left as written.
 spec fn Printout.has_lifted(self, line: Size) -> Bool {
   if @crowded.has(line) { return @rows[line] is :as_typed }
-  @rows[line] is :lifted(cells) and spacing.added_in(cells) == lifted_cells(@sheet.lines[line])
+  @rows[line] is :lifted(cells) and spacing.inserted_in(cells) == lifted_cells(@sheet.lines[line])
 }
 
 // Of the lines before `end`, each sung one with chords among its words has had them lifted, or has

@@ -2,11 +2,17 @@
 import ./columns
 import ./pieces { Piece }
 
-// A chord as it's printed, and the column where it starts.
-pub data Slot { text: Text, column: Size, width: Size, is_own: Bool }
+// What keeps a chord at its column.
+pub type Hold =
+  | typed    // it's on the chord line already
+  | fixed    // it has to be inserted, at just that column
+  | movable  // it has to be inserted, as near to that column as there's room
 
-pub fn Slot.new(text: Str, column: Size, is_own: Bool) -> Slot {
-  Slot { text, column, width: columns.after(column, text) - column, is_own }
+// A chord as it's printed, and the column where it starts.
+pub data Slot { text: Text, column: Size, width: Size, hold: Hold }
+
+pub fn Slot.new(text: Str, column: Size, hold: Hold) -> Slot {
+  Slot { text, column, width: columns.after(column, text) - column, hold }
 }
 
 pub fn Slot.end(self) -> Int { @column + @width }
@@ -41,11 +47,11 @@ fn Slot.last_column(self, limit: Size, tabs: Set<Size>) -> Size? {
   moved.column
 }
 
-// Returns how far right each chord can go. After the writer's last, there's no limit.
+// Returns how far right each chord can go. After the last that can't move, there's no limit.
 fn last_columns(wished: [Slot], tabs: Set<Size>) -> List<Size?>? {
   claim if result is some(limits) {
     limits.size == wished.size and every at, slot in wished {
-      if slot.is_own {
+      if slot.hold != :movable {
         limits[at] == slot.column
       } else if limits.get(at + 1) is some(some(next)) {
         limits[at] is some(limit) and limit + slot.width < next
@@ -55,9 +61,9 @@ fn last_columns(wished: [Slot], tabs: Set<Size>) -> List<Size?>? {
     }
   }
 
-  var limits = wished.map(slot => if slot.is_own { some(slot.column) } else { none })
+  var limits = wished.map(slot => if slot.hold == :movable { none } else { some(slot.column) })
   for at in reverse 1..wished.size {
-    if not wished[at - 1].is_own and limits[at] is some(limit) {
+    if wished[at - 1].hold == :movable and limits[at] is some(limit) {
       limits[at - 1] = try wished[at - 1].last_column(limit, tabs)
     }
   }
@@ -65,21 +71,25 @@ fn last_columns(wished: [Slot], tabs: Set<Size>) -> List<Size?>? {
   limits
 }
 
-// Moves each added chord right as little as it must, or left if one of the writer's is in the way.
-// Returns none if there's no room either way. `line` is the chord line as the writer left it.
+// Moves each movable chord right as little as it must, or left if one that can't move is in the
+// way. Returns none if a chord has no room. `line` is the chord line as the writer left it, or else
+// just an ending.
 pub fn arrange(line: [Piece], wished: [Slot]) -> List<Slot>? {
   claim if result is some(slots) {
     slots.size == wished.size and every at, slot in slots {
-      slot == Slot { ..wished[at], column: slot.column } and (not slot.is_own or slot == wished[at])
+      slot == Slot { ..wished[at], column: slot.column }
+        and (slot.hold == :movable or slot == wished[at])
     }
   }
 
-  claim if result is some(slots) { to_add(slots) == to_add(wished) }
+  claim if result is some(slots) { to_insert(slots) == to_insert(wished) }
 
-  // An added chord has a space on each side, so it never covers another or runs into it.
+  // Each chord that's inserted has a space before it, and a movable one has a space after it too,
+  // so none covers another or runs into it.
   claim if result is some(slots) {
     every at in 1..slots.size {
-      slots[at - 1].is_own and slots[at].is_own or slots[at - 1].end() < slots[at].column
+      slots[at - 1].hold != :movable and slots[at].hold == :typed
+        or slots[at - 1].end() < slots[at].column
     }
   }
 
@@ -87,17 +97,17 @@ pub fn arrange(line: [Piece], wished: [Slot]) -> List<Slot>? {
   limits = try last_columns(wished, tabs)
   var slots = List<Slot>()
   for at, wish in wished {
-    invariant to_add(slots) == to_add(wished[..at])
+    invariant to_insert(slots) == to_insert(wished[..at])
 
     var slot = wish
-    if not slot.is_own {
-      first = if slots.last() is some(previous) { previous.end() + 1 } else { 0 }
+    first = if slots.last() is some(previous) { previous.end() + 1 } else { 0 }
+    if slot.hold == :movable {
       slot.column = max(slot.column, first)
       while slot.covers_any(tabs) { slot.column += 1 }
       if limits[at] is some(limit) { slot.column = min(slot.column, limit) }
-      if slot.column < first { return none }
     }
 
+    if slot.hold != :typed and slot.column < first { return none }
     slots.push(slot)
   }
 
@@ -105,12 +115,12 @@ pub fn arrange(line: [Piece], wished: [Slot]) -> List<Slot>? {
 }
 
 // A part of a printed chord line.
-pub type Cell = kept(Piece) | added(Text) | padding
+pub type Cell = kept(Piece) | inserted(Text) | padding
 
 pub spec fn Cell.bytes(self) -> [u8] {
   match self {
     :kept(piece) => piece.text.bytes
-    :added(chord) => chord.bytes
+    :inserted(chord) => chord.bytes
     :padding => [' ']
   }
 }
@@ -121,34 +131,34 @@ pub spec fn keeps(cells: [Cell], line: [Piece]) -> Bool {
     == line.filter(piece => not piece.is_space()).map(piece => Cell.kept(piece))
 }
 
-pub spec fn added_in(cells: [Cell]) -> [Cell] { cells.filter(cell => cell is :added(_)) }
+pub spec fn inserted_in(cells: [Cell]) -> [Cell] { cells.filter(cell => cell is :inserted(_)) }
 
-pub spec fn to_add(slots: [Slot]) -> [Cell] {
-  slots.filter(slot => not slot.is_own).map(slot => Cell.added(slot.text))
+pub spec fn to_insert(slots: [Slot]) -> [Cell] {
+  slots.filter(slot => slot.hold != :typed).map(slot => Cell.inserted(slot.text))
 }
 
-// Adds the chords that aren't the writer's, in the place of spaces or past the last piece. The
-// slots have been arranged.
+// Inserts the chords that aren't on the line yet, in the place of spaces or past the last piece.
+// The slots have been arranged.
 pub fn overlay(line: [Piece], slots: [Slot]) -> List<Cell> {
   from line
   require line.last()?.kind == :ending
   claim keeps(result, line)
-  claim added_in(result) == to_add(slots)
+  claim inserted_in(result) == to_insert(slots)
 
-  added = slots.filter(slot => not slot.is_own)
+  missing = slots.filter(slot => slot.hold != :typed)
   var cells = List<Cell>(), next = 0, start = 0, printed = 0
   for at, piece in line {
     invariant keeps(cells, line[..at])
-    invariant added_in(cells) == added[..next].map(slot => Cell.added(slot.text))
+    invariant inserted_in(cells) == missing[..next].map(slot => Cell.inserted(slot.text))
 
     end = columns.after(start, piece.text)
-    while next < added.size and (piece.kind == :ending or added[next].column < end) {
+    while next < missing.size and (piece.kind == :ending or missing[next].column < end) {
       invariant keeps(cells, line[..at])
-      invariant added_in(cells) == added[..next].map(slot => Cell.added(slot.text))
+      invariant inserted_in(cells) == missing[..next].map(slot => Cell.inserted(slot.text))
 
-      cells.grow_by(added[next].column - printed, :padding)
-      cells.push(:added(added[next].text))
-      printed = added[next].end()
+      cells.grow_by(missing[next].column - printed, :padding)
+      cells.push(:inserted(missing[next].text))
+      printed = missing[next].end()
       next += 1
     }
 
@@ -163,29 +173,6 @@ pub fn overlay(line: [Piece], slots: [Slot]) -> List<Cell> {
   cells
 }
 
-// Makes a chord line from nothing, so the writer's chords have to be put on it too. They still
-// never move, so it returns none if two of them are too close, or an added one has no room.
-pub fn new_line(wished: [Slot], ending: Piece) -> (List<Slot>, List<Cell>)? {
-  from ending
-  claim if result is some((_, cells)) {
-    added_in(cells) == wished.map(slot => Cell.added(slot.text))
-  }
-
-  claim if result is some((slots, _)) {
-    slots.size == wished.size
-      and (every at, slot in wished { not slot.is_own or slots[at] == slot })
-      and every at in 1..slots.size { slots[at - 1].end() < slots[at].column }
-  }
-
-  slots = try arrange([ending], wished)
-  for at in 1..slots.size {
-    if slots[at - 1].end() >= slots[at].column { return none }
-  }
-
-  cells = overlay([ending], slots.map(slot => Slot { ..slot, is_own: false }))
-  (slots, cells)
-}
-
 pub fn text(cells: [Cell]) -> Text {
   claim result.bytes == cells.flat_map(cell => cell.bytes())
 
@@ -193,7 +180,7 @@ pub fn text(cells: [Cell]) -> Text {
   for cell in cells {
     match cell {
       :kept(piece) => line.add(piece.text)
-      :added(chord) => line.add(chord)
+      :inserted(chord) => line.add(chord)
       :padding => line.add(" ")
     }
   }

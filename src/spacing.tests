@@ -1,58 +1,55 @@
 import ./chord_lines
 
-fn own(text: Str, column: Size) -> Slot { Slot(text, column, true) }
-fn added(text: Str, column: Size) -> Slot { Slot(text, column, false) }
+fn typed(text: Str, column: Size) -> Slot { Slot(text, column, :typed) }
+fn fixed(text: Str, column: Size) -> Slot { Slot(text, column, :fixed) }
+fn movable(text: Str, column: Size) -> Slot { Slot(text, column, :movable) }
 
 fn spaced(written: Str, wished: [Slot]) -> Text? {
   source = "{written}\n"
   line = chord_lines.cut(source)
-  text(overlay(line, try arrange(line, wished))).trim_suffix("\n")
+  printed = text(overlay(line, try arrange(line, wished)))
+  Text(printed.strip_suffix("\n") else panic("the line keeps its ending"))
 }
 
 test "a chord with no room moves right as little as it must" {
-  expect spaced("", [added("Cadd9", 0), added("G/B", 4), added("F", 10), added("C", 10)])
+  expect spaced("", [movable("Cadd9", 0), movable("G/B", 4), movable("F", 10), movable("C", 10)])
     == "Cadd9 G/B F C"
-  expect spaced("  Am", [own("Am", 2), added("G", 2)]) == "  Am G"
+  expect spaced("  Am", [typed("Am", 2), movable("G", 2)]) == "  Am G"
 }
 
 test "it moves left if the writer's is in the way, and may push another" {
-  expect spaced("      D", [added("C", 6), own("D", 6)]) == "    C D"
-  expect spaced("      D", [added("G", 2), added("Am", 5), own("D", 6)]) == " G Am D"
+  expect spaced("      D", [movable("C", 6), typed("D", 6)]) == "    C D"
+  expect spaced("      D", [movable("G", 2), movable("Am", 5), typed("D", 6)]) == " G Am D"
 }
 
 test "there may be no room either way" {
-  expect spaced(" C", [added("G", 0), own("C", 1)]) is none
-  expect spaced("C   D", [own("C", 0), added("Am", 2), own("D", 4)]) is none
+  expect spaced(" C", [movable("G", 0), typed("C", 1)]) is none
+  expect spaced("C   D", [typed("C", 0), movable("Am", 2), typed("D", 4)]) is none
 }
 
 test "added chords take the place of spaces or extend the line, and all else is kept" {
-  expect spaced("\u{feff}\u{a0}\u{a0} [C][D]  ", [added("[G]", 0), own("[C]", 3)]) is none
-  wished = [added("G", 0), own("[C]", 3), own("[D]", 6), added("F", 12)]
+  expect spaced("\u{feff}\u{a0}\u{a0} [C][D]  ", [movable("[G]", 0), typed("[C]", 3)]) is none
+  wished = [movable("G", 0), typed("[C]", 3), typed("[D]", 6), movable("F", 12)]
   expect spaced("\u{feff}\u{a0}\u{a0} [C][D]  ", wished) == "\u{feff}G\u{a0} [C][D]   F"
-  expect spaced("C     ", [own("C", 0), added("G", 2)]) == "C G   "
+  expect spaced("C     ", [typed("C", 0), movable("G", 2)]) == "C G   "
 }
 
 test "a chord may go in the gap that a tab leaves, but not in its last column" {
-  expect spaced("\t\tC", [added("G", 0), added("Am", 5), added("D", 10), own("C", 16)])
+  expect spaced("\t\tC", [movable("G", 0), movable("Am", 5), movable("D", 10), typed("C", 16)])
     == "G    Am\t  D\tC"
-  expect spaced("\t\tC", [added("Am", 6), own("C", 16)]) == "\tAm\tC"
-  crowded = [added("Am", 1), added("Dsus", 1), added("Dsus", 1), own("C", 14)]
+  expect spaced("\t\tC", [movable("Am", 6), typed("C", 16)]) == "\tAm\tC"
+  crowded = [movable("Am", 1), movable("Dsus", 1), movable("Dsus", 1), typed("C", 14)]
   expect spaced("\t      C", crowded) == "Am Dsus\tDsus  C"
 }
 
-fn from_nothing(wished: [Slot]) -> Text? {
-  (_, cells) = try new_line(wished, Piece { kind: :ending, text: "\n" })
-  text(cells)
-}
-
 test "a new chord line has the writer's chords at their columns, and the others around them" {
-  expect from_nothing([own("Am", 1), own("G", 4)]) == " Am G\n"
-  expect from_nothing([added("C", 3), own("Am", 3), added("G", 4)]) == " C Am G\n"
+  expect spaced("", [fixed("Am", 1), fixed("G", 4)]) == " Am G"
+  expect spaced("", [movable("C", 3), fixed("Am", 3), movable("G", 4)]) == " C Am G"
 }
 
 test "there's no new chord line if one of the writer's chords would have to move" {
-  expect from_nothing([own("Am", 0), own("G", each(0, 1, 2))]) is none
-  expect from_nothing([added("C", 0), own("G", 1)]) is none
+  expect spaced("", [fixed("Am", 0), fixed("G", each(0, 1, 2))]) is none
+  expect spaced("", [movable("C", 0), fixed("G", 1)]) is none
 }
 
 type Column = Int where 0 <= it <= 17
@@ -67,7 +64,7 @@ table Name | text: Str {
 fn can_fit(wished: [Slot], taken: [Size], at: Size, end: Int) -> Bool {
   slot = wished.get(at) else return true
   width = slot.text.size
-  if slot.is_own {
+  if slot.hold == :typed {
     return slot.column > end and can_fit(wished, taken, at + 1, slot.column + width)
   }
 
@@ -97,7 +94,7 @@ test "chords are spaced whenever any places would do, and are printed at their c
   for at, column in places.sorted() {
     (name, wants_own) = chords[at]
     is_own = wants_own and (written.is_empty() or without_tabs(written).size < column)
-    wished.push(Slot(name.text, column, is_own))
+    wished.push(Slot(name.text, column, if is_own { :typed } else { :movable }))
     if not is_own { continue }
     while uses_tabs and without_tabs("{written}\t").size <= column {
       written.add("\t")
@@ -115,7 +112,7 @@ test "chords are spaced whenever any places would do, and are printed at their c
   var expected = ""
   for at, slot in slots {
     expect at == 0 or expected.size < slot.column
-    expect slot.text == wished[at].text and (not wished[at].is_own or slot == wished[at])
+    expect slot.text == wished[at].text and (wished[at].hold == :movable or slot == wished[at])
 
     // One column nearer to its wish, a chord that moved would touch its neighbor or a tab.
     if slot.column > wished[at].column {
