@@ -34,13 +34,14 @@ pub data Printout {
   crowded: Set<Size> = Set(),  // the lines that had no room for their chords
 }
 
-// Returns the chord line whose form the line's chords take, or none if they go among its words.
-fn form_of(sheet: Sheet, line: Size) -> Size? {
-  claim if result is some(form) { sheet.is_above_lyrics(form) }
+// Returns the line's guide, which is the writer's chord line above it, or else above its model.
+// Returns none if its chords go among its words.
+fn guide_of(sheet: Sheet, line: Size) -> Size? {
+  claim if result is some(guide) { sheet.is_above_lyrics(guide) }
 
   has_own = has_kind(sheet.lines[line], :chord) or has_kind(sheet.lines[line], :above)
-  guide = if has_own { line } else { try sheet.models[line] }
-  if has_kind(sheet.lines[guide], :above) { guide - 1 } else { none }
+  marked = if has_own { line } else { try sheet.models[line] }
+  if has_kind(sheet.lines[marked], :above) { marked - 1 } else { none }
 }
 
 // Returns the line without its chords or trailing space.
@@ -59,14 +60,14 @@ fn spell(chord: Piece, is_bracketed: Bool) -> Text {
 }
 
 // Returns where each of the line's chords would be printed, if it had room.
-fn wishes(sheet: Sheet, line: Size, form: Size) -> List<Slot> {
+fn wishes(sheet: Sheet, line: Size, guide: Size) -> List<Slot> {
   claim spacing.to_insert(result)
-    == added_cells(sheet.lines[line], chord_lines.is_bracketed(sheet.lines[form]))
+    == added_cells(sheet.lines[line], chord_lines.is_bracketed(sheet.lines[guide]))
 
-  (words, chord_line) = (sheet.lines[line][..], sheet.lines[form][..])
+  (words, chord_line) = (sheet.lines[line][..], sheet.lines[guide][..])
   written = chord_line.filter(piece => piece.is_chord())
   written_columns = columns.of_chords(chord_line)
-  is_copy = form + 1 != line and words_of(words) == words_of(sheet.lines[form + 1])
+  is_copy = guide + 1 != line and words_of(words) == words_of(sheet.lines[guide + 1])
   starts = columns.of_chords(if is_copy { chord_line } else { words })
   is_bracketed = chord_lines.is_bracketed(chord_line)
 
@@ -114,20 +115,20 @@ fn ending_near(sheet: Sheet, line: Size) -> Piece {
 
 // Returns the chord line with the line's added chords, and the notes on any that had to move.
 // Returns none if there's no room.
-fn chords_above(sheet: Sheet, line: Size, form: Size) -> (List<Cell>, List<Finding>)? {
+fn chords_above(sheet: Sheet, line: Size, guide: Size) -> (List<Cell>, List<Finding>)? {
   from sheet
-  require line < sheet.lines.size, form < sheet.lines.size
+  require line < sheet.lines.size, guide < sheet.lines.size
   claim if result is some((cells, moved)) {
     (not has_kind(sheet.lines[line], :above) or spacing.keeps(cells, sheet.lines[line - 1]))
       and spacing.inserted_in(cells)
-        == added_cells(sheet.lines[line], chord_lines.is_bracketed(sheet.lines[form]))
+        == added_cells(sheet.lines[line], chord_lines.is_bracketed(sheet.lines[guide]))
       and every finding in moved { finding is :shifted(_, _) }
   }
 
   words = sheet.lines[line][..]
   blank = [ending_near(sheet, line)]
   chord_line = if has_kind(words, :above) { sheet.lines[line - 1][..] } else { blank[..] }
-  wished = wishes(sheet, line, form)
+  wished = wishes(sheet, line, guide)
   slots = try spacing.arrange(chord_line, wished)
   (spacing.overlay(chord_line, slots), shifts(words, wished, slots))
 }
@@ -144,12 +145,12 @@ fn Printout.add_chords(edit self, line: Size) {
   claim @sheet == old @sheet and @is_done_before(line + 1)
 
   parts = @sheet.lines[line][..]
-  form = form_of(@sheet, line) else {
+  guide = guide_of(@sheet, line) else {
     @rows[line] = :in_words
     return
   }
 
-  (cells, moved) = chords_above(@sheet, line, form) else {
+  (cells, moved) = chords_above(@sheet, line, guide) else {
     @notes.push(Note { line, finding: :no_room(in_brackets(parts)) })
     @crowded.add(line)
     return
@@ -223,7 +224,7 @@ fn lifted_wishes(words: [Piece]) -> List<Slot> {
 
 // Says whether the line has chords, and they'd usually be printed among its words.
 fn has_chords_in_words(sheet: Sheet, line: Size) -> Bool {
-  sheet.lines[line].any(piece => piece.is_chord()) and form_of(sheet, line) is none
+  sheet.lines[line].any(piece => piece.is_chord()) and guide_of(sheet, line) is none
 }
 
 // Moves all the line's chords to a new chord line, or else says that they have no room.
@@ -284,10 +285,10 @@ pub fn above(sheet: Sheet, notes: [Note], sung: [Size]) -> Printout {
 
 pub fn of(sheet: Sheet, notes: [Note], sung: [Size], form: Form) -> Printout {
   from sheet
-  claim if form == :above {
-    result.is_lifted_from(in_own_form(sheet, notes), sung)
-  } else {
-    result.shows(sheet, notes, form == :inline)
+  claim match form {
+    :own => result.is_in_own_form(sheet, notes)
+    :inline => result.is_inline(sheet, notes)
+    :above => result.is_lifted_from(in_own_form(sheet, notes), sung)
   }
 
   match form {

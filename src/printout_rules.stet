@@ -42,8 +42,8 @@ spec fn added_cells(line: [Piece], is_bracketed: Bool) -> [Cell] {
 // The line's added chords are all printed. If they have no room above it, it's left as written.
 spec fn Printout.shows_chords(self, line: Size) -> Bool {
   words = @sheet.lines[line]
-  form = form_of(@sheet, line) else return @rows[line] is :in_words and not @crowded.has(line)
-  added = added_cells(words, chord_lines.is_bracketed(@sheet.lines[form]))
+  guide = guide_of(@sheet, line) else return @rows[line] is :in_words and not @crowded.has(line)
+  added = added_cells(words, chord_lines.is_bracketed(@sheet.lines[guide]))
   if not has_kind(words, :above) {
     if @crowded.has(line) { return @rows[line] is :as_typed }
     return @rows[line] is :under(cells) and spacing.inserted_in(cells) == added
@@ -90,7 +90,7 @@ spec fn Printout.is_done_before(self, end: Int) -> Bool {
 }
 
 // The report only gains notes about room, and only loses those about chords that had none.
-spec fn Printout.is_in_own_form(self, sheet: Sheet, report: [Note]) -> Bool {
+pub spec fn Printout.is_in_own_form(self, sheet: Sheet, report: [Note]) -> Bool {
   @sheet == sheet
     and @has_rows_before(sheet.lines.size)
     and (every note in @notes { report.has(note) or @is_about_room(note) })
@@ -101,19 +101,13 @@ spec fn Printout.is_in_own_form(self, sheet: Sheet, report: [Note]) -> Bool {
 }
 
 // Every line is printed with its chords among its words, but for the chord lines that they're from.
-spec fn Printout.is_inline(self, sheet: Sheet, report: [Note]) -> Bool {
+pub spec fn Printout.is_inline(self, sheet: Sheet, report: [Note]) -> Bool {
   @sheet == sheet
     and @notes == report
     and @rows.size == sheet.lines.size
     and every line, row in @rows {
       if sheet.is_above_lyrics(line) { row is :folded } else { row is :in_words }
     }
-}
-
-pub spec fn Printout.shows(self, sheet: Sheet, report: [Note], is_inline: Bool) -> Bool {
-  opaque
-
-  if is_inline { @is_inline(sheet, report) } else { @is_in_own_form(sheet, report) }
 }
 
 // All of the line's chords, as a new chord line shows them.
