@@ -102,6 +102,7 @@ fn fold(chord_line: [Piece], words: [Piece]) -> List<Piece> {
   from chord_line, words
   claim typed(result) == typed(words)
   claim if words.all(piece => not piece.is_chord()) { chords_in(result) == chords_in(chord_line) }
+  claim every piece in result { piece.kind == :above or words.has(piece) }
 
   names = pieces.chords(chord_line)
   starts = columns.of_chords(chord_line)
@@ -132,11 +133,17 @@ pub fn attach(edit lines: List<List<Piece>>) {
       or chords_in(lines[under]) == chords_in((old lines)[under - 1])
   }
 
+  // A line that takes chords from above has no others.
+  claim every index, line in lines {
+    line == (old lines)[index] or every piece in line { piece.kind is not :chord | :added }
+  }
+
   attached = find_attached(lines)
   for index, is_attached in attached {
     invariant lines.size == (old lines).size and every line in 0..lines.size {
       if 0 < line <= index and attached[line - 1] {
         chords_in(lines[line]) == chords_in((old lines)[line - 1])
+          and every piece in lines[line] { piece.kind is not :chord | :added }
       } else {
         lines[line] == (old lines)[line]
       }

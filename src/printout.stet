@@ -10,13 +10,18 @@ import ./pieces { Piece, has_kind, spelled, typed }
 import ./promises { has_left_bare }
 import ./sheet { Sheet }
 import ./spaces
-import ./spacing { Cell, Slot }
+import ./spacing { Cell, Hold, Slot }
 
 // Where the sheet's chords are printed.
 pub type Form =
   | own     // as the writer has them
   | inline  // among the words
   | above   // above the words
+
+// How a line's chords are written above its words.
+type Style =
+  | like(guide: Size)  // as they are on this chord line of the writer's
+  | lifted             // on a new chord line, once they're all taken out of the words
 
 // How one line of the sheet is printed.
 pub type Row =
@@ -59,29 +64,39 @@ fn spell(chord: Piece, is_bracketed: Bool) -> Text {
   }
 }
 
-// Returns where each of the line's chords would be printed, if it had room.
-fn wishes(sheet: Sheet, line: Size, guide: Size) -> List<Slot> {
-  claim spacing.to_insert(result)
-    == added_cells(sheet.lines[line], chord_lines.is_bracketed(sheet.lines[guide]))
+fn Style.is_bracketed(self, sheet: Sheet) -> Bool {
+  self is :like(guide) and chord_lines.is_bracketed(sheet.lines[guide])
+}
 
-  (words, chord_line) = (sheet.lines[line][..], sheet.lines[guide][..])
+// Returns where each of the line's chords would be printed, if it had room. Its words stop at
+// column `end`.
+fn wishes(sheet: Sheet, line: Size, style: Style, end: Size) -> List<Slot> {
+  claim spacing.to_insert(result) == cells_to_insert(sheet.lines[line], style.is_bracketed(sheet))
+
+  words = sheet.lines[line][..]
+  chord_line = if style is :like(guide) { sheet.lines[guide][..] } else { [] }
   written = chord_line.filter(piece => piece.is_chord())
   written_columns = columns.of_chords(chord_line)
-  is_copy = guide + 1 != line and words_of(words) == words_of(sheet.lines[guide + 1])
-  starts = columns.of_chords(if is_copy { chord_line } else { words })
-  is_bracketed = chord_lines.is_bracketed(chord_line)
+  is_copy = style is :like(guide)
+    and guide + 1 != line
+    and words_of(words) == words_of(sheet.lines[guide + 1])
+  starts = if is_copy { copy written_columns } else { columns.of_chords(words, is_lifted: true) }
+  is_bracketed = style.is_bracketed(sheet)
 
   chords = words.filter(piece => piece.is_chord())
-  prove chords.filter(piece => piece.kind == :added) == words.filter(piece => piece.kind == :added)
+  prove cells_to_insert(chords, is_bracketed) == cells_to_insert(words, is_bracketed)
   var slots = List<Slot>(), own = 0
   for at, chord in chords {
-    invariant spacing.to_insert(slots) == added_cells(chords[..at], is_bracketed)
+    invariant spacing.to_insert(slots) == cells_to_insert(chords[..at], is_bracketed)
 
-    if chord.kind == :added {
-      slots.push(Slot(spell(chord, is_bracketed), starts[at], :movable))
-    } else {
+    if chord.kind == :above {
       slots.push(Slot(written[own].text, written_columns[own], :typed))
       own += 1
+    } else {
+      // The writer's chord stays on its letter. Past the words, it's at the line's end however far
+      // right it goes.
+      hold: Hold = if chord.kind == :chord and starts[at] < end { :fixed } else { :movable }
+      slots.push(Slot(spell(chord, is_bracketed), starts[at], hold))
     }
   }
 
@@ -89,10 +104,9 @@ fn wishes(sheet: Sheet, line: Size, guide: Size) -> List<Slot> {
 }
 
 // Points out the chords that had no room, unless they're past the words anyway.
-fn shifts(words: [Piece], wished: [Slot], slots: [Slot]) -> List<Finding> {
+fn shifts(words: [Piece], wished: [Slot], slots: [Slot], end: Size) -> List<Finding> {
   claim every finding in result { finding is :shifted(_, _) }
 
-  end = columns.after(0, words_of(words))
   var found = List<Finding>()
   for at, chord in words.filter(piece => piece.is_chord()) {
     (wish, column) = (wished[at].column, slots[at].column)
@@ -113,56 +127,63 @@ fn ending_near(sheet: Sheet, line: Size) -> Piece {
   sheet.lines[ended].last() else panic("no line is empty")
 }
 
-// Returns the chord line with the line's added chords, and the notes on any that had to move.
-// Returns none if there's no room.
-fn chords_above(sheet: Sheet, line: Size, guide: Size) -> (List<Cell>, List<Finding>)? {
+// Returns the chord line with all the line's chords, and the notes on any that had to move. Returns
+// none if there's no room.
+fn chords_above(sheet: Sheet, line: Size, style: Style) -> (List<Cell>, List<Finding>)? {
   from sheet
-  require line < sheet.lines.size, guide < sheet.lines.size
+  require line < sheet.lines.size
   claim if result is some((cells, moved)) {
     (not has_kind(sheet.lines[line], :above) or spacing.keeps(cells, sheet.lines[line - 1]))
       and spacing.inserted_in(cells)
-        == added_cells(sheet.lines[line], chord_lines.is_bracketed(sheet.lines[guide]))
+        == cells_to_insert(sheet.lines[line], style.is_bracketed(sheet))
       and every finding in moved { finding is :shifted(_, _) }
   }
 
   words = sheet.lines[line][..]
   blank = [ending_near(sheet, line)]
   chord_line = if has_kind(words, :above) { sheet.lines[line - 1][..] } else { blank[..] }
-  wished = wishes(sheet, line, guide)
+  end = columns.after(0, words_of(words))
+  wished = wishes(sheet, line, style, end)
   slots = try spacing.arrange(chord_line, wished)
-  (spacing.overlay(chord_line, slots), shifts(words, wished, slots))
+  (spacing.overlay(chord_line, slots), shifts(words, wished, slots, end))
 }
 
-fn in_brackets(line: [Piece]) -> List<Text> {
-  line.filter(piece => piece.is_chord()).map(chord => chord.in_brackets())
+fn no_room(line: [Piece], style: Style) -> Finding {
+  chords = line.filter(piece => piece.is_chord()).map(chord => chord.in_brackets())
+  if style is :lifted { :no_room_above(chords) } else { :no_room(chords) }
 }
 
-// Prints the line's added chords, or else says that they have no room.
+// Prints the line's chords above its words, or else says that they have no room.
+fn Printout.put_above(edit self, line: Size, style: Style) {
+  words = @sheet.lines[line][..]
+  (cells, moved) = chords_above(@sheet, line, style) else {
+    @rows[line] = :as_typed
+    @notes.push(Note { line, finding: no_room(words, style) })
+    @crowded.add(line)
+    return
+  }
+
+  match style {
+    :lifted => @rows[line] = :lifted(cells)
+    :like(_) if has_kind(words, :above) => @rows[line - 1] = :extended(cells)
+    :like(_) => @rows[line] = :under(cells)
+  }
+
+  @notes.append(moved.map(finding => Note { line, finding }))
+}
+
+// Prints the line's added chords in its guide's style, or else among its words.
 fn Printout.add_chords(edit self, line: Size) {
   // A chord line isn't sung, so it's never given chords of its own.
   require not has_kind(@sheet.lines[line], :above) or not has_kind(@sheet.lines[line - 1], :added)
   proved require @is_done_before(line) and has_kind(@sheet.lines[line], :added)
   claim @sheet == old @sheet and @is_done_before(line + 1)
 
-  parts = @sheet.lines[line][..]
-  guide = guide_of(@sheet, line) else {
-    @rows[line] = :in_words
-    return
-  }
-
-  (cells, moved) = chords_above(@sheet, line, guide) else {
-    @notes.push(Note { line, finding: :no_room(in_brackets(parts)) })
-    @crowded.add(line)
-    return
-  }
-
-  if has_kind(parts, :above) {
-    @rows[line - 1] = :extended(cells)
+  if guide_of(@sheet, line) is some(guide) {
+    @put_above(line, :like(guide))
   } else {
-    @rows[line] = :under(cells)
+    @rows[line] = :in_words
   }
-
-  @notes.append(moved.map(finding => Note { line, finding }))
 }
 
 // There's nothing to listen to on a line that's left as written.
@@ -204,61 +225,9 @@ pub fn inline(sheet: Sheet, notes: [Note]) -> Printout {
   Printout { sheet, rows, notes: copy notes }
 }
 
-// Returns where each chord would start, once it's taken out of the words. One of the writer's is
-// fixed unless it's past them, where it's at the line's end however far right it goes.
-fn lifted_wishes(words: [Piece]) -> List<Slot> {
-  claim spacing.to_insert(result) == lifted_cells(words)
-
-  starts = columns.of_chords(words, is_lifted: true)
-  end = columns.after(0, words_of(words))
-  var slots = List<Slot>()
-  for at, chord in words.filter(piece => piece.is_chord()) {
-    is_fixed = chord.kind != :added and starts[at] < end
-    slots.push(
-      Slot(spell(chord, is_bracketed: false), starts[at], if is_fixed { :fixed } else { :movable })
-    )
-  }
-
-  slots
-}
-
 // Says whether the line has chords, and they'd usually be printed among its words.
 fn has_chords_in_words(sheet: Sheet, line: Size) -> Bool {
   sheet.lines[line].any(piece => piece.is_chord()) and guide_of(sheet, line) is none
-}
-
-// Moves all the line's chords to a new chord line, or else says that they have no room.
-fn Printout.lift(edit self, line: Size) {
-  proved require line < @rows.size and @rows.size == @sheet.lines.size and not @crowded.has(line)
-  claim @sheet == old @sheet and @rows.size == (old @rows).size and @has_lifted(line)
-  claim every other in 0..@rows.size { other == line or @rows[other] == (old @rows)[other] }
-  claim every other: Size {
-    other == line or @crowded.has(other) == (old @crowded).has(other)
-  }
-
-  claim every note in old @notes { @notes.has(note) }
-  claim every note in @notes {
-    (old @notes).has(note)
-      or note.finding is :shifted(_, _)
-      or note.finding is :no_room_above(_) and @crowded.has(note.line)
-  }
-
-  claim if @crowded.has(line) {
-    any note in @notes { note.line == line and note.finding is :no_room_above(_) }
-  }
-
-  words = @sheet.lines[line][..]
-  wished = lifted_wishes(words)
-  blank = [ending_near(@sheet, line)]
-  slots = spacing.arrange(blank, wished) else {
-    @rows[line] = :as_typed
-    @notes.push(Note { line, finding: :no_room_above(in_brackets(words)) })
-    @crowded.add(line)
-    return
-  }
-
-  @rows[line] = :lifted(spacing.overlay(blank, slots))
-  @notes.append(shifts(words, wished, slots).map(finding => Note { line, finding }))
 }
 
 // Every sung line has its chords above its words. Those that would anyway are left alone.
@@ -275,7 +244,7 @@ pub fn above(sheet: Sheet, notes: [Note], sung: [Size]) -> Printout {
     invariant page.has_lifted_before(usual, sung, line)
     invariant every note in usual.notes { page.notes.has(note) }
 
-    if sung_lines.has(line) and has_chords_in_words(sheet, line) { page.lift(line) }
+    if sung_lines.has(line) and has_chords_in_words(sheet, line) { page.put_above(line, :lifted) }
   }
 
   page.notes = page.notes.filter(note => not page.is_moot(note))

@@ -34,6 +34,13 @@ spec fn Printout.keeps_line(self, line: Int) -> Bool {
   }
 }
 
+// The line's chords that aren't on a chord line yet, as one shows them.
+spec fn cells_to_insert(line: [Piece], is_bracketed: Bool) -> [Cell] {
+  line
+    .filter(piece => piece.kind is :chord | :added)
+    .map(chord => Cell.inserted(spell(chord, is_bracketed)))
+}
+
 // The chords that were added to the line, as a chord line shows them.
 spec fn added_cells(line: [Piece], is_bracketed: Bool) -> [Cell] {
   line.filter(piece => piece.kind == :added).map(chord => Cell.inserted(spell(chord, is_bracketed)))

@@ -1,7 +1,7 @@
 // A song sheet, to which chords can be added, and which can't be changed in any other way.
 import ./chord_lines
 import ./merging { is_part_of }
-import ./pieces { Piece, chords_in, spelled, typed, written }
+import ./pieces { Piece, chords_in, has_kind, spelled, typed, written }
 
 pub type Sheet {
   pub readonly source: Str,
@@ -11,12 +11,19 @@ pub type Sheet {
   // Without the added chords, it's the text that was read, byte for byte.
   claim @lines.flat_map(line => spelled(typed(line))) == @source.bytes
 
+  // The writer's chords for a line are all among its words, or all above them.
+  claim every line in @lines { not (has_kind(line, :chord) and has_kind(line, :above)) }
+
 // Each line keeps its ending.
 pub fn Sheet.new(source: Str) -> Sheet {
   claim result.source == source
 
   var lines = List<List<Piece>>(), done = 0
   while done < source.size {
+    invariant every line in lines {
+      every piece in line { piece.kind is not :above | :added }
+    }
+
     end = done + pieces.line_size(source[done..])
     lines.push(chord_lines.cut(source[done..end]))
     done = end
@@ -28,7 +35,7 @@ pub fn Sheet.new(source: Str) -> Sheet {
 
 // Says whether this is a chord line that belongs to the lyrics under it.
 pub fn Sheet.is_above_lyrics(self, line: Size) -> Bool {
-  @lines.get(line + 1) is some(under) and pieces.has_kind(under, :above)
+  @lines.get(line + 1) is some(under) and has_kind(under, :above)
 }
 
 // Gives line `target` the chords of line `model`, as near to `columns` as it can. Returns false if
