@@ -155,6 +155,9 @@ fn no_room(line: [Piece], style: Style) -> Finding {
 
 // Prints the line's chords above its words, or else says that they have no room.
 fn Printout.put_above(edit self, line: Size, style: Style) {
+  // A chord line isn't sung, so it's never given chords of its own.
+  require if style is :like(guide) { @sheet.models[guide] is none }
+
   words = @sheet.lines[line][..]
   (cells, moved) = chords_above(@sheet, line, style) else {
     @rows[line] = :as_typed
@@ -174,8 +177,6 @@ fn Printout.put_above(edit self, line: Size, style: Style) {
 
 // Prints the line's added chords in its guide's style, or else among its words.
 fn Printout.add_chords(edit self, line: Size) {
-  // A chord line isn't sung, so it's never given chords of its own.
-  require not has_kind(@sheet.lines[line], :above) or not has_kind(@sheet.lines[line - 1], :added)
   proved require @is_done_before(line) and has_kind(@sheet.lines[line], :added)
   claim @sheet == old @sheet and @is_done_before(line + 1)
 

@@ -14,6 +14,10 @@ pub type Sheet {
   // The writer's chords for a line are all among its words, or all above them.
   claim every line in @lines { not (has_kind(line, :chord) and has_kind(line, :above)) }
 
+  // Only a line that took chords from another has added ones.
+  claim @models.size == @lines.size
+    and every index, line in @lines { @models[index] is not none or not has_kind(line, :added) }
+
 // Each line keeps its ending.
 pub fn Sheet.new(source: Str) -> Sheet {
   claim result.source == source
