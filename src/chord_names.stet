@@ -1,24 +1,19 @@
 // Tells a chord from anything else that people put in brackets, such as [Chorus] or [x2].
 import ./labels
 import ./spaces
+import ./word_lists { strip_any, word_list }
 
 // In each list, a spelling comes before any shorter one that it starts with.
-const roots: List<Text> =
-  "Sol Do Re Ré Mi Fa La Si A B C D E F G H a b c d e f g h".words().map(word => Text(word))
+const roots: List<Text> = word_list("Sol Do Re Ré Mi Fa La Si A B C D E F G H a b c d e f g h")
 
-const degrees: List<Text> =
-  "VII III VI IV II V I vii iii vi iv ii v i 1 2 3 4 5 6 7".words().map(word => Text(word))
+const degrees: List<Text> = word_list("VII III VI IV II V I vii iii vi iv ii v i 1 2 3 4 5 6 7")
 
 // Without madd, maug and malt, the m of a minor chord would be read as ma.
-const qualities: List<Text> = "major minor madd maug malt omit maj Maj min dim dom aug sus add alt ma mi no m M o # b ♯ ♭ ° º ø Δ ^ + - * ( ) , /".words()
-  .map(word => Text(word))
+const qualities: List<Text> = word_list(
+  "major minor madd maug malt omit maj Maj min dim dom aug sus add alt ma mi no m M o # b ♯ ♭ ° º ø Δ ^ + - * ( ) , /"
+)
 
 const silences: List<Text> = ["N.C.", "N.C", "NC", "N/C", "n.c.", "%"]
-
-fn strip_any(text: Str, prefixes: [Text]) -> Str? {
-  prefix = try prefixes.first_where(prefix => text.starts_with(prefix))
-  text[prefix.size..]
-}
 
 // In a name with no number, these can't follow another ending's letters, or Bob and Emma would be
 // chords.
@@ -68,12 +63,10 @@ pub fn is_chord(name: Str) -> Bool {
 
 // These are stricter than `qualities`, since a name with no brackets mustn't be a word.
 const plain_endings: List<Text> =
-  "major minor miadd mi(add maj Maj min dim aug sus add alt M ° º ø Δ + - * ( )".words()
-    .map(word => Text(word))
+  word_list("major minor miadd mi(add maj Maj min dim aug sus add alt M ° º ø Δ + - * ( )")
 
 // Without a number, these would make chords of Go, Ami and Ebb.
-const numbered_endings: List<Text> =
-  "omit dom ma mi no o # b ♯ ♭ ^ ,# ,b , /# /b /".words().map(word => Text(word))
+const numbered_endings: List<Text> = word_list("omit dom ma mi no o # b ♯ ♭ ^ ,# ,b , /# /b /")
 
 const accidentals: List<Text> = ["#", "b", "♯", "♭"]
 

@@ -3,8 +3,9 @@ import ./samples/grace
 import ./sheet { Sheet }
 
 // README.md lists these.
-const section_names: List<Text> = "Verse Stanza Chorus Refrain Hook Pre-Chorus Bridge Intro Outro Coda Ending Tag Interlude Instrumental Solo".words()
-  .map(word => Text(word))
+const section_names: List<Text> = word_list(
+  "Verse Stanza Chorus Refrain Hook Pre-Chorus Bridge Intro Outro Coda Ending Tag Interlude Instrumental Solo"
+)
 
 test "a section's name in brackets is never a chord, and is never copied" {
   name = each(section_names)

@@ -2,6 +2,7 @@
 import ./pieces { Piece }
 import ./spaces
 import ./syllables
+import ./word_lists { word_list }
 
 pub type Role = verse | chorus | pre_chorus | bridge | intro | outro | tag | interlude
 
@@ -36,13 +37,12 @@ pub table role_named(word: Str) -> Role? {
 const decoration = ascii_set("[]()*#:._ ")
 
 const qualifiers: List<Text> =
-  "first second third fourth last final repeat one two three four five six".words()
-    .map(word => Text(word))
+  word_list("first second third fourth last final repeat one two three four five six")
 
 const metadata: List<Text> =
-  "title artist author by key capo tempo tuning ccli copyright".words().map(word => Text(word))
+  word_list("title artist author by key capo tempo tuning ccli copyright")
 
-const numerals: List<Text> = "i ii iii iv v vi".words().map(word => Text(word))
+const numerals: List<Text> = word_list("i ii iii iv v vi")
 
 fn is_qualifier(word: Str) -> Bool {
   word.is_empty()
@@ -112,8 +112,7 @@ fn read_prefix(text: Str) -> (Label, Str)? {
 
 // A hymnal's verses are numbered up to 20, or with one of these.
 const hymnal_numerals: List<Text> =
-  "I II III IV V VI VII VIII IX X XI XII XIII XIV XV XVI XVII XVIII XIX XX".words()
-    .map(word => Text(word))
+  word_list("I II III IV V VI VII VIII IX X XI XII XIII XIV XV XVI XVII XVIII XIX XX")
 
 // Reads the "2" or "III." before a hymnal's verse. "500 miles" and "I wonder" are sung.
 fn read_hymnal_number(text: Str) -> (Label, Str)? {

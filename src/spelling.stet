@@ -1,28 +1,27 @@
 // Guesses an English word's syllables and stress from its spelling. Words are in lower-case ASCII.
 import ./stress { Sound, Stress }
+import ./word_lists { word_list }
 
 const plain_vowels = ascii_set("aeiou")
 
-fn list(words: Str) -> List<Text> { words.words().map(word => Text(word)) }
-
 // A silent e stays silent before these, as in "lonely", and they never take the stress.
-const neutral_suffixes: List<Text> = list("ly less ness ful fully ment ments some")
+const neutral_suffixes: List<Text> = word_list("ly less ness ful fully ment ments some")
 
 // It stays silent before these too, as in "lifeline".
 const compound_endings: List<Text> =
-  list("ty teen fire house land light line side time town way work yard")
+  word_list("ty teen fire house land light line side time town way work yard")
 
 // Consonants that begin a syllable together, as in "be-tween".
 const onsets: List<Text> =
-  list("bl br ch cl cr dr fl fr gl gr ph pl pr qu sh shr str th thr tr tw wh")
+  word_list("bl br ch cl cr dr fl fr gl gr ph pl pr qu sh shr str th thr tr tw wh")
 
 // These are unstressed if they're a whole syllable, as in "re-turn" but not "rest-less".
 const weak_prefixes: List<Text> =
-  list("a be com con de dis em en ex for mis ob pre re sub sur trans un")
+  word_list("a be com con de dis em en ex for mis ob pre re sub sur trans un")
 
 // The stress falls on the syllable before each of these.
 const stress_drawing_endings: List<Text> =
-  list("tion tions sion sions cian cious tious cial tial ic ics ical ity ities ify")
+  word_list("tion tions sion sions cian cious tious cial tial ic ics ical ity ities ify")
 
 pub fn is_vowel(word: Str, at: Size) -> Bool {
   require at < word.size
@@ -107,7 +106,7 @@ fn has_weak_prefix(word: Str, starts: [Size], vowels: [Nucleus]) -> Bool {
 
   // What follows has to be more than an ending, or "aching" and "comma" would count.
   ending = word[vowels[1].start..]
-  is_ending = list("a e ed en er ers es est ing y al el le on").any(each => each == ending)
+  is_ending = word_list("a e ed en er ers es est ing y al el le on").any(each => each == ending)
   prefix = word[..starts[1]]
   not is_ending and weak_prefixes.any(each => each == prefix)
 }
