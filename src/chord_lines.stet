@@ -1,9 +1,9 @@
 // Reads the lines that have chords and no words, and gives their chords to the lyrics under them.
-import ./chord_names
 import ./columns
 import ./labels { Markup }
 import ./phrase
 import ./pieces { Piece, chords_in, spelled, text_of, typed }
+import ./plain_chords
 import ./syllables
 import ./tabs
 
@@ -18,7 +18,7 @@ fn is_count(word: [Piece]) -> Bool {
 
 // A word that touches a bracketed chord is sung, even the A of "[G]A".
 fn is_chords(word: [Piece]) -> Bool {
-  word.all(piece => piece.is_chord()) or chord_names.is_plain_chord(text_of(word))
+  word.all(piece => piece.is_chord()) or plain_chords.is_plain_chord(text_of(word))
 }
 
 fn is_chord_line(line: [Piece]) -> Bool {

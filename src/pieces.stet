@@ -1,6 +1,7 @@
 // A line of a sheet, cut into pieces so that a chord can go between any two characters.
 import unicode
 import ./chord_names
+import ./plain_chords
 
 pub type Kind =
   | character  // one character of the lyrics
@@ -108,7 +109,7 @@ fn plain_chord_size(text: Str) -> Size? {
   // Otherwise each chord of "[G][G][G]" would be scanned to the end of the run.
   if text.starts_with("[") { return none }
   (word, _) = unicode.split_prefix_where(text, c => not c.is_space() and c != '|')
-  if chord_names.is_plain_chord(word) { word.size } else { none }
+  if plain_chords.is_plain_chord(word) { word.size } else { none }
 }
 
 // On a chord line, a chord needs no brackets.

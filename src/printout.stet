@@ -3,10 +3,10 @@ part printout_rules
 
 import unicode
 import ./chord_lines
-import ./chord_names
 import ./columns
 import ./notes { Finding, Note }
 import ./pieces { Piece, has_kind, spelled, typed }
+import ./plain_chords
 import ./promises { has_left_bare }
 import ./sheet { Sheet }
 import ./spaces
@@ -57,7 +57,7 @@ fn words_of(line: [Piece]) -> Text {
 
 // A name such as Sol7 keeps its brackets, or its line would be read as lyrics.
 fn spell(chord: Piece, is_bracketed: Bool) -> Text {
-  if is_bracketed or not chord_names.is_plain_chord(chord.name()) {
+  if is_bracketed or not plain_chords.is_plain_chord(chord.name()) {
     spaces.plain(chord.in_brackets())
   } else {
     Text(chord.name())
