@@ -1,4 +1,8 @@
 // Tells a chord from anything else that people put in brackets, such as [Chorus] or [x2].
+//
+// In brackets, a chord is a root and then any digits and endings, as in [F#m7b5], [Sol7] or [bVII].
+// That's generous, since the brackets already say that it isn't sung. plain_chords.stet has the
+// stricter grammar for a chord with no brackets.
 import ./labels
 import ./spaces
 import ./word_lists { strip_any, word_list }
@@ -8,29 +12,41 @@ const roots: List<Text> = word_list("Sol Do Re Ré Mi Fa La Si A B C D E F G H a
 
 const degrees: List<Text> = word_list("VII III VI IV II V I vii iii vi iv ii v i 1 2 3 4 5 6 7")
 
-// Without madd, maug and malt, the m of a minor chord would be read as ma.
-const qualities: List<Text> = word_list(
-  "major minor madd maug malt omit maj Maj min dim dom aug sus add alt ma mi no m M o # b ♯ ♭ ° º ø Δ ^ + - * ( ) , /"
-)
+const spelled_endings: List<Text> =
+  word_list("major minor maj Maj min omit dim dom aug sus add alt M")
 
-const silences: List<Text> = ["N.C.", "N.C", "NC", "N/C", "n.c.", "%"]
+// Emadd9 has the endings m and add, and not ma. So an m is read along with any ending that starts
+// with an a.
+const minor_endings: List<Text> =
+  spelled_endings.filter(ending => ending.starts_with("a")).map(ending => "m{ending}")
+
+// These may stand anywhere.
+const free_endings: List<Text> =
+  spelled_endings + minor_endings + word_list("# ♯ ♭ ° º ø Δ ^ + - * ( ) , /")
 
 // In a name with no number, these can't follow another ending's letters, or Bob and Emma would be
 // chords.
-fn is_short_ending(ending: Str) -> Bool { ending is "b" | "m" | "ma" | "mi" | "no" | "o" }
+const short_endings: List<Text> = word_list("ma mi no m o b")
 
-fn is_quality(text: Str) -> Bool {
+const silences: List<Text> = word_list("N.C. N.C NC N/C n.c. %")
+
+// Says whether the text is only digits and endings.
+fn are_endings(text: Str) -> Bool {
   has_number = text.bytes.any(byte => byte.is_digit())
-  var rest = text.trim_start_chars("b"), is_after_letter = false  // A flat is part of the note.
+  var rest = text.trim_start_chars("b"), allows_short = true  // A flat is part of the root.
   while not rest.is_empty() {
-    if rest[0].is_digit() {
+    first = rest[0]
+    if first.is_digit() {
       rest = rest[1..]
+    } else if strip_any(rest, free_endings) is some(shorter) {
+      rest = shorter
+    } else if allows_short and strip_any(rest, short_endings) is some(shorter) {
+      rest = shorter
     } else {
-      ending = qualities.first_where(quality => rest.starts_with(quality)) else return false
-      if is_after_letter and not has_number and is_short_ending(ending) { return false }
-      is_after_letter = rest[0].is_letter()
-      rest = rest[ending.size..]
+      return false
     }
+
+    allows_short = has_number or not first.is_letter()
   }
 
   true
@@ -38,17 +54,20 @@ fn is_quality(text: Str) -> Bool {
 
 const letters = ascii_set_where(c => c.is_letter())
 
-// Solo would spell a diminished Sol. Only Solo7 is likelier to be that than a section.
+// A section's name is no chord, even if it spells one, as Solo spells a diminished Sol.
 fn names_section(name: Str) -> Bool {
-  size = name.bytes.skip(0, letters)
-  labels.role_named(name[..size].lower_ascii()) is not none and name.get(size) != '7'
+  labels.role_named(name[..name.bytes.skip(0, letters)].lower_ascii()) is not none
 }
+
+// This is far likelier to be Sol's diminished seventh than a song's seventh solo.
+const diminished_sol_seventh = "Solo7"
 
 // Every root is tried, since Fadd9 starts with Fa as well as with F.
 fn is_rooted(name: Str) -> Bool {
-  if names_section(name) { return false }
-  roots.any(root => name.strip_prefix(root) is some(rest) and is_quality(rest))
-    or strip_any(name.trim_start_chars(ascii_set("#b")), degrees) is some(rest) and is_quality(rest)
+  if names_section(name) and not name.starts_with(diminished_sol_seventh) { return false }
+  roots.any(root => name.strip_prefix(root) is some(rest) and are_endings(rest))
+    or strip_any(name.trim_start_chars(ascii_set("#b")), degrees) is some(rest)
+      and are_endings(rest)
 }
 
 // Takes what's between the brackets. That may be a quick run of chords, as in [G C] or [G-C].
@@ -58,5 +77,5 @@ pub fn is_chord(name: Str) -> Bool {
   parts = spaced.split_in(ascii_set(" /-|")).filter(part => not part.is_empty())
   first = parts.first() else return false
   is_rooted(first.trim_prefix("("))
-    and parts.all(part => is_rooted(part.trim_prefix("(")) or is_quality(part))
+    and parts.all(part => is_rooted(part.trim_prefix("(")) or are_endings(part))
 }

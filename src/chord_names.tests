@@ -37,7 +37,8 @@ test "a word that's only a jumble of notes and endings isn't a chord" {
 }
 
 test "no ending hides the start of the next one" {
-  expect is_chord("C7{each(qualities)}{each(qualities)}9")
+  endings = free_endings + short_endings
+  expect is_chord("C7{each(endings)}{each(endings)}9")
 }
 
 // README.md lists these.
