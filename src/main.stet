@@ -1,4 +1,4 @@
-// chords [--inline | --above] [FILE]
+// chords [--inline | --above] [--syllables] [FILE]
 import cli
 import io
 import ./notes { Note }
@@ -21,7 +21,7 @@ fn Options.form(self) -> Form {
   if @inline { :inline } else if @above { :above } else { :own }
 }
 
-const exit_left_bare: u8 = 1
+const exit_unfinished: u8 = 1
 const exit_bad_input: u8 = 2
 const exit_output_lost: u8 = 3
 
@@ -38,11 +38,11 @@ fn print_syllables(source: Str) -> u8 {
 // Returns the exit code.
 fn print_report(notes: [Note]) -> u8 {
   claim every note in notes { io.print_error(note.text()) called }
-  claim result == if promises.has_left_bare(notes) { 1 } else { 0 }
+  claim result == if promises.has_unfinished(notes) { 1 } else { 0 }
 
   for note in notes { io.print_error(note.text()) }
 
-  if notes.any(note => note.finding.is_unfinished()) { exit_left_bare } else { 0 }
+  if notes.any(note => note.finding.is_unfinished()) { exit_unfinished } else { 0 }
 }
 
 fn print_sheet(source: Str, form: Form) -> u8 {

@@ -52,7 +52,7 @@ fn odd_asides(line: [Piece]) -> List<Str> {
 }
 
 pub fn find(sheet: Sheet, layout: Layout, plan: [Choice]) -> List<Note> {
-  claim not promises.has_left_bare(result)
+  claim not promises.has_unfinished(result)
 
   var found = layout.blocks.unclosed.map(line => Note { line, finding: :unclosed_block })
     + layout.blocks.unknown.map(line => Note { line, finding: :unknown_block })

@@ -7,7 +7,7 @@ import ./columns
 import ./notes { Finding, Note }
 import ./pieces { Piece, has_kind, spelled, typed }
 import ./plain_chords
-import ./promises { has_left_bare }
+import ./promises { has_unfinished }
 import ./sheet { Sheet }
 import ./spaces
 import ./spacing { Cell, Hold, Slot }
@@ -196,8 +196,8 @@ fn Printout.is_moot(self, note: Note) -> Bool {
 pub fn in_own_form(sheet: Sheet, notes: [Note]) -> Printout {
   from sheet
   claim result.is_in_own_form(sheet, notes)
-  claim has_left_bare(result.notes)
-    == (has_left_bare(notes) or any line: Size { result.crowded.has(line) })
+  claim has_unfinished(result.notes)
+    == (has_unfinished(notes) or any line: Size { result.crowded.has(line) })
 
   var page = Printout { sheet, rows: List.filled(sheet.lines.size, Row.as_typed), notes: [] }
   for line, parts in sheet.lines {
@@ -236,8 +236,8 @@ pub fn above(sheet: Sheet, notes: [Note], sung: [Size]) -> Printout {
   from sheet
   spec usual = in_own_form(sheet, notes)
   claim result.is_lifted_from(usual, sung)
-  claim has_left_bare(result.notes)
-    == (has_left_bare(notes) or any line: Size { result.crowded.has(line) })
+  claim has_unfinished(result.notes)
+    == (has_unfinished(notes) or any line: Size { result.crowded.has(line) })
 
   sung_lines = Set.of(sung)
   var page = in_own_form(sheet, notes)
@@ -305,7 +305,7 @@ pub fn Printout.text(self) -> Text {
 
 // Returns the notes, with the line numbers of the printed sheet.
 pub fn Printout.report(self) -> List<Note> {
-  claim result.size == @notes.size and has_left_bare(result) == has_left_bare(@notes)
+  claim result.size == @notes.size and has_unfinished(result) == has_unfinished(@notes)
 
   var numbers = List<Size>(), next = 0
   for row in @rows {

@@ -85,13 +85,14 @@ pub spec fn can_fill(given: Sheet, all: [Stanza], stanza: Stanza, choice: Choice
   }
 }
 
-pub spec fn is_left_bare(finding: Finding) -> Bool {
+// Says whether something is left bare, or as written because its chords clash or lack room.
+pub spec fn is_unfinished(finding: Finding) -> Bool {
   finding is :unmatched(_) | :spare_line(_) | :conflict(_, _) | :unclosed_tab
     or finding is :no_room(_) | :no_room_above(_)
 }
 
-pub spec fn has_left_bare(report: [Note]) -> Bool {
-  any note in report { is_left_bare(note.finding) }
+pub spec fn has_unfinished(report: [Note]) -> Bool {
+  any note in report { is_unfinished(note.finding) }
 }
 
 // Says whether a line has the chords of an untouched line, in a stanza that the writer gave chords.

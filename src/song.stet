@@ -6,7 +6,7 @@ import ./notes { Finding, Note, Section }
 import ./phrase { Phrase }
 import ./pieces { Piece }
 import ./placement { Placement }
-import ./promises { can_fill, can_fill_line, has_left_bare, is_done, is_line_done, partner }
+import ./promises { can_fill, can_fill_line, has_unfinished, is_done, is_line_done, partner }
 import ./sheet { Sheet }
 import ./stanzas { Stanza }
 
@@ -18,7 +18,7 @@ pub data Outcome {
 
 // Returns the reasons to doubt that the stanza is sung to the chosen model.
 fn match_doubts(all: [Stanza], stanza: Stanza, chosen: Candidate, rival: Size?) -> List<Finding> {
-  claim every finding in result { not promises.is_left_bare(finding) }
+  claim every finding in result { not promises.is_unfinished(finding) }
 
   model = all[chosen.model]
   var found = List<Finding>()
@@ -69,7 +69,7 @@ fn squeezes(model: Phrase, target: Phrase, filled: Phrase, line: [Piece]) -> Lis
 
 // Points out the placements on a line that deserve a listen, once it has its chords.
 fn listen_to(sheet: Sheet, model: Phrase, target: Phrase, wished: Placement) -> List<Note> {
-  claim not has_left_bare(result)
+  claim not has_unfinished(result)
 
   if target.chords.size == model.chords.size { return [] }
   line = target.line
@@ -87,8 +87,8 @@ fn Outcome.fill_line(edit self, model: Phrase, target: Phrase) {
   }
 
   claim is_line_done(old @sheet, @sheet, @notes, model.line, target.line)
-  claim has_left_bare(@notes)
-    == (has_left_bare(old @notes) or not can_fill_line(old @sheet, model.line, target.line))
+  claim has_unfinished(@notes)
+    == (has_unfinished(old @notes) or not can_fill_line(old @sheet, model.line, target.line))
 
   wished = placement.place(model, target)
   if @sheet.copy_chords(model.line, target.line, wished.columns) {
@@ -115,8 +115,8 @@ fn Outcome.fill(edit self, model: Stanza, stanza: Stanza, partners: [Size?]) {
     is_line_done(old @sheet, @sheet, @notes, partner(model, partners, at), sung.line)
   }
 
-  claim has_left_bare(@notes)
-    == (has_left_bare(old @notes) or not every at, sung in stanza.lines {
+  claim has_unfinished(@notes)
+    == (has_unfinished(old @notes) or not every at, sung in stanza.lines {
       can_fill_line(old @sheet, partner(model, partners, at), sung.line)
     })
 
@@ -136,8 +136,8 @@ fn Outcome.fill(edit self, model: Stanza, stanza: Stanza, partners: [Size?]) {
       )
     }
 
-    invariant has_left_bare(@notes)
-      == (has_left_bare(old @notes) or not every done in 0..at {
+    invariant has_unfinished(@notes)
+      == (has_unfinished(old @notes) or not every done in 0..at {
         can_fill_line(old @sheet, partner(model, partners, done), stanza.lines[done].line)
       })
 
@@ -164,8 +164,8 @@ fn Outcome.carry_out(edit self, all: [Stanza], stanza: Stanza, choice: Choice) {
   }
 
   claim is_done(old @sheet, @sheet, @notes, all, stanza, choice)
-  claim has_left_bare(@notes)
-    == (has_left_bare(old @notes) or not can_fill(old @sheet, all, stanza, choice))
+  claim has_unfinished(@notes)
+    == (has_unfinished(old @notes) or not can_fill(old @sheet, all, stanza, choice))
 
   first = stanza.lines[0].line
   match choice {
@@ -199,7 +199,7 @@ fn fill_all(take given: Sheet, all: [Stanza], plan: [Choice]) -> Outcome {
     is_done(old given, result.sheet, result.notes, all, stanza, plan[at])
   }
 
-  claim has_left_bare(result.notes)
+  claim has_unfinished(result.notes)
     == not every at, stanza in all { can_fill(old given, all, stanza, plan[at]) }
 
   var outcome = Outcome { sheet: given, notes: [] }
@@ -215,7 +215,7 @@ fn fill_all(take given: Sheet, all: [Stanza], plan: [Choice]) -> Outcome {
       is_done(old given, outcome.sheet, outcome.notes, all, all[done], plan[done])
     }
 
-    invariant has_left_bare(outcome.notes)
+    invariant has_unfinished(outcome.notes)
       == not every done in 0..at { can_fill(old given, all, all[done], plan[done]) }
 
     outcome.carry_out(all, stanza, plan[at])
@@ -229,7 +229,7 @@ fn Outcome.finish_report(edit self, layout: Layout, plan: [Choice]) {
   claim @sheet == old @sheet and @continues(old self)
   claim every line in layout.title_lines() { @notes.has(Note { line, finding: :title }) }
   claim every line in layout.unclosed_tabs { @notes.has(Note { line, finding: :unclosed_tab }) }
-  claim has_left_bare(@notes) == (has_left_bare(old @notes) or layout.unclosed_tabs.size > 0)
+  claim has_unfinished(@notes) == (has_unfinished(old @notes) or layout.unclosed_tabs.size > 0)
 
   @notes.append(layout.title_lines().map(line => Note { line, finding: :title }))
   @notes.append(layout.unclosed_tabs.map(line => Note { line, finding: :unclosed_tab }))
@@ -265,13 +265,13 @@ pub fn complete(source: Str) -> Outcome {
     result.notes.has(Note { line, finding: :unclosed_tab })
   }
 
-  // The report says that something was left bare just when it was.
-  claim has_left_bare(result.notes)
+  // The report says that something is unfinished just when it is.
+  claim has_unfinished(result.notes)
     == not (found.unclosed_tabs.size == 0
       and every at, stanza in all { can_fill(given, all, stanza, chosen[at]) })
 
-  // Whatever was chosen, a report of nothing left bare never hides a line that was forgotten.
-  claim if not has_left_bare(result.notes) {
+  // Whatever was chosen, a report of nothing unfinished never hides a line that was forgotten.
+  claim if not has_unfinished(result.notes) {
     every stanza in all {
       every sung in stanza.lines { promises.is_playable(given, result.sheet, all, sung.line) }
     }
@@ -290,7 +290,7 @@ pub fn complete(source: Str) -> Outcome {
     promises.stays_done(given, outcome.sheet, filled.notes, outcome.notes, all, stanza, plan[at])
   }
 
-  prove if not has_left_bare(outcome.notes) {
+  prove if not has_unfinished(outcome.notes) {
     every stanza in all {
       every sung in stanza.lines { promises.is_playable(given, outcome.sheet, all, sung.line) }
     }
