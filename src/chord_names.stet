@@ -20,9 +20,9 @@ const spelled_endings: List<Text> =
 const minor_endings: List<Text> =
   spelled_endings.filter(ending => ending.starts_with("a")).map(ending => "m{ending}")
 
-// These may stand anywhere.
-const free_endings: List<Text> =
-  spelled_endings + minor_endings + word_list("# ♯ ♭ ° º ø Δ ^ + - * ( ) , /")
+// These two kinds may stand anywhere.
+const free_endings: List<Text> = spelled_endings + minor_endings
+const sign_endings: List<Text> = word_list("# ♯ ♭ ° º ø Δ ^ + - * ( ) , /")
 
 // In a name with no number, these can't follow another ending's letters, or Bob and Emma would be
 // chords.
@@ -30,23 +30,22 @@ const short_endings: List<Text> = word_list("ma mi no m o b")
 
 const silences: List<Text> = word_list("N.C. N.C NC N/C n.c. %")
 
+// Strips one ending or one digit.
+fn strip_ending(text: Str, allows_short: Bool) -> Str? {
+  if text[0].is_digit() { return text[1..] }
+  if not text[0].is_letter() { return strip_any(text, sign_endings) }
+  if strip_any(text, free_endings) is some(rest) { return rest }
+  if allows_short { strip_any(text, short_endings) } else { none }
+}
+
 // Says whether the text is only digits and endings.
 fn are_endings(text: Str) -> Bool {
   has_number = text.bytes.any(byte => byte.is_digit())
   var rest = text.trim_start_chars("b"), allows_short = true  // A flat is part of the root.
   while not rest.is_empty() {
-    first = rest[0]
-    if first.is_digit() {
-      rest = rest[1..]
-    } else if strip_any(rest, free_endings) is some(shorter) {
-      rest = shorter
-    } else if allows_short and strip_any(rest, short_endings) is some(shorter) {
-      rest = shorter
-    } else {
-      return false
-    }
-
-    allows_short = has_number or not first.is_letter()
+    shorter = strip_ending(rest, allows_short) else return false
+    allows_short = has_number or not rest[0].is_letter()
+    rest = shorter
   }
 
   true

@@ -37,7 +37,7 @@ test "a word that's only a jumble of notes and endings isn't a chord" {
 }
 
 test "no ending hides the start of the next one" {
-  endings = free_endings + short_endings
+  endings = free_endings + sign_endings + short_endings
   expect is_chord("C7{each(endings)}{each(endings)}9")
 }
 
