@@ -1,39 +1,46 @@
 # Chords for Every Verse
 
-`chords` copies a song's first-verse chords onto its unmarked later verses. It decides which marked
-section each bare stanza resembles, lines up their syllables and stresses, prints the fully chorded
-sheet, and tells you which placements deserve a listen. It expects one song, in English and UTF-8.
+Song sheets often give the chords for only the first verse. This command copies them onto the later
+verses, so that a beginner doesn't have to guess where they go.
 
-    stet build
-    tmp/main examples/susanna.txt > tmp/chorded.txt
+Build it with `stet build`, and give it a sheet. Here the second verse has no chords:
 
-With no file it reads standard input. The sheet goes to standard output:
+    $ cat examples/grace.txt
+    A[G]mazing grace, how [C]sweet the [G]sound
+    That saved a wretch like [D]me
 
-    [Verse 1]
-    Oh, I [D]come from Alabama with a banjo on my [A]knee
-    And I'm [D]going to Louisiana, my true love [A]for to [D]see
-    ...
-    It [D]rained all night the day I left, the weather it was [A]dry
-    The [D]sun so hot I froze to death, Susanna, [A]don't you [D]cry
+    Twas grace that taught my heart to fear
+    And grace my fears relieved
 
-and the report to standard error. Its line numbers are those of the printed sheet.
+    $ tmp/main examples/grace.txt
+    A[G]mazing grace, how [C]sweet the [G]sound
+    That saved a wretch like [D]me
 
-    line 9: this stanza takes its chords from Verse 1 at line 2
-    line 12: this stanza takes its chords from Chorus at line 6
-    line 15: this stanza takes its chords from Verse 1 at line 2
-    line 16: listen: [D] is on "Says", but could go on "co" of "coming"
-    line 16: listen: [A] is on "don't", but could go on "you"
-    line 18: left bare: this stanza resembles no marked section
+    Twas [G]grace that taught my [C]heart to [G]fear
+    And grace my fears re[D]lieved
+    line 4: this stanza takes its chords from the stanza at line 1
 
-The exit code is 0 if every stanza got its chords, and 1 if a stanza or a line couldn't be given
-them, as here, or a line had no room for them, or a ChordPro tab is never closed. Either way the
-whole sheet is printed. It's 2 if the options are wrong or the input can't be read, and 3 if the
-output can't be written.
+The sheet goes to standard output, so you can save it with `> chorded.txt`. The last line above is
+the report, which goes to standard error. With no file, the command reads standard input. It expects
+one song, in English and UTF-8.
+
+A stanza with no chords is *bare*, and one that keeps just the chords that you gave it is a *marked
+section*. For each bare stanza, the command finds the marked section that it resembles, which is its
+*model*, and lines up their syllables and stresses. The report names each model, points out the
+placements that deserve a listen, and says what was left bare. Its line numbers are those of the
+printed sheet. To see more of it, try examples/susanna.txt, whose last stanza resembles nothing.
+
+| Exit code | Meaning |
+|-|-|
+| 0 | Every stanza got its chords. |
+| 1 | The whole sheet is printed, but it's unfinished. A stanza or a line couldn't be given its chords, or a line had no room for them, or a ChordPro tab is never closed. |
+| 2 | The options are wrong, or the input can't be read. |
+| 3 | The output can't be written. |
 
 ## Chords above the words
 
-A sheet with its chords on a line above the words comes back in that form. Here the second verse
-was bare:
+A sheet with its chords on a line above the words comes back in that form. In examples/twinkle.txt
+the second verse is bare. This example and the next two leave out the report.
 
     $ tmp/main examples/twinkle.txt
     G                 C      G
@@ -96,10 +103,11 @@ The labels that it knows are verse or stanza, chorus, refrain or hook, pre-choru
 outro, coda or ending, tag, and interlude, instrumental or solo.
 
 A label that has had chords and no words, on its own line or below, is an instrumental section. The
-next blank line ends it, so the stanza after that doesn't take the label. Only a ChordPro block that's
-closed lasts past it.
+next blank line ends it, so the stanza after that doesn't take the label. Only a ChordPro block
+that's closed lasts past it.
 
-To see how it hears each line, where `^` is stressed, `+` can take a beat and `~` may be swallowed:
+`--syllables` shows how it hears each line. There `^` is stressed, `+` can take a beat and `~` may
+be swallowed:
 
     $ echo 'Amazing grace, every day' | tmp/main --syllables
     line 1: A^ma-zing ^grace ^ev~er-y ^day (8)
@@ -108,37 +116,33 @@ Words that it mishears can be added to src/pronunciations.txt.
 
 ## Limits
 
-- **Sketches.** A stanza is a *sketch* of a marked section that it resembles, if it has fewer chords
-  and at least half of its lines are bare where that section's have chords. Other verses follow the
-  fuller section, unless they repeat the sketch's words or only the sketch has their kind of label.
-  The sketch is completed if it can be, and is otherwise left as written, with a note.
-  - A stanza with chords on more than half of its lines is no sketch, however few they are. It isn't
-    completed from a later section, so put the full verse first. If it stays as written, other
-    verses may follow it. Take its chords out, or label the full verse and those that should follow
-    that, and leave this one unlabeled.
-  - A section that's meant to be sparse may be taken for a sketch of another in the same rhythm.
-    Give the two different kinds of label, such as `Verse` and `Chorus`.
-- **Hymnal numbers.** At the start of a stanza's first line, `1` to `20` or `I.` to `XX.`, followed
-  by a space and words, is a verse's label, even under another heading.
-  - So the 10 of `10 green bottles` isn't sung. Spell it out, or put its chord before it.
-  - A larger number, a small Roman one, one that's alone on its line, and one with no blank line or
-    heading above it are all sung. Write `21.` or `Verse 21:`, which are labels anywhere.
-- **Two bare, unlabeled lines that open the sheet** above a longer stanza are a title, with a note on
-  each, if they resemble no marked section. If they do resemble one, they get its chords, even if
-  they're a title and its author. Two that start with a hymnal number, as `3 Blind Mice` does, are a
-  verse. Write `Title:` and `By:` before them, or give a label to two lines that are sung.
-- **Lyrics that look like markup.** `One last chorus` is taken for a heading, and `#1 in my heart`
-  for a comment, so they get no chords. A note says so if the line starts with `#` and a digit, or
-  is two or more plain words directly under a line of lyrics or of unbracketed chords. Any other
-  gets none, such as `One last chorus.` or one after a blank line.
-  - To have such a line sung, put it in quotation marks.
-  - To quiet the note on real markup, write `Final chorus:` or `# 1`.
-- **A line that starts with the word `Capo` and has a digit** outside its chords isn't sung, and gets
-  no note. `Capo II` and `Capo two` are sung, so give them a colon, as in `Capo: II`.
-- **A word in brackets that's also a chord is one,** such as `[Do]`, `[Go]`, `[Dom]` or each word of
-  `[Ho ho ho]`. Write a remark as `[*Go]`. In a name with no number, the endings `b`, `m`, `ma`, `mi`,
-  `no` and `o` can't come straight after another ending's letters, so `[Bob]` and `[Emma]` aren't
-  chords, though `[Bbm]` and `[Emma7]` are. `[Solo]` is a label, so write that chord as `[Sol°]`.
+These are grouped by subject, and the commonest come first.
+
+### Stanzas and tunes
+- **Words can't reveal a tune,** so an unlabeled bridge in the verse's rhythm gets the verse's
+  chords. Give it a label.
+- **Up to three bare lines in a marked section** may be a held chord, so they usually get no note,
+  even if they're a verse with no blank line before it. Put a blank line between stanzas.
+- **In a double-spaced sheet each line is a stanza,** and may get another line's chords, often with
+  no warning. Take out the blank lines, except those between stanzas.
+
+### Chord lines
+- **Columns only line up in a fixed-width font.** A character takes one column, even a wide one, a
+  combining accent takes none, and a tab reaches the next multiple of eight. Check a pasted sheet in
+  such a font, with spaces for tabs, and use `--inline` for one that'll be read in any other.
+- **A line with anything else on it isn't a chord line,** so `G C (2 times)` and `Riff: G C` are
+  sung. Write `x2`, and a label that it knows. Only `N.C.` and a capital A to G with the usual
+  endings are chords without brackets, so write `[Sol7]`, `[am]` or `[(D)]`.
+- **A turnaround directly above bare words** is taken for their chords. Give it a bar sign, as in
+  `| D G |`.
+- **A chord line that's all in brackets** is taken for a turnaround if the sheet has bracketed
+  chords among its words anywhere. Take that line's brackets off.
+- **A chord over a verse's number or label** makes that sung, as `[G]1. Row` does, so the verse may
+  no longer match the others. Start the chord over the first word.
+- **A lyric that's only `A`**, or only words such as `Am`, is taken for a chord line. Put it in
+  quotation marks, or give it a comma.
+
+### Headings, cues and verse numbers
 - **A lone `Chorus`, `Bridge`, `Outro`, `Coda`, `Ending` or `Tag`** with a blank line after it is a
   heading until some stanza has that kind of label, and a cue to sing it again after that. So a
   second bridge with new words may get a verse's chords, and a cue after an unlabeled chorus may
@@ -146,47 +150,85 @@ Words that it mishears can be added to src/pronunciations.txt.
   `(Repeat chorus)`.
 - **A lone `Intro`, `Interlude`, `Instrumental` or `Solo`** usually means "play here", so it labels
   nothing across a blank line. If it has words, put it directly above them.
-- **Up to three bare lines in a marked section** may be a held chord, so they usually get no note,
-  even if they're a verse with no blank line before it. Put a blank line between stanzas.
-- **A lyric that's only `A`**, or only words such as `Am`, is taken for a chord line. Put it in
-  quotation marks, or give it a comma.
-- **A turnaround directly above bare words** is taken for their chords. Give it a bar sign, as in
-  `| D G |`.
-- **A line with anything else on it isn't a chord line,** so `G C (2 times)` and `Riff: G C` are
-  sung. Write `x2`, and a label that it knows. Only `N.C.` and a capital A to G with the usual
-  endings are chords without brackets, so write `[Sol7]`, `[am]` or `[(D)]`.
-- **A chord line that's all in brackets** is taken for a turnaround if the sheet has bracketed
-  chords among its words anywhere. Take that line's brackets off.
-- **A chord over a verse's number or label** makes that sung, as `[G]1. Row` does, so the verse may
-  no longer match the others. Start the chord over the first word.
-- **Columns only line up in a fixed-width font.** A character takes one column, even a wide one, a
-  combining accent takes none, and a tab reaches the next multiple of eight. Check a pasted sheet in
-  such a font, with spaces for tabs, and use `--inline` for one that'll be read in any other.
+- **`[Repeat chorus] (twice)` directly above a verse labels it a chorus,** with no warning. Write
+  `[Repeat chorus] x2` instead.
+- **A hymnal's number is a verse's label,** even under another heading. That's `1` to `20` or `I.`
+  to `XX.`, at the start of a stanza's first line, followed by a space and words.
+  - So the 10 of `10 green bottles` isn't sung. Spell it out, or put its chord before it.
+  - A larger number, a small Roman one, one that's alone on its line, and one with no blank line or
+    heading above it are all sung. Write `21.` or `Verse 21:`, which are labels anywhere.
+
+### Titles and other lines that aren't sung
+- **Two bare, unlabeled lines that open the sheet** above a longer stanza are a title, with a note
+  on each, if they resemble no marked section. If they do resemble one, they get its chords, even if
+  they're a title and its author. Two that start with a hymnal number, as `3 Blind Mice` does, are a
+  verse. Write `Title:` and `By:` before them, or give a label to two lines that are sung.
+- **A guitar tab outside a ChordPro block is sung,** so it may be given chords, and `--inline` may
+  put them in its top string. Put `{sot}` on a line above it and `{eot}` on a line below.
+- **A line that starts with the word `Capo` and has a digit** outside its chords isn't sung, and
+  gets no note. `Capo II` and `Capo two` are sung, so give them a colon, as in `Capo: II`.
+- **A lyric that looks like markup isn't sung.** `One last chorus` is taken for a heading, and
+  `#1 in my heart` for a comment, so they get no chords. A note says so if the line starts with `#`
+  and a digit, or is two or more plain words directly under a line of lyrics or of unbracketed
+  chords. Any other gets none, such as `One last chorus.` or one after a blank line.
+  - To have such a line sung, put it in quotation marks.
+  - To quiet the note on real markup, write `Final chorus:` or `# 1`.
+
+### Room above the words
 - **Chords need a space between them,** and the lyrics are never spaced out. So an added chord with
   no room moves right, or left if one of yours is in the way, and gets a note unless it's only moved
   about past the words. If there's no room either way, the line is left as written and reported.
   Move your chord, or use `--inline`, where there's always room.
-- **`--above` never moves a chord of yours off its letter.** So a line such as `[Am]I [G]know`, where
-  two of yours would touch, is left as written, brackets and all, and reported with exit code 1. So
-  is one where an added chord has no room beside yours. Put another space in the words, as in
+- **`--above` never moves a chord of yours off its letter.** So a line such as `[Am]I [G]know`,
+  where two of yours would touch, is left as written, brackets and all, and reported with exit code
+  1. So is one where an added chord has no room beside yours. Put another space in the words, as in
   `[Am]I  [G]know`, or move your chord.
+- **`--above` refuses closing chords before a count,** as in `[G]are [C] [G] [x2]`, since it takes
+  the count for words. For the same reason, an added closing chord that moves over a count gets a
+  note. Put the count on a line of its own.
+- **`--above` takes apart `Intro [G] [C]` and `Outro: [G] (fade)`,** since it takes them for lyrics.
+  Give the label a colon, and write a remark in brackets: `Intro: [G] [C]` and `Outro: [G] [*fade]`.
 - **A sheet from `--above` may be read differently** if you run it again, because of these limits:
   a turnaround above bare words becomes their chords, for one. Keep your sheet with the brackets.
 
+### Words and numbers in brackets
+- **`[V2]` and `[2]` are chords,** as a Roman numeral and a Nashville number, so a verse that starts
+  with one may be left as written. Write `[Verse 2]` or `2.` instead.
+- **A word in brackets that's also a chord is one,** such as `[Do]`, `[Go]`, `[Dom]` or each word of
+  `[Ho ho ho]`. Write a remark as `[*Go]`. In a name with no number, the endings `b`, `m`, `ma`,
+  `mi`, `no` and `o` can't come straight after another ending's letters, so `[Bob]` and `[Emma]`
+  aren't chords, though `[Bbm]` and `[Emma7]` are. `[Solo]` is a label, so write that chord as
+  `[Sol°]`.
+
+### Verses with only a few chords
+A stanza is a *sketch* of a marked section that it resembles, before it or after, if it has fewer
+chords and at least half of its lines are bare where that section's have chords. Other verses follow
+the fuller section, unless they repeat the sketch's words or only the sketch has their kind of
+label. The sketch is completed if it can be, and is otherwise left as written, with a note.
+- **A stanza with chords on more than half of its lines is no sketch,** however few they are. It
+  isn't completed from a later section, so put the full verse first. If it stays as written, other
+  verses may follow it. Take its chords out, or label the full verse and those that should follow
+  that, and leave this one unlabeled.
+- **A section that's meant to be sparse may be taken for a sketch** of another in the same rhythm.
+  Give the two different kinds of label, such as `Verse` and `Chorus`.
+
 ## What's proved, and what's only tested
 
-A *marked section* is a stanza that keeps just the chords that you gave it. A stanza's *model* is
-the marked section that it follows, and a line's *partner* is the model's line that it's sung to.
+In short, it's proved that your lyrics and chords are kept, and that a line gets just its model's
+chords or is reported. How the sheet is read, and which syllable a chord lands on, are only tested.
 
-Proved, for every sheet that it finishes printing:
+### Proved
+
+A line's *partner* is the model's line that it's sung to. These hold for every sheet that the
+command finishes printing:
 - With neither option, the output is the text that was read, byte for byte, with chords and chord
   lines put in. Only the white space in a chord line of yours can differ. So the lyrics never
   change, no chord of yours is renamed or dropped, and none among the words is moved.
 - With `--inline`, it's that text with chords put in, less each line that's taken for the chords of
   the lyrics under it. Those lyrics get all of its chords, in order. So a lyric that's mistaken for
   a chord line, such as `A B C D E F G`, is lost as words.
-- With `--above`, each sung line that would have chords among its words is printed without them,
-  and otherwise byte for byte, under a line that has them all, in order. Or else it's left as written
+- With `--above`, each sung line that would have chords among its words is printed without them, and
+  otherwise byte for byte, under a line that has them all, in order. Or else it's left as written
   and reported for lack of room. Every other line is printed as with neither option.
 - The models and chords are chosen in the same way whatever the options.
 - In a stanza that has a model, each line gets exactly the chords that you gave its partner, in the
@@ -205,36 +247,44 @@ Proved, for every sheet that it finishes printing:
   there's no such section, and then it's reported.
 - Every line that's recognized as lyrics is in a stanza, unless it's in a tab or is taken for the
   title. Each line of the title is reported, and so is every tab that's never closed.
-- Two lines are only taken for the title if they're bare and unlabeled, and resemble no marked
+- A title is one or two bare, unlabeled lines. Two are only taken for it if they resemble no marked
   section.
 - The exit code is 1 if a bare stanza has no model, if a line has no partner, doesn't fit it or
   lacks room, or if a tab is never closed. Otherwise it's 0, even if some lines are still bare.
 - Every note is sent to standard error, except those on where chords would have gone in a line that
   lacks room. If standard error can't be written, they're lost, and the exit code doesn't show it.
 
-Those rules rest on the following, which are only tested:
-- Reading the input, finding where lines and stanzas end, telling chords from other brackets and
-  lyrics from headings and remarks, and deciding which label a stanza has and that lines stand where
-  a title would. Every section's name is tried in brackets, and generated sheets put instrumental
-  sections, lone headings and capo lines anywhere.
-- What's a chord line, which lyrics it belongs to, and which form a line gets. Also that each option
-  selects its form.
-- How chords are written on a chord line, with or without `--above`: that each keeps its name, which
-  have brackets, and that a new line has only chords, spaces and a line ending.
-- Where they go on it: which letter each is over, that your own chords and tabs keep their places,
-  and that a line is only left as written if it really has no room. Generated sheets are read back
-  by a separate, plain reader, and must have the same chords on the same letters in either form, or
-  else a note.
-- Whether two stanzas resemble each other and how much, and which lines are partners when the
-  stanzas differ in length. Generated sheets mix three tunes, in any order and at several lengths.
-- Whether a stanza is a sketch, whether its chords fit a later section, and whether it repeats
-  another's words. Generated sheets put full, bare and sketched verses in any order.
-- Whether a stanza with a few chords is completed from an earlier section, and from which. If it
-  isn't completed at all, it's a marked section, and its bare lines stay bare with exit code 0.
-- Syllables, stresses and where each chord lands. The alignment is compared with an exhaustive
-  search, and generated rhythms are tried with up to three extra opening syllables on either line.
-- Which placements, slips and lyrics that look like markup are pointed out, what each note says and
-  which line it names, and that the program never crashes.
+### Only tested
+
+The proofs rest on these jobs, which are only tested:
+- **It reads the sheet.** It finds where lines and stanzas end, tells chords from other brackets and
+  lyrics from headings and remarks, and decides which label a stanza has and whether lines stand
+  where a title would. Every section's name is tried in brackets, and generated sheets put
+  instrumental sections, lone headings and capo lines anywhere.
+- **It finds the chord lines.** It decides which lyrics each belongs to and which form a line gets,
+  and each option selects its form.
+- **It writes chords on a chord line,** with or without `--above`. Each keeps its name, the right
+  ones have brackets, and a new line has only chords, spaces and a line ending.
+- **It finds their columns.** Each chord is over its letter, your own chords and tabs keep their
+  places, and a line is only left as written if it really has no room. Generated sheets are read
+  back by a separate, plain reader, and must have the same chords on the same letters in either
+  form, or else a note.
+- **It compares stanzas.** It decides whether two resemble each other and how much, and which lines
+  are partners when they differ in length. Generated sheets mix three tunes, in any order and at
+  several lengths.
+- **It recognizes sketches.** It decides whether a stanza is one, whether its chords fit a later
+  section, and whether it repeats another's words. Generated sheets put full, bare and sketched
+  verses in any order.
+- **It decides whether to complete a stanza with a few chords** from an earlier section, and from
+  which. One that isn't completed at all is a marked section, and its bare lines stay bare with exit
+  code 0.
+- **It finds syllables and stresses, and places each chord.** The alignment is compared with an
+  exhaustive search, and generated rhythms are tried with up to three extra opening syllables on
+  either line.
+- **It writes the report.** It chooses which placements, slips and lyrics that look like markup to
+  point out, what each note says and which line it names.
+
+That the program never crashes is only tested too.
 
 The tests also chord 34 traditional songs from their first verses, and compare each later line with
 a chording done by hand, from memory. The last row is the best guide to how a new song will do.
@@ -246,4 +296,6 @@ a chording done by hand, from memory. The last row is the best guide to how a ne
 
 About one right line in six gets a note too.
 
-Words can't reveal a tune, so an unlabeled bridge in the verse's rhythm gets the verse's chords.
+To check all this, run `stet prove` and `stet test --scripts`. The tests of src/x.stet are in
+src/x.tests, and the verses that they share are in src/samples. The table's figures come from
+src/scores.tests. NOTES.md has the finer rules.

@@ -1,7 +1,8 @@
 #!/bin/sh
 # Tests the output and exit codes of the built program, $PROGRAM. It runs in an empty folder.
 set -eu
-example="$(dirname "$0")/../examples/susanna.txt"
+examples="$(dirname "$0")/../examples"
+example="$examples/susanna.txt"
 
 # Runs a command, saves what it prints in the files out and err, and checks its exit code.
 expect_exit() {
@@ -18,6 +19,12 @@ expect_exit() {
 expect_text() {
   grep -qF -- "$2" "$1" || { echo "expected '$2' in $1, but got: $(cat "$1")"; exit 1; }
 }
+
+# README.md opens with this one.
+expect_exit 0 "$PROGRAM" "$examples/grace.txt"
+expect_text out 'Twas [G]grace that taught my [C]heart to [G]fear'
+expect_text out 'And grace my fears re[D]lieved'
+expect_text err 'line 4: this stanza takes its chords from the stanza at line 1'
 
 expect_exit 1 "$PROGRAM" "$example"
 expect_text out 'It [D]rained all night the day I left, the weather it was [A]dry'
