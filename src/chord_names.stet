@@ -40,6 +40,9 @@ fn strip_ending(text: Str, allows_short: Bool) -> Str? {
 
 // Says whether the text is only digits and endings.
 fn are_endings(text: Str) -> Bool {
+  // Most chords are only a root, and this spares them the work below.
+  if text.is_empty() { return true }
+
   has_number = text.bytes.any(byte => byte.is_digit())
   var rest = text.trim_start_chars("b"), allows_short = true  // A flat is part of the root.
   while not rest.is_empty() {
